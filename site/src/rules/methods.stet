@@ -1,0 +1,127 @@
+// The ways of solving the problem, and which of them build on which.
+import json { Json }
+
+pub type MethodId = distinct u16
+pub MethodId is Json
+
+// How far a method is from the things themselves. The rows run from concrete to general.
+pub table Level | label: Str  | gist: Str {
+  concrete      | "Concrete"  | "Handles or acts out the things"
+  pictorial     | "Pictorial" | "Draws them"
+  numerical     | "Numerical" | "Calculates this one case"
+  general       | "General"   | "Works for any case"
+}
+
+pub Level is Json
+
+// `needs` has the prerequisites: the methods that the class has to hear before this one.
+pub data Method {
+  key id: MethodId,
+  name: Text,
+  level: Level,
+  needs: List<MethodId> = [],
+  look_for: Text = "",
+  is_surprise: Bool = false,
+}
+
+pub Method is Json
+
+// Why some methods can't be a ladder.
+pub type Flaw = repeated(MethodId) | too_early(method: MethodId, need: MethodId)
+
+// A lesson's methods, in the order that a discussion would climb them.
+pub type Ladder { pub readonly methods: List<Method> }
+  // No method is there twice, and none is more concrete than one before it.
+  // allow(slow-guard): a lesson has a handful of methods.
+  claim every later in 0..@methods.size {
+    every earlier in 0..later {
+      @methods[earlier].id != @methods[later].id
+        and Int(@methods[earlier].level) <= Int(@methods[later].level)
+    }
+  }
+  // Each method comes after all of its prerequisites, so those can't go round in a circle.
+  // allow(slow-guard): a lesson has a handful of methods.
+  claim every at in 0..@methods.size {
+    every need in @methods[at].needs {
+      any earlier in 0..at { @methods[earlier].id == need }
+    }
+  }
+
+pub Ladder is Json
+
+pub fn Ladder.new() -> Ladder { Ladder { methods: [] } }
+
+// Sorts the methods by level, and keeps their order within each.
+pub fn Ladder.of(unsorted: [Method]) -> Ladder {
+  claim if succeeds { is_permutation(result.methods, unsorted) }
+
+  methods = unsorted.sorted_by(method => Int(method.level))
+  for at, method in methods {
+    if has_method(methods[..at], method.id) { fail Flaw.repeated(method.id) }
+    if method.needs.first_where(need => not has_method(methods[..at], need)) is some(need) {
+      fail Flaw.too_early(method.id, need)
+    }
+  }
+
+  Ladder { methods }
+}
+
+fn has_method(methods: [Method], id: MethodId) -> Bool { methods.any(method => method.id == id) }
+
+pub fn Ladder.get(self, id: MethodId) -> Method? { @methods.first_where(method => method.id == id) }
+
+pub fn Ladder.unused_id(self) -> MethodId {
+  var number: u16 = 0
+  while has_method(@methods, MethodId(number)) { number += 1 }
+
+  MethodId(number)
+}
+
+// Adds a method, or replaces the one with its id. Others in its level make way if they have to.
+pub fn Ladder.including(self, method: Method) -> Ladder {
+  var methods = copy @methods
+  if methods.find_where(other => other.id == method.id) is some(at) {
+    methods[at] = method
+  } else {
+    methods.push(method)
+  }
+
+  Ladder.of(prerequisites_first(methods))
+}
+
+// Removes a method. Those that built on it now build on its own prerequisites.
+pub fn Ladder.without(self, id: MethodId) -> Ladder {
+  inherited = @get(id)?.needs else []
+  var methods = @methods.filter(method => method.id != id)
+  for edit method in methods {
+    at = method.needs.find(id) else continue
+    _ = method.needs.remove(at)
+    method.needs.append(inherited.filter(need => not method.needs.has(need)))
+  }
+
+  Ladder.of(methods) catch _ { panic("removing a rung leaves the rest in order") }
+}
+
+// Keeps the given order as far as it can, but has each method wait for its prerequisites.
+pub fn prerequisites_first(methods: [Method]) -> List<Method> {
+  claim is_permutation(result, methods)
+
+  var waiting = methods.list(), placed = List<Method>()
+  while not waiting.is_empty() {
+    invariant is_permutation(placed + waiting, methods)
+
+    ready = waiting.find_where(method => not method.needs.any(need => has_method(waiting, need)))
+
+    // Nothing is ready only if the prerequisites are circular, which Ladder.of refuses.
+    placed.push(waiting.remove(ready else 0))
+  }
+
+  placed
+}
+
+// The letter that marks a method on the chart. It doesn't change when a surprise is added.
+pub fn MethodId.letter(self) -> Text {
+  (lap, place) = (Int(self) / 26, Int(self) % 26)
+  letter = Char(u8(65 + place))
+  if lap == 0 { "{letter}" } else { "{letter}{lap + 1}" }
+}
