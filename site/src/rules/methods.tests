@@ -1,6 +1,4 @@
-fn method(id: u16, level: Level, needs: [u16] = []) -> Method {
-  Method { id: MethodId(id), name: "", level, needs: needs.map(need => MethodId(need)) }
-}
+import ./samples { method }
 
 fn letters(ladder: Ladder) -> Text { ladder.methods.map(it => it.id.letter()).join("") }
 

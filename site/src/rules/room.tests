@@ -1,9 +1,4 @@
-fn room_of(names: [Str]) -> Room {
-  var room = Room()
-  for name in names { expect room.add(name) }
-
-  room
-}
+import ./samples { room_of }
 
 fn seating(room: Room) -> Text {
   List.filled_by(room.rows() * room.columns, desk => room.at(desk)?.name else ".").join("")
