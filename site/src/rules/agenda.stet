@@ -1,0 +1,143 @@
+// Which methods a discussion still has to hear, and in what order.
+import ./journal { Entry }
+import ./methods { Ladder, Method, MethodId, prerequisites_first }
+
+pub fn was_presented(entries: [Entry], method: MethodId) -> Bool {
+  entries.any(entry => entry.event is :presentation(shown, _) and shown == method)
+}
+
+pub fn was_seen(entries: [Entry], method: MethodId) -> Bool {
+  entries.any(entry => entry.event is :seen(_, :using(used)) and used == method)
+}
+
+// Each method's prerequisites have been presented already, or come earlier in the list.
+pub spec fn respects_prerequisites(agenda: [Method], entries: [Entry]) -> Bool {
+  every at in 0..agenda.size {
+    every need in agenda[at].needs {
+      (any entry in entries { entry.event is :presentation(shown, _) and shown == need })
+        or (any earlier in 0..at { agenda[earlier].id == need })
+    }
+  }
+}
+
+pub spec fn has_no_repeats(agenda: [Method]) -> Bool {
+  every later in 0..agenda.size {
+    every earlier in 0..later { agenda[earlier].id != agenda[later].id }
+  }
+}
+
+pub spec fn climbs(agenda: [Method]) -> Bool {
+  every later in 0..agenda.size {
+    every earlier in 0..later { Int(agenda[earlier].level) <= Int(agenda[later].level) }
+  }
+}
+
+// `order` is the teacher's own order, if they've chosen one, and `skipped` is what they left out.
+pub fn draw_up(
+  ladder: Ladder,
+  entries: [Entry],
+  order: [MethodId],
+  skipped: [MethodId],
+) -> List<Method> {
+  claim respects_prerequisites(result, entries) and has_no_repeats(result)
+  claim every method in result {
+    ladder.methods.has(method)
+      and not skipped.has(method.id)
+      and not was_presented(entries, method.id)
+  }
+
+  claim if order.is_empty() { climbs(result) }
+
+  // No child's idea is dropped unless the teacher steps in.
+  claim if order.is_empty() and skipped.is_empty() {
+    every method in ladder.methods {
+      if was_seen(entries, method.id) { was_presented(entries, method.id) or result.has(method) }
+    }
+  }
+
+  wished = if order.is_empty() { ladder.methods } else { rearranged(ladder.methods, order) }
+  without_unneeded(reachable(wished, entries, skipped), entries)
+}
+
+// Puts the named methods in the teacher's order. Any other, such as a new surprise, goes after the
+// last of them that's no more general than it is.
+fn rearranged(all: [Method], order: [MethodId]) -> List<Method> {
+  claim is_permutation(result, all)
+
+  prerequisites_first(all.sorted_by(method => rank(method, all, order)))
+}
+
+fn rank(method: Method, all: [Method], order: [MethodId]) -> (Int, Bool) {
+  if order.find(method.id) is some(at) { return (at, false) }
+  simpler = all.filter(other => Int(other.level) <= Int(method.level))
+  (simpler.filter_map(other => order.find(other.id)).max() else -1, true)
+}
+
+// Leaves out what's been presented, what's skipped, and whatever builds on something skipped.
+fn reachable(wished: [Method], entries: [Entry], skipped: [MethodId]) -> List<Method> {
+  claim respects_prerequisites(result, entries) and has_no_repeats(result)
+  claim every method in result {
+    wished.has(method) and not skipped.has(method.id) and not was_presented(entries, method.id)
+  }
+
+  claim if climbs(wished) { climbs(result) }
+
+  spec is_all_open =
+    skipped.is_empty() and has_no_repeats(wished) and respects_prerequisites(wished, entries)
+  claim if is_all_open {
+    every method in wished { was_presented(entries, method.id) or result.has(method) }
+  }
+
+  var agenda = List<Method>()
+  for at, method in wished {
+    invariant respects_prerequisites(agenda, entries) and has_no_repeats(agenda)
+    invariant every kept in agenda {
+      wished[..at].has(kept) and not skipped.has(kept.id) and not was_presented(entries, kept.id)
+    }
+
+    invariant if climbs(wished) { climbs(agenda) }
+    invariant if is_all_open {
+      every done in wished[..at] { was_presented(entries, done.id) or agenda.has(done) }
+    }
+
+    if skipped.has(method.id) or is_heard(method.id, agenda, entries) { continue }
+    if method.needs.all(need => is_heard(need, agenda, entries)) { agenda.push(method) }
+  }
+
+  agenda
+}
+
+// Whether the class will have heard a method by the end of this agenda.
+pub fn is_heard(id: MethodId, agenda: [Method], entries: [Entry]) -> Bool {
+  was_presented(entries, id) or agenda.any(method => method.id == id)
+}
+
+// A method that nobody used stays only as a stepping stone to one that somebody did.
+fn without_unneeded(open: [Method], entries: [Entry]) -> List<Method> {
+  proved require respects_prerequisites(open, entries) and has_no_repeats(open)
+  claim respects_prerequisites(result, entries) and has_no_repeats(result)
+  claim every method in result { open.has(method) }
+  claim every method in open {
+    if was_seen(entries, method.id) { result.has(method) }
+  }
+
+  claim if climbs(open) { climbs(result) }
+
+  var agenda = open.list()
+  loop {
+    invariant respects_prerequisites(agenda, entries) and has_no_repeats(agenda)
+    invariant every method in agenda { open.has(method) }
+    invariant every method in open {
+      if was_seen(entries, method.id) { agenda.has(method) }
+    }
+
+    invariant if climbs(open) { climbs(agenda) }
+
+    unneeded = agenda.find_where(method => not is_needed(method.id, agenda, entries))
+    _ = agenda.remove(unneeded else return agenda)
+  }
+}
+
+fn is_needed(id: MethodId, agenda: [Method], entries: [Entry]) -> Bool {
+  was_seen(entries, id) or agenda.any(method => method.needs.has(id))
+}

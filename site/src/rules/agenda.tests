@@ -1,0 +1,51 @@
+import ./journal { Event }
+import ./samples { journal_of, method, uses }
+
+// A and B stand alone, C builds on B, and D builds on C.
+fn letters(events: [Event], order: [u16] = [], skipped: [u16] = []) -> Text {
+  ladder = Ladder.of([
+    method(3, :general, needs: [2]),
+    method(2, :numerical, needs: [1]),
+    method(1, :pictorial),
+    method(0, :concrete),
+  ])
+
+  agenda = draw_up(
+    ladder,
+    journal_of(events).entries,
+    order.map(id => MethodId(id)),
+    skipped.map(id => MethodId(id)),
+  )
+  agenda.map(it => it.id.letter()).join("")
+}
+
+const all_seen = [uses(0, 3), uses(1, 2), uses(2, 1), uses(3, 0)]
+
+test "the methods that were seen climb from concrete to general" {
+  expect letters([]) == ""
+  expect letters([uses(0, 1), uses(1, 0)]) == "AB"
+  expect letters(all_seen) == "ABCD"
+}
+
+test "prerequisites that nobody used are brought in" { expect letters([uses(0, 3)]) == "BCD" }
+
+test "skipping a method holds back all that builds on it, unless it's been presented" {
+  expect letters(all_seen, skipped: [1]) == "A"
+  expect letters(all_seen + [:presentation(MethodId(1), none)], skipped: [1]) == "ACD"
+}
+
+test "the teacher's order is followed as far as the prerequisites allow" {
+  expect letters(all_seen, order: [1, 2, 0, 3]) == "BCAD"
+  expect letters(all_seen, order: [3, 2, 1, 0]) == "BCDA"
+}
+
+test "a method that turns up after the teacher has chosen an order goes by its level" {
+  expect letters(all_seen, order: [1, 0]) == "BACD"
+  expect letters(all_seen, order: [1, 2, 3]) == "ABCD"
+}
+
+type Few = u16 where it < 5
+
+test "no order drops a method" (order: List<Few>) {
+  expect letters(all_seen, order: order.map(id => u16(id))).size == 4
+}
