@@ -1,0 +1,186 @@
+// Who is proposed to present what. The brief's rules about a discussion are claimed on `propose`.
+import json { Json }
+import ./agenda
+import ./journal { Entry }
+import ./matching
+import ./methods { Ladder, Method, MethodId }
+import ./room { Pupil, PupilId, Room }
+
+// The teacher's pick for a method. With no pupil, the teacher will show it.
+pub data Pick { method: MethodId, pupil: PupilId? }
+pub Pick is Json
+
+// What the teacher has asked for. A wish that would break a rule is passed over, so an old one does
+// no harm after the journal or the plan has changed.
+pub data Wishes {
+  order: List<MethodId> = [],
+  skipped: List<MethodId> = [],
+  picks: List<Pick> = [],
+  excused: List<PupilId> = [],
+}
+
+pub Wishes is Json
+
+pub fn Wishes.pick(edit self, method: MethodId, pupil: PupilId?) {
+  @picks.retain(other => other.method != method and (pupil is none or other.pupil != pupil))
+  @picks.push(Pick { method, pupil })
+}
+
+// With no pupil, the teacher shows the method.
+pub data Turn { method: Method, pupil: Pupil? }
+
+pub fn has_presented(entries: [Entry], pupil: PupilId) -> Bool {
+  entries.any(entry => entry.event.presenter() == pupil)
+}
+
+// The methods that a pupil was seen using, with the latest first. One may be there several times.
+pub fn methods_used(entries: [Entry], pupil: PupilId) -> List<MethodId> {
+  claim every method: MethodId { result.has(method) == was_seen_using(entries, pupil, method) }
+
+  used = entries.filter_map(entry => if entry.work_of(pupil) is some(:using(method)) {
+    some(method)
+  } else {
+    none
+  })
+
+  used.reversed()
+}
+
+spec fn was_seen_using(entries: [Entry], pupil: PupilId, method: MethodId) -> Bool {
+  any entry in entries { entry.event == :seen(pupil, :using(method)) }
+}
+
+spec fn is_available(pupil: Pupil, entries: [Entry], wishes: Wishes) -> Bool {
+  not pupil.is_absent and not wishes.excused.has(pupil.id) and every entry in entries {
+    not (entry.event is :presentation(_, some(who)) and who == pupil.id)
+  }
+}
+
+// The pupils who could still present, with the least often called on first.
+pub fn queue(room: Room, entries: [Entry], wishes: Wishes) -> List<Pupil> {
+  claim every pupil: Pupil {
+    result.has(pupil) == (room.pupils.has(pupil) and is_available(pupil, entries, wishes))
+  }
+
+  claim every later in 0..result.size {
+    every earlier in 0..later {
+      result[earlier].id != result[later].id
+        and result[earlier].earlier_turns <= result[later].earlier_turns
+    }
+  }
+
+  available = room.present()
+    .filter(pupil => not wishes.excused.has(pupil.id) and not has_presented(entries, pupil.id))
+  available.sorted_by(pupil => pupil.earlier_turns)
+}
+
+// The turns that are still to come.
+pub fn propose(ladder: Ladder, room: Room, entries: [Entry], wishes: Wishes) -> List<Turn> {
+  // A pupil is proposed only for a method that they were seen using, and only if they're in the
+  // room, aren't excused and haven't presented yet.
+  claim every turn in result {
+    if turn.pupil is some(pupil) {
+      was_seen_using(entries, pupil.id, turn.method.id)
+        and room.pupils.has(pupil)
+        and is_available(pupil, entries, wishes)
+    }
+  }
+
+  // Nobody is proposed twice.
+  claim every later in 0..result.size {
+    every earlier in 0..later {
+      if result[earlier].pupil is some(a) and result[later].pupil is some(b) { a.id != b.id }
+    }
+  }
+
+  // The order respects the teachers' prerequisites, and climbs unless they've changed it.
+  spec proposed = result.map(turn => turn.method)
+  claim every method in proposed { ladder.methods.has(method) }
+  claim agenda.respects_prerequisites(proposed, entries)
+  claim if wishes.order.is_empty() { agenda.climbs(proposed) }
+
+  // Unless the teacher steps in, every method that was seen gets a hearing.
+  claim if wishes.order.is_empty() and wishes.skipped.is_empty() {
+    every method in ladder.methods {
+      if agenda.was_seen(entries, method.id) {
+        agenda.was_presented(entries, method.id) or proposed.has(method)
+      }
+    }
+  }
+
+  // Unless the teacher picks, no child sits through the discussion while their method is shown by
+  // the teacher, or by someone who's been called on more often.
+  claim if wishes.picks.is_empty() {
+    every turn in result {
+      every pupil in room.pupils {
+        if is_available(pupil, entries, wishes)
+            and was_seen_using(entries, pupil.id, turn.method.id) {
+          is_fair_to(pupil, turn, result)
+        }
+      }
+    }
+  }
+
+  to_hear = agenda.draw_up(ladder, entries, wishes.order, wishes.skipped)
+  pupils = queue(room, entries, wishes)
+  cast(
+    to_hear,
+    pupils,
+    entries,
+    wishes.picks.filter(pick => is_possible(pick, to_hear, pupils, entries)),
+  )
+}
+
+spec fn is_fair_to(pupil: Pupil, turn: Turn, turns: [Turn]) -> Bool {
+  (any other in turns { other.pupil == pupil })
+    or (turn.pupil is some(chosen) and chosen.earlier_turns <= pupil.earlier_turns)
+}
+
+fn cast(to_hear: [Method], pupils: [Pupil], entries: [Entry], picks: [Pick]) -> List<Turn> {
+  claim if picks.is_empty() and pupils.is_sorted_by(pupil => pupil.earlier_turns) {
+    every turn in result {
+      every pupil in pupils {
+        if was_seen_using(entries, pupil.id, turn.method.id) { is_fair_to(pupil, turn, result) }
+      }
+    }
+  }
+
+  offers = pupils.map(pupil => offer(pupil.id, to_hear, entries, picks))
+  roles = matching.share_out(offers)
+  turns = to_hear.map(method => Turn { method, pupil: roles.find(method.id).map(at => pupils[at]) })
+
+  // Whoever has a role has the turn for it.
+  prove every at in 0..pupils.size {
+    every step in 0..turns.size {
+      if roles[at] == to_hear[step].id { turns[step].pupil == pupils[at] }
+    }
+  }
+
+  prove every at in 0..pupils.size {
+    roles[at] is none or any turn in turns { turn.pupil == pupils[at] }
+  }
+
+  turns
+}
+
+// A pupil who's been picked offers only that method, and nobody else offers it.
+fn offer(pupil: PupilId, to_hear: [Method], entries: [Entry], picks: [Pick]) -> List<MethodId> {
+  claim every id in result {
+    was_seen_using(entries, pupil, id) and any method in to_hear { method.id == id }
+  }
+
+  claim every method in to_hear {
+    if picks.is_empty() and was_seen_using(entries, pupil, method.id) { result.has(method.id) }
+  }
+
+  methods_used(entries, pupil).filter(
+    used => to_hear.any(method => method.id == used)
+      and picks.all(pick => (pick.pupil == pupil) == (pick.method == used))
+  )
+}
+
+fn is_possible(pick: Pick, to_hear: [Method], pupils: [Pupil], entries: [Entry]) -> Bool {
+  if not to_hear.any(method => method.id == pick.method) { return false }
+  picked = pick.pupil else return true
+  pupils.any(pupil => pupil.id == picked) and methods_used(entries, picked).has(pick.method)
+}
