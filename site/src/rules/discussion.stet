@@ -1,7 +1,7 @@
 // Who is proposed to present what. The brief's rules about a discussion are claimed on `propose`.
 import json { Json }
 import ./agenda
-import ./journal { Entry }
+import ./journal { Entry, has_presented }
 import ./matching
 import ./methods { Ladder, Method, MethodId }
 import ./room { Pupil, PupilId, Room }
@@ -28,10 +28,6 @@ pub fn Wishes.pick(edit self, method: MethodId, pupil: PupilId?) {
 
 // With no pupil, the teacher shows the method.
 pub data Turn { method: Method, pupil: Pupil? }
-
-pub fn has_presented(entries: [Entry], pupil: PupilId) -> Bool {
-  entries.any(entry => entry.event.presenter() == pupil)
-}
 
 // The methods that a pupil was seen using, with the latest first. One may be there several times.
 pub fn methods_used(entries: [Entry], pupil: PupilId) -> List<MethodId> {

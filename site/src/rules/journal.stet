@@ -53,12 +53,20 @@ pub type Journal { pub readonly entries: List<Entry> }
       @entries[earlier].at <= @entries[later].at and @entries[earlier].id < @entries[later].id
     }
   }
+  // Nobody presents twice.
+  // allow(slow-guard): a lesson has a few hundred entries.
+  claim every later in 0..@entries.size {
+    if @entries[later].event.presenter() is some(pupil) {
+      every earlier in 0..later { @entries[earlier].event.presenter() != pupil }
+    }
+  }
 
 pub Journal is Json
 
 pub fn Journal.new() -> Journal { Journal { entries: [] } }
 
 pub fn Journal.record(edit self, at: Seconds, event: Event, note: Str = "") {
+  proved require if event.presenter() is some(pupil) { not has_presented(@entries, pupil) }
   claim @entries.size == old @entries.size + 1 and @entries[..old @entries.size] == old @entries
   claim @entries.last()?.event == event
 
@@ -76,6 +84,10 @@ pub fn Journal.length(self) -> Seconds { @entries.last()?.at else 0 }
 // The entries that had been made by a time.
 pub fn Journal.until(self, time: Int) -> [Entry] {
   @entries[..@entries.partition_point(entry => entry.at <= time)]
+}
+
+pub fn has_presented(entries: [Entry], pupil: PupilId) -> Bool {
+  entries.any(entry => entry.event.presenter() == pupil)
 }
 
 pub fn last_sighting(entries: [Entry], pupil: PupilId) -> read Entry? {

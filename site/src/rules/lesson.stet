@@ -1,0 +1,108 @@
+// One lesson: its plan, its class and its record. This is what gets saved.
+import json { Json }
+import ./discussion { Turn, Wishes }
+import ./journal { Entry, Event, Journal, Work, has_presented }
+import ./methods { Ladder, MethodId }
+import ./room { PupilId, Room }
+import ./stopwatch { Stopwatch }
+
+pub data Lesson {
+  title: Text,
+  problem: Text = "",
+  prepared_hints: Text = "",
+  room: Room,
+  ladder: Ladder,
+  journal: Journal = Journal(),
+  wishes: Wishes = Wishes {},
+  stopwatch: Stopwatch = Stopwatch {},
+}
+
+pub Lesson is Json
+
+pub fn Lesson.proposal(self) -> List<Turn> {
+  discussion.propose(@ladder, @room, @journal.entries, @wishes)
+}
+
+// Recording anything sets the clock going, since that's easily forgotten as a lesson begins.
+fn Lesson.record(edit self, now: Moment, event: Event, note: Str = "") {
+  proved require if event.presenter() is some(pupil) { not has_presented(@journal.entries, pupil) }
+
+  @stopwatch.run(now)
+  @journal.record(@stopwatch.time(now), event, note: note.trim())
+}
+
+pub fn Lesson.observe(edit self, now: Moment, pupil: PupilId, work: Work, note: Str) {
+  @record(now, :seen(pupil, work), note: note)
+}
+
+pub fn Lesson.hint(edit self, now: Moment, pupils: [PupilId], words: Str) {
+  @record(now, :hint(pupils), note: words)
+}
+
+pub fn Lesson.converse(edit self, now: Moment, pupils: [PupilId], note: Str) {
+  @record(now, :conversation(pupils), note: note)
+}
+
+// Records the next turn, if it's still the one that the teacher was looking at.
+pub fn Lesson.present(edit self, now: Moment, turn: Turn) {
+  if @proposal().first() != turn { return }
+  @record(now, :presentation(turn.method.id, turn.pupil?.id))
+}
+
+// Presentations are taken back from the end, or one could be left without its prerequisite.
+pub fn Lesson.can_erase(self, entry: Entry) -> Bool {
+  entry.event is not :presentation(_, _)
+    or not @journal.entries.any(later => later.id > entry.id and later.event is :presentation(_, _))
+}
+
+pub fn Lesson.erase(edit self, entry: Entry) {
+  if @can_erase(entry) { @journal.erase(entry.id) }
+}
+
+pub fn Lesson.mentions_pupil(self, id: PupilId) -> Bool {
+  @journal.entries.any(entry => entry.event.pupils().has(id))
+}
+
+pub fn Lesson.mentions_method(self, id: MethodId) -> Bool {
+  @journal.entries.any(entry => entry.event.method() == id)
+}
+
+// Ids are used again, so nothing may be left that a newcomer would inherit.
+pub fn Lesson.remove_pupil(edit self, id: PupilId) {
+  if @mentions_pupil(id) { return }
+  @room.remove(id)
+  @wishes.picks.retain(pick => pick.pupil != id)
+  @wishes.excused.retain(other => other != id)
+}
+
+pub fn Lesson.remove_method(edit self, id: MethodId) {
+  if @mentions_method(id) { return }
+  @ladder = @ladder.without(id)
+  @wishes.picks.retain(pick => pick.method != id)
+  @wishes.order.retain(other => other != id)
+  @wishes.skipped.retain(other => other != id)
+}
+
+// Whether the journal speaks only of this lesson's pupils and methods. A file might not.
+pub fn Lesson.is_whole(self) -> Bool {
+  @journal.entries.all(entry => {
+    if entry.event.method() is some(id) and @ladder.get(id) is none { return false }
+    entry.event.pupils().all(id => @room.get(id) is not none)
+  })
+}
+
+// The same plan and class, with nothing recorded.
+pub fn Lesson.cleared(self) -> Lesson {
+  Lesson { ..self, journal: Journal(), wishes: Wishes {}, stopwatch: Stopwatch {} }
+}
+
+// The class as it starts its next lesson: everyone is back, and today's turns have been counted.
+pub fn Lesson.room_afterward(self) -> Room {
+  var next = @room
+  for pupil in @room.pupils {
+    today: u16 = if has_presented(@journal.entries, pupil.id) { 1 } else { 0 }
+    next.update(pupil.id, pupil.name, pupil.earlier_turns.saturating_add(today), false)
+  }
+
+  next
+}

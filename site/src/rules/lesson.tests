@@ -1,0 +1,42 @@
+import ./samples { journal_of, method, room_of, uses }
+
+fn sample() -> Lesson {
+  Lesson {
+    title: "Sample",
+    room: room_of(["Ann", "Bo", "Cy"]),
+    ladder: Ladder.of([method(0, :concrete), method(1, :general, needs: [0]), method(2, :general)]),
+    journal: journal_of([uses(0, 0), uses(1, 1)]),
+  }
+}
+
+test "only the next turn can be presented, and only once" {
+  var lesson = sample()
+  turns = lesson.proposal()
+  for step in [1, 0, 0] { lesson.present(Clock.now(), turns[step]) }
+  expect lesson.journal.entries[2..].map(entry => entry.event)
+    == [:presentation(MethodId(0), PupilId(0))]
+  expect lesson.room_afterward().pupils.map(pupil => pupil.earlier_turns) == [1, 0, 0]
+}
+
+test "presentations are taken back from the end" {
+  var lesson = sample()
+  for turn in lesson.proposal() { lesson.present(Clock.now(), turn) }
+  expect lesson.journal.entries.map(entry => lesson.can_erase(entry)) == [true, true, false, true]
+}
+
+test "what the journal mentions can't be removed, and what's removed leaves no wish behind" {
+  var lesson = sample()
+  lesson.wishes = Wishes { order: [MethodId(2)], skipped: [MethodId(2)], excused: [PupilId(2)] }
+  for id in [u16(1), 2] {
+    lesson.remove_pupil(PupilId(id))
+    lesson.remove_method(MethodId(id))
+  }
+
+  expect lesson.room.pupils.size == 2 and lesson.ladder.methods.size == 2
+  expect lesson.wishes == Wishes {} and lesson.is_whole()
+}
+
+test "a journal that speaks of strangers isn't whole" {
+  expect not Lesson { ..sample(), journal: journal_of([uses(9, 0)]) }.is_whole()
+  expect not Lesson { ..sample(), journal: journal_of([uses(0, 9)]) }.is_whole()
+}
