@@ -1,6 +1,6 @@
 // Where each pupil stands, as far as anyone has seen, and how many stand where.
 import ./journal { Entry, Work, last_sighting }
-import ./methods { MethodId }
+import ./methods { Ladder, MethodId }
 import ./room { Pupil, PupilId }
 
 pub type Standing = unobserved | stuck | using(MethodId)
@@ -54,4 +54,8 @@ pub fn most_overdue_first(pupils: [Pupil], entries: [Entry]) -> List<Pupil> {
   pupils.sorted_by(
     pupil => (last_sighting(entries, pupil.id).map(entry => Int(entry.id)) else -1, pupil.desk)
   )
+}
+
+pub fn all_standings(ladder: Ladder) -> List<Standing> {
+  ladder.methods.map(method => Standing.using(method.id)) + [:stuck, :unobserved]
 }

@@ -12,7 +12,7 @@ pub Work is Json
 
 pub type Event =
   | seen(PupilId, Work)
-  | hint(List<PupilId>)
+  | hint(List<PupilId>)  // With no pupils, it was for the whole class.
   | conversation(List<PupilId>)
   | presentation(MethodId, PupilId?)  // With no pupil, the teacher showed it.
 
