@@ -7,11 +7,12 @@
   --radius: 0.6rem;
   --font-heading: "Iowan Old Style", "Palatino Linotype", Palatino, Georgia, serif;
   --paper: light-dark(#faf7ef, #161513);
-  --floor: light-dark(#f2ead8, #22201b);
+  --floor: light-dark(#efe9dc, #22201b);
   --on-tone: light-dark(#fff, #161513);
 }
 
-body { background: var(--paper) }
+html, body { background: var(--paper) }
+h1, h2 { font-family: var(--font-heading); letter-spacing: 0 }
 main { max-width: 84rem; margin-inline: auto; padding: clamp(0.6rem, 2vw, 1.25rem); overflow-wrap: break-word }
 button { touch-action: manipulation }
 

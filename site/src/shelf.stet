@@ -10,3 +10,9 @@ live saved = storage.records<Lesson>("lessons")
 
 pub live is_loading = @saved.is_loading
 pub live open: Lesson = @saved.all.get(example_key) else example.matchsticks()
+
+pub fn change(make_change: fn(edit Lesson)) {
+  var changed = @open
+  make_change(edit changed)
+  @saved.set(example_key, changed)
+}

@@ -44,12 +44,12 @@
   border: 1.5px solid var(--tone);
   border-bottom-width: 5px;
   border-radius: 0.6rem;
-  background: color-mix(in srgb, var(--tone) 15%, var(--card));
+  background: light-dark(hsl(from var(--tone) h calc(s * 1.2) 91), hsl(from var(--tone) h calc(s / 2) 19));
   text-align: start;
   transition: background-color 0.35s, border-color 0.35s, opacity 0.25s, box-shadow 0.2s;
 }
 
-.place :global(.desk strong) { overflow: hidden; text-overflow: ellipsis; line-height: 1.2 }
+.place :global(.desk strong) { overflow: hidden; text-overflow: ellipsis; font-size: 1.1em; line-height: 1.4 }
 
 .place :global(.desk small) {
   grid-column: 1 / -1;

@@ -14,3 +14,5 @@ pub fn standing_name(lesson: Lesson, standing: Standing) -> Text {
     :using(id) => method_name(lesson, id)
   }
 }
+
+pub fn clock(seconds: Int) -> Text { "{seconds / 60}:{(seconds % 60).zero_pad(2)}" }

@@ -2,7 +2,7 @@
 import json { Json }
 import ./discussion { Turn, Wishes }
 import ./journal { Entry, Event, Journal, Work, has_presented }
-import ./methods { Ladder, MethodId }
+import ./methods { Ladder, Level, Method, MethodId }
 import ./room { PupilId, Room }
 import ./stopwatch { Stopwatch }
 
@@ -33,6 +33,17 @@ fn Lesson.record(edit self, now: Moment, event: Event, note: Str = "") {
 
 pub fn Lesson.observe(edit self, now: Moment, pupil: PupilId, work: Work, note: Str) {
   @record(now, :seen(pupil, work), note: note)
+}
+
+// Adds a method that nobody anticipated. If its name is already on the ladder, it's that method.
+pub fn Lesson.add_surprise(edit self, name: Str, level: Level) -> MethodId {
+  if @ladder.named(name) is some(known) { return known.id }
+  id = @ladder.unused_id()
+  @ladder = @ladder.including(Method { id, name: name.trim(), level, is_surprise: true }) catch _ {
+    panic("a new method with no prerequisites always fits")
+  }
+
+  id
 }
 
 pub fn Lesson.hint(edit self, now: Moment, pupils: [PupilId], words: Str) {

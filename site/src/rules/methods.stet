@@ -1,5 +1,6 @@
 // The ways of solving the problem, and which of them build on which.
 import json { Json }
+import unicode
 
 pub type MethodId = distinct u16
 pub MethodId is Json
@@ -69,6 +70,10 @@ pub fn Ladder.of(unsorted: [Method]) -> Ladder {
 fn has_method(methods: [Method], id: MethodId) -> Bool { methods.any(method => method.id == id) }
 
 pub fn Ladder.get(self, id: MethodId) -> Method? { @methods.first_where(method => method.id == id) }
+
+pub fn Ladder.named(self, name: Str) -> Method? {
+  @methods.first_where(method => unicode.name_key(method.name) == unicode.name_key(name))
+}
 
 pub fn Ladder.unused_id(self) -> MethodId {
   var number: u16 = 0

@@ -1,0 +1,12 @@
+// Steps and questions that the page tests share.
+import test_tabs { BrowserTab, css }
+
+pub fn tap_desk(tab: BrowserTab, name: Str) { tab.click(css(".desk[aria-label^=\"{name}:\"]")) }
+
+pub fn observe(tab: BrowserTab, name: Str, method: Str) {
+  tap_desk(tab, name)
+  tab.click(method)
+}
+
+// The methods' head counts in the ladder's order, then the stuck, and then the unobserved.
+pub fn counts(tab: BrowserTab) -> Text { tab.texts(css(".tally b")).join(" ") }
