@@ -58,3 +58,9 @@ button { touch-action: manipulation }
 .panel h2 { margin: 0; font-size: 1.2rem }
 .panel :is(ul, ol) { margin: 0; padding: 0; list-style: none }
 .panel :is(p, li) { margin: 0 }
+
+.toolbar { display: flex; flex-wrap: wrap; align-items: center; gap: 0.5rem }
+.toolbar p { flex: 1 1 16rem; margin: 0; color: var(--muted-foreground); font-size: 1rem }
+
+/* The observer's own words. */
+.note { display: block; color: var(--muted-foreground); font: italic 1.05em / 1.3 var(--font-heading) }

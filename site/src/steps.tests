@@ -10,3 +10,7 @@ pub fn observe(tab: BrowserTab, name: Str, method: Str) {
 
 // The methods' head counts in the ladder's order, then the stuck, and then the unobserved.
 pub fn counts(tab: BrowserTab) -> Text { tab.texts(css(".tally b")).join(" ") }
+
+pub fn newest_entry(tab: BrowserTab) -> Text {
+  tab.texts(css(".journal li:first-child :is(time, p, .note)")).join(" | ")
+}

@@ -16,3 +16,6 @@
 .mark::before { content: attr(data-sign) }
 .mark.tone-stuck { border-radius: 25% }
 .mark.tone-unobserved { background: none; border: 1.5px dashed var(--tone) }
+.mark.event { border: 1px solid var(--input); background: var(--card); color: var(--foreground) }
+.mark.event::before { content: none }
+.mark.event :global(svg) { width: 1.1em; height: 1.1em }

@@ -1,7 +1,9 @@
 // How the page names the things in a lesson.
 import ../rules/census { Standing }
+import ../rules/journal { Event }
 import ../rules/lesson { Lesson }
 import ../rules/methods { MethodId }
+import ../rules/room { PupilId }
 
 pub fn method_name(lesson: Lesson, id: MethodId) -> Text {
   lesson.ladder.get(id)?.name else "A removed method"
@@ -16,3 +18,29 @@ pub fn standing_name(lesson: Lesson, standing: Standing) -> Text {
 }
 
 pub fn clock(seconds: Int) -> Text { "{seconds / 60}:{(seconds % 60).zero_pad(2)}" }
+
+pub fn pupil_name(lesson: Lesson, id: PupilId) -> Text {
+  lesson.room.get(id)?.name else "A removed pupil"
+}
+
+pub fn pupil_names(lesson: Lesson, ids: [PupilId]) -> Text {
+  listed(ids.map(id => pupil_name(lesson, id)))
+}
+
+// As in "Aoi, Ren and Mei".
+pub fn listed(names: [Text]) -> Text {
+  if names.size < 2 { return names.join("") }
+  "{names[..names.size - 1].join(", ")} and {names[names.size - 1]}"
+}
+
+pub fn headline(lesson: Lesson, event: Event) -> Text {
+  match event {
+    :seen(pupil, work) => "{pupil_name(lesson, pupil)}: {standing_name(lesson, Standing.of(work))}"
+    :hint([]) => "Hint to the whole class"
+    :hint(pupils) => "Hint to {pupil_names(lesson, pupils)}"
+    :conversation(pupils) => "{pupil_names(lesson, pupils)} talked"
+    :presentation(method, none) => "The teacher showed “{method_name(lesson, method)}”"
+    :presentation(method, some(pupil)) =>
+      "{pupil_name(lesson, pupil)} presented “{method_name(lesson, method)}”"
+  }
+}

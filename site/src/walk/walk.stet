@@ -1,9 +1,12 @@
 // The screen that's carried round the room.
+import icons { Icon }
 import ../parts/seating { Classroom, PupilDesk }
 import ../parts/tally { Tally }
 import ../rules/census
 import ../rules/lesson { Lesson }
 import ../rules/room { PupilId }
+import ./exchange { Exchange, ExchangeForm }
+import ./journal_list { JournalList }
 import ./visit { Visit }
 
 const suggested_visits = 4
@@ -11,17 +14,48 @@ const suggested_visits = 4
 pub view Walk(lesson: Lesson) {
   var visiting: PupilId? = none
 
+  // While an exchange is being noted, a tap on a desk says who was in it.
+  var noting: Exchange? = none
+  var involved: List<PupilId> = []
+
+  fn tap(id: PupilId) {
+    if @noting is none {
+      @visiting = id
+    } else if @involved.has(id) {
+      @involved.retain(other => other != id)
+    } else {
+      @involved.push(id)
+    }
+  }
+
+  fn begin(kind: Exchange) {
+    @noting = kind
+    @involved = []
+  }
+
   entries = lesson.journal.entries
 
   <div class="with-sidebar">
     <div class="pile">
+      if @noting is some(kind) {
+        <ExchangeForm lesson={lesson} kind={kind} pupils={@involved} on.close={@noting = none}/>
+      } else {
+        <div class="toolbar">
+          <p>"Tap a pupil, then the method they're trying."</p>
+          <button on.click={begin(:hint)}><Icon name={icons.lightbulb}/>"Hint"</button>
+          <button on.click={begin(:conversation)}>
+            <Icon name={icons.messages_square}/>"Conversation"
+          </button>
+        </div>
+      }
       <Classroom lesson={lesson} rows={lesson.room.rows()}>
         view desk(pupil) {
           <PupilDesk
             lesson={lesson}
             entries={entries}
             pupil={pupil}
-            on.click={@visiting = pupil.id}
+            aria-pressed={if @noting is not none { @involved.has(pupil.id) }}
+            on.click={tap(pupil.id)}
           />
         }
       </Classroom>
@@ -29,6 +63,7 @@ pub view Walk(lesson: Lesson) {
     <aside class="pile">
       <Tally lesson={lesson} entries={entries} title="Last seen"/>
       <VisitNext lesson={lesson} on.visit={@visiting = value}/>
+      <JournalList lesson={lesson}/>
     </aside>
   </div>
   if @visiting is some(id) and lesson.room.get(id) is some(pupil) {

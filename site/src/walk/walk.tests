@@ -1,5 +1,5 @@
-import test_tabs { css, open_tab }
-import ../steps { counts, observe, tap_desk }
+import test_tabs { css, open_tab, wait }
+import ../steps { counts, newest_entry, observe, tap_desk }
 
 with test_tabs
 
@@ -46,4 +46,41 @@ test "two tabs add to the same lesson" {
   observe(second, "Akari", "Stuck")
   first.click("Make a table")
   expect counts(first) == "2 5 5 3 2 2 2 2" and counts(second) == counts(first)
+}
+
+test "a hint goes to the pupils who were tapped, or else to the whole class" {
+  tab = open_tab("/")
+  tab.click("Hint")
+  for name in ["Leo", "Aoi", "Mio", "Aoi"] { tap_desk(tab, name) }
+  tab.click(css("button", text: "What if there were 100 squares?"))
+  tab.click("Record the hint")
+  expect newest_entry(tab) == "15:30 | Hint to Leo and Mio | What if there were 100 squares?"
+  wait(45s)
+  tab.click("Hint")
+  tab.type("What was said", "Look again")
+  tab.press("enter")
+  expect newest_entry(tab) == "16:15 | Hint to the whole class | Look again"
+  expect counts(tab) == "2 5 4 3 2 2 1 4"
+}
+
+test "a conversation takes two, and one that's canceled is forgotten" {
+  tab = open_tab("/")
+  tab.click("Conversation")
+  tap_desk(tab, "Aoi")
+  tab.click("Cancel")
+  tab.click("Conversation")
+  tap_desk(tab, "Mio")
+  expect tab.is_disabled("Record the conversation")
+  tap_desk(tab, "Leo")
+  tab.type("What was said", "Try two")
+  tab.click("Record the conversation")
+  expect newest_entry(tab) == "15:30 | Mio and Leo talked | Try two"
+}
+
+test "erasing a sighting goes back to what was seen before it" {
+  tab = open_tab("/")
+  tab.click("Erase 10:40 Leo: Stuck")
+  tab.click("Erase 15:30 Aoi: Make a table")
+  expect tab.is_visible("Leo: Not yet observed") and tab.is_visible("Aoi: Build it with sticks")
+  expect counts(tab) == "3 5 3 3 2 2 0 5"
 }

@@ -1,0 +1,53 @@
+// The form for noting a hint, or a conversation between neighbors.
+import ../parts/words
+import ../rules/lesson { Lesson }
+import ../rules/room { PupilId }
+import ../shelf
+
+pub table Exchange | least_pupils: Int | prompt: Str {
+  hint             | 0                 | "For the whole class, or tap the pupils who get it."
+  conversation     | 2                 | "Tap the pupils who are talking."
+}
+
+pub view ExchangeForm(lesson: Lesson, kind: Exchange, pupils: [PupilId], on.close) {
+  var said = ""
+
+  fn record() {
+    shelf.change(it => match kind {
+      :hint => it.hint(Clock.now(), pupils, @said)
+      :conversation => it.converse(Clock.now(), pupils, @said)
+    })
+
+    on.close()
+  }
+
+  <form class="panel" on.submit={record()} on.keydown.escape={on.close()}>
+    <strong role="status">
+      if pupils.size < max(1, kind.least_pupils) {
+        {kind.prompt}
+      } else {
+        {words.pupil_names(lesson, pupils)}
+      }
+    </strong>
+    <div class="toolbar">
+      <input
+        aria-label="What was said"
+        placeholder="What was said (optional)"
+        style.flex="1 1 14rem"
+        value={edit @said}
+      />
+      <button type="button" autofocus on.click={on.close()}>"Cancel"</button>
+      <button class="primary" disabled={pupils.size < kind.least_pupils}>
+        "Record the {kind.name}"
+      </button>
+    </div>
+    if kind == :hint and not lesson.prepared_hints.is_blank() {
+      <div class="row" role="group" aria-label="Prepared hints">
+        for at, line in lesson.prepared_hints.lines() key at {
+          if line.is_blank() { continue }
+          <button type="button" class="link" on.click={@said = line}>{line}</button>
+        }
+      </div>
+    }
+  </form>
+}
