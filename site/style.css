@@ -18,7 +18,7 @@ button { touch-action: manipulation }
 
 /* A method's color comes from its id. The grays are kept for those who have no method. */
 .tone-0 { --tone: light-dark(#c2561d, #f29a63) }
-.tone-1 { --tone: light-dark(#997200, #e6c14e) }
+.tone-1 { --tone: light-dark(#997200, #e6c14e); --wash: #fc0 }
 .tone-2 { --tone: light-dark(#3a8540, #7fca82) }
 .tone-3 { --tone: light-dark(#1478ad, #69b9e8) }
 .tone-4 { --tone: light-dark(#6d4fc2, #b19cf2) }

@@ -1,4 +1,5 @@
-import test_tabs { css, open_tab }
+import test_tabs { css, open_tab, wait }
+import ./steps { counts, newest_entry, observe }
 
 with test_tabs
 
@@ -19,4 +20,35 @@ test "a first visit shows the example, with the unobserved apart from the stuck 
   for desk in ["Aoi: Make a table", "Leo: Stuck", "Mio: Not yet observed", "Kenta: Absent"] {
     expect tab.is_visible(desk)
   }
+}
+
+test "the clock starts with a sighting, runs through a reload, and can be paused" {
+  tab = open_tab("/")
+  observe(tab, "Mio", "Stuck")
+  wait(20s)
+  tab.reload()
+  wait(20s)
+  expect tab.texts(css(".clock")) == ["16:10"]
+  tab.click("Pause the clock")
+  wait(5m)
+  observe(tab, "Mio", "Make a table")
+  expect newest_entry(tab).starts_with("16:10 | Mio: Make a table")
+}
+
+test "Undo and Redo take back a sighting, but not the time that has passed" {
+  tab = open_tab("/")
+  observe(tab, "Mio", "Stuck")
+  wait(10s)
+  tab.press("ctrl+z")
+  expect counts(tab) == "2 5 4 3 2 2 1 4" and tab.texts(css(".clock")) == ["15:40"]
+  tab.click("Redo")
+  expect counts(tab) == "2 5 4 3 2 2 2 3"
+}
+
+test "Undo can't erase another tab's work" {
+  (first, second) = (open_tab("/"), open_tab("/"))
+  observe(first, "Mio", "Stuck")
+  expect first.is_enabled("Undo")
+  observe(second, "Akari", "Stuck")
+  expect first.is_disabled("Undo")
 }

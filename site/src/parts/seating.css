@@ -44,7 +44,7 @@
   border: 1.5px solid var(--tone);
   border-bottom-width: 5px;
   border-radius: 0.6rem;
-  background: light-dark(hsl(from var(--tone) h calc(s * 1.2) 91), hsl(from var(--tone) h calc(s / 2) 19));
+  background: color-mix(in srgb, var(--wash, var(--tone)) 17%, var(--card));
   text-align: start;
   transition: background-color 0.35s, border-color 0.35s, opacity 0.25s, box-shadow 0.2s;
 }

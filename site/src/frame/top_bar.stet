@@ -1,0 +1,65 @@
+// The bar along the top of every screen.
+import icons { Icon }
+import ../parts/words
+import ../rules/stopwatch { Stopwatch }
+import ../shelf
+
+pub view TopBar(children: view()) {
+  <header>
+    <div class="masthead">
+      <span class="logo"><Icon name={icons.footprints}/></span>
+      <div>
+        <h1>"Classroom Idea Walk"</h1>
+      </div>
+    </div>
+    children()
+    <div class="controls">
+      <button
+        class="ghost icon"
+        aria-label="Undo"
+        data-tip="Undo"
+        disabled={not shelf.can_undo}
+        on.click={shelf.undo_change()}
+      >
+        <Icon name={icons.undo_2}/>
+      </button>
+      <button
+        class="ghost icon"
+        aria-label="Redo"
+        data-tip="Redo"
+        disabled={not shelf.can_redo}
+        on.click={shelf.redo_change()}
+      >
+        <Icon name={icons.redo_2}/>
+      </button>
+      <LessonClock watch={shelf.open.stopwatch}/>
+    </div>
+  </header>
+}
+
+view LessonClock(watch: Stopwatch) {
+  var now = Clock.now()
+  live is_running = watch.is_running(@now)
+
+  task tick {
+    run while @is_running
+
+    loop {
+      @now = Clock.now()
+      await sleep(500ms)
+    }
+  }
+
+  label = if @is_running { "Pause the clock" } else { "Start the clock" }
+
+  <button
+    class="clock"
+    class.running={@is_running}
+    aria-label={label}
+    data-tip={label}
+    on.click={shelf.set_clock_running(not @is_running)}
+  >
+    <Icon name={if @is_running { icons.pause } else { icons.timer }}/>
+    {words.clock(watch.time(@now))}
+  </button>
+}
