@@ -14,6 +14,7 @@
 html, body { background: var(--paper) }
 h1, h2 { font-family: var(--font-heading); letter-spacing: 0 }
 main { max-width: 84rem; margin-inline: auto; padding: clamp(0.6rem, 2vw, 1.25rem); overflow-wrap: break-word }
+[role="tabpanel"] { margin: 0; padding: 0 }
 button { touch-action: manipulation }
 
 /* A method's color comes from its id. The grays are kept for those who have no method. */

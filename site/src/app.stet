@@ -1,8 +1,17 @@
+import icons { Icon }
 import widgets/shortcuts
+import widgets/tabs
 import widgets/tooltips
+import ./discuss/discuss { Discuss }
 import ./frame/top_bar { TopBar }
+import ./rules/lesson { Lesson }
 import ./shelf
 import ./walk/walk { Walk }
+
+table Stage | label: Str {
+  walk      | "Walk"
+  discuss   | "Discuss"
+}
 
 type Shortcut = undo | redo
 
@@ -12,6 +21,7 @@ const commands = [
 ]
 
 view Page() {
+  var stage = Stage.walk
   var listener = shortcuts.Listener()
 
   fn press(key: KeyEvent) {
@@ -23,9 +33,35 @@ view Page() {
 
   <div on.keydown={press(event)}>
     if not shelf.is_loading {
-      <TopBar/>
-      <main><Walk lesson={shelf.open}/></main>
+      <TopBar>
+        <tabs.Tabs
+          id="stages"
+          aria-label="Stages"
+          items={Stage.all}
+          selected={@stage}
+          on.select={@stage = value}
+        >
+          view label(item) { <StageIcon stage={item}/>{item.label} }
+        </tabs.Tabs>
+      </TopBar>
+      <main>
+        <tabs.Panel id="stages"><Screen stage={@stage} lesson={shelf.open}/></tabs.Panel>
+      </main>
     }
     <tooltips.Tooltips/>
   </div>
+}
+
+view Screen(stage: Stage, lesson: Lesson) {
+  match stage {
+    :walk => <Walk lesson={lesson}/>
+    :discuss => <Discuss lesson={lesson}/>
+  }
+}
+
+view StageIcon(stage: Stage) {
+  match stage {
+    :walk => <Icon name={icons.footprints}/>
+    :discuss => <Icon name={icons.presentation}/>
+  }
 }

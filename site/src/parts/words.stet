@@ -2,8 +2,8 @@
 import ../rules/census { Standing }
 import ../rules/journal { Event }
 import ../rules/lesson { Lesson }
-import ../rules/methods { MethodId }
-import ../rules/room { PupilId }
+import ../rules/methods { Method, MethodId }
+import ../rules/room { Pupil, PupilId }
 
 pub fn method_name(lesson: Lesson, id: MethodId) -> Text {
   lesson.ladder.get(id)?.name else "A removed method"
@@ -42,5 +42,18 @@ pub fn headline(lesson: Lesson, event: Event) -> Text {
     :presentation(method, none) => "The teacher showed “{method_name(lesson, method)}”"
     :presentation(method, some(pupil)) =>
       "{pupil_name(lesson, pupil)} presented “{method_name(lesson, method)}”"
+  }
+}
+
+pub fn builds_on(lesson: Lesson, method: Method) -> Text {
+  if method.needs.is_empty() { return "" }
+  "Builds on {listed(method.needs.map(need => "“{method_name(lesson, need)}”"))}"
+}
+
+pub fn turns_so_far(pupil: Pupil) -> Text {
+  match pupil.earlier_turns {
+    0 => "Never called on"
+    1 => "Called on once"
+    else => "Called on {pupil.earlier_turns} times"
   }
 }

@@ -23,6 +23,15 @@ pub fn Lesson.proposal(self) -> List<Turn> {
   discussion.propose(@ladder, @room, @journal.entries, @wishes)
 }
 
+// The turns that have been taken.
+pub fn Lesson.presented(self) -> List<Turn> {
+  @journal.entries.filter_map(entry => {
+    :presentation(method, presenter) = entry.event else return none
+    pupil = if presenter is some(id) { @room.get(id) } else { none }
+    some(Turn { method: try @ladder.get(method), pupil })
+  })
+}
+
 // Recording anything sets the clock going, since that's easily forgotten as a lesson begins.
 fn Lesson.record(edit self, now: Moment, event: Event, note: Str = "") {
   proved require if event.presenter() is some(pupil) { not has_presented(@journal.entries, pupil) }

@@ -1,0 +1,49 @@
+// The screen for choosing whose ideas to discuss, and for calling them up in turn.
+import icons { Icon }
+import ../rules/discussion { Turn }
+import ../rules/lesson { Lesson }
+import ../shelf
+import ./staircase { Staircase }
+import ./turn { TurnCard }
+
+pub view Discuss(lesson: Lesson) {
+  live proposed = lesson.proposal()
+
+  <div class="pile">
+    <Staircase presented={lesson.presented()} proposed={@proposed}/>
+    <div class="with-sidebar">
+      <section class="panel">
+        <header>
+          <h2>"Still to come"</h2>
+          if @proposed.first() is some(next) { <CallUp next={next}/> }
+        </header>
+        if @proposed.is_empty() {
+          <p class="muted">
+            "Nothing is waiting. Each new method that you see on your walk will be added here."
+          </p>
+        } else {
+          <RunningOrder lesson={lesson} proposed={@proposed}/>
+        }
+      </section>
+    </div>
+  </div>
+}
+
+view RunningOrder(lesson: Lesson, proposed: [Turn]) {
+  for item in proposed key item.method.id { <TurnCard lesson={lesson} turn={item}/> }
+}
+
+view CallUp(next: Turn) {
+  // The button moves straight on to the next pupil, so a double tap mustn't call them too.
+  action call() {
+    skip if running
+
+    shelf.change(it => it.present(Clock.now(), next))
+    await sleep(700ms)
+  }
+
+  <button class="primary" on.click={call()}>
+    <Icon name={icons.presentation}/>
+    if next.pupil is some(pupil) { "Call {pupil.name} to the board" } else { "Show it yourself" }
+  </button>
+}

@@ -1,0 +1,20 @@
+.turn {
+  --mark-size: 0.9rem;
+  display: grid;
+  flex: 1;
+  grid-template-columns: auto minmax(0, 5fr) minmax(0, 6fr) auto;
+  align-items: center;
+  gap: 0.3rem 0.8rem;
+  min-width: 0;
+  line-height: 1.3;
+}
+
+.method { display: grid }
+.method strong { font-size: 1.05em }
+small { color: var(--muted-foreground) }
+.actions { display: flex; align-items: center; gap: 0.2rem }
+
+@media (width < 44rem) {
+  .turn { grid-template-columns: auto minmax(0, 1fr) }
+  .reason, .actions { grid-column: 2 }
+}

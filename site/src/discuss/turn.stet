@@ -1,0 +1,49 @@
+// One turn of the proposal, with the reasons for it.
+import ../parts/marks { Mark }
+import ../parts/words
+import ../rules/census
+import ../rules/discussion { Turn }
+import ../rules/lesson { Lesson }
+import ../rules/methods { MethodId }
+import ../rules/room { Pupil }
+import ../rules/agenda
+
+pub view TurnCard(lesson: Lesson, turn: Turn) {
+  <div class="turn">
+    <Mark standing={:using(turn.method.id)}/>
+    <div class="method">
+      <strong>{turn.method.name}</strong>
+      <small>{words.builds_on(lesson, turn.method)}</small>
+    </div>
+    <div class="reason">
+      if turn.pupil is some(pupil) {
+        <Evidence lesson={lesson} pupil={pupil} method={turn.method.id}/>
+      } else {
+        <p>{why_the_teacher(lesson, turn.method.id)}</p>
+      }
+    </div>
+    <div class="actions">{turn.pupil?.name else "Teacher"}</div>
+  </div>
+}
+
+view Evidence(lesson: Lesson, pupil: Pupil, method: MethodId) {
+  sightings = lesson.journal.entries.filter(entry => entry.work_of(pupil.id) == :using(method))
+  latest = sightings.last() else return
+  has_moved_on = census.standing(lesson.journal.entries, pupil.id) != :using(method)
+
+  <p>
+    "Seen at {words.clock(latest.at)}{if has_moved_on { ", and has since changed" } else { "" }}. "
+    "{words.turns_so_far(pupil)}."
+  </p>
+  if sightings.last_where(entry => not entry.note.is_empty()) is some(noted) {
+    <span class="note">{noted.note}</span>
+  }
+}
+
+fn why_the_teacher(lesson: Lesson, method: MethodId) -> Text {
+  if agenda.was_seen(lesson.journal.entries, method) {
+    return "Nobody who used it is free to present."
+  }
+
+  "Nobody was seen using it, but a later method builds on it."
+}
