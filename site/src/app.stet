@@ -1,6 +1,7 @@
 import icons { Icon }
 import widgets/shortcuts
 import widgets/tabs
+import widgets/toasts
 import widgets/tooltips
 import ./discuss/discuss { Discuss }
 import ./frame/top_bar { TopBar }
@@ -48,6 +49,7 @@ view Page() {
         <tabs.Panel id="stages"><Screen stage={@stage} lesson={shelf.open}/></tabs.Panel>
       </main>
     }
+    <toasts.ToastList/>
     <tooltips.Tooltips/>
   </div>
 }

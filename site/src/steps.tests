@@ -14,3 +14,10 @@ pub fn counts(tab: BrowserTab) -> Text { tab.texts(css(".tally b")).join(" ") }
 pub fn newest_entry(tab: BrowserTab) -> Text {
   tab.texts(css(".journal li:first-child :is(time, p, .note)")).join(" | ")
 }
+
+// Moves a row of a sortable list by one place, with the keys.
+pub fn move_row(tab: BrowserTab, name: Str, arrow: Str) {
+  tab.press_in("Move {name}", "space")
+  tab.press(arrow)
+  tab.press("space")
+}

@@ -1,8 +1,14 @@
 // The screen for choosing whose ideas to discuss, and for calling them up in turn.
 import icons { Icon }
+import extra/sortable { Sortable }
+import widgets/toasts
+import ../parts/words
+import ../rules/agenda
 import ../rules/discussion { Turn }
 import ../rules/lesson { Lesson }
+import ../rules/methods { MethodId }
 import ../shelf
+import ./sidelines { LeftOut, QuietVoices }
 import ./staircase { Staircase }
 import ./turn { TurnCard }
 
@@ -25,12 +31,37 @@ pub view Discuss(lesson: Lesson) {
           <RunningOrder lesson={lesson} proposed={@proposed}/>
         }
       </section>
+      <aside class="pile">
+        <QuietVoices lesson={lesson}/>
+        <LeftOut lesson={lesson} proposed={@proposed}/>
+      </aside>
     </div>
   </div>
 }
 
 view RunningOrder(lesson: Lesson, proposed: [Turn]) {
-  for item in proposed key item.method.id { <TurnCard lesson={lesson} turn={item}/> }
+  fn reorder(move: sortable.Move<MethodId>) {
+    var wished = proposed.map(item => item.method)
+    move.apply(edit wished, method => method.id)
+    agenda.check_order(wished, lesson.journal.entries) catch flaw {
+      return toasts.show(words.refusal(lesson, flaw))
+    }
+
+    shelf.change(it => it.wishes.order = wished.map(method => method.id))
+  }
+
+  <Sortable
+    items={proposed}
+    id={item => item.method.id}
+    name={item => item.method.name}
+    label="Still to come"
+    on.move={reorder(value)}
+  >
+    view row(item) { <TurnCard lesson={lesson} turn={item}/> }
+  </Sortable>
+  <small class="muted">
+    "Drag a row to change the order, or tap a name to choose someone else."
+  </small>
 }
 
 view CallUp(next: Turn) {

@@ -1,5 +1,5 @@
 import test_tabs { BrowserTab, css, open_tab, wait }
-import ../steps { newest_entry, observe }
+import ../steps { move_row, newest_entry, observe }
 
 with test_tabs
 
@@ -49,4 +49,63 @@ test "a double tap calls up one pupil, and the discussion runs to its end" {
   expect tab.count(css(".turn")) == 0 and tab.count(css(".staircase .done")) == 6
   tab.click("Walk")
   expect newest_entry(tab).starts_with("19:30 | Emma presented “A rule for any row”")
+}
+
+test "the teacher can choose only among those who were seen using the method" {
+  tab = open_tab("/")
+  tab.click("Discuss")
+  tab.click("Presenter of A rule for any row: Emma")
+  expect tab.texts(css("[role=menuitemradio]"))
+    == ["Emma Called on 2 times", "Ren Called on 7 times", "The teacher"]
+  tab.click("Ren Called on 7 times")
+  expect presenters(tab) == "Hina Nana Kaito Riku Koharu Ren"
+  tab.click("Presenter of Four, then threes: Riku")
+  tab.click("Ren Called on 7 times")
+  expect presenters(tab) == "Hina Nana Kaito Ren Koharu Emma"
+  tab.click("Go back to the page's proposal")
+  expect presenters(tab) == "Hina Nana Kaito Riku Koharu Emma"
+}
+
+test "an excused pupil gives way to the next, and at last to the teacher" {
+  tab = open_tab("/")
+  tab.click("Discuss")
+  for name in ["Emma", "Ren"] {
+    tab.click("Presenter of A rule for any row: {name}")
+    tab.click("Excuse {name} today")
+  }
+
+  expect presenters(tab).ends_with("Teacher")
+    and tab.is_visible("Nobody who used it is free to present.")
+  tab.click("Bring back Ren")
+  expect presenters(tab).ends_with("Ren")
+}
+
+test "leaving out a method holds back what builds on it, and says so" {
+  tab = open_tab("/")
+  tab.click("Discuss")
+  tab.click("Leave out Make a table")
+  expect presenters(tab) == "Hina Nana Riku Koharu"
+  expect tab.texts(css(".left-out div"))
+    == ["Make a table You left it out", "A rule for any row Builds on one that you left out"]
+  tab.click("Bring back Make a table")
+  expect presenters(tab) == "Hina Nana Kaito Riku Koharu Emma"
+}
+
+test "a turn can be moved, but not ahead of its prerequisite" {
+  tab = open_tab("/")
+  tab.click("Discuss")
+  move_row(tab, "A rule for any row", "up")
+  expect presenters(tab) == "Hina Nana Kaito Riku Emma Koharu"
+  move_row(tab, "A rule for any row", "up")
+  expect presenters(tab) == "Hina Nana Kaito Riku Emma Koharu"
+  expect tab.is_visible(
+    "“A rule for any row” builds on “Four, then threes”, so it has to come later."
+  )
+}
+
+test "the unobserved are listed with the least often called on first" {
+  tab = open_tab("/")
+  tab.click("Discuss")
+  expect tab.texts(css(".quiet div")) == ["Takumi", "Mio", "Itsuki", "Akari"]
+  expect tab.is_visible("4 pupils can't be proposed until you've seen their work.")
 }

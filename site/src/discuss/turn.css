@@ -13,6 +13,8 @@
 .method strong { font-size: 1.05em }
 small { color: var(--muted-foreground) }
 .actions { display: flex; align-items: center; gap: 0.2rem }
+.presenter { justify-content: space-between; width: 8rem; font-weight: 600 }
+.presenter span { overflow: hidden; text-overflow: ellipsis; white-space: nowrap }
 
 @media (width < 44rem) {
   .turn { grid-template-columns: auto minmax(0, 1fr) }

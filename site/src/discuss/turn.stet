@@ -1,11 +1,14 @@
 // One turn of the proposal, with the reasons for it.
+import icons { Icon }
+import widgets/menus
 import ../parts/marks { Mark }
 import ../parts/words
 import ../rules/census
 import ../rules/discussion { Turn }
 import ../rules/lesson { Lesson }
 import ../rules/methods { MethodId }
-import ../rules/room { Pupil }
+import ../rules/room { Pupil, PupilId }
+import ../shelf
 import ../rules/agenda
 
 pub view TurnCard(lesson: Lesson, turn: Turn) {
@@ -22,8 +25,49 @@ pub view TurnCard(lesson: Lesson, turn: Turn) {
         <p>{why_the_teacher(lesson, turn.method.id)}</p>
       }
     </div>
-    <div class="actions">{turn.pupil?.name else "Teacher"}</div>
+    <div class="actions">
+      <PresenterMenu lesson={lesson} turn={turn}/>
+      <button
+        class="ghost icon"
+        aria-label="Leave out {turn.method.name}"
+        data-tip="Leave out"
+        on.click={shelf.change(it => it.wishes.skipped.push(turn.method.id))}
+      >
+        <Icon name={icons.x}/>
+      </button>
+    </div>
   </div>
+}
+
+view PresenterMenu(lesson: Lesson, turn: Turn) {
+  fn pick(pupil: PupilId?) { shelf.change(it => it.wishes.pick(turn.method.id, pupil)) }
+
+  entries = lesson.journal.entries
+
+  <menus.Menu
+    class="presenter"
+    aria-label="Presenter of {turn.method.name}: {turn.pupil?.name else "Teacher"}"
+  >
+    view label() {
+      <span>{turn.pupil?.name else "Teacher"}</span><Icon name={icons.chevron_down}/>
+    }
+
+    for pupil in discussion.queue(lesson.room, entries, lesson.wishes) {
+      if not discussion.methods_used(entries, pupil.id).has(turn.method.id) { continue }
+      <menus.RadioItem checked={turn.pupil == pupil} on.click={pick(pupil.id)}>
+        "{pupil.name} "<small>{words.turns_so_far(pupil)}</small>
+      </menus.RadioItem>
+    }
+    <menus.RadioItem checked={turn.pupil is none} on.click={pick(none)}>
+      "The teacher"
+    </menus.RadioItem>
+    if turn.pupil is some(pupil) {
+      <hr/>
+      <menus.MenuItem on.click={shelf.change(it => it.wishes.excused.push(pupil.id))}>
+        "Excuse {pupil.name} today"
+      </menus.MenuItem>
+    }
+  </menus.Menu>
 }
 
 view Evidence(lesson: Lesson, pupil: Pupil, method: MethodId) {

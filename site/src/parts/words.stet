@@ -2,7 +2,7 @@
 import ../rules/census { Standing }
 import ../rules/journal { Event }
 import ../rules/lesson { Lesson }
-import ../rules/methods { Method, MethodId }
+import ../rules/methods { Flaw, Method, MethodId }
 import ../rules/room { Pupil, PupilId }
 
 pub fn method_name(lesson: Lesson, id: MethodId) -> Text {
@@ -55,5 +55,13 @@ pub fn turns_so_far(pupil: Pupil) -> Text {
     0 => "Never called on"
     1 => "Called on once"
     else => "Called on {pupil.earlier_turns} times"
+  }
+}
+
+// Why a method can't be moved where it was dropped.
+pub fn refusal(lesson: Lesson, flaw: Flaw) -> Text {
+  match flaw {
+    :repeated(id) => "“{method_name(lesson, id)}” is there twice."
+    :too_early(id, need) => "“{method_name(lesson, id)}” builds on “{method_name(lesson, need)}”, so it has to come later."
   }
 }

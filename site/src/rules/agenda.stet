@@ -1,6 +1,6 @@
 // Which methods a discussion still has to hear, and in what order.
 import ./journal { Entry }
-import ./methods { Ladder, Method, MethodId, prerequisites_first }
+import ./methods { Flaw, Ladder, Method, MethodId, prerequisites_first }
 
 pub fn was_presented(entries: [Entry], method: MethodId) -> Bool {
   entries.any(entry => entry.event is :presentation(shown, _) and shown == method)
@@ -59,6 +59,16 @@ pub fn draw_up(
   without_unneeded(reachable(wished, entries, skipped), entries)
 }
 
+// Fails if the teacher's order has a method ahead of its prerequisite, so that they can be told.
+pub fn check_order(wished: [Method], entries: [Entry]) {
+  claim succeeds == respects_prerequisites(wished, entries)
+
+  for at, method in wished {
+    need = method.needs.first_where(it => not is_heard(it, wished[..at], entries)) else continue
+    fail Flaw.too_early(method.id, need)
+  }
+}
+
 // Puts the named methods in the teacher's order. Any other, such as a new surprise, goes after the
 // last of them that's no more general than it is.
 fn rearranged(all: [Method], order: [MethodId]) -> List<Method> {
@@ -108,7 +118,7 @@ fn reachable(wished: [Method], entries: [Entry], skipped: [MethodId]) -> List<Me
 }
 
 // Whether the class will have heard a method by the end of this agenda.
-pub fn is_heard(id: MethodId, agenda: [Method], entries: [Entry]) -> Bool {
+fn is_heard(id: MethodId, agenda: [Method], entries: [Entry]) -> Bool {
   was_presented(entries, id) or agenda.any(method => method.id == id)
 }
 

@@ -20,6 +20,7 @@ h2 { margin: 0; font-size: 1.5rem }
   --mark-size: 0.9rem;
   display: flex;
   align-items: center;
+  justify-content: start;
   gap: 0.6rem;
   min-height: 4.2rem;
   padding: 0.5rem 0.7rem;
