@@ -1,0 +1,51 @@
+// How methods changed around a moment, which is a hint, a conversation or a presentation.
+import ./census { Standing, is_never_seen }
+import ./journal { Entry, Event }
+import ./room { Pupil }
+
+pub fn is_moment(entry: Entry) -> Bool { entry.event is not :seen(_, _) }
+
+// `before` is what the pupil was last seen doing before the moment. `after` is what they were last
+// seen doing in the time just after it, and is :unobserved if nobody looked then.
+pub data Shift { pupil: Pupil, before: Standing, after: Standing }
+
+pub type Outcome = changed | same | first_seen | not_seen
+
+pub table outcome(before: Standing, after: Standing) -> Outcome {
+  _           | :unobserved => :not_seen
+  :unobserved | _           => :first_seen
+  _           | _           => if before == after { :same } else { :changed }
+}
+
+pub fn Shift.outcome(self) -> Outcome { outcome(@before, @after) }
+
+// The pupils who could have been moved by it. A presenter isn't in their own audience.
+fn audience(event: Event, pupils: [Pupil]) -> List<Pupil> {
+  match event {
+    :hint([]) => pupils.list()
+    :presentation(_, presenter) => pupils.filter(pupil => pupil.id != presenter)
+    else => pupils.filter(pupil => event.pupils().has(pupil.id))
+  }
+}
+
+// A shift for each pupil in the audience of the entry at a position, over the next `seconds`.
+pub fn around(entries: [Entry], position: Size, pupils: [Pupil], seconds: u32) -> List<Shift> {
+  require position < entries.size
+
+  // Nobody is said to have changed, or to have stayed the same, unless they were seen on both
+  // sides.
+  claim every shift in result {
+    if shift.outcome() is :changed | :same {
+      not is_never_seen(entries[..position], shift.pupil.id)
+        and not is_never_seen(entries[position + 1..], shift.pupil.id)
+    }
+  }
+
+  moment = entries[position]
+  afterward = entries[position + 1..].filter(entry => entry.at <= Int(moment.at) + seconds)
+  audience(moment.event, pupils).map(pupil => Shift {
+    pupil,
+    before: census.standing(entries[..position], pupil.id),
+    after: census.standing(afterward, pupil.id),
+  })
+}

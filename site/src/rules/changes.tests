@@ -1,0 +1,33 @@
+import ./methods { MethodId }
+import ./room { PupilId }
+import ./samples { is_stuck, journal_of, room_of, uses }
+
+// The moment is at 3:00, and a sighting follows it each minute.
+fn outcomes(moment: Event, seconds: u32) -> List<Outcome> {
+  record = journal_of([
+    is_stuck(0),
+    uses(1, 0),
+    is_stuck(3),
+    moment,
+    is_stuck(0),
+    uses(1, 0),
+    uses(2, 0),
+    uses(0, 1),
+  ])
+  around(record.entries, 3, room_of(["a", "b", "c", "d"]).pupils, seconds).map(it => it.outcome())
+}
+
+test "a stuck pupil whom nobody went back to isn't said to be stuck still" {
+  expect outcomes(:hint([]), 240) == [:changed, :same, :first_seen, :not_seen]
+}
+
+test "only the sightings soon enough afterward count" {
+  expect outcomes(:hint([]), 239) == [:same, :same, :first_seen, :not_seen]
+  expect outcomes(:hint([]), 60) == [:same, :not_seen, :not_seen, :not_seen]
+}
+
+test "each kind of moment has its own audience" {
+  expect outcomes(:hint([PupilId(1)]), 240) == [:same]
+  expect outcomes(:conversation([PupilId(0), PupilId(3)]), 240) == [:changed, :not_seen]
+  expect outcomes(:presentation(MethodId(0), PupilId(1)), 240) == [:changed, :first_seen, :not_seen]
+}
