@@ -5,6 +5,7 @@ import widgets/toasts
 import widgets/tooltips
 import ./discuss/discuss { Discuss }
 import ./frame/top_bar { TopBar }
+import ./replay/replay { Replay }
 import ./rules/lesson { Lesson }
 import ./shelf
 import ./walk/walk { Walk }
@@ -12,6 +13,7 @@ import ./walk/walk { Walk }
 table Stage | label: Str {
   walk      | "Walk"
   discuss   | "Discuss"
+  replay    | "Replay"
 }
 
 type Shortcut = undo | redo
@@ -58,6 +60,7 @@ view Screen(stage: Stage, lesson: Lesson) {
   match stage {
     :walk => <Walk lesson={lesson}/>
     :discuss => <Discuss lesson={lesson}/>
+    :replay => <Replay lesson={lesson}/>
   }
 }
 
@@ -65,5 +68,6 @@ view StageIcon(stage: Stage) {
   match stage {
     :walk => <Icon name={icons.footprints}/>
     :discuss => <Icon name={icons.presentation}/>
+    :replay => <Icon name={icons.rotate_ccw}/>
   }
 }

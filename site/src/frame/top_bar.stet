@@ -42,10 +42,11 @@ view LessonClock(watch: Stopwatch) {
   live is_running = watch.is_running(@now)
 
   task tick {
-    run while @is_running
+    restart on watch
 
     loop {
       @now = Clock.now()
+      if not @is_running { return }
       await sleep(500ms)
     }
   }

@@ -23,14 +23,13 @@
 }
 
 .floor {
-  position: relative;
   display: grid;
   grid-template-columns: repeat(var(--columns), minmax(0, 1fr));
   grid-auto-rows: 1fr;
 }
 
 /* Desks stand in pairs. The aisles are padding, so that every cell is the same size. */
-.place { display: grid; min-height: 6.5rem; padding: 0.55rem 1.4cqi 0.55rem 2px }
+.place { display: grid; min-height: var(--row-height, 6.5rem); padding: 0.55rem 1.4cqi 0.55rem 2px }
 .place.left-of-pair { padding-inline: 1.4cqi 2px }
 
 .place :global(.desk) {

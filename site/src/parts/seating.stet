@@ -6,14 +6,8 @@ import ../rules/room { Pupil }
 import ./marks { Mark }
 import ./words
 
-// `desk` draws a pupil's place, `vacancy` draws a free one, and `children` lie over them all.
-pub view Classroom(
-  lesson: Lesson,
-  rows: Int,
-  desk: view(Pupil),
-  vacancy: view(Int),
-  children: view(),
-) {
+// `desk` draws a pupil's place, and `vacancy` draws a free one.
+pub view Classroom(lesson: Lesson, rows: Int, desk: view(Pupil), vacancy: view(Int)) {
   columns = lesson.room.columns
 
   <div class="classroom">
@@ -26,7 +20,6 @@ pub view Classroom(
           if lesson.room.at(number) is some(pupil) { desk(pupil) } else { vacancy(number) }
         </div>
       }
-      children()
     </div>
   </div>
 }

@@ -1,0 +1,26 @@
+.river {
+  position: relative;
+  height: 6.5rem;
+  overflow: hidden;
+  border-radius: 0.4rem;
+  background: repeating-linear-gradient(135deg, var(--floor) 0 2px, var(--paper) 2px 7px);
+}
+
+.river:has(:focus-visible) { outline: 2px solid var(--ring); outline-offset: 2px }
+svg { display: block; width: 100%; height: 100% }
+path { fill: color-mix(in srgb, var(--wash, var(--tone)) 55%, var(--tone)); shape-rendering: crispEdges }
+path.tone-unobserved { fill: none }
+
+.future {
+  position: absolute;
+  inset: 0 0 0 calc(var(--played) * 100% - 1px);
+  border-left: 2px solid var(--foreground);
+  background: color-mix(in srgb, var(--card) 35%, transparent);
+}
+
+/* The slider is invisible, and its thumb has no width, so that it lines up with the river. */
+input { position: absolute; inset: 0; width: 100%; height: 100%; margin: 0; opacity: 0; appearance: none; cursor: ew-resize }
+input::-webkit-slider-thumb { width: 1px; height: 6.5rem; border: 0; appearance: none }
+input::-moz-range-thumb { width: 1px; height: 6.5rem; border: 0 }
+
+.axis { display: flex; justify-content: space-between; padding-top: 0.15rem; color: var(--muted-foreground) }

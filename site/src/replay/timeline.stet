@@ -1,0 +1,42 @@
+// The lesson as a river of methods, with a slider over it that moves the replay.
+import ../parts/marks
+import ../parts/words
+import ../rules/lesson { Lesson }
+import ../rules/river
+
+pub view Timeline(lesson: Lesson, time: Int, end: Int, on.seek: Int) {
+  <div class="timeline" style.--played={F64(time) / F64(end)}>
+    <div class="river">
+      <River lesson={lesson} end={end}/>
+      <div class="future"></div>
+      <input
+        type="range"
+        aria-label="Time in the lesson"
+        aria-valuetext={words.clock(time)}
+        min="0"
+        max={end}
+        value={time}
+        on.input={on.seek(value)}
+      />
+    </div>
+    <div class="axis" aria-hidden="true">
+      for quarter in 0..=4 { <small>{words.clock(end * quarter / 4)}</small> }
+    </div>
+  </div>
+}
+
+view River(lesson: Lesson, end: Int) {
+  live pupils = lesson.room.present()
+  live bands = river.bands(lesson.ladder, @pupils, lesson.journal)
+
+  <svg
+    viewBox="0 0 {end} {max(1, @pupils.size)}"
+    preserveAspectRatio="none"
+    role="img"
+    aria-label="How many pupils were last seen using each method, through the lesson"
+  >
+    for band in @bands {
+      <path class={marks.tone(band.standing)} d={band.outline(end)}/>
+    }
+  </svg>
+}
