@@ -9,6 +9,7 @@
   --paper: light-dark(#faf7ef, #161513);
   --floor: light-dark(#efe9dc, #22201b);
   --on-tone: light-dark(#fff, #161513);
+  --ink: light-dark(#1d1c1a, #f6f3e6);
 }
 
 html, body { background: var(--paper) }

@@ -29,7 +29,7 @@
 }
 
 /* Desks stand in pairs. The aisles are padding, so that every cell is the same size. */
-.place { display: grid; min-height: var(--row-height, 6.5rem); padding: 0.55rem 1.4cqi 0.55rem 2px }
+.place { position: relative; display: grid; min-height: var(--row-height, 6.5rem); padding: 0.55rem 1.4cqi 0.55rem 2px }
 .place.left-of-pair { padding-inline: 1.4cqi 2px }
 
 .place :global(.desk) {

@@ -3,8 +3,8 @@
 // Each of these plays one second of the lesson.
 const beat = 40ms
 
-pub helper playhead(end: Int) {
-  var reached = 0
+pub helper playhead(start: Int, end: Int) {
+  var reached = start
   var playing_to: Int? = none
 
   // Undo can shorten the lesson under the playhead.
@@ -19,6 +19,11 @@ pub helper playhead(end: Int) {
   pub fn play() {
     if @time == end { @reached = 0 }
     @playing_to = end
+  }
+
+  pub fn play_stretch(from: Int, to: Int) {
+    @reached = from
+    @playing_to = to
   }
 
   pub fn pause() { @playing_to = none }

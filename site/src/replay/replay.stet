@@ -1,14 +1,21 @@
 // The screen for looking back over the lesson.
 import icons { Icon }
+import ../parts/marks { EventMark }
 import ../parts/seating { Classroom, PupilDesk }
 import ../parts/tally { Tally }
 import ../parts/words
+import ../rules/changes
+import ../rules/journal { Entry }
 import ../rules/lesson { Lesson }
+import ./moment { MomentPanel }
 import ./playhead
 import ./timeline { Timeline }
 
 // The replay runs on for this many seconds, so that the last sighting has room on the timeline.
 const tail = 30
+
+// A moment lights up its pupils for this many seconds as the replay passes it.
+const glow = 45
 
 pub view Replay(lesson: Lesson) {
   if lesson.journal.entries.is_empty() {
@@ -22,37 +29,94 @@ pub view Replay(lesson: Lesson) {
 }
 
 view Player(lesson: Lesson, end: Int) {
-  live head = playhead.playhead(end)
-  live shown_count = lesson.journal.until(@head.time).size
-  live shown = lesson.journal.entries[..@shown_count].list()
+  // The moment that was picked. It stays in view while the replay runs on past others.
+  var chosen_id = lesson.journal.entries.first_where(changes.is_moment)?.id
+
+  live moments = lesson.journal.entries.filter(changes.is_moment)
+  live head = playhead.playhead(@moments.first()?.at else 0, end)
+  live chosen: Entry? = @moments.first_where(entry => entry.id == @chosen_id)
+  live current: Entry? = @chosen else @moments.last_where(entry => entry.at <= @head.time)
+  live lit: Entry? = if @current is some(entry)
+      and (@chosen is not none or @head.time - entry.at <= glow) {
+    entry
+  } else {
+    none
+  }
+
+  live shown = changes.replayed(lesson.journal, @head.time, @chosen)
+
+  fn choose(entry: Entry) {
+    @chosen_id = entry.id
+    @head.seek(entry.at)
+  }
+
+  fn seek(time: Int) {
+    @chosen_id = none
+    @head.seek(time)
+  }
+
+  fn play_or_pause() {
+    if @head.is_playing { return @head.pause() }
+    @chosen_id = none
+    @head.play()
+  }
+
+  fn watch(seconds: u32) {
+    entry = copy (@current else return)
+    @chosen_id = entry.id
+    @head.play_stretch(entry.at, Int(entry.at) + seconds)
+  }
 
   <div class="pile" style.--row-height="5.6rem">
     <section class="panel">
-      <div class="toolbar">
-        <button
-          class="primary"
-          on.click={if @head.is_playing { @head.pause() } else { @head.play() }}
-        >
-          if @head.is_playing {
-            <Icon name={icons.pause}/>"Pause"
-          } else {
-            <Icon name={icons.play}/>"Play"
-          }
-        </button>
-        <strong class="number played">{words.clock(@head.time)}</strong>
-        <p>"The class's methods over time, with the more general ones higher."</p>
-      </div>
-      <Timeline lesson={lesson} time={@head.time} end={end} on.seek={@head.seek(value)}/>
+      <Transport time={@head.time} is_playing={@head.is_playing} on.toggle={play_or_pause()}/>
+      <Timeline
+        lesson={lesson}
+        time={@head.time}
+        end={end}
+        current={@current}
+        on.seek={seek(value)}
+        on.choose={choose(value)}
+      />
     </section>
     <div class="with-sidebar">
-      <Classroom lesson={lesson} rows={lesson.room.rows()}>
-        view desk(pupil) {
-          <PupilDesk lesson={lesson} entries={@shown} pupil={pupil}/>
-        }
-      </Classroom>
+      <Scene lesson={lesson} entries={@shown} lit={@lit}/>
       <aside class="pile">
+        <MomentPanel
+          lesson={lesson}
+          current={@current}
+          on.choose={choose(value)}
+          on.watch={watch(value)}
+        />
         <Tally lesson={lesson} entries={@shown} title="By {words.clock(@head.time)}"/>
       </aside>
     </div>
   </div>
+}
+
+view Transport(time: Int, is_playing: Bool, on.toggle) {
+  <div class="toolbar">
+    <button class="primary" on.click={on.toggle()}>
+      <Icon name={if is_playing { icons.pause } else { icons.play }}/>
+      if is_playing { "Pause" } else { "Play" }
+    </button>
+    <strong class="played">{words.clock(time)}</strong>
+    <p>
+      "Drag along the lesson. The more general methods lie higher, and the unobserved are hatched."
+    </p>
+  </div>
+}
+
+// The room after these entries, with a badge on each pupil who's in the moment that's lit.
+view Scene(lesson: Lesson, entries: [Entry], lit: Entry?) {
+  <Classroom lesson={lesson} rows={lesson.room.rows()}>
+    view desk(pupil) {
+      <PupilDesk lesson={lesson} entries={entries} pupil={pupil}/>
+      if lit is some(entry) and entry.event.involves(pupil.id) and not pupil.is_absent {
+        <span class="spotlight" role="img" aria-label="{pupil.name} is in this moment">
+          <EventMark happening={entry.event}/>
+        </span>
+      }
+    }
+  </Classroom>
 }

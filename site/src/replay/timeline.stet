@@ -1,11 +1,35 @@
 // The lesson as a river of methods, with a slider over it that moves the replay.
 import ../parts/marks
 import ../parts/words
+import ../rules/changes
+import ../rules/journal { Entry }
 import ../rules/lesson { Lesson }
 import ../rules/river
 
-pub view Timeline(lesson: Lesson, time: Int, end: Int, on.seek: Int) {
+pub view Timeline(
+  lesson: Lesson,
+  time: Int,
+  end: Int,
+  current: Entry?,
+  on.seek: Int,
+  on.choose: Entry,
+) {
   <div class="timeline" style.--played={F64(time) / F64(end)}>
+    <div class="flags">
+      for entry in lesson.journal.entries if changes.is_moment(entry) {
+        label = "{words.clock(entry.at)} {words.headline(lesson, entry.event)}"
+        <button
+          class="plain"
+          style.--at={F64(entry.at) / F64(end)}
+          aria-label={label}
+          data-tip={label}
+          aria-pressed={current == entry}
+          on.click={on.choose(entry)}
+        >
+          <marks.EventMark happening={entry.event}/>
+        </button>
+      }
+    </div>
     <div class="river">
       <River lesson={lesson} end={end}/>
       <div class="future"></div>

@@ -1,6 +1,6 @@
 // How methods changed around a moment, which is a hint, a conversation or a presentation.
 import ./census { Standing, is_never_seen }
-import ./journal { Entry, Event }
+import ./journal { Entry, Event, Journal }
 import ./room { Pupil }
 
 pub fn is_moment(entry: Entry) -> Bool { entry.event is not :seen(_, _) }
@@ -22,9 +22,8 @@ pub fn Shift.outcome(self) -> Outcome { outcome(@before, @after) }
 // The pupils who could have been moved by it. A presenter isn't in their own audience.
 fn audience(event: Event, pupils: [Pupil]) -> List<Pupil> {
   match event {
-    :hint([]) => pupils.list()
     :presentation(_, presenter) => pupils.filter(pupil => pupil.id != presenter)
-    else => pupils.filter(pupil => event.pupils().has(pupil.id))
+    else => pupils.filter(pupil => event.involves(pupil.id))
   }
 }
 
@@ -48,4 +47,11 @@ pub fn around(entries: [Entry], position: Size, pupils: [Pupil], seconds: u32) -
     before: census.standing(entries[..position], pupil.id),
     after: census.standing(afterward, pupil.id),
   })
+}
+
+// What the replay shows at a time. If it's stopped on a moment, that leaves out whatever came after
+// the moment in the same second.
+pub fn replayed(record: Journal, time: Int, chosen: Entry?) -> List<Entry> {
+  record.until(time)
+    .filter(entry => not (chosen is some(moment) and moment.at == time and entry.id > moment.id))
 }

@@ -38,6 +38,8 @@ pub fn Event.pupils(self) -> List<PupilId> {
   }
 }
 
+pub fn Event.involves(self, pupil: PupilId) -> Bool { self is :hint([]) or @pupils().has(pupil) }
+
 pub fn Event.method(self) -> MethodId? {
   match self {
     :seen(_, :using(method)) | :presentation(method, _) => method
