@@ -7,7 +7,9 @@ import ../parts/words
 import ../rules/changes
 import ../rules/journal { Entry }
 import ../rules/lesson { Lesson }
+import ../rules/room { Pupil }
 import ./moment { MomentPanel }
+import ./paths { PathTable, Story }
 import ./playhead
 import ./timeline { Timeline }
 
@@ -91,6 +93,7 @@ view Player(lesson: Lesson, end: Int) {
         <Tally lesson={lesson} entries={@shown} title="By {words.clock(@head.time)}"/>
       </aside>
     </div>
+    <PathTable lesson={lesson} end={end}/>
   </div>
 }
 
@@ -109,9 +112,11 @@ view Transport(time: Int, is_playing: Bool, on.toggle) {
 
 // The room after these entries, with a badge on each pupil who's in the moment that's lit.
 view Scene(lesson: Lesson, entries: [Entry], lit: Entry?) {
+  var followed: Pupil? = none
+
   <Classroom lesson={lesson} rows={lesson.room.rows()}>
     view desk(pupil) {
-      <PupilDesk lesson={lesson} entries={entries} pupil={pupil}/>
+      <PupilDesk lesson={lesson} entries={entries} pupil={pupil} on.click={@followed = pupil}/>
       if lit is some(entry) and entry.event.involves(pupil.id) and not pupil.is_absent {
         <span class="spotlight" role="img" aria-label="{pupil.name} is in this moment">
           <EventMark happening={entry.event}/>
@@ -119,4 +124,7 @@ view Scene(lesson: Lesson, entries: [Entry], lit: Entry?) {
       }
     }
   </Classroom>
+  if @followed is some(pupil) {
+    <Story lesson={lesson} pupil={pupil} on.close={@followed = none}/>
+  }
 }

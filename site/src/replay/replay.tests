@@ -86,3 +86,21 @@ test "a sighting in the same second as a hint still comes after it" {
   expect tab.texts(css(".moment h3"))
     == ["Same as before: 1", "Seen for the first time: 1", "Not observed in that time: 21"]
 }
+
+test "a desk opens its pupil's story" {
+  tab = open_replay()
+  tab.click("Sota: Stuck")
+  expect tab.texts(css(".story time")) == ["1:45", "5:00", "5:40", "11:10"]
+  expect tab.is_visible("Wrote 4 × 10, then crossed it out")
+}
+
+test "the table has each pupil's sightings, and counts today's turn" {
+  tab = open_replay()
+  tab.type(css("input[type=search]"), "Hina")
+  expect tab.texts(css("tbody :is(th, td)")).filter(it => it != "")
+    == ["Hina", "Build it with sticks", "1", "1"]
+  tab.type(css("input[type=search]"), "Aoi")
+  expect tab.texts(css("tbody :is(th, td)")).filter(it => it != "")
+    == ["Aoi", "Make a table", "2", "3"]
+  expect (tab.attribute(role(:img, "Make a table at 15:30"), "style") else "").contains("96%")
+}

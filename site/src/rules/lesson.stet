@@ -3,7 +3,7 @@ import json { Json }
 import ./discussion { Turn, Wishes }
 import ./journal { Entry, Event, Journal, Work, has_presented }
 import ./methods { Ladder, Level, Method, MethodId }
-import ./room { PupilId, Room }
+import ./room { Pupil, PupilId, Room }
 import ./stopwatch { Stopwatch }
 
 pub data Lesson {
@@ -116,12 +116,15 @@ pub fn Lesson.cleared(self) -> Lesson {
   Lesson { ..self, journal: Journal(), wishes: Wishes {}, stopwatch: Stopwatch {} }
 }
 
+pub fn Lesson.turns_with_today(self, pupil: Pupil) -> u16 {
+  pupil.earlier_turns.saturating_add(if has_presented(@journal.entries, pupil.id) { 1 } else { 0 })
+}
+
 // The class as it starts its next lesson: everyone is back, and today's turns have been counted.
 pub fn Lesson.room_afterward(self) -> Room {
   var next = @room
   for pupil in @room.pupils {
-    today: u16 = if has_presented(@journal.entries, pupil.id) { 1 } else { 0 }
-    next.update(pupil.id, pupil.name, pupil.earlier_turns.saturating_add(today), false)
+    next.update(pupil.id, pupil.name, @turns_with_today(pupil), false)
   }
 
   next

@@ -1,6 +1,6 @@
 // All that's been recorded, with the newest first, so that a slip of the finger can be erased.
 import icons { Icon }
-import ../parts/marks { EventMark }
+import ../parts/entry_row { EntryRow }
 import ../parts/words
 import ../rules/lesson { Lesson }
 import ../shelf
@@ -13,22 +13,18 @@ pub view JournalList(lesson: Lesson) {
     }
     <ol class="journal" tabindex="-1">
       for entry in lesson.journal.entries.reversed() {
-        (time, headline) = (words.clock(entry.at), words.headline(lesson, entry.event))
-        <li>
-          <time>{time}</time>
-          <EventMark happening={entry.event}/>
-          <div><p>{headline}</p><span class="note">{entry.note}</span></div>
+        <EntryRow lesson={lesson} entry={entry}>
           if lesson.can_erase(entry) {
             <button
               class="ghost icon small"
-              aria-label="Erase {time} {headline}"
+              aria-label="Erase {words.clock(entry.at)} {words.headline(lesson, entry.event)}"
               data-tip="Erase"
               on.click={shelf.change(it => it.erase(entry))}
             >
               <Icon name={icons.eraser}/>
             </button>
           }
-        </li>
+        </EntryRow>
       }
     </ol>
   </section>

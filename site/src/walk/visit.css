@@ -1,7 +1,3 @@
-.visit { width: min(38rem, 100vw - 1rem); max-width: none }
-header { display: flex; align-items: center; justify-content: space-between }
-h2 { margin: 0; font-size: 1.5rem }
-
 .seen-before {
   --mark-size: 0.6rem;
   display: flex;

@@ -1,8 +1,8 @@
 // A visit to one desk. A single tap records what the pupil is trying.
 import icons { Icon }
-import widgets/dialog
 import ../parts/level_choice { LevelChoice }
 import ../parts/marks { Mark }
+import ../parts/titled_dialog { TitledDialog }
 import ../parts/words
 import ../rules/census { Standing }
 import ../rules/journal { Work }
@@ -29,41 +29,33 @@ pub view Visit(lesson: Lesson, pupil: Pupil, on.close) {
     on.close()
   }
 
-  <dialog.Dialog class="visit" aria-label="Visit {pupil.name}" on.close={on.close()}>
-    <div class="pile">
-      <header>
-        <h2>"What is {pupil.name} trying?"</h2>
-        <button class="ghost icon" aria-label="Close" on.click={on.close()}>
-          <Icon name={icons.x}/>
+  <TitledDialog title="What is {pupil.name} trying?" on.close={on.close()}>
+    <SeenBefore lesson={lesson} pupil={pupil}/>
+    <input aria-label="Note" placeholder="Jot a note first, if you like" value={edit @note}/>
+    if @is_surprised {
+      <SurpriseForm on.add={record_surprise(value.0, value.1)} on.back={@is_surprised = false}/>
+    } else {
+      <div class="choices">
+        for method in lesson.ladder.methods {
+          <Choice
+            work={:using(method.id)}
+            name={method.name}
+            detail={method.look_for}
+            on.choose={record(value)}
+          />
+        }
+        <Choice work={:stuck} name="Stuck" detail="Has no way in yet" on.choose={record(value)}/>
+        <button
+          class="plain choice surprise"
+          aria-label="A surprise"
+          on.click={@is_surprised = true}
+        >
+          <Icon name={icons.sparkles}/>
+          <span><strong>"A surprise"</strong><small>"A way that nobody anticipated"</small></span>
         </button>
-      </header>
-      <SeenBefore lesson={lesson} pupil={pupil}/>
-      <input aria-label="Note" placeholder="Jot a note first, if you like" value={edit @note}/>
-      if @is_surprised {
-        <SurpriseForm on.add={record_surprise(value.0, value.1)} on.back={@is_surprised = false}/>
-      } else {
-        <div class="choices">
-          for method in lesson.ladder.methods {
-            <Choice
-              work={:using(method.id)}
-              name={method.name}
-              detail={method.look_for}
-              on.choose={record(value)}
-            />
-          }
-          <Choice work={:stuck} name="Stuck" detail="Has no way in yet" on.choose={record(value)}/>
-          <button
-            class="plain choice surprise"
-            aria-label="A surprise"
-            on.click={@is_surprised = true}
-          >
-            <Icon name={icons.sparkles}/>
-            <span><strong>"A surprise"</strong><small>"A way that nobody anticipated"</small></span>
-          </button>
-        </div>
-      }
-    </div>
-  </dialog.Dialog>
+      </div>
+    }
+  </TitledDialog>
 }
 
 view SeenBefore(lesson: Lesson, pupil: Pupil) {
