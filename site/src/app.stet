@@ -5,12 +5,14 @@ import widgets/toasts
 import widgets/tooltips
 import ./discuss/discuss { Discuss }
 import ./frame/top_bar { TopBar }
+import ./plan/plan { Plan }
 import ./replay/replay { Replay }
 import ./rules/lesson { Lesson }
 import ./shelf
 import ./walk/walk { Walk }
 
 table Stage | label: Str {
+  plan      | "Plan"
   walk      | "Walk"
   discuss   | "Discuss"
   replay    | "Replay"
@@ -58,6 +60,7 @@ view Page() {
 
 view Screen(stage: Stage, lesson: Lesson) {
   match stage {
+    :plan => <Plan lesson={lesson}/>
     :walk => <Walk lesson={lesson}/>
     :discuss => <Discuss lesson={lesson}/>
     :replay => <Replay lesson={lesson}/>
@@ -66,6 +69,7 @@ view Screen(stage: Stage, lesson: Lesson) {
 
 view StageIcon(stage: Stage) {
   match stage {
+    :plan => <Icon name={icons.notebook_pen}/>
     :walk => <Icon name={icons.footprints}/>
     :discuss => <Icon name={icons.presentation}/>
     :replay => <Icon name={icons.rotate_ccw}/>

@@ -23,21 +23,21 @@ pub fn change(make_change: fn(edit Lesson)) {
   save(changed)
 }
 
-// Undo and Redo leave the clock as it is, since the time has passed all the same.
+// For the clock and the plan's text fields, which Undo leaves alone.
+pub fn change_without_undo(make_change: fn(edit Lesson)) {
+  var changed = @open
+  make_change(edit changed)
+  save(changed)
+}
+
 pub fn undo_change() {
   var earlier = copy @open
-  if @history.undo(edit earlier) { save(Lesson { ..earlier, stopwatch: @open.stopwatch }) }
+  if @history.undo(edit earlier) { save(@open.restored_to(earlier)) }
 }
 
 pub fn redo_change() {
   var later = copy @open
-  if @history.redo(edit later) { save(Lesson { ..later, stopwatch: @open.stopwatch }) }
-}
-
-pub fn set_clock_running(is_running: Bool) {
-  var changed = @open
-  if is_running { changed.stopwatch.run(Clock.now()) } else { changed.stopwatch.pause(Clock.now()) }
-  save(changed)
+  if @history.redo(edit later) { save(@open.restored_to(later)) }
 }
 
 fn save(take changed: Lesson) { @saved.set(example_key, changed) }

@@ -58,7 +58,7 @@ view LessonClock(watch: Stopwatch) {
     class.running={@is_running}
     aria-label={label}
     data-tip={label}
-    on.click={shelf.set_clock_running(not @is_running)}
+    on.click={shelf.change_without_undo(it => it.stopwatch.toggle(Clock.now()))}
   >
     <Icon name={if @is_running { icons.pause } else { icons.timer }}/>
     {words.clock(watch.time(@now))}

@@ -111,6 +111,21 @@ pub fn Lesson.is_whole(self) -> Bool {
   })
 }
 
+// What Undo and Redo bring back. The time has passed all the same, and a text field has an undo of
+// its own, so those stay as they are now.
+pub fn Lesson.restored_to(self, version: Lesson) -> Lesson {
+  Lesson {
+    ..version,
+    title: @title,
+    problem: @problem,
+    prepared_hints: @prepared_hints,
+    stopwatch: Stopwatch {
+      ..@stopwatch,
+      reading: max(@stopwatch.reading, version.journal.length()),
+    },
+  }
+}
+
 // The same plan and class, with nothing recorded.
 pub fn Lesson.cleared(self) -> Lesson {
   Lesson { ..self, journal: Journal(), wishes: Wishes {}, stopwatch: Stopwatch {} }

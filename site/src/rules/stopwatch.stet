@@ -32,13 +32,15 @@ pub fn Stopwatch.run(edit self, now: Moment) {
   self = Stopwatch { reading: @time(now), running_since: now - Duration.from_ms(spare) }
 }
 
-pub fn Stopwatch.pause(edit self, now: Moment) { self = Stopwatch { reading: @time(now) } }
+pub fn Stopwatch.toggle(edit self, now: Moment) {
+  if @is_running(now) { self = Stopwatch { reading: @time(now) } } else { @run(now) }
+}
 
 test "it counts only while it runs, and loses nothing to taps" {
   start = Clock.now()
   var watch = Stopwatch {}
   for tap in 0..10 { watch.run(start + 900ms * tap) }
-  watch.pause(start + 10s)
+  watch.toggle(start + 10s)
   watch.run(start + 5m)
   expect watch.time(start + 6m) == 70
 }

@@ -1,0 +1,65 @@
+import test_tabs { BrowserTab, css, open_tab, role }
+import ../steps { move_row, observe }
+
+with test_tabs
+
+fn open_plan() -> BrowserTab {
+  tab = open_tab("/")
+  tab.click("Plan")
+  tab
+}
+
+fn add_prerequisite(tab: BrowserTab, name: Str) {
+  tab.type("Builds on", name)
+  tab.click(role(:option, name))
+}
+
+test "a prerequisite that nobody used is given to the teacher" {
+  tab = open_plan()
+  tab.click("Add a pictorial method")
+  tab.type("Name", "Color the C shapes")
+  tab.click("Save")
+  tab.click("Edit Draw and count")
+  add_prerequisite(tab, "Color the C shapes")
+  tab.click("Save")
+  tab.click("Discuss")
+  expect tab.texts(css(".staircase strong"))[..3] == ["Hina", "Teacher", "Nana"]
+  expect tab.is_visible("Nobody was seen using it, but a later method builds on it.")
+  tab.click("Show it yourself")
+  expect tab.is_visible("Call Nana to the board")
+}
+
+test "a circular prerequisite or a repeated name is refused, and nothing is saved" {
+  tab = open_plan()
+  tab.click("Edit Draw and count")
+  expect tab.is_disabled("Remove")
+  add_prerequisite(tab, "Make a table")
+  tab.click("Save")
+  expect tab.has_text(css(".alert"), "“Draw and count” can't build on “Make a table”")
+  tab.type("Name", "make a TABLE")
+  tab.click("Save")
+  expect tab.is_visible("There's already a method with that name.")
+  tab.click("Close")
+  expect tab.is_disabled("Undo")
+}
+
+test "a card moves to another level, but not past what builds on it" {
+  tab = open_plan()
+  move_row(tab, "Build it with sticks", "right")
+  expect tab.texts(css("[aria-label=Pictorial] strong"))
+    == ["Build it with sticks", "Draw and count"]
+  move_row(tab, "A rule for any row", "left")
+  expect tab.texts(css("[aria-label=General] strong")) == ["A rule for any row"]
+  expect tab.has_text(css(".toast"), "so it has to come later")
+}
+
+test "the problem goes on the board as it's typed, and Undo leaves it there" {
+  tab = open_tab("/")
+  observe(tab, "Mio", "Stuck")
+  tab.click("Plan")
+  tab.type("The problem", "And for 20 squares?")
+  tab.click("Walk")
+  tab.click("Undo")
+  expect tab.texts(css(".blackboard")) == ["And for 20 squares?"]
+    and tab.is_visible("Mio: Not yet observed")
+}
