@@ -29,6 +29,7 @@ button { touch-action: manipulation }
 .tone-7 { --tone: light-dark(#87573a, #cba083) }
 .tone-8 { --tone: light-dark(#2f479e, #93a6f0) }
 .tone-9 { --tone: light-dark(#a82632, #f08484) }
+.tone-wood { --tone: #b58a56 }
 .tone-stuck { --tone: light-dark(#3c4048, #cfd3da) }
 .tone-unobserved { --tone: light-dark(#8d8571, #807a6c) }
 

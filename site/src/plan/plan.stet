@@ -2,11 +2,13 @@
 import ../rules/lesson { Lesson }
 import ../shelf
 import ./ladder_board { LadderBoard }
+import ./seating_plan { SeatingPlan }
 
 pub view Plan(lesson: Lesson) {
   <div class="pile">
     <Outline lesson={lesson}/>
     <LadderBoard lesson={lesson}/>
+    <SeatingPlan lesson={lesson}/>
   </div>
 }
 

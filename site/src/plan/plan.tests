@@ -1,5 +1,5 @@
 import test_tabs { BrowserTab, css, open_tab, role }
-import ../steps { move_row, observe }
+import ../steps { counts, move_row, observe }
 
 with test_tabs
 
@@ -62,4 +62,44 @@ test "the problem goes on the board as it's typed, and Undo leaves it there" {
   tab.click("Undo")
   expect tab.texts(css(".blackboard")) == ["And for 20 squares?"]
     and tab.is_visible("Mio: Not yet observed")
+}
+
+test "pupils swap desks or take a free one, and a canceled move changes nothing" {
+  tab = open_plan()
+  for (mover, target) in [("Aoi", "Mei's desk"), ("Haruto", "Free desk 26"), ("Sota", "Cancel")] {
+    tab.click("{mover}'s desk")
+    tab.click("Change desks")
+    tab.click(target)
+  }
+
+  names = tab.texts(css(".desk strong"))
+  expect names[..3] == ["Mei", "Aoi", "Sota"] and names.last() == "Haruto" and names.size == 24
+}
+
+test "absences and earlier turns reach the counts and the proposal" {
+  tab = open_plan()
+  tab.click("Nana's desk")
+  tab.click("Absent today")
+  tab.click("Save")
+  tab.click("Emma's desk")
+  tab.type("Times called on before this lesson", "")
+  expect tab.is_disabled("Save") and tab.is_disabled("Remove")
+  tab.type("Times called on before this lesson", "8")
+  tab.click("Save")
+  tab.click("Walk")
+  expect counts(tab) == "2 4 4 3 2 2 1 4"
+  tab.click("Discuss")
+  expect tab.texts(css(".staircase strong")) == ["Hina", "Sota", "Kaito", "Riku", "Koharu", "Ren"]
+}
+
+test "a pasted list is seated whole, or not at all" {
+  tab = open_plan()
+  tab.click("Mio's desk")
+  tab.click("Remove")
+  tab.type("Names to add, one to a line", "Jo\n".repeat(74))
+  expect tab.is_disabled("Seat them") and tab.is_visible("The chart has room for 96 pupils.")
+  tab.type("Names to add, one to a line", "Jo\nKim")
+  tab.click("Seat them")
+  expect tab.texts(css(".desk strong"))[20..] == ["Jo", "Leo", "Akari", "Kenta", "Kim"]
+  expect tab.is_visible("25 pupils") and tab.is_disabled("Seat them")
 }
