@@ -1,4 +1,5 @@
 import icons { Icon }
+import widgets/dialog
 import widgets/shortcuts
 import widgets/tabs
 import widgets/toasts
@@ -10,6 +11,9 @@ import ./replay/replay { Replay }
 import ./rules/lesson { Lesson }
 import ./shelf
 import ./walk/walk { Walk }
+
+// Deleting a lesson is the one step that Undo can't take back.
+claim before shelf.delete(_) { dialog.confirm returned true }
 
 table Stage | label: Str {
   plan      | "Plan"
@@ -38,7 +42,7 @@ view Page() {
 
   <div on.keydown={press(event)}>
     if not shelf.is_loading {
-      <TopBar>
+      <TopBar on.create={@stage = :plan}>
         <tabs.Tabs
           id="stages"
           aria-label="Stages"
@@ -49,10 +53,18 @@ view Page() {
           view label(item) { <StageIcon stage={item}/>{item.label} }
         </tabs.Tabs>
       </TopBar>
-      <main>
-        <tabs.Panel id="stages"><Screen stage={@stage} lesson={shelf.open}/></tabs.Panel>
+      <main class="pile">
+        if shelf.unreadable_count > 0 {
+          <p class="alert warning">
+            "{shelf.unreadable_count.with_noun("saved lesson", "saved lessons")} couldn't be read."
+          </p>
+        }
+        <tabs.Panel id="stages">
+          <Screen key={shelf.open_key} stage={@stage} lesson={shelf.open}/>
+        </tabs.Panel>
       </main>
     }
+    <dialog.ConfirmDialog/>
     <toasts.ToastList/>
     <tooltips.Tooltips/>
   </div>

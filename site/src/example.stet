@@ -5,6 +5,8 @@ import ./rules/methods { Ladder, Level, Method, MethodId }
 import ./rules/room { PupilId, Room }
 import ./rules/stopwatch { Stopwatch }
 
+pub const title = "Matchstick squares (example)"
+
 // Each pupil's name and earlier turns, from the front left.
 const class_list: List<(Text, u16)> = [
   ("Aoi", 3), ("Haruto", 5), ("Mei", 2), ("Sota", 1), ("Yui", 4), ("Ren", 7),
@@ -110,7 +112,7 @@ pub fn matchsticks() -> Lesson {
   }
 
   Lesson {
-    title: "Matchstick squares (example)",
+    title,
     problem: "Ten squares in a row are made of matchsticks. How many sticks does it take?",
     prepared_hints: "{first_hint}\n{second_hint}",
     room: class,

@@ -1,4 +1,5 @@
 // The lessons that are saved in this browser, and the one that's open.
+import page
 import storage
 import extra/undo
 import ./example
@@ -9,12 +10,45 @@ const example_key = "example"
 
 // After another tab has saved, Undo would erase its work.
 live saved = storage.records<Lesson>("lessons", on.outside_change: @history.clear())
+live last_opened = storage.slot<Text>("last-opened", example_key)
+
+// Each tab keeps its own, so that no tap lands in a lesson that another tab has just opened.
+var opened_key = @last_opened.value
 var history = undo.History<Lesson>.new(max_steps: 100)
 
 pub live can_undo = @history.can_undo()
 pub live can_redo = @history.can_redo()
 pub live is_loading = @saved.is_loading
-pub live open: Lesson = @saved.all.get(example_key) else example.matchsticks()
+pub live unreadable_count = @saved.unreadable.size
+
+pub live open_key: Text = if @saved.all.has(@opened_key) { @opened_key } else { example_key }
+pub live open: Lesson = @saved.all.get(@open_key) else example.matchsticks()
+pub live is_example_open = @open_key == example_key
+
+// Each lesson's key and title, with the newest first and the example last.
+pub live titles: List<(Text, Text)> = @own_titles.sorted().reversed()
+  + [(example_key, @saved.all.get(example_key)?.title else example.title)]
+
+live own_titles: List<(Text, Text)> =
+  @saved.all.filter_map((key, it) => if key == example_key { none } else { some((key, it.title)) })
+
+pub fn switch_to(key: Str) {
+  @opened_key = key
+  @last_opened.set(key)
+  @history.clear()
+}
+
+pub fn add(new_lesson: Lesson) {
+  // A key begins with the time, so keys sort by age.
+  key = "{Clock.now().ms()}-{page.uuid()}"
+  @saved.set(key, new_lesson)
+  switch_to(key)
+}
+
+pub fn delete(key: Str) {
+  @saved.remove(key)
+  switch_to(@titles[0].0)
+}
 
 // Makes a change that Undo can take back.
 pub fn change(make_change: fn(edit Lesson)) {
@@ -40,4 +74,4 @@ pub fn redo_change() {
   if @history.redo(edit later) { save(@open.restored_to(later)) }
 }
 
-fn save(take changed: Lesson) { @saved.set(example_key, changed) }
+fn save(take changed: Lesson) { @saved.set(@open_key, changed) }

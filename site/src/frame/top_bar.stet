@@ -3,13 +3,15 @@ import icons { Icon }
 import ../parts/words
 import ../rules/stopwatch { Stopwatch }
 import ../shelf
+import ./lesson_menu { LessonMenu }
 
-pub view TopBar(children: view()) {
+pub view TopBar(on.create, children: view()) {
   <header>
     <div class="masthead">
       <span class="logo"><Icon name={icons.footprints}/></span>
       <div>
         <h1>"Classroom Idea Walk"</h1>
+        <LessonMenu on.create={on.create()}/>
       </div>
     </div>
     children()

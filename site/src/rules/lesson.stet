@@ -135,8 +135,15 @@ pub fn Lesson.turns_with_today(self, pupil: Pupil) -> u16 {
   pupil.earlier_turns.saturating_add(if has_presented(@journal.entries, pupil.id) { 1 } else { 0 })
 }
 
+// A new lesson. If it keeps the plan, today's surprises are now among the anticipated methods.
+pub fn Lesson.sequel(self, title: Str, keeps_class: Bool, keeps_plan: Bool) -> Lesson {
+  class = if keeps_class { @room_afterward() } else { Room() }
+  if not keeps_plan { return Lesson { title, room: class, ladder: Ladder() } }
+  Lesson { ..@cleared(), title, room: class, ladder: @ladder.all_anticipated() }
+}
+
 // The class as it starts its next lesson: everyone is back, and today's turns have been counted.
-pub fn Lesson.room_afterward(self) -> Room {
+fn Lesson.room_afterward(self) -> Room {
   var next = @room
   for pupil in @room.pupils {
     next.update(pupil.id, pupil.name, @turns_with_today(pupil), false)

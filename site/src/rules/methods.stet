@@ -107,6 +107,10 @@ pub fn Ladder.without(self, id: MethodId) -> Ladder {
   Ladder.of(methods) catch _ { panic("removing a rung leaves the rest in order") }
 }
 
+pub fn Ladder.all_anticipated(self) -> Ladder {
+  Ladder { methods: @methods.map(method => Method { ..method, is_surprise: false }) }
+}
+
 // Keeps the given order as far as it can, but has each method wait for its prerequisites.
 pub fn prerequisites_first(methods: [Method]) -> List<Method> {
   claim is_permutation(result, methods)

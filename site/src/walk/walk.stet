@@ -37,7 +37,9 @@ pub view Walk(lesson: Lesson) {
 
   <div class="with-sidebar">
     <div class="pile">
-      if @noting is some(kind) {
+      if lesson.room.pupils.is_empty() {
+        <p class="alert">"Nobody is seated yet. Add your class under Plan."</p>
+      } else if @noting is some(kind) {
         <ExchangeForm lesson={lesson} kind={kind} pupils={@involved} on.close={@noting = none}/>
       } else {
         <div class="toolbar">

@@ -1,0 +1,81 @@
+// The menu for switching between lessons, and for starting, copying and deleting them.
+import browser
+import icons { Icon }
+import json
+import widgets/dialog
+import widgets/menus
+import ../shelf
+import ./new_lesson { NewLesson, OpenFile }
+
+pub view LessonMenu(on.create) {
+  var is_creating = false
+  var is_opening = false
+
+  <menus.Menu class="plain lessons" aria-label="Lessons">
+    view label() {
+      <span>{or_untitled(shelf.open.title)}</span><Icon name={icons.chevron_down}/>
+    }
+
+    <menus.MenuItem on.click={@is_creating = true}>"New lesson…"</menus.MenuItem>
+    <menus.MenuItem on.click={@is_opening = true}>"Open a file…"</menus.MenuItem>
+    <menus.MenuItem on.click={download()}>"Download this lesson"</menus.MenuItem>
+    <menus.MenuItem on.click={clear_journal()}>"Clear the journal and clock…"</menus.MenuItem>
+    <menus.MenuItem on.click={ask_to_delete()}>
+      if shelf.is_example_open { "Reset the example…" } else { "Delete this lesson…" }
+    </menus.MenuItem>
+    <hr/>
+    for (key, title) in shelf.titles key key {
+      <menus.RadioItem checked={key == shelf.open_key} on.click={shelf.switch_to(key)}>
+        {or_untitled(title)}
+      </menus.RadioItem>
+    }
+  </menus.Menu>
+  if shelf.is_example_open {
+    <button class="link own" on.click={@is_creating = true}>"Start your own"</button>
+  }
+  if @is_creating {
+    <NewLesson on.create={on.create()} on.close={@is_creating = false}/>
+  }
+  if @is_opening { <OpenFile on.close={@is_opening = false}/> }
+}
+
+fn or_untitled(title: Str) -> Str {
+  if title.is_blank() { "Untitled lesson" } else { title }
+}
+
+fn download() {
+  Files.download(File([json.encode(shelf.open)], "{or_untitled(shelf.open.title)}.json"))
+}
+
+action clear_journal() {
+  skip if running
+
+  key = copy shelf.open_key
+  is_sure = await dialog.confirm(
+    "Clear the journal?",
+    detail: "The plan and the class stay as they are.",
+    accept: "Clear",
+    is_destructive: true,
+  )
+  if is_sure and key == shelf.open_key { shelf.change(it => it = it.cleared()) }
+}
+
+action ask_to_delete() {
+  skip if running
+
+  key = copy shelf.open_key
+  question: Text = if shelf.is_example_open {
+    "Delete your changes to the example?"
+  } else {
+    "Delete “{or_untitled(shelf.open.title)}”?"
+  }
+
+  if await dialog.confirm(
+    question,
+    detail: "This can't be undone.",
+    accept: "Delete",
+    is_destructive: true,
+  ) {
+    shelf.delete(key)
+  }
+}

@@ -1,0 +1,83 @@
+import test_tabs { BrowserTab, css, open_tab, role }
+import ../steps { counts, observe }
+
+with test_tabs
+
+fn choose(tab: BrowserTab, item: Str) {
+  tab.click("Lessons")
+  tab.click(item)
+}
+
+fn start_lesson(tab: BrowserTab, title: Str, ticks: [Str]) {
+  choose(tab, "New lesson…")
+  tab.type("What is it called?", title)
+  for tick in ticks { tab.click(tick) }
+  tab.click("Start planning")
+}
+
+test "a lesson from scratch says what each screen needs, and is still open after a reload" {
+  tab = open_tab("/")
+  start_lesson(tab, "Fractions", [])
+  expect tab.value("Title") == "Fractions"
+  tab.reload()
+  expect tab.is_visible("Nobody is seated yet. Add your class under Plan.") and counts(tab) == "0 0"
+  tab.click("Discuss")
+  expect tab.is_visible("The children's ideas will go up here, from concrete to general.")
+  tab.click("Replay")
+  expect tab.is_visible("Nothing to replay yet")
+}
+
+test "the next lesson favors a child who didn't present in this one" {
+  tab = open_tab("/")
+  observe(tab, "Mio", "Stuck")
+  start_lesson(tab, "Again", [
+    "Keep this class, and count today's turns",
+    "Keep this problem and its methods",
+  ])
+  expect tab.is_disabled("Undo")
+  tab.click("Walk")
+  expect counts(tab) == "0 0 0 0 0 0 0 24" and tab.texts(css(".clock")) == ["0:00"]
+  for name in ["Hina", "Mio"] { observe(tab, name, "Build it with sticks") }
+  tab.click("Discuss")
+  expect tab.texts(css(".staircase strong")) == ["Mio"]
+}
+
+test "deleting asks first, and leaves the other lessons" {
+  tab = open_tab("/")
+  for title in ["One", "Two"] { start_lesson(tab, title, []) }
+  for answer in ["Cancel", "Delete"] {
+    choose(tab, "Delete this lesson…")
+    tab.click(answer)
+  }
+
+  tab.click("Lessons")
+  expect tab.texts(role(:menuitemradio)) == ["One", "Matchstick squares (example)"]
+}
+
+test "undoing a cleared journal brings its clock back too" {
+  tab = open_tab("/")
+  choose(tab, "Clear the journal and clock…")
+  tab.click("Clear")
+  expect counts(tab) == "0 0 0 0 0 0 0 23" and tab.texts(css(".clock")) == ["0:00"]
+  tab.click("Undo")
+  expect counts(tab) == "2 5 4 3 2 2 1 4" and tab.texts(css(".clock")) == ["15:30"]
+}
+
+fn give_file(tab: BrowserTab, name: Str, text: Str) {
+  tab.add_file(name, "application/json", text.bytes)
+  tab.drop_files(css(".drop-zone"), [name])
+}
+
+test "a downloaded lesson opens on another device, unless it's damaged" {
+  tab = open_tab("/")
+  observe(tab, "Mio", "Stuck")
+  choose(tab, "Download this lesson")
+  text = tab.downloads()[0].text()
+
+  other = open_tab("/", browser: "laptop")
+  choose(other, "Open a file…")
+  give_file(other, "circular.json", text.replace(`"needs":[]`, `"needs":[4]`))
+  expect other.is_visible("That file isn't a lesson, or it's damaged.")
+  give_file(other, "whole.json", text)
+  expect counts(other) == "2 5 4 3 2 2 2 3"
+}

@@ -1,0 +1,66 @@
+// The two ways to get another lesson: starting one, and opening a file.
+import json
+import uploads
+import ../parts/titled_dialog { TitledDialog }
+import ../rules/lesson { Lesson }
+import ../shelf
+
+pub view NewLesson(on.create, on.close) {
+  var title = ""
+  var keeps_class = not shelf.is_example_open
+  var keeps_plan = false
+
+  fn create() {
+    shelf.add(shelf.open.sequel(@title.trim(), @keeps_class, @keeps_plan))
+    on.create()
+    on.close()
+  }
+
+  <TitledDialog title="A new lesson" on.close={on.close()}>
+    <form on.submit={create()}>
+      <label>"What is it called?" <input autofocus value={edit @title}/></label>
+      <label>
+        <input type="checkbox" checked={edit @keeps_class}/>
+        "Keep this class, and count today's turns"
+      </label>
+      <label>
+        <input type="checkbox" checked={edit @keeps_plan}/>"Keep this problem and its methods"
+      </label>
+      <footer>
+        <button class="primary" disabled={@title.is_blank()}>"Start planning"</button>
+      </footer>
+    </form>
+  </TitledDialog>
+}
+
+pub view OpenFile(on.close) {
+  var has_failed = false
+
+  action open(file: File) {
+    skip if running
+
+    text = await Files.read_text(file) else ""
+    if json.try_decode<Lesson>(text) is some(opened) and opened.is_whole() {
+      shelf.add(opened)
+      await on.close()
+    } else {
+      @has_failed = true
+    }
+  }
+
+  <TitledDialog title="Open a file" on.close={on.close()}>
+    <uploads.DropZone class="empty" on.files={for file in value { open(file) }}>
+      <p>"Drop a lesson that was downloaded from this page."</p>
+      <uploads.FileButton
+        accept=".json"
+        multiple={false}
+        on.files={for file in value { open(file) }}
+      >
+        "Choose a file"
+      </uploads.FileButton>
+    </uploads.DropZone>
+    if @has_failed {
+      <p class="alert danger" role="alert">"That file isn't a lesson, or it's damaged."</p>
+    }
+  </TitledDialog>
+}
