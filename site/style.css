@@ -29,7 +29,7 @@ button { touch-action: manipulation }
 .tone-7 { --tone: light-dark(#87573a, #cba083) }
 .tone-8 { --tone: light-dark(#2f479e, #93a6f0) }
 .tone-9 { --tone: light-dark(#a82632, #f08484) }
-.tone-wood { --tone: #b58a56 }
+.tone-wood { --tone: #b58a56; --wash: #ffc46b }
 .tone-stuck { --tone: light-dark(#3c4048, #cfd3da) }
 .tone-unobserved { --tone: light-dark(#8d8571, #807a6c) }
 
@@ -64,6 +64,10 @@ button { touch-action: manipulation }
 
 .toolbar { display: flex; flex-wrap: wrap; align-items: center; gap: 0.5rem }
 .toolbar p { flex: 1 1 16rem; margin: 0; color: var(--muted-foreground); font-size: 1rem }
+
+@media (width < 36rem) {
+  .toolbar p { flex-basis: 100%; font-size: inherit }
+}
 
 /* The observer's own words. */
 .note { display: block; color: var(--muted-foreground); font: italic 1.05em / 1.3 var(--font-heading) }

@@ -52,3 +52,12 @@ test "Undo can't erase another tab's work" {
   observe(second, "Akari", "Stuck")
   expect first.is_disabled("Undo")
 }
+
+test "every screen fits a phone" {
+  tab = open_tab("/")
+  tab.resize(360, 740)
+  for stage in Stage.all {
+    tab.click(stage.label)
+    expect not tab.overflows_horizontally(css("html"))
+  }
+}

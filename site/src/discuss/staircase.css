@@ -39,3 +39,12 @@ strong { display: block; padding-bottom: 0.25rem; font: italic 1.35rem var(--fon
 small { margin-top: auto; color: #d5dccb }
 .done .step { border-inline-color: transparent; background: #0003 }
 [aria-current] .step { border-inline: 1.5px solid var(--tone); background: #ffffff1c }
+
+/* On a phone the letters stand for the methods, which the list below names. */
+@media (width < 36rem) {
+  .staircase { gap: 0.2rem; padding-inline: 0.4rem }
+  li { flex-basis: 3rem }
+  strong { font-size: 1rem }
+  .step { min-height: calc(2.6rem + var(--level) * 1.1rem) }
+  .method, small { display: none }
+}

@@ -6,6 +6,7 @@
   align-items: center;
   gap: 0.3rem 0.8rem;
   min-width: 0;
+  padding-block: 0.3rem;
   line-height: 1.3;
 }
 

@@ -60,7 +60,7 @@
   line-height: 1.2;
 }
 
-.place :global(.desk:enabled:hover) { box-shadow: 0 3px 10px #0003 }
+.place :global(.desk:where(:enabled:hover)) { box-shadow: 0 3px 10px #0003 }
 .place :global(.desk.tone-unobserved) { border: 1.5px dashed var(--tone); background: none }
 .place :global(.desk.tone-unobserved small) { color: var(--muted-foreground) }
 .place :global(.desk.absent) { border-color: transparent; background: #8881; opacity: 0.6 }

@@ -27,6 +27,7 @@ small { color: var(--muted-foreground); font-weight: 400 }
   align-items: center;
   gap: 0.1rem 0.45rem;
   min-width: 0;
+  padding-block: 0.2rem 0.35rem;
   line-height: 1.25;
 }
 

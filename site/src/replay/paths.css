@@ -1,3 +1,4 @@
+.panel { --background: var(--card) }
 .story { margin: 0; padding: 0 }
 
 .trail {

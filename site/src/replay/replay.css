@@ -23,5 +23,5 @@
 @keyframes arrive { from { scale: 0 } }
 
 @container (width < 36rem) {
-  .spotlight { --mark-size: 0.6rem }
+  .spotlight { --mark-size: 0.55rem; top: auto; bottom: 0.2rem; left: 78% }
 }

@@ -26,16 +26,11 @@ pub view ExchangeForm(lesson: Lesson, kind: Exchange, pupils: [PupilId], on.clos
       if pupils.size < max(1, kind.least_pupils) {
         {kind.prompt}
       } else {
-        {words.pupil_names(lesson, pupils)}
+        {words.headline(lesson, if kind == :hint { :hint(pupils) } else { :conversation(pupils) })}
       }
     </strong>
     <div class="toolbar">
-      <input
-        aria-label="What was said"
-        placeholder="What was said (optional)"
-        style.flex="1 1 14rem"
-        value={edit @said}
-      />
+      <input aria-label="What was said" placeholder="What was said (optional)" value={edit @said}/>
       <button type="button" autofocus on.click={on.close()}>"Cancel"</button>
       <button class="primary" disabled={pupils.size < kind.least_pupils}>
         "Record the {kind.name}"
@@ -45,7 +40,7 @@ pub view ExchangeForm(lesson: Lesson, kind: Exchange, pupils: [PupilId], on.clos
       <div class="row" role="group" aria-label="Prepared hints">
         for at, line in lesson.prepared_hints.lines() key at {
           if line.is_blank() { continue }
-          <button type="button" class="link" on.click={@said = line}>{line}</button>
+          <button type="button" class="small prepared" on.click={@said = line}>{line}</button>
         }
       </div>
     }
