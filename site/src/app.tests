@@ -61,3 +61,13 @@ test "every screen fits a phone" {
     expect not tab.overflows_horizontally(css("html"))
   }
 }
+
+test "no run of taps, keys and reloads breaks a screen" {
+  set_time_limit(120s)
+  for stage in Stage.all {
+    tab = open_tab("/", browser: stage.name)
+    tab.click(stage.label)
+    tab.run_random_steps(40)
+    tab.close()
+  }
+}

@@ -11,9 +11,12 @@ import ../shelf
 pub view MethodEditor(lesson: Lesson, method: Method, on.close) {
   var draft = method
   var problem = ""
+  var is_new = lesson.ladder.get(method.id) is none
 
   fn save() {
-    if lesson.ladder.named(@draft.name) is some(other) and other.id != method.id {
+    // Another tab may have given this id to a surprise since the form opened.
+    if @is_new { @draft.id = lesson.ladder.unused_id() }
+    if lesson.ladder.named(@draft.name) is some(other) and other.id != @draft.id {
       @problem = "There's already a method with that name."
       return
     }
@@ -32,10 +35,8 @@ pub view MethodEditor(lesson: Lesson, method: Method, on.close) {
     on.close()
   }
 
-  is_new = lesson.ladder.get(method.id) is none
-
   <TitledDialog
-    title={if is_new { "A new method" } else { "Edit the method" }}
+    title={if @is_new { "A new method" } else { "Edit the method" }}
     on.close={on.close()}
   >
     <form on.submit={save()}>
@@ -51,7 +52,7 @@ pub view MethodEditor(lesson: Lesson, method: Method, on.close) {
         <small class="muted">"It's in the journal, so it can't be removed."</small>
       }
       <footer>
-        if not is_new {
+        if not @is_new {
           <button type="button" disabled={lesson.mentions_method(method.id)} on.click={remove()}>
             "Remove"
           </button>

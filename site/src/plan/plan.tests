@@ -103,3 +103,15 @@ test "a pasted list is seated whole, or not at all" {
   expect tab.texts(css(".desk strong"))[20..] == ["Jo", "Leo", "Akari", "Kenta", "Kim"]
   expect tab.is_visible("25 pupils") and tab.is_disabled("Seat them")
 }
+
+test "a new method doesn't replace a surprise that another tab added meanwhile" {
+  (planner, walker) = (open_plan(), open_tab("/"))
+  planner.click("Add a general method")
+  planner.type("Name", "A graph")
+  walker.click("Visit Mio")
+  walker.click("A surprise")
+  walker.type("What will you call it?", "Doubling")
+  walker.click("Add the surprise")
+  planner.click("Save")
+  expect walker.is_visible("Mio: Doubling") and planner.is_visible("Edit A graph")
+}

@@ -40,7 +40,9 @@ pub view Walk(lesson: Lesson) {
       if lesson.room.pupils.is_empty() {
         <p class="alert">"Nobody is seated yet. Add your class under Plan."</p>
       } else if @noting is some(kind) {
-        <ExchangeForm lesson={lesson} kind={kind} pupils={@involved} on.close={@noting = none}/>
+        // Undo, or another tab, may have removed a pupil since they were tapped.
+        seated = @involved.filter(id => lesson.room.get(id) is not none)
+        <ExchangeForm lesson={lesson} kind={kind} pupils={seated} on.close={@noting = none}/>
       } else {
         <div class="toolbar">
           <p>"Tap a pupil, then the method they're trying."</p>

@@ -1,4 +1,4 @@
-import test_tabs { css, open_tab, wait }
+import test_tabs { browser_only, css, open_tab, wait }
 import ../steps { counts, newest_entry, observe, tap_desk }
 
 with test_tabs
@@ -83,4 +83,27 @@ test "erasing a sighting goes back to what was seen before it" {
   tab.click("Erase 15:30 Aoi: Make a table")
   expect tab.is_visible("Leo: Not yet observed") and tab.is_visible("Aoi: Build it with sticks")
   expect counts(tab) == "3 5 3 3 2 2 0 5"
+}
+
+test "a double tap neither records the method that opens under it, nor erases two entries" {
+  browser_only()
+  tab = open_tab("/")
+  tab.double_click("Koharu: Tops, bottoms, uprights")
+  expect tab.is_visible("What is Koharu trying?")
+  tab.click("Close")
+  tab.double_click("Erase 15:30 Aoi: Make a table")
+  expect newest_entry(tab).starts_with("15:05 | Riku")
+}
+
+test "a pupil whom Undo takes out of the room drops out of the hint that's being noted" {
+  tab = open_tab("/")
+  tab.click("Plan")
+  tab.type("Names to add, one to a line", "Jo")
+  tab.click("Seat them")
+  tab.click("Walk")
+  tab.click("Hint")
+  for name in ["Jo", "Leo"] { tap_desk(tab, name) }
+  tab.click("Undo")
+  tab.click("Record the hint")
+  expect tab.is_visible("Hint to Leo")
 }
