@@ -21,14 +21,25 @@ p { margin: 3rem 1rem; font: italic 1.25rem var(--font-heading); text-align: cen
 }
 
 li { flex: 1 0 5.2rem; min-width: 0; max-width: 14rem; margin: 0; text-align: center }
-strong { display: block; padding-bottom: 0.25rem; font: italic 1.35rem var(--font-heading) }
+
+strong {
+  display: block;
+  padding-bottom: 0.25rem;
+  overflow: hidden;
+  font: italic 1.35rem var(--font-heading);
+  text-overflow: ellipsis;
+  white-space: nowrap;
+}
+
+/* A long name mustn't raise its step. */
+.method { display: -webkit-box; max-width: 100%; overflow: hidden; -webkit-box-orient: vertical; -webkit-line-clamp: 2 }
 
 .step {
   display: flex;
   flex-direction: column;
   align-items: center;
   gap: 0.25rem;
-  min-height: calc(5.4rem + var(--level) * 1.7rem);
+  min-height: calc(5.9rem + var(--level) * 1.7rem);
   padding: 0.45rem 0.3rem 0.3rem;
   border: 1.5px dashed #f6f3e655;
   border-top: 4px solid var(--tone);

@@ -48,7 +48,14 @@
   transition: background-color 0.35s, border-color 0.35s, opacity 0.25s, box-shadow 0.2s;
 }
 
-.place :global(.desk strong) { overflow: hidden; text-overflow: ellipsis; font-size: 1.1em; line-height: 1.4 }
+.place :global(.desk strong) {
+  max-height: 2.8em;
+  overflow: hidden;
+  font-size: 1.1em;
+  line-height: 1.4;
+  overflow-wrap: normal;
+  text-overflow: ellipsis;
+}
 
 .place :global(.desk small) {
   grid-column: 1 / -1;

@@ -127,7 +127,7 @@ pub fn Lesson.restored_to(self, version: Lesson) -> Lesson {
 }
 
 // The same plan and class, with nothing recorded.
-pub fn Lesson.cleared(self) -> Lesson {
+pub fn Lesson.cleared(take self) -> Lesson {
   Lesson { ..self, journal: Journal(), wishes: Wishes {}, stopwatch: Stopwatch {} }
 }
 

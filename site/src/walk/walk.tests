@@ -1,4 +1,4 @@
-import test_tabs { browser_only, css, open_tab, wait }
+import test_tabs { css, open_tab, wait }
 import ../steps { counts, newest_entry, observe, tap_desk }
 
 with test_tabs
@@ -86,7 +86,6 @@ test "erasing a sighting goes back to what was seen before it" {
 }
 
 test "a double tap neither records the method that opens under it, nor erases two entries" {
-  browser_only()
   tab = open_tab("/")
   tab.double_click("Koharu: Tops, bottoms, uprights")
   expect tab.is_visible("What is Koharu trying?")
