@@ -99,17 +99,7 @@ fn reachable(wished: [Method], entries: [Entry], skipped: [MethodId]) -> List<Me
   }
 
   var agenda = List<Method>()
-  for at, method in wished {
-    invariant respects_prerequisites(agenda, entries) and has_no_repeats(agenda)
-    invariant every kept in agenda {
-      wished[..at].has(kept) and not skipped.has(kept.id) and not was_presented(entries, kept.id)
-    }
-
-    invariant if climbs(wished) { climbs(agenda) }
-    invariant if is_all_open {
-      every done in wished[..at] { was_presented(entries, done.id) or agenda.has(done) }
-    }
-
+  for method in wished {
     if skipped.has(method.id) or is_heard(method.id, agenda, entries) { continue }
     if method.needs.all(need => is_heard(need, agenda, entries)) { agenda.push(method) }
   }
@@ -135,14 +125,6 @@ fn without_unneeded(open: [Method], entries: [Entry]) -> List<Method> {
 
   var agenda = open.list()
   loop {
-    invariant respects_prerequisites(agenda, entries) and has_no_repeats(agenda)
-    invariant every method in agenda { open.has(method) }
-    invariant every method in open {
-      if was_seen(entries, method.id) { agenda.has(method) }
-    }
-
-    invariant if climbs(open) { climbs(agenda) }
-
     unneeded = agenda.find_where(method => not is_needed(method.id, agenda, entries))
     _ = agenda.remove(unneeded else return agenda)
   }

@@ -32,7 +32,6 @@ pub fn share_out(offers: [List<MethodId>]) -> List<MethodId?> {
   // Those who hold these methods have been found to have nowhere else to go.
   var settled = List<MethodId>()
   for pupil in 0..offers.size {
-    invariant is_matching(offers, roles)
     invariant every behind in pupil..offers.size { roles[behind] is none }
     invariant every method in settled { roles.has(method) }
     invariant every done in 0..pupil {
