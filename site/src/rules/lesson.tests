@@ -40,3 +40,40 @@ test "a journal that speaks of strangers isn't whole" {
   expect not Lesson { ..sample(), journal: journal_of([uses(9, 0)]) }.is_whole()
   expect not Lesson { ..sample(), journal: journal_of([uses(0, 9)]) }.is_whole()
 }
+
+type Few = u16 where it < 3
+
+type Step =
+  | see(pupil: Few, method: Few)
+  | pick(pupil: Few, method: Few)
+  | skip(Few)
+  | prefer(Few)
+  | call_up
+
+fn take_step(edit lesson: Lesson, step: Step) {
+  match step {
+    :see(pupil, used) => lesson.observe(Clock.now(), PupilId(pupil), :using(MethodId(used)), "")
+    :pick(pupil, used) => lesson.wishes.pick(MethodId(used), PupilId(pupil))
+    :skip(id) => lesson.wishes.skipped = [MethodId(id)]
+    :prefer(id) => lesson.wishes.order.insert(0, MethodId(id))
+    :call_up => if lesson.proposal().first() is some(turn) { lesson.present(Clock.now(), turn) }
+  }
+}
+
+test "the discussion that takes place keeps the rules, however often it's replanned" (
+  steps: List<Step>,
+) {
+  var lesson = sample()
+  for step in steps + [:call_up, :call_up, :call_up] { take_step(edit lesson, step) }
+  expect lesson.proposal().is_empty()
+
+  events = lesson.journal.entries.map(entry => entry.event)
+  var heard = List<MethodId>(), called = List<PupilId>()
+  for turn in lesson.presented() {
+    expect turn.method.needs.all(need => heard.has(need)) and not heard.has(turn.method.id)
+    heard.push(turn.method.id)
+    pupil = turn.pupil else continue
+    expect events.has(:seen(pupil.id, :using(turn.method.id))) and not called.has(pupil.id)
+    called.push(pupil.id)
+  }
+}
