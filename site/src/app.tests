@@ -1,5 +1,5 @@
 import test_tabs { css, open_tab, wait }
-import ./steps { counts, newest_entry, observe }
+import ./steps { counts, drawn_at, newest_entry, observe }
 
 with test_tabs
 
@@ -70,4 +70,10 @@ test "no run of taps, keys and reloads breaks a screen" {
     tab.run_random_steps(40)
     tab.close()
   }
+}
+
+test "each bar of the head count is in proportion to the longest" {
+  tab = open_tab("/")
+  shares = [1, 2, 7, 8].map(row => drawn_at(tab, css(".tally li:nth-child({row}) .bar")))
+  expect shares == ["0.4", "1", "0.2", "0.8"]
 }

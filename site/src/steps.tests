@@ -21,3 +21,9 @@ pub fn move_row(tab: BrowserTab, name: Str, arrow: Str) {
   tab.press(arrow)
   tab.press("space")
 }
+
+// The number in a style such as "--share: 0.4", by which the CSS sizes or places a drawing.
+pub fn drawn_at(tab: BrowserTab, target: Str) -> Text {
+  style = tab.attribute(target, "style") else ""
+  (style.cut(':').1 else "").replace(";", "").trim()
+}

@@ -1,5 +1,5 @@
 import test_tabs { BrowserTab, css, open_tab, wait }
-import ../steps { move_row, newest_entry, observe }
+import ../steps { drawn_at, move_row, newest_entry, observe }
 
 with test_tabs
 
@@ -108,4 +108,12 @@ test "the unobserved are listed with the least often called on first" {
   tab.click("Discuss")
   expect tab.texts(css(".quiet div")) == ["Takumi", "Mio", "Itsuki", "Akari"]
   expect tab.is_visible("4 pupils can't be proposed until you've seen their work.")
+}
+
+test "each step is as high as its method is general, and the next one is marked" {
+  tab = open_tab("/")
+  tab.click("Discuss")
+  heights = [1, 2, 3, 4, 5, 6].map(step => drawn_at(tab, css(".staircase li:nth-child({step})")))
+  expect heights.join(" ") == "0 1 2 2 2 3"
+  expect tab.texts(css(".staircase [aria-current] strong")) == ["Nana"]
 }

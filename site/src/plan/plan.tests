@@ -1,5 +1,5 @@
 import test_tabs { BrowserTab, css, open_tab, role }
-import ../steps { counts, move_row, observe }
+import ../steps { counts, drawn_at, move_row, observe }
 
 with test_tabs
 
@@ -114,4 +114,22 @@ test "a new method doesn't replace a surprise that another tab added meanwhile" 
   walker.click("Add the surprise")
   planner.click("Save")
   expect walker.is_visible("Mio: Doubling") and planner.is_visible("Edit A graph")
+}
+
+test "a method that nobody has used can be removed" {
+  tab = open_plan()
+  tab.click("Add a general method")
+  tab.type("Name", "A graph")
+  tab.click("Save")
+  tab.click("Edit A graph")
+  tab.click("Remove")
+  expect tab.texts(css("[aria-label=General] strong")) == ["A rule for any row"]
+}
+
+test "the walk has as many desks in a row as the plan says" {
+  tab = open_plan()
+  tab.type("Desks in a row", "5")
+  tab.click("Walk")
+  expect drawn_at(tab, css(".floor")) == "5"
+  expect tab.count(css(".place")) == 25 and tab.count(css(".desk")) == 24
 }

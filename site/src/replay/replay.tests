@@ -1,5 +1,5 @@
 import test_tabs { BrowserTab, css, open_tab, role, wait }
-import ../steps { counts, observe }
+import ../steps { counts, drawn_at, observe }
 
 with test_tabs
 
@@ -103,4 +103,12 @@ test "the table has each pupil's sightings, and counts today's turn" {
   expect tab.texts(css("tbody :is(th, td)")).filter(it => it != "")
     == ["Aoi", "Make a table", "2", "3"]
   expect (tab.attribute(role(:img, "Make a table at 15:30"), "style") else "").contains("96%")
+}
+
+test "the flags and the playhead stand at their times, and a change is drawn from old to new" {
+  tab = open_replay()
+  expect drawn_at(tab, "8:00 Koharu and Minh talked") == "0.5"
+  expect drawn_at(tab, css(".timeline")) == "0.3125"
+  expect tab.attribute(css(".moment li:first-child strong + .mark"), "data-sign") == "?"
+  expect tab.attribute(css(".moment li:first-child svg + .mark"), "data-sign") == "B"
 }

@@ -106,3 +106,11 @@ test "a pupil whom Undo takes out of the room drops out of the hint that's being
   tab.click("Record the hint")
   expect tab.is_visible("Hint to Leo")
 }
+
+test "a note is kept with its sighting" {
+  tab = open_tab("/")
+  tap_desk(tab, "Mio")
+  tab.type("Note", "Counts in threes")
+  tab.click("Make a table")
+  expect newest_entry(tab) == "15:30 | Mio: Make a table | Counts in threes"
+}
