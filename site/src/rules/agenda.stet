@@ -1,12 +1,21 @@
 // Which methods a discussion still has to hear, and in what order.
 import ./journal { Entry }
 import ./methods { Flaw, Ladder, Method, MethodId, prerequisites_first }
+import ./room { PupilId }
 
 pub fn was_presented(entries: [Entry], method: MethodId) -> Bool {
+  claim result == any entry in entries {
+    any by: PupilId? { entry.event == :presentation(method, by) }
+  }
+
   entries.any(entry => entry.event is :presentation(shown, _) and shown == method)
 }
 
 pub fn was_seen(entries: [Entry], method: MethodId) -> Bool {
+  claim result == any entry in entries {
+    any pupil: PupilId { entry.event == :seen(pupil, :using(method)) }
+  }
+
   entries.any(entry => entry.event is :seen(_, :using(used)) and used == method)
 }
 
