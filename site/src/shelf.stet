@@ -50,8 +50,8 @@ pub fn delete(key: Str) {
   switch_to(@titles[0].0)
 }
 
-// Makes a change that Undo can take back.
-pub fn change(make_change: fn(edit Lesson)) {
+// Makes a change that Undo can take back. If it fails, nothing is changed.
+pub fn change<E>(make_change: fn(edit Lesson) fails E) fails E {
   var changed = @open
   @history.change(edit changed, it => make_change(edit it))
   save(changed)

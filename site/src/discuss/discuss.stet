@@ -3,7 +3,6 @@ import icons { Icon }
 import extra/sortable { Sortable }
 import widgets/toasts
 import ../parts/words
-import ../rules/agenda
 import ../rules/discussion { Turn }
 import ../rules/lesson { Lesson }
 import ../rules/methods { MethodId }
@@ -41,13 +40,9 @@ pub view Discuss(lesson: Lesson) {
 
 view RunningOrder(lesson: Lesson, proposed: [Turn]) {
   fn reorder(move: sortable.Move<MethodId>) {
-    var wished = proposed.map(item => item.method)
+    var wished = lesson.waiting()
     move.apply(edit wished, method => method.id)
-    agenda.check_order(wished, lesson.journal.entries) catch flaw {
-      return toasts.show(words.refusal(lesson, flaw))
-    }
-
-    shelf.change(it => it.wishes.order = wished.map(method => method.id))
+    shelf.change(it => it.reorder(wished)) catch flaw { toasts.show(words.refusal(lesson, flaw)) }
   }
 
   <Sortable

@@ -1,5 +1,6 @@
 // One lesson: its plan, its class and its record. This is what gets saved.
 import json { Json }
+import ./agenda
 import ./discussion { Turn, Wishes }
 import ./journal { Entry, Event, Journal, Work, has_presented }
 import ./methods { Ladder, Level, Method, MethodId }
@@ -21,6 +22,25 @@ pub Lesson is Json
 
 pub fn Lesson.proposal(self) -> List<Turn> {
   discussion.propose(@ladder, @room, @journal.entries, @wishes)
+}
+
+// The methods that are still to come, in order.
+pub fn Lesson.waiting(self) -> List<Method> { @proposal().map(turn => turn.method) }
+
+// Puts the waiting methods in the teacher's order, or fails with the reason why it can't.
+pub fn Lesson.reorder(edit self, wished: [Method]) {
+  claim succeeds == agenda.respects_prerequisites(wished, @journal.entries)
+  claim if fails { identical(self, old self) }
+
+  // What the teacher then sees is what they asked for, and nothing else has changed.
+  claim if succeeds and is_permutation(wished, old @waiting()) { @waiting() == wished }
+  claim identical(self, Lesson {
+    ..old self,
+    wishes: Wishes { ..old @wishes, order: @wishes.order },
+  })
+
+  agenda.check_order(wished, @journal.entries)
+  @wishes.order = wished.map(method => method.id)
 }
 
 // The turns that have been taken.

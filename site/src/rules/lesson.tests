@@ -1,3 +1,5 @@
+import random
+import ./methods { Flaw }
 import ./samples { journal_of, method, room_of, uses }
 
 fn sample() -> Lesson {
@@ -75,5 +77,92 @@ test "the discussion that takes place keeps the rules, however often it's replan
     pupil = turn.pupil else continue
     expect events.has(:seen(pupil.id, :using(turn.method.id))) and not called.has(pupil.id)
     called.push(pupil.id)
+  }
+}
+
+// Six methods with any levels and prerequisites. Pupil n was probably seen using method n.
+fn drawn_lesson(seed: u32) -> Lesson {
+  var rng = random.new(seed), planned = List<Method>(), events = List<Event>()
+  for at, level in List.filled_by(6, _ => rng.below(4)).sorted() {
+    var needs = List<u16>()
+    for earlier in 0..at {
+      if rng.below(3) == 0 { needs.push(u16(earlier)) }
+    }
+
+    planned.push(method(u16(at), Level.all[level], needs: needs))
+    if rng.below(4) > 0 { events.push(uses(u16(at), u16(at))) }
+  }
+
+  Lesson {
+    title: "Drawn",
+    room: room_of(["Ann", "Bo", "Cy", "Di", "Ed", "Flo"]),
+    ladder: Ladder.of(planned),
+    journal: journal_of(events),
+  }
+}
+
+// Moves a row, and expects the order that was asked for, or else the reason and no change.
+fn expect_move(edit lesson: Lesson, from: Int, to: Int) {
+  var asked = lesson.proposal()
+  asked.insert(to, asked.remove(from))
+  wished = asked.map(turn => turn.method)
+  unmoved = copy lesson
+
+  var heard = lesson.presented().map(turn => turn.method.id)
+  for next in wished {
+    if next.needs.first_where(need => not heard.has(need)) is some(missing) {
+      expect lesson.reorder(wished) fails Flaw.too_early(next.id, missing)
+      expect lesson == unmoved
+      return
+    }
+
+    heard.push(next.id)
+  }
+
+  lesson.reorder(wished)
+
+  // The order and the presenters last until everyone has been called up.
+  var later = copy lesson
+  for at, turn in asked {
+    expect later.proposal() == asked[at..]
+    later.present(Clock.now(), turn)
+  }
+}
+
+type Row = u16 where it < 6
+
+type Twist =
+  | call_up
+  | move(from: Row, to: Row)
+  | see(Row)
+  | leave_out(Row)
+  | bring_back
+  | erase_last
+
+type Twists = List<Twist> where it.size <= 8
+
+test "at any point in a discussion, every move is followed exactly or refused" (
+  seed: u32,
+  twists: Twists,
+) {
+  var lesson = drawn_lesson(seed)
+  for twist in twists + [:call_up, :call_up] {
+    rows = lesson.proposal().size
+    match twist {
+      :call_up => take_step(edit lesson, :call_up)
+      :move(from, to) => if from < rows and to < rows { expect_move(edit lesson, from, to) }
+      :see(id) => lesson.observe(Clock.now(), PupilId(0), :using(MethodId(id)), "")
+      :leave_out(id) => lesson.wishes.skipped.push(MethodId(id))
+      :bring_back => lesson.wishes.skipped.clear()
+      :erase_last => if lesson.journal.entries.last() is some(entry) { lesson.erase(entry) }
+    }
+
+    places = lesson.proposal().size
+    for from in 0..places {
+      for to in 0..places {
+        var moved = copy lesson
+        expect_move(edit moved, from, to)
+      }
+    }
   }
 }
