@@ -32,8 +32,9 @@ These are proved of the functions in site/src/rules, for every class, plan and j
 | A pupil is proposed only for a method that they were seen using, and never while absent or excused. That holds whoever the teacher picks. | `discussion.propose` |
 | Nobody is proposed twice, or after presenting. No journal has a pupil present twice. | `propose`, `Journal` |
 | Each proposed method's prerequisites have been presented, or come earlier in the proposal. That holds whatever order the teacher asks for. | `propose` |
+| A move that leaves each waiting method's prerequisites presented or above it gives exactly the order that was asked for, at any point in a discussion. Any other move is refused, and changes nothing. | `Lesson.reorder` |
 | Unless the teacher reorders it, the proposal runs from concrete to general. | `propose` |
-| Unless the teacher reorders it or leaves something out, each of the lesson's methods that was seen is proposed or has been presented. | `propose` |
+| Unless the teacher leaves something out, each of the lesson's methods that was seen is proposed or has been presented. | `propose` |
 | Unless the teacher picks a presenter, no available pupil goes without a turn while a method that they used is proposed for the teacher, or for someone who's been called on more often. | `propose` |
 | A pupil counts as unobserved exactly when there's no sighting of them, and as stuck exactly when their last sighting says so. | `census.standing`, `head_count` |
 | Nobody is said to have changed around a moment, or to have stayed the same, unless they were seen both before and after it. | `changes.around` |
@@ -44,7 +45,8 @@ It's also proved, on Stet's experimental model of a page, that `shelf.delete` is
 These are only tested:
 
 - That as many methods as possible get a pupil, which is compared with an exhaustive search on small classes.
-- That the teacher's picks and order are followed wherever the rules allow, and that only the next turn can be called up.
+- That the teacher's picks are followed wherever the rules allow, and that only the next turn can be called up.
+- That a move changes no presenter, that its order lasts as they're called up, and that a refusal names the right prerequisite.
 - The count for each method, leaving the absent out of the counts, and carrying turns to the next lesson.
 - Which pupils and sightings belong to a moment, and the replay's chart.
 - The clock, Undo, saving, files, and all that the screens draw or do with a tap.

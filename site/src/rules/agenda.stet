@@ -1,6 +1,6 @@
 // Which methods a discussion still has to hear, and in what order.
 import ./journal { Entry }
-import ./methods { Flaw, Ladder, Method, MethodId, prerequisites_first }
+import ./methods { Flaw, Ladder, Method, MethodId, needs_nothing_later, prerequisites_first }
 import ./room { PupilId }
 
 pub fn was_presented(entries: [Entry], method: MethodId) -> Bool {
@@ -41,6 +41,18 @@ pub spec fn climbs(agenda: [Method]) -> Bool {
   }
 }
 
+// If the order names just these methods, and none ahead of its prerequisites, they're in that
+// order.
+pub spec fn follows(agenda: [Method], order: [MethodId], entries: [Entry]) -> Bool {
+  every wished: [Method] {
+    if is_permutation(wished, agenda)
+        and order == wished.map(method => method.id)
+        and respects_prerequisites(wished, entries) {
+      agenda == wished
+    }
+  }
+}
+
 // `order` is the teacher's own order, if they've chosen one, and `skipped` is what they left out.
 pub fn draw_up(
   ladder: Ladder,
@@ -57,15 +69,25 @@ pub fn draw_up(
 
   claim if order.is_empty() { climbs(result) }
 
-  // No child's idea is dropped unless the teacher steps in.
-  claim if order.is_empty() and skipped.is_empty() {
+  // An order adds and drops nothing, and one that breaks no rule is followed exactly.
+  claim is_permutation(result, still_to_hear(ladder, entries, skipped))
+  claim follows(result, order, entries)
+
+  // No child's idea is dropped unless the teacher leaves something out.
+  claim if skipped.is_empty() {
     every method in ladder.methods {
       if was_seen(entries, method.id) { was_presented(entries, method.id) or result.has(method) }
     }
   }
 
-  wished = if order.is_empty() { ladder.methods } else { rearranged(ladder.methods, order) }
-  without_unneeded(reachable(wished, entries, skipped), entries)
+  // Only what's waiting is put in order, since a presented method mustn't hold another back.
+  waiting = still_to_hear(ladder, entries, skipped)
+  if order.is_empty() { waiting } else { rearranged(waiting, ladder.methods, order) }
+}
+
+// The waiting methods, in the ladder's order.
+pub fn still_to_hear(ladder: Ladder, entries: [Entry], skipped: [MethodId]) -> List<Method> {
+  without_unneeded(reachable(ladder.methods, entries, skipped), entries)
 }
 
 // Fails if the teacher's order has a method ahead of its prerequisite, so that they can be told.
@@ -79,11 +101,33 @@ pub fn check_order(wished: [Method], entries: [Entry]) {
 }
 
 // Puts the named methods in the teacher's order. Any other, such as a new surprise, goes after the
-// last of them that's no more general than it is.
-fn rearranged(all: [Method], order: [MethodId]) -> List<Method> {
-  claim is_permutation(result, all)
+// last of them that's no more general than it is, even if that one is no longer waiting.
+fn rearranged(waiting: [Method], all: [Method], order: [MethodId]) -> List<Method> {
+  proved require has_no_repeats(waiting) and needs_nothing_later(waiting)
+  claim is_permutation(result, waiting)
+  claim has_no_repeats(result)
+  claim needs_nothing_later(result)
+  claim every wished: [Method] {
+    if is_permutation(wished, waiting)
+        and order == wished.map(method => method.id)
+        and needs_nothing_later(wished) {
+      result == wished
+    }
+  }
 
-  prerequisites_first(all.sorted_by(method => rank(method, all, order)))
+  ranked = waiting.sorted_by(method => rank(method, all, order))
+  prove every wished: [Method] {
+    if is_permutation(wished, waiting) and order == wished.map(method => method.id) {
+      ranked == wished
+    }
+  } by {
+    prove has_no_repeats(wished)
+    prove every at in 0..wished.size { order.find(wished[at].id) == at }
+    prove every at in 0..wished.size { rank(wished[at], all, order) == (at, false) }
+    permutation_sorted(ranked, wished, (a, b) => rank(a, all, order) < rank(b, all, order))
+  }
+
+  prerequisites_first(ranked)
 }
 
 fn rank(method: Method, all: [Method], order: [MethodId]) -> (Int, Bool) {

@@ -95,8 +95,12 @@ pub fn propose(ladder: Ladder, room: Room, entries: [Entry], wishes: Wishes) -> 
   claim agenda.respects_prerequisites(proposed, entries)
   claim if wishes.order.is_empty() { agenda.climbs(proposed) }
 
-  // Unless the teacher steps in, every method that was seen gets a hearing.
-  claim if wishes.order.is_empty() and wishes.skipped.is_empty() {
+  // Their own order adds and drops nothing, and is followed exactly if it breaks no rule.
+  claim is_permutation(proposed, agenda.still_to_hear(ladder, entries, wishes.skipped))
+  claim agenda.follows(proposed, wishes.order, entries)
+
+  // Unless the teacher leaves something out, every method that was seen gets a hearing.
+  claim if wishes.skipped.is_empty() {
     every method in ladder.methods {
       if agenda.was_seen(entries, method.id) {
         agenda.was_presented(entries, method.id) or proposed.has(method)
@@ -133,6 +137,7 @@ spec fn is_fair_to(pupil: Pupil, turn: Turn, turns: [Turn]) -> Bool {
 }
 
 fn cast(to_hear: [Method], pupils: [Pupil], entries: [Entry], picks: [Pick]) -> List<Turn> {
+  claim result.map(turn => turn.method) == to_hear
   claim if picks.is_empty() and pupils.is_sorted_by(pupil => pupil.earlier_turns) {
     every turn in result {
       every pupil in pupils {

@@ -111,21 +111,67 @@ pub fn Ladder.all_anticipated(self) -> Ladder {
   Ladder { methods: @methods.map(method => Method { ..method, is_surprise: false }) }
 }
 
+// No method builds on itself, or on one that comes after it.
+pub spec fn needs_nothing_later(methods: [Method]) -> Bool {
+  every later in 0..methods.size {
+    every at in 0..=later { not methods[at].needs.has(methods[later].id) }
+  }
+}
+
 // Keeps the given order as far as it can, but has each method wait for its prerequisites.
 pub fn prerequisites_first(methods: [Method]) -> List<Method> {
   claim is_permutation(result, methods)
+  claim if needs_nothing_later(methods) { result == methods }
+
+  spec is_possible = any other: [Method] {
+    is_permutation(other, methods) and needs_nothing_later(other)
+  }
+
+  claim if is_possible { needs_nothing_later(result) }
 
   var waiting = methods.list(), placed = List<Method>()
   while not waiting.is_empty() {
     invariant is_permutation(placed + waiting, methods)
+    invariant if needs_nothing_later(methods) {
+      placed == methods[..placed.size] and waiting == methods[placed.size..]
+    }
+
+    invariant if is_possible { needs_nothing_later(placed) }
+    invariant if is_possible {
+      every method in placed {
+        every other in waiting { not method.needs.has(other.id) }
+      }
+    }
 
     ready = waiting.find_where(method => not method.needs.any(need => has_method(waiting, need)))
+
+    prove if is_possible { ready is not none } by { one_is_ready(waiting, methods) }
 
     // Nothing is ready only if the prerequisites are circular, which Ladder.of refuses.
     placed.push(waiting.remove(ready else 0))
   }
 
   placed
+}
+
+// Whichever of the waiting methods is first in a workable order needs none of the others.
+proof fn one_is_ready(waiting: [Method], methods: [Method]) {
+  require any other: [Method] {
+    is_permutation(other, methods) and needs_nothing_later(other)
+  }
+
+  require not waiting.is_empty() and every method in waiting { methods.has(method) }
+  claim any method in waiting {
+    every other in waiting { not method.needs.has(other.id) }
+  }
+
+  prove every workable: [Method] {
+    if is_permutation(workable, methods) and needs_nothing_later(workable) {
+      workable.find_where(method => waiting.has(method)) is some(first)
+        and waiting.has(workable[first])
+        and every other in waiting { not workable[first].needs.has(other.id) }
+    }
+  }
 }
 
 // The letter that marks a method on the chart. It doesn't change when a surprise is added.
