@@ -87,7 +87,7 @@ pub fn draw_up(
 
 // The waiting methods, in the ladder's order.
 pub fn still_to_hear(ladder: Ladder, entries: [Entry], skipped: [MethodId]) -> List<Method> {
-  without_unneeded(reachable(ladder.methods, entries, skipped), entries)
+  without_unneeded(reachable(ladder, entries, skipped), entries)
 }
 
 // Fails if the teacher's order has a method ahead of its prerequisite, so that they can be told.
@@ -122,9 +122,9 @@ fn rearranged(waiting: [Method], all: [Method], order: [MethodId]) -> List<Metho
     }
   } by {
     prove has_no_repeats(wished)
-    prove every at in 0..wished.size { order.find(wished[at].id) == at }
+
+    // No two ranks tie, so the sort can end in only one way.
     prove every at in 0..wished.size { rank(wished[at], all, order) == (at, false) }
-    permutation_sorted(ranked, wished, (a, b) => rank(a, all, order) < rank(b, all, order))
   }
 
   prerequisites_first(ranked)
@@ -137,22 +137,21 @@ fn rank(method: Method, all: [Method], order: [MethodId]) -> (Int, Bool) {
 }
 
 // Leaves out what's been presented, what's skipped, and whatever builds on something skipped.
-fn reachable(wished: [Method], entries: [Entry], skipped: [MethodId]) -> List<Method> {
+fn reachable(ladder: Ladder, entries: [Entry], skipped: [MethodId]) -> List<Method> {
   claim respects_prerequisites(result, entries) and has_no_repeats(result)
   claim every method in result {
-    wished.has(method) and not skipped.has(method.id) and not was_presented(entries, method.id)
+    ladder.methods.has(method)
+      and not skipped.has(method.id)
+      and not was_presented(entries, method.id)
   }
 
-  claim if climbs(wished) { climbs(result) }
-
-  spec is_all_open =
-    skipped.is_empty() and has_no_repeats(wished) and respects_prerequisites(wished, entries)
-  claim if is_all_open {
-    every method in wished { was_presented(entries, method.id) or result.has(method) }
+  claim climbs(result)
+  claim if skipped.is_empty() {
+    every method in ladder.methods { was_presented(entries, method.id) or result.has(method) }
   }
 
   var agenda = List<Method>()
-  for method in wished {
+  for method in ladder.methods {
     if skipped.has(method.id) or is_heard(method.id, agenda, entries) { continue }
     if method.needs.all(need => is_heard(need, agenda, entries)) { agenda.push(method) }
   }

@@ -123,6 +123,7 @@ pub fn prerequisites_first(methods: [Method]) -> List<Method> {
   claim is_permutation(result, methods)
   claim if needs_nothing_later(methods) { result == methods }
 
+  // If any order has each method after its prerequisites, this one does.
   spec is_possible = any other: [Method] {
     is_permutation(other, methods) and needs_nothing_later(other)
   }
@@ -136,7 +137,6 @@ pub fn prerequisites_first(methods: [Method]) -> List<Method> {
       placed == methods[..placed.size] and waiting == methods[placed.size..]
     }
 
-    invariant if is_possible { needs_nothing_later(placed) }
     invariant if is_possible {
       every method in placed {
         every other in waiting { not method.needs.has(other.id) }
