@@ -46,7 +46,7 @@ These are only tested:
 
 - That as many methods as possible get a pupil, which is compared with an exhaustive search on small classes.
 - That the teacher's picks are followed wherever the rules allow, and that only the next turn can be called up.
-- That a move changes no presenter, that its order lasts as they're called up, and that a refusal names the right prerequisite.
+- That a move changes no presenter, that its order lasts as they're called up, where a later method goes in, and which prerequisite a refusal names.
 - The count for each method, leaving the absent out of the counts, and carrying turns to the next lesson.
 - Which pupils and sightings belong to a moment, and the replay's chart.
 - The clock, Undo, saving, files, and all that the screens draw or do with a tap.
@@ -55,6 +55,7 @@ These are only tested:
 
 - Recording anything starts the clock. It stops by itself after half an hour in which nothing is recorded.
 - Each method is presented once. Presentations are erased from the last one back, and changing the plan doesn't rewrite them.
+- A move orders the methods that are waiting just then. Any other that joins them later goes after the last of them that's no more general than it is, and whatever builds on it waits for it. That goes for a new method, one that's brought back, and one whose presentation is erased.
 - A pupil or a method that's in the journal can't be removed. Removing a method passes its prerequisites on to whatever built on it.
 - A surprise starts with no prerequisites, which can be added under Plan. One with an existing method's name is that method.
 - The chart holds 96 pupils, in rows of 2 to 8. After ten methods the colors repeat, but the letters don't.

@@ -11,6 +11,8 @@ fn sample() -> Lesson {
   }
 }
 
+fn letters(lesson: Lesson) -> Text { lesson.waiting().map(it => it.id.letter()).join("") }
+
 test "only the next turn can be presented, and only once" {
   var lesson = sample()
   turns = lesson.proposal()
@@ -41,6 +43,26 @@ test "what the journal mentions can't be removed, and what's removed leaves no w
 test "a journal that speaks of strangers isn't whole" {
   expect not Lesson { ..sample(), journal: journal_of([uses(9, 0)]) }.is_whole()
   expect not Lesson { ..sample(), journal: journal_of([uses(0, 9)]) }.is_whole()
+}
+
+test "a surprise that turned up after a move keeps its place as presenters are called up" {
+  var lesson = Lesson { ..sample(), journal: journal_of([uses(0, 0), uses(1, 1), uses(2, 2)]) }
+  expect_move(edit lesson, 2, 0)
+  lesson.observe(Clock.now(), PupilId(0), :using(lesson.add_surprise("New", :pictorial)), "")
+  for expected in ["CADB", "ADB", "DB", "B"] {
+    expect letters(lesson) == expected
+    take_step(edit lesson, :call_up)
+  }
+}
+
+test "a presentation that's erased after a move goes back in by its level" {
+  var lesson = sample()
+  lesson.observe(Clock.now(), PupilId(2), :using(lesson.add_surprise("New", :concrete)), "")
+  take_step(edit lesson, :call_up)
+  expect_move(edit lesson, 1, 0)
+  expect letters(lesson) == "BD"
+  lesson.erase(copy lesson.journal.entries[3])
+  expect letters(lesson) == "DAB"
 }
 
 type Few = u16 where it < 3
