@@ -53,6 +53,38 @@ pub spec fn follows(agenda: [Method], order: [MethodId], entries: [Entry]) -> Bo
   }
 }
 
+// The method at this place in the ladder hasn't been presented, and the teacher left out either it
+// or something that it's still waiting for.
+pub spec fn is_held_back(all: [Method], at: Int, entries: [Entry], skipped: [MethodId]) -> Bool {
+  decreases max(at, 0)
+
+  if at < 0 or at >= all.size or was_presented(entries, all[at].id) { return false }
+  skipped.has(all[at].id) or any earlier in 0..at {
+    all[at].needs.has(all[earlier].id) and is_held_back(all, earlier, entries, skipped)
+  }
+}
+
+// A method that was seen, and hasn't been presented, is on the agenda unless it's held back.
+pub spec fn drops_no_idea(
+  agenda: [Method],
+  all: [Method],
+  entries: [Entry],
+  skipped: [MethodId],
+) -> Bool {
+  every at in 0..all.size {
+    if was_seen(entries, all[at].id) and not was_presented(entries, all[at].id) {
+      agenda.has(all[at]) == not is_held_back(all, at, entries, skipped)
+    }
+  }
+}
+
+// A method that nobody used is there only because another one there builds on it.
+pub spec fn has_nothing_idle(agenda: [Method], entries: [Entry]) -> Bool {
+  every method in agenda {
+    was_seen(entries, method.id) or any other in agenda { other.needs.has(method.id) }
+  }
+}
+
 // `order` is the teacher's own order, if they've chosen one, and `skipped` is what they left out.
 pub fn draw_up(
   ladder: Ladder,
@@ -73,7 +105,9 @@ pub fn draw_up(
   claim is_permutation(result, still_to_hear(ladder, entries, skipped))
   claim follows(result, order, entries)
 
-  // No child's idea is dropped unless the teacher leaves something out.
+  // No child's idea is dropped unless the teacher leaves it out, or something that it builds on.
+  claim drops_no_idea(result, ladder.methods, entries, skipped)
+  claim has_nothing_idle(result, entries)
   claim if skipped.is_empty() {
     every method in ladder.methods {
       if was_seen(entries, method.id) { was_presented(entries, method.id) or result.has(method) }
@@ -150,6 +184,12 @@ fn reachable(ladder: Ladder, entries: [Entry], skipped: [MethodId]) -> List<Meth
     every method in ladder.methods { was_presented(entries, method.id) or result.has(method) }
   }
 
+  claim every at in 0..ladder.methods.size {
+    if not was_presented(entries, ladder.methods[at].id) {
+      result.has(ladder.methods[at]) == not is_held_back(ladder.methods, at, entries, skipped)
+    }
+  }
+
   var agenda = List<Method>()
   for method in ladder.methods {
     if skipped.has(method.id) or is_heard(method.id, agenda, entries) { continue }
@@ -174,6 +214,7 @@ fn without_unneeded(open: [Method], entries: [Entry]) -> List<Method> {
   }
 
   claim if climbs(open) { climbs(result) }
+  claim has_nothing_idle(result, entries)
 
   var agenda = open.list()
   loop {

@@ -34,6 +34,18 @@ test "skipping a method holds back all that builds on it, unless it's been prese
   expect letters(all_seen + [:presentation(MethodId(1), none)], skipped: [1]) == "ACD"
 }
 
+test "skipping a method holds back nothing that doesn't build on it" {
+  expect [u16(0), 2, 3].map(id => letters(all_seen, skipped: [id])) == ["BCD", "AB", "ABC"]
+}
+
+test "a skipped method holds back nothing beyond one that's been presented" {
+  expect letters(all_seen + [:presentation(MethodId(2), none)], skipped: [1]) == "AD"
+}
+
+test "a prerequisite that nobody used goes when the method that it led to is skipped" {
+  expect letters([uses(0, 3), uses(1, 0)], skipped: [3]) == "A"
+}
+
 test "the teacher's order is followed as far as the prerequisites allow" {
   expect letters(all_seen, order: [1, 2, 0, 3]) == "BCAD"
   expect letters(all_seen, order: [3, 2, 1, 0]) == "BCDA"

@@ -99,6 +99,15 @@ pub fn propose(ladder: Ladder, room: Room, entries: [Entry], wishes: Wishes) -> 
   claim is_permutation(proposed, agenda.still_to_hear(ladder, entries, wishes.skipped))
   claim agenda.follows(proposed, wishes.order, entries)
 
+  // No method is proposed twice, after it's been presented, while it's left out, or for no reason.
+  claim agenda.has_no_repeats(proposed) and agenda.has_nothing_idle(proposed, entries)
+  claim every method in proposed {
+    not agenda.was_presented(entries, method.id) and not wishes.skipped.has(method.id)
+  }
+
+  // Leaving a method out holds back what builds on it, and nothing else.
+  claim agenda.drops_no_idea(proposed, ladder.methods, entries, wishes.skipped)
+
   // Unless the teacher leaves something out, every method that was seen gets a hearing.
   claim if wishes.skipped.is_empty() {
     every method in ladder.methods {
