@@ -21,7 +21,24 @@ pub data Wishes {
 
 pub Wishes is Json
 
+// No other pick is for the same method, or of the same pupil.
+spec fn is_uncontested(pick: Pick, picks: [Pick]) -> Bool {
+  every other in picks {
+    other == pick
+      or (other.method != pick.method and (pick.pupil is none or other.pupil != pick.pupil))
+  }
+}
+
+// Replaces any earlier pick for this method, or of this pupil.
 pub fn Wishes.pick(edit self, method: MethodId, pupil: PupilId?) {
+  claim @picks.has(Pick { method, pupil }) and is_uncontested(Pick { method, pupil }, @picks)
+  claim every pick in @picks { pick == (Pick { method, pupil }) or (old @picks).has(pick) }
+  claim every pick in old @picks {
+    @picks.has(pick) or pick.method == method or (pupil is not none and pick.pupil == pupil)
+  }
+
+  claim identical(self, Wishes { ..old self, picks: @picks })
+
   @picks.retain(other => other.method != method and (pupil is none or other.pupil != pupil))
   @picks.push(Pick { method, pupil })
 }
@@ -117,10 +134,21 @@ pub fn propose(ladder: Ladder, room: Room, entries: [Entry], wishes: Wishes) -> 
     }
   }
 
-  // Unless the teacher picks, no child sits through the discussion while their method is shown by
-  // the teacher, or by someone who's been called on more often.
-  claim if wishes.picks.is_empty() {
-    every turn in result {
+  // Each of the teacher's picks is followed, unless it would break a rule.
+  claim every turn in result {
+    every pick in wishes.picks {
+      if pick.method == turn.method.id and is_allowed(pick, room, entries, wishes) {
+        turn.pupil?.id == pick.pupil
+      }
+    }
+  }
+
+  // On every other turn, no child sits through the discussion while their method is shown by the
+  // teacher, or by someone who's been called on more often.
+  claim every turn in result {
+    if every pick in wishes.picks {
+      pick.method != turn.method.id or not is_allowed(pick, room, entries, wishes)
+    } {
       every pupil in room.pupils {
         if is_available(pupil, entries, wishes)
             and was_seen_using(entries, pupil.id, turn.method.id) {
@@ -132,12 +160,20 @@ pub fn propose(ladder: Ladder, room: Room, entries: [Entry], wishes: Wishes) -> 
 
   to_hear = agenda.draw_up(ladder, entries, wishes.order, wishes.skipped)
   pupils = queue(room, entries, wishes)
-  cast(
-    to_hear,
-    pupils,
-    entries,
-    wishes.picks.filter(pick => is_possible(pick, to_hear, pupils, entries)),
+  picks = wishes.picks.filter(
+    pick => is_possible(pick, to_hear, pupils, entries)
+      and not wishes.picks.any(other => contradicts(other, pick))
   )
+  cast(to_hear, pupils, entries, picks)
+}
+
+// A pick is of the teacher, or of an available pupil who was seen using the method, and no other
+// pick contradicts it.
+spec fn is_allowed(pick: Pick, room: Room, entries: [Entry], wishes: Wishes) -> Bool {
+  if not is_uncontested(pick, wishes.picks) { return false }
+  picked = pick.pupil else return true
+  was_seen_using(entries, picked, pick.method)
+    and any pupil in room.pupils { pupil.id == picked and is_available(pupil, entries, wishes) }
 }
 
 spec fn is_fair_to(pupil: Pupil, turn: Turn, turns: [Turn]) -> Bool {
@@ -146,9 +182,22 @@ spec fn is_fair_to(pupil: Pupil, turn: Turn, turns: [Turn]) -> Bool {
 }
 
 fn cast(to_hear: [Method], pupils: [Pupil], entries: [Entry], picks: [Pick]) -> List<Turn> {
+  proved require pupils.is_sorted_by(pupil => pupil.earlier_turns)
+  proved require every later in 0..pupils.size {
+    every earlier in 0..later { pupils[earlier].id != pupils[later].id }
+  }
+
+  proved require every pick in picks { is_possible(pick, to_hear, pupils, entries) }
+  proved require every pick in picks { is_uncontested(pick, picks) }
   claim result.map(turn => turn.method) == to_hear
-  claim if picks.is_empty() and pupils.is_sorted_by(pupil => pupil.earlier_turns) {
-    every turn in result {
+  claim every turn in result {
+    every pick in picks {
+      if pick.method == turn.method.id { turn.pupil?.id == pick.pupil }
+    }
+  }
+
+  claim every turn in result {
+    if every pick in picks { pick.method != turn.method.id } {
       every pupil in pupils {
         if was_seen_using(entries, pupil.id, turn.method.id) { is_fair_to(pupil, turn, result) }
       }
@@ -175,12 +224,11 @@ fn cast(to_hear: [Method], pupils: [Pupil], entries: [Entry], picks: [Pick]) -> 
 
 // A pupil who's been picked offers only that method, and nobody else offers it.
 fn offer(pupil: PupilId, to_hear: [Method], entries: [Entry], picks: [Pick]) -> List<MethodId> {
-  claim every id in result {
-    was_seen_using(entries, pupil, id) and any method in to_hear { method.id == id }
-  }
-
-  claim every method in to_hear {
-    if picks.is_empty() and was_seen_using(entries, pupil, method.id) { result.has(method.id) }
+  claim every id: MethodId {
+    result.has(id)
+      == (was_seen_using(entries, pupil, id)
+        and (any method in to_hear { method.id == id })
+        and every pick in picks { (pick.pupil == pupil) == (pick.method == id) })
   }
 
   methods_used(entries, pupil).filter(
@@ -193,4 +241,9 @@ fn is_possible(pick: Pick, to_hear: [Method], pupils: [Pupil], entries: [Entry])
   if not to_hear.any(method => method.id == pick.method) { return false }
   picked = pick.pupil else return true
   pupils.any(pupil => pupil.id == picked) and methods_used(entries, picked).has(pick.method)
+}
+
+// The page never makes two such picks, but a file can have them.
+fn contradicts(a: Pick, b: Pick) -> Bool {
+  a != b and (a.method == b.method or (a.pupil is not none and a.pupil == b.pupil))
 }

@@ -48,3 +48,24 @@ test "a pupil who was picked for a skipped method is free for another" {
   wishes = Wishes { ..picking([(1, 2)]), skipped: [MethodId(1)] }
   expect presenters([uses(2, 0), uses(2, 1)], wishes: wishes) == "A:Cy"
 }
+
+test "a turn that the teacher takes frees its pupil for another" {
+  var wishes = Wishes {}
+  events = [uses(0, 0), uses(2, 0), uses(2, 1)]
+  wishes.pick(MethodId(1), none)
+  expect presenters(events, wishes: wishes) == "A:Cy B:teacher"
+  wishes.pick(MethodId(0), none)
+  expect presenters(events, wishes: wishes) == "A:teacher B:teacher"
+}
+
+// `Wishes.pick` never leaves two such picks, but a file can have them.
+test "picks that contradict each other are passed over, and cost nobody their turn" {
+  events = [uses(0, 0), uses(0, 1), uses(1, 0), uses(2, 0), uses(2, 1)]
+  for (picked, pupil) in [(u16(1), u16(2)), (0, 0)] {
+    picks = [
+      Pick { method: MethodId(0), pupil: PupilId(2) },
+      Pick { method: MethodId(picked), pupil: PupilId(pupil) },
+    ]
+    expect presenters(events, wishes: Wishes { picks }) == "A:Bo B:Cy"
+  }
+}
