@@ -59,11 +59,11 @@ pub fn methods_used(entries: [Entry], pupil: PupilId) -> List<MethodId> {
   used.reversed()
 }
 
-spec fn was_seen_using(entries: [Entry], pupil: PupilId, method: MethodId) -> Bool {
+pub spec fn was_seen_using(entries: [Entry], pupil: PupilId, method: MethodId) -> Bool {
   any entry in entries { entry.event == :seen(pupil, :using(method)) }
 }
 
-spec fn is_available(pupil: Pupil, entries: [Entry], wishes: Wishes) -> Bool {
+pub spec fn is_available(pupil: Pupil, entries: [Entry], wishes: Wishes) -> Bool {
   not pupil.is_absent and not wishes.excused.has(pupil.id) and every entry in entries {
     not (entry.event is :presentation(_, some(who)) and who == pupil.id)
   }

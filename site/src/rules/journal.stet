@@ -27,6 +27,10 @@ pub fn Entry.work_of(self, pupil: PupilId) -> Work? {
 }
 
 pub fn Event.presenter(self) -> PupilId? {
+  claim every pupil: PupilId {
+    (result == pupil) == any method: MethodId { self == :presentation(method, pupil) }
+  }
+
   if self is :presentation(_, pupil) { pupil } else { none }
 }
 
@@ -77,6 +81,10 @@ pub fn Journal.record(edit self, at: Seconds, event: Event, note: Str = "") {
 }
 
 pub fn Journal.erase(edit self, id: u32) {
+  claim every at, entry in old @entries {
+    if entry.id == id { @entries == (old @entries)[..at] + (old @entries)[at + 1..] }
+  }
+
   if @entries.find_where(entry => entry.id == id) is some(at) { _ = @entries.remove(at) }
 }
 
@@ -89,6 +97,9 @@ pub fn Journal.until(self, time: Int) -> [Entry] {
 }
 
 pub fn has_presented(entries: [Entry], pupil: PupilId) -> Bool {
+  claim result
+    == any entry in entries { entry.event is :presentation(_, some(who)) and who == pupil }
+
   entries.any(entry => entry.event.presenter() == pupil)
 }
 

@@ -4,6 +4,7 @@ import ./agenda
 import ./discussion { Turn, Wishes }
 import ./journal { Entry, Event, Journal, Work, has_presented }
 import ./methods { Ladder, Level, Method, MethodId }
+import ./presentations
 import ./room { Pupil, PupilId, Room }
 import ./stopwatch { Stopwatch }
 
@@ -52,6 +53,16 @@ pub fn Lesson.presented(self) -> List<Turn> {
   })
 }
 
+// The journal has one more entry, for this event, and apart from the clock nothing else has
+// changed.
+spec fn Lesson.adds_just(self, before: Lesson, event: Event) -> Bool {
+  count = before.journal.entries.size
+  @journal.entries.size == count + 1
+    and @journal.entries[..count] == before.journal.entries
+    and @journal.entries[count].event == event
+    and identical(self, Lesson { ..before, journal: @journal, stopwatch: @stopwatch })
+}
+
 // Recording anything sets the clock going, since that's easily forgotten as a lesson begins.
 fn Lesson.record(edit self, now: Moment, event: Event, note: Str = "") {
   proved require if event.presenter() is some(pupil) { not has_presented(@journal.entries, pupil) }
@@ -61,6 +72,8 @@ fn Lesson.record(edit self, now: Moment, event: Event, note: Str = "") {
 }
 
 pub fn Lesson.observe(edit self, now: Moment, pupil: PupilId, work: Work, note: Str) {
+  claim @adds_just(old self, :seen(pupil, work))
+
   @record(now, :seen(pupil, work), note: note)
 }
 
@@ -76,15 +89,53 @@ pub fn Lesson.add_surprise(edit self, name: Str, level: Level) -> MethodId {
 }
 
 pub fn Lesson.hint(edit self, now: Moment, pupils: [PupilId], words: Str) {
+  claim @adds_just(old self, :hint(pupils))
+
   @record(now, :hint(pupils), note: words)
 }
 
 pub fn Lesson.converse(edit self, now: Moment, pupils: [PupilId], note: Str) {
+  claim @adds_just(old self, :conversation(pupils))
+
   @record(now, :conversation(pupils), note: note)
 }
 
 // Records the next turn, if it's still the one that the teacher was looking at.
 pub fn Lesson.present(edit self, now: Moment, turn: Turn) {
+  spec before = old @journal.entries
+
+  // The next turn adds one entry, and any other changes nothing.
+  claim if (old @proposal()).first() == turn {
+    @adds_just(old self, :presentation(turn.method.id, turn.pupil?.id))
+  } else {
+    identical(self, old self)
+  }
+
+  // Whichever turn it's given, it records only a method that's new to the class, and whose
+  // prerequisites they've heard.
+  claim if @journal.entries != before {
+    @ladder.methods.has(turn.method)
+      and not agenda.was_presented(before, turn.method.id)
+      and every need in turn.method.needs { agenda.was_presented(before, need) }
+  }
+
+  // No child is called up for a method that they weren't seen using, or twice, or while absent or
+  // excused.
+  claim if @journal.entries != before and turn.pupil is some(pupil) {
+    discussion.was_seen_using(before, pupil.id, turn.method.id)
+      and @room.pupils.has(pupil)
+      and discussion.is_available(pupil, before, @wishes)
+  }
+
+  // So a record that kept the rules still does.
+  claim if presentations.are_in_order(before, @ladder) {
+    presentations.are_in_order(@journal.entries, @ladder)
+  }
+
+  claim if presentations.follow_sightings(before) {
+    presentations.follow_sightings(@journal.entries)
+  }
+
   if @proposal().first() != turn { return }
   @record(now, :presentation(turn.method.id, turn.pupil?.id))
 }
@@ -96,7 +147,34 @@ pub fn Lesson.can_erase(self, entry: Entry) -> Bool {
 }
 
 pub fn Lesson.erase(edit self, entry: Entry) {
-  if @can_erase(entry) { @journal.erase(entry.id) }
+  spec before = old @journal.entries
+
+  // Just that entry goes, unless it's a presentation with another after it.
+  claim identical(self, Lesson { ..old self, journal: @journal })
+  claim if not before.has(entry) { @journal.entries == before }
+  claim every at in 0..before.size {
+    if before[at] == entry {
+      if entry.event is :presentation(_, _)
+          and any later in at + 1..before.size { before[later].event is :presentation(_, _) } {
+        @journal.entries == before
+      } else {
+        @journal.entries == before[..at] + before[at + 1..]
+      }
+    }
+  }
+
+  // No presentation is left without its prerequisites, or without its sighting unless that's the
+  // very entry that the teacher erased.
+  claim if presentations.are_in_order(before, @ladder) {
+    presentations.are_in_order(@journal.entries, @ladder)
+  }
+
+  claim if presentations.follow_sightings(before) and not presentations.rest_on(before, entry) {
+    presentations.follow_sightings(@journal.entries)
+  }
+
+  // An erased entry's id can be used again, so the id alone might name another one by now.
+  if @journal.entries.has(entry) and @can_erase(entry) { @journal.erase(entry.id) }
 }
 
 pub fn Lesson.mentions_pupil(self, id: PupilId) -> Bool {

@@ -28,6 +28,17 @@ test "presentations are taken back from the end" {
   expect lesson.journal.entries.map(entry => lesson.can_erase(entry)) == [true, true, false, true]
 }
 
+test "an entry that's gone can't be erased again, though a presentation now has its id" {
+  var lesson = sample()
+  lesson.hint(Clock.now(), [], "")
+  hint = copy lesson.journal.entries[2]
+  lesson.erase(hint)
+  for turn in lesson.proposal() { lesson.present(Clock.now(), turn) }
+  expect lesson.journal.entries[2].id == hint.id
+  lesson.erase(hint)
+  expect lesson.presented().map(turn => turn.method.id.letter()) == ["A", "B"]
+}
+
 test "what the journal mentions can't be removed, and what's removed leaves no wish behind" {
   var lesson = sample()
   lesson.wishes = Wishes { order: [MethodId(2)], skipped: [MethodId(2)], excused: [PupilId(2)] }

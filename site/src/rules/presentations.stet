@@ -1,0 +1,31 @@
+// What the brief's rules say of the presentations that are on record. lesson.stet claims these.
+import ./agenda { was_presented }
+import ./discussion { was_seen_using }
+import ./journal { Entry }
+import ./methods { Ladder }
+
+// Each presentation came after those of its method's prerequisites.
+pub spec fn are_in_order(entries: [Entry], ladder: Ladder) -> Bool {
+  every at in 0..entries.size {
+    every method in ladder.methods {
+      if entries[at].event is :presentation(shown, _) and shown == method.id {
+        every need in method.needs { was_presented(entries[..at], need) }
+      }
+    }
+  }
+}
+
+// Each pupil who presented had been seen using that method by then.
+pub spec fn follow_sightings(entries: [Entry]) -> Bool {
+  every at in 0..entries.size {
+    if entries[at].event is :presentation(method, some(pupil)) {
+      was_seen_using(entries[..at], pupil, method)
+    }
+  }
+}
+
+// This entry is a sighting of a pupil using the method that they presented.
+pub spec fn rest_on(entries: [Entry], sighting: Entry) -> Bool {
+  sighting.event is :seen(pupil, :using(method))
+    and any entry in entries { entry.event == :presentation(method, pupil) }
+}
