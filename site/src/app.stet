@@ -5,15 +5,29 @@ import widgets/tabs
 import widgets/toasts
 import widgets/tooltips
 import ./discuss/discuss { Discuss }
+import ./example
 import ./frame/top_bar { TopBar }
 import ./plan/plan { Plan }
 import ./replay/replay { Replay }
+import ./rules/journal { Journal }
 import ./rules/lesson { Lesson }
 import ./shelf
 import ./walk/walk { Walk }
 
 // Deleting a lesson is the one step that Undo can't take back.
 claim before shelf.delete(_) { dialog.confirm returned true }
+
+// No screen writes in the journal itself, so the claims in lesson.stet cover all that's recorded
+// or erased.
+claim never uses Journal.record except [
+  Lesson.observe,
+  Lesson.hint,
+  Lesson.converse,
+  Lesson.present,
+  example.matchsticks,
+]
+
+claim never uses Journal.erase except [Lesson.erase]
 
 table Stage | label: Str {
   plan      | "Plan"
