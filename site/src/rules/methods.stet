@@ -84,6 +84,13 @@ pub fn Ladder.unused_id(self) -> MethodId {
 
 // Adds a method, or replaces the one with its id. Others in its level make way if they have to.
 pub fn Ladder.including(self, method: Method) -> Ladder {
+  claim if succeeds {
+    every other: Method {
+      result.methods.has(other)
+        == (other == method or (@methods.has(other) and other.id != method.id))
+    }
+  }
+
   var methods = copy @methods
   if methods.find_where(other => other.id == method.id) is some(at) {
     methods[at] = method
@@ -96,11 +103,16 @@ pub fn Ladder.including(self, method: Method) -> Ladder {
 
 // Removes a method. Those that built on it now build on its own prerequisites.
 pub fn Ladder.without(self, id: MethodId) -> Ladder {
+  claim every method in result.methods { method.id != id }
+  claim every method in @methods {
+    method.id == id or any kept in result.methods { kept.id == method.id }
+  }
+
   inherited = @get(id)?.needs else []
   var methods = @methods.filter(method => method.id != id)
   for edit method in methods {
-    at = method.needs.find(id) else continue
-    _ = method.needs.remove(at)
+    if not method.needs.has(id) { continue }
+    method.needs.retain(need => need != id)
     method.needs.append(inherited.filter(need => not method.needs.has(need)))
   }
 
