@@ -81,3 +81,20 @@ test "a downloaded lesson opens on another device, unless it's damaged" {
   give_file(other, "whole.json", text)
   expect counts(other) == "2 5 4 3 2 2 2 3"
 }
+
+test "a file is refused if its journal names a stranger, or has a method presented twice" {
+  tab = open_tab("/")
+  tab.click("Discuss")
+  tab.click("Call Nana to the board")
+  choose(tab, "Download this lesson")
+  text = tab.downloads()[0].text()
+  nanas_turn = `"presentation":[1,12]`
+  expect text.contains(nanas_turn)
+
+  for at, forged in [`"presentation":[1,99]`, `"presentation":[0,12]`] {
+    choose(tab, "Open a file…")
+    give_file(tab, "{at}.json", text.replace(nanas_turn, forged))
+    expect tab.is_visible("That file isn't a lesson, or it's damaged.")
+    tab.click("Close")
+  }
+}

@@ -136,6 +136,8 @@ pub fn Lesson.present(edit self, now: Moment, turn: Turn) {
     presentations.follow_sightings(@journal.entries)
   }
 
+  claim if (old self).hangs_together() { @hangs_together() }
+
   if @proposal().first() != turn { return }
   @record(now, :presentation(turn.method.id, turn.pupil?.id))
 }
@@ -173,6 +175,8 @@ pub fn Lesson.erase(edit self, entry: Entry) {
     presentations.follow_sightings(@journal.entries)
   }
 
+  claim if (old self).hangs_together() { @hangs_together() }
+
   // An erased entry's id can be used again, so the id alone might name another one by now.
   if @journal.entries.has(entry) and @can_erase(entry) { @journal.erase(entry.id) }
 }
@@ -187,6 +191,9 @@ pub fn Lesson.mentions_method(self, id: MethodId) -> Bool {
 
 // Ids are used again, so nothing may be left that a newcomer would inherit.
 pub fn Lesson.remove_pupil(edit self, id: PupilId) {
+  claim if (old self).hangs_together() { @hangs_together() }
+  claim @journal == old @journal
+
   if @mentions_pupil(id) { return }
   @room.remove(id)
   @wishes.picks.retain(pick => pick.pupil != id)
@@ -194,6 +201,9 @@ pub fn Lesson.remove_pupil(edit self, id: PupilId) {
 }
 
 pub fn Lesson.remove_method(edit self, id: MethodId) {
+  claim if (old self).hangs_together() { @hangs_together() }
+  claim @journal == old @journal
+
   if @mentions_method(id) { return }
   @ladder = @ladder.without(id)
   @wishes.picks.retain(pick => pick.method != id)
@@ -201,8 +211,42 @@ pub fn Lesson.remove_method(edit self, id: MethodId) {
   @wishes.skipped.retain(other => other != id)
 }
 
-// Whether the journal speaks only of this lesson's pupils and methods. A file might not.
+// The journal speaks only of this lesson's pupils and methods, and has no method presented twice.
+spec fn Lesson.hangs_together(self) -> Bool {
+  presentations.never_repeat(@journal.entries)
+    and every entry in @journal.entries { @knows_all_in(entry.event) }
+}
+
+spec fn Lesson.knows_all_in(self, event: Event) -> Bool {
+  match event {
+    :seen(pupil, :stuck) => @has_pupil(pupil)
+    :seen(pupil, :using(method)) | :presentation(method, some(pupil)) =>
+      @has_pupil(pupil) and @has_method(method)
+    :hint(pupils) | :conversation(pupils) => every pupil in pupils { @has_pupil(pupil) }
+    :presentation(method, none) => @has_method(method)
+  }
+}
+
+spec fn Lesson.has_pupil(self, id: PupilId) -> Bool {
+  any pupil in @room.pupils { pupil.id == id }
+}
+
+spec fn Lesson.has_method(self, id: MethodId) -> Bool {
+  any method in @ladder.methods { method.id == id }
+}
+
+// Whether a file may be opened. It isn't asked for each presentation's prerequisites or sighting,
+// since a teacher can add the one or erase the other afterward, and must get their lesson back.
 pub fn Lesson.is_whole(self) -> Bool {
+  claim result == @hangs_together()
+
+  for at, entry in @journal.entries {
+    if entry.event is :presentation(method, _)
+        and agenda.was_presented(@journal.entries[..at], method) {
+      return false
+    }
+  }
+
   @journal.entries.all(entry => {
     if entry.event.method() is some(id) and @ladder.get(id) is none { return false }
     entry.event.pupils().all(id => @room.get(id) is not none)

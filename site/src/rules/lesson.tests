@@ -1,3 +1,4 @@
+import json
 import random
 import ./methods { Flaw }
 import ./samples { journal_of, method, room_of, uses }
@@ -54,6 +55,29 @@ test "what the journal mentions can't be removed, and what's removed leaves no w
 test "a journal that speaks of strangers isn't whole" {
   expect not Lesson { ..sample(), journal: journal_of([uses(9, 0)]) }.is_whole()
   expect not Lesson { ..sample(), journal: journal_of([uses(0, 9)]) }.is_whole()
+}
+
+test "a journal that has a method presented twice isn't whole" {
+  shown: List<Event> = [uses(0, 0), :presentation(MethodId(0), PupilId(0))]
+  expect Lesson { ..sample(), journal: journal_of(shown) }.is_whole()
+  expect not Lesson {
+    ..sample(),
+    journal: journal_of(shown + [:presentation(MethodId(0), none)]),
+  }.is_whole()
+}
+
+fn expect_to_reopen(lesson: Lesson) {
+  expect json.try_decode<Lesson>(json.encode(lesson)) == lesson and lesson.is_whole()
+}
+
+test "a presentation stays when its sighting is erased or it gains a prerequisite, and reopens" {
+  var lesson = sample()
+  for turn in lesson.proposal() { lesson.present(Clock.now(), turn) }
+  lesson.erase(copy lesson.journal.entries[0])
+  lesson.ladder = lesson.ladder.including(method(1, :general, needs: [0, 2]))
+  expect lesson.journal.entries.size == 3
+  expect lesson.presented().map(turn => turn.pupil?.name else "") == ["Ann", "Bo"]
+  expect_to_reopen(lesson)
 }
 
 test "a surprise that turned up after a move keeps its place as presenters are called up" {

@@ -29,3 +29,10 @@ pub spec fn rest_on(entries: [Entry], sighting: Entry) -> Bool {
   sighting.event is :seen(pupil, :using(method))
     and any entry in entries { entry.event == :presentation(method, pupil) }
 }
+
+// No method was presented twice.
+pub spec fn never_repeat(entries: [Entry]) -> Bool {
+  every at in 0..entries.size {
+    if entries[at].event is :presentation(method, _) { not was_presented(entries[..at], method) }
+  }
+}
