@@ -22,10 +22,20 @@ spec fn is_last_seen(entries: [Entry], pupil: PupilId, work: Work) -> Bool {
   }
 }
 
+pub spec fn has_standing(entries: [Entry], pupil: PupilId, wanted: Standing) -> Bool {
+  match wanted {
+    :unobserved => is_never_seen(entries, pupil)
+    :stuck => is_last_seen(entries, pupil, :stuck)
+    :using(method) => is_last_seen(entries, pupil, :using(method))
+  }
+}
+
 pub fn standing(entries: [Entry], pupil: PupilId) -> Standing {
   claim (result == :unobserved) == is_never_seen(entries, pupil)
   claim (result == :stuck) == is_last_seen(entries, pupil, :stuck)
-  claim if result is :using(method) { is_last_seen(entries, pupil, :using(method)) }
+  claim every method: MethodId {
+    (result == :using(method)) == is_last_seen(entries, pupil, :using(method))
+  }
 
   work = last_sighting(entries, pupil)?.work_of(pupil) else return :unobserved
   Standing.of(work)
@@ -39,6 +49,10 @@ pub fn head_count(pupils: [Pupil], entries: [Entry], wanted: Standing) -> Int {
 
   claim if wanted == :stuck {
     result == pupils.count(pupil => is_last_seen(entries, pupil.id, :stuck))
+  }
+
+  claim if wanted is :using(method) {
+    result == pupils.count(pupil => is_last_seen(entries, pupil.id, :using(method)))
   }
 
   // However few desks were visited, the pupils at the others never swell the number who are stuck.

@@ -1,7 +1,7 @@
 // How methods changed around a moment, which is a hint, a conversation or a presentation.
-import ./census { Standing, is_never_seen }
+import ./census { Standing, has_standing, is_never_seen }
 import ./journal { Entry, Event, Journal }
-import ./room { Pupil }
+import ./room { Pupil, PupilId }
 
 pub fn is_moment(entry: Entry) -> Bool { entry.event is not :seen(_, _) }
 
@@ -17,7 +17,23 @@ pub table outcome(before: Standing, after: Standing) -> Outcome {
   _           | _           => if before == after { :same } else { :changed }
 }
 
-pub fn Shift.outcome(self) -> Outcome { outcome(@before, @after) }
+pub fn Shift.outcome(self) -> Outcome {
+  spec is_seen_twice = @before != :unobserved and @after != :unobserved
+  claim (result == :changed) == (is_seen_twice and @before != @after)
+  claim (result == :same) == (is_seen_twice and @before == @after)
+  claim (result == :not_seen) == (@after == :unobserved)
+
+  outcome(@before, @after)
+}
+
+spec fn is_in_audience(event: Event, pupil: PupilId) -> Bool {
+  match event {
+    :hint(given_to) => given_to.is_empty() or given_to.has(pupil)
+    :conversation(talkers) => talkers.has(pupil)
+    :presentation(_, presenter) => presenter != pupil
+    :seen(who, _) => who == pupil
+  }
+}
 
 // The pupils who could have been moved by it. A presenter isn't in their own audience.
 fn audience(event: Event, pupils: [Pupil]) -> List<Pupil> {
@@ -30,6 +46,28 @@ fn audience(event: Event, pupils: [Pupil]) -> List<Pupil> {
 // A shift for each pupil in the audience of the entry at a position, over the next `seconds`.
 pub fn around(entries: [Entry], position: Size, pupils: [Pupil], seconds: u32) -> List<Shift> {
   require position < entries.size
+
+  // Everyone in the audience is listed once, and nobody else is.
+  claim result.map(shift => shift.pupil)
+    == pupils.filter(pupil => is_in_audience(entries[position].event, pupil.id))
+
+  // Each is shown with their last sighting before the moment, and their last one in the window.
+  // That runs from the next entry, even in the same second, and includes its own last second.
+  spec window =
+    entries[position + 1..].filter(entry => Int(entry.at) - Int(entries[position].at) <= seconds)
+  claim every shift in result {
+    has_standing(entries[..position], shift.pupil.id, shift.before)
+      and has_standing(window, shift.pupil.id, shift.after)
+  }
+
+  // No child is shown as stuck after a moment unless someone saw that within the time.
+  claim every shift in result {
+    if shift.after == :stuck {
+      any entry in entries[position + 1..] {
+        entry.event == :seen(shift.pupil.id, :stuck) and entry.at <= entries[position].at + seconds
+      }
+    }
+  }
 
   // Nobody is said to have changed, or to have stayed the same, unless they were seen on both
   // sides.
@@ -52,6 +90,14 @@ pub fn around(entries: [Entry], position: Size, pupils: [Pupil], seconds: u32) -
 // What the replay shows at a time. If it's stopped on a moment, that leaves out whatever came after
 // the moment in the same second.
 pub fn replayed(record: Journal, time: Int, chosen: Entry?) -> List<Entry> {
+  claim if not (chosen is some(stop) and stop.at == time) {
+    result == record.entries.filter(entry => entry.at <= time)
+  }
+
+  claim if chosen is some(stop) and stop.at == time and record.entries.has(stop) {
+    result == record.entries.filter(entry => entry.id <= stop.id)
+  }
+
   record.until(time)
     .filter(entry => not (chosen is some(moment) and moment.at == time and entry.id > moment.id))
 }

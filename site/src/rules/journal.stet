@@ -93,6 +93,8 @@ pub fn Journal.length(self) -> Seconds { @entries.last()?.at else 0 }
 
 // The entries that had been made by a time.
 pub fn Journal.until(self, time: Int) -> [Entry] {
+  claim result == @entries.filter(entry => entry.at <= time)
+
   @entries[..@entries.partition_point(entry => entry.at <= time)]
 }
 
