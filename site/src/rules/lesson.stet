@@ -256,6 +256,12 @@ pub fn Lesson.is_whole(self) -> Bool {
 // What Undo and Redo bring back. The time has passed all the same, and a text field has an undo of
 // its own, so those stay as they are now.
 pub fn Lesson.restored_to(self, version: Lesson) -> Lesson {
+  // These come back together, so a record is never set beside another version's class or plan.
+  claim result.journal == version.journal
+    and result.room == version.room
+    and result.ladder == version.ladder
+    and result.wishes == version.wishes
+
   Lesson {
     ..version,
     title: @title,
@@ -279,6 +285,23 @@ pub fn Lesson.turns_with_today(self, pupil: Pupil) -> u16 {
 
 // A new lesson. If it keeps the plan, today's surprises are now among the anticipated methods.
 pub fn Lesson.sequel(self, title: Str, keeps_class: Bool, keeps_plan: Bool) -> Lesson {
+  claim result.journal.entries.is_empty() and result.wishes == (Wishes {})
+  claim result.room.pupils.size == if keeps_class { @room.pupils.size } else { 0 }
+
+  // Whoever presented has one more turn, if the count has room for it, and nobody else's changes.
+  // Everyone is back, at the same desk.
+  claim every at, next in result.room.pupils {
+    pupil = @room.pupils[at]
+    added = if has_presented(@journal.entries, pupil.id) { 1 } else { 0 }
+    Int(next.earlier_turns) == min(Int(pupil.earlier_turns) + added, 65535)
+      and next == (Pupil { ..pupil, earlier_turns: next.earlier_turns, is_absent: false })
+  }
+
+  claim result.ladder.methods.size == if keeps_plan { @ladder.methods.size } else { 0 }
+  claim every at, method in result.ladder.methods {
+    method == (Method { ..@ladder.methods[at], is_surprise: false })
+  }
+
   class = if keeps_class { @room_afterward() } else { Room() }
   if not keeps_plan { return Lesson { title, room: class, ladder: Ladder() } }
   Lesson { ..@cleared(), title, room: class, ladder: @ladder.all_anticipated() }

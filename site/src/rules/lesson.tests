@@ -23,6 +23,21 @@ test "only the next turn can be presented, and only once" {
   expect lesson.room_afterward().pupils.map(pupil => pupil.earlier_turns) == [1, 0, 0]
 }
 
+test "the next lesson counts a turn for just those whose presentations are on record" {
+  var lesson = Lesson { ..sample(), journal: journal_of([uses(0, 0), uses(1, 1), uses(2, 2)]) }
+  lesson.wishes.pick(MethodId(1), none)
+  for turn in lesson.proposal() { lesson.present(Clock.now(), turn) }
+  lesson.erase(copy lesson.journal.entries[5])
+
+  // Ann presented and then went home, the teacher took Bo's turn, and Cy's was erased.
+  lesson.room.update(PupilId(0), "Ann", 4, true)
+  lesson.room.update(PupilId(1), "Bo", 2, false)
+  next = lesson.sequel("Next", true, false)
+  expect next.room.pupils.map(it => (it.earlier_turns, it.is_absent))
+    == [(5, false), (2, false), (0, false)]
+  expect next.sequel("After that", true, true).room == next.room
+}
+
 test "presentations are taken back from the end" {
   var lesson = sample()
   for turn in lesson.proposal() { lesson.present(Clock.now(), turn) }

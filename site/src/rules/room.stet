@@ -39,7 +39,14 @@ pub fn Room.new() -> Room { Room { pupils: [], columns: 6 } }
 
 pub fn Room.get(self, id: PupilId) -> Pupil? { @pupils.first_where(pupil => pupil.id == id) }
 pub fn Room.at(self, desk: Int) -> Pupil? { @pupils.first_where(pupil => pupil.desk == desk) }
-pub fn Room.present(self) -> List<Pupil> { @pupils.filter(pupil => not pupil.is_absent) }
+
+pub fn Room.present(self) -> List<Pupil> {
+  claim every pupil: Pupil {
+    result.has(pupil) == (@pupils.has(pupil) and not pupil.is_absent)
+  }
+
+  @pupils.filter(pupil => not pupil.is_absent)
+}
 
 // How many rows it takes to show everyone.
 pub fn Room.rows(self) -> Int { @pupils.map(pupil => pupil.desk / @columns + 1).max() else 0 }
@@ -80,6 +87,12 @@ pub fn Room.update(edit self, id: PupilId, name: Str, earlier_turns: u16, is_abs
 
 // Whoever was at that desk takes the one that's left.
 pub fn Room.move(edit self, id: PupilId, desk: Desk) {
+  // Only desks change, so each pupil keeps their own sightings and turns.
+  claim @pupils.size == old @pupils.size
+  claim every at, pupil in old @pupils {
+    @pupils[at] == (Pupil { ..pupil, desk: @pupils[at].desk })
+  }
+
   mover = @pupils.find_where(pupil => pupil.id == id) else return
   if @pupils.find_where(pupil => pupil.desk == desk) is some(other) {
     @pupils[other].desk = @pupils[mover].desk
