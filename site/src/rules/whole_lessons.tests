@@ -1,0 +1,101 @@
+// Whole lessons, in which the teacher does anything that the page offers, in any order. The model
+// here is written from README.md, and calls none of the code that chooses presenters.
+import json
+import random
+import ./lesson { Lesson }
+import ./methods { Ladder, Level, Method, MethodId }
+import ./room { Pupil, PupilId }
+import ./samples { method, room_of }
+
+// The sightings are repeated so that the pupils compete for turns.
+type Act = see | pick | excuse | leave_out | move | call_up | erase | edit_pupil | replan | remove
+
+const acts: List<Act> = Act.all + [:see, :see, :see, :see, :pick]
+
+fn act(edit taught: Lesson, choice: Act, pupil: Pupil, used: Method, roll: Int) {
+  match choice {
+    :see => taught.observe(
+      Clock.now(),
+      pupil.id,
+      if roll % 8 == 0 { :stuck } else { :using(used.id) },
+      "",
+    )
+    :pick => taught.wishes.pick(used.id, if roll % 4 == 0 { none } else { some(pupil.id) })
+    :excuse => taught.wishes.excused = [pupil.id]
+    :leave_out => taught.wishes.skipped = if roll % 2 == 0 { [used.id] } else { [] }
+    :move => _ = taught.reorder(taught.waiting().reversed()) catch _ {}
+    :call_up => if taught.proposal().first() is some(turn) { taught.present(Clock.now(), turn) }
+    :erase => if taught.journal.entries.reversed().get(roll % 4) is some(entry) {
+      taught.erase(entry)
+    }
+    :edit_pupil => taught.room.update(pupil.id, pupil.name, u16(roll % 3), roll % 5 == 0)
+    :replan => {
+      needs = taught.ladder.methods.filter(it => Int(it.id) == roll % 5).map(it => it.id)
+      taught.ladder = taught.ladder.including(Method { ..used, needs }) catch _ { return }
+    }
+
+    // The newcomers may get the ids of those that were removed.
+    :remove => {
+      taught.remove_pupil(pupil.id)
+      if taught.room.get(pupil.id) is none { _ = taught.room.add("New") }
+      taught.remove_method(used.id)
+      if taught.ladder.get(used.id) is none {
+        _ = taught.add_surprise(used.id.letter(), Level.all[roll % 4])
+      }
+    }
+  }
+}
+
+fn could_present(taught: Lesson, pupil: Pupil, shown: MethodId) -> Bool {
+  events = taught.journal.entries.map(entry => entry.event)
+  events.has(:seen(pupil.id, :using(shown)))
+    and not events.any(event => event is :presentation(_, who) and who == pupil.id)
+    and not pupil.is_absent
+    and not taught.wishes.excused.has(pupil.id)
+}
+
+// Every way of giving out these turns that keeps the rules and follows the picks.
+fn every_casting(taught: Lesson, turns: [Method]) -> List<List<PupilId?>> {
+  first = turns.first() else return [[]]
+  var choices =
+    taught.room.pupils.filter(it => could_present(taught, it, first.id)).map(it => some(it.id))
+  choices.push(none)
+  if taught.wishes.picks.first_where(it => it.method == first.id and choices.has(it.pupil))
+      is some(pick) {
+    choices = [pick.pupil]
+  }
+
+  every_casting(taught, turns[1..])
+    .flat_map(rest => choices.filter(it => it is none or not rest.has(it)).map(it => [it] + rest))
+}
+
+// The more pupils the better, and then those least often called on, with ties by the class list.
+fn merit(taught: Lesson, casting: [PupilId?]) -> (Int, List<Bool>) {
+  deserving = taught.room.pupils.sorted_by(pupil => pupil.earlier_turns)
+  (casting.count(it => it is not none), deserving.map(pupil => casting.has(pupil.id)))
+}
+
+test "whatever the teacher does, no casting beats the proposal, and a download opens again" (
+  seed: u32,
+) {
+  var rng = random.new(seed)
+  var taught = Lesson {
+    title: "Drawn",
+    room: room_of(["Ann", "Bo", "Cy", "Di", "Ed"]),
+    ladder: Ladder.of([
+      method(0, :concrete), method(1, :concrete), method(2, :numerical), method(3, :general),
+    ]),
+  }
+
+  for _ in 0..40 {
+    pupil = copy taught.room.pupils[rng.below(5)]
+    used = copy taught.ladder.methods[rng.below(4)]
+    act(edit taught, acts[rng.below(acts.size)], pupil, used, rng.below(120))
+
+    proposed = taught.proposal().map(turn => turn.pupil?.id)
+    castings = every_casting(taught, taught.waiting())
+    expect castings.has(proposed)
+    expect castings.map(it => merit(taught, it)).max() == merit(taught, proposed)
+    expect json.try_decode<Lesson>(json.encode(taught)) == taught and taught.is_whole()
+  }
+}
