@@ -193,6 +193,11 @@ pub fn Lesson.mentions_method(self, id: MethodId) -> Bool {
 pub fn Lesson.remove_pupil(edit self, id: PupilId) {
   claim if (old self).hangs_together() { @hangs_together() }
   claim @journal == old @journal
+  claim if not identical(self, old self) {
+    not @has_pupil(id)
+      and not @wishes.excused.has(id)
+      and every pick in @wishes.picks { pick.pupil != id }
+  }
 
   if @mentions_pupil(id) { return }
   @room.remove(id)
@@ -203,6 +208,12 @@ pub fn Lesson.remove_pupil(edit self, id: PupilId) {
 pub fn Lesson.remove_method(edit self, id: MethodId) {
   claim if (old self).hangs_together() { @hangs_together() }
   claim @journal == old @journal
+  claim if not identical(self, old self) {
+    not @has_method(id)
+      and not @wishes.order.has(id)
+      and not @wishes.skipped.has(id)
+      and every pick in @wishes.picks { pick.method != id }
+  }
 
   if @mentions_method(id) { return }
   @ladder = @ladder.without(id)
