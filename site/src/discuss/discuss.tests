@@ -194,3 +194,23 @@ test "each step is as high as its method is general, and the next one is marked"
   expect heights.join(" ") == "0 1 2 2 2 3"
   expect tab.texts(css(".staircase [aria-current] strong")) == ["Nana"]
 }
+
+test "a pupil who has presented, or is excused, isn't among the teacher's choices" {
+  tab = open_tab("/")
+  observe(tab, "Hina", "A rule for any row")
+  tab.click("Discuss")
+  tab.click("Presenter of A rule for any row: Emma")
+  tab.click("Excuse Emma today")
+  tab.click("Presenter of A rule for any row: Ren")
+  expect tab.texts(css("[role=menuitemradio]")) == ["Ren Called on 7 times", "The teacher"]
+}
+
+test "the teacher can take a turn, and it's recorded as theirs" {
+  tab = after_calling([])
+  tab.click("Presenter of Draw and count: Nana")
+  tab.click("The teacher")
+  expect still_to_come(tab) == "Teacher Kaito Riku Koharu Emma"
+  tab.click("Show it yourself")
+  tab.click("Walk")
+  expect newest_entry(tab).starts_with("15:30 | The teacher showed “Draw and count”")
+}

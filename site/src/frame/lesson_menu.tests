@@ -42,6 +42,17 @@ test "the next lesson favors a child who didn't present in this one" {
   expect tab.texts(css(".staircase strong")) == ["Mio"]
 }
 
+test "a class goes on to a new plan with its turns, which are counted once" {
+  tab = open_tab("/")
+  start_lesson(tab, "Second", ["Keep this class, and count today's turns"])
+
+  // A class of the teacher's own is kept unless they say otherwise.
+  start_lesson(tab, "Third", [])
+  expect tab.texts(css(".desk :is(strong, small)"))[10..16]
+    == ["Ren", "Called on 7 times", "Hina", "Called on once", "Kaito", "Never called on"]
+  expect not tab.is_visible("Edit Draw and count")
+}
+
 test "deleting asks first, and leaves the other lessons" {
   tab = open_tab("/")
   for title in ["One", "Two"] { start_lesson(tab, title, []) }

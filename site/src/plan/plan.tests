@@ -133,3 +133,24 @@ test "the walk has as many desks in a row as the plan says" {
   expect drawn_at(tab, css(".floor")) == "5"
   expect tab.count(css(".place")) == 25 and tab.count(css(".desk")) == 24
 }
+
+test "renaming a pupil keeps their turns and their absence" {
+  tab = open_plan()
+  for name in ["Akari", "Kenta"] {
+    tab.click("{name}'s desk")
+    tab.type("Name", "{name} S.")
+    tab.click("Save")
+  }
+
+  expect tab.texts(css(".desk :is(strong, small)"))[44..]
+    == ["Akari S.", "Called on 3 times", "Kenta S.", "Absent"]
+}
+
+test "renaming a method keeps its prerequisites" {
+  tab = open_plan()
+  tab.click("Edit A rule for any row")
+  tab.type("Name", "A formula")
+  tab.click("Save")
+  expect tab.texts(css("[aria-label=General] :is(strong, small)"))
+    == ["A formula", "Builds on “Make a table” and “Four, then threes”"]
+}

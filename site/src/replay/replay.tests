@@ -112,3 +112,35 @@ test "the flags and the playhead stand at their times, and a change is drawn fro
   expect tab.attribute(css(".moment li:first-child strong + .mark"), "data-sign") == "?"
   expect tab.attribute(css(".moment li:first-child svg + .mark"), "data-sign") == "B"
 }
+
+test "each window takes in a sighting in its last second, and not one in the next" {
+  set_time_limit(120s)
+  tab = open_tab("/")
+  tab.click("Hint")
+  tab.click("Record the hint")
+  for (gap, in_time, too_late) in [
+    (60s, "Aoi", "Mei"),
+    (119s, "Yui", "Ren"),
+    (119s, "Rin", "Mio"),
+    (299s, "Leo", "Emma"),
+  ] {
+    wait(gap)
+    observe(tab, in_time, "Stuck")
+    wait(1s)
+    observe(tab, too_late, "Stuck")
+  }
+
+  tab.click("Replay")
+  tab.click("15:30 Hint to the whole class")
+  for (minutes, seen) in [("1", 1), ("3", 3), ("5", 5), ("10", 7)] {
+    tab.type("How long afterward", minutes)
+    expect tab.count(css(".moment li")) == seen
+  }
+}
+
+test "the table doesn't list an absent pupil as unobserved" {
+  tab = open_replay()
+  tab.type(css("input[type=search]"), "Not yet observed")
+  names = tab.texts(css("tbody :is(th, td)")).filter(it => ["Mio", "Kenta"].has(it))
+  expect names == ["Mio"]
+}
