@@ -210,6 +210,7 @@ test "the teacher can take a turn, and it's recorded as theirs" {
   tab.click("Presenter of Draw and count: Nana")
   tab.click("The teacher")
   expect still_to_come(tab) == "Teacher Kaito Riku Koharu Emma"
+  expect tab.texts(css(".reason p"))[0] == "You chose to show it yourself."
   tab.click("Show it yourself")
   tab.click("Walk")
   expect newest_entry(tab).starts_with("15:30 | The teacher showed “Draw and count”")
