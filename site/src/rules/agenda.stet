@@ -116,6 +116,14 @@ pub fn draw_up(
 
   // Only what's waiting is put in order, since a presented method mustn't hold another back.
   waiting = still_to_hear(ladder, entries, skipped)
+
+  // Nothing that's waiting has been presented, so a waiting prerequisite has to come earlier.
+  prove every wished: [Method] {
+    if is_permutation(wished, waiting) and respects_prerequisites(wished, entries) {
+      needs_nothing_later(wished)
+    }
+  }
+
   if order.is_empty() { waiting } else { rearranged(waiting, ladder.methods, order) }
 }
 
