@@ -20,6 +20,7 @@ It's written in Stet, whose pages are experimental. It has been tried only in Ch
 - **What if no pupil can present a prerequisite?** The teacher is given that turn. If the teacher leaves a method out, whatever builds on it is held back too.
 - **What if a prerequisite is more general than the method that needs it?** The plan refuses that, as it does a circle, since no order could keep both rules.
 - **Does a method count once a pupil has moved on from it?** Yes. The proposal says that they've since changed.
+- **What if a presenter's sighting is erased, or a presented method gains a prerequisite?** The presentation stays, since it happened. The rules are kept when a pupil is called up, so such a lesson can still be downloaded and opened.
 - **What is "seldom called on"?** Having presented the fewest times in earlier lessons. Ties go by the class list.
 - **What is "around" a moment?** The last sighting before it, against the last one in the next 1, 3, 5 or 10 minutes. One change can show under two moments that are close together.
 
@@ -27,35 +28,62 @@ It's written in Stet, whose pages are experimental. It has been tried only in Ch
 
 These are proved of the functions in site/src/rules, for every class, plan and journal.
 
-| Rule | Where |
+| The proposal | Where |
 |-|-|
 | A pupil is proposed only for a method that they were seen using, and never while absent or excused. That holds whoever the teacher picks. | `discussion.propose` |
-| Nobody is proposed twice, or after presenting. No journal has a pupil present twice. | `propose`, `Journal` |
+| No pupil or method is proposed twice, or after presenting. | `propose` |
 | Each proposed method's prerequisites have been presented, or come earlier in the proposal. That holds whatever order the teacher asks for. | `propose` |
 | A move that leaves each waiting method's prerequisites presented or above it gives exactly the order that was asked for, at any point in a discussion. Any other move is refused, and changes nothing. | `Lesson.reorder` |
 | Unless the teacher reorders it, the proposal runs from concrete to general. | `propose` |
-| Unless the teacher leaves something out, each of the lesson's methods that was seen is proposed or has been presented. | `propose` |
-| Unless the teacher picks a presenter, no available pupil goes without a turn while a method that they used is proposed for the teacher, or for someone who's been called on more often. | `propose` |
-| A pupil counts as unobserved exactly when there's no sighting of them, and as stuck exactly when their last sighting says so. | `census.standing`, `head_count` |
-| Nobody is said to have changed around a moment, or to have stayed the same, unless they were seen both before and after it. | `changes.around` |
+| Each of the lesson's methods that was seen is proposed or has been presented, unless the teacher left out that method or one that it's still waiting for. One that nobody used is proposed only as another's prerequisite. | `propose` |
+| The teacher's pick for a proposed method is followed, if it's of the teacher or of an available pupil who was seen using it, and no other pick contradicts it. A new pick replaces just those that it contradicts. | `propose`, `Wishes.pick` |
+| On each turn that has no such pick, no available pupil who used the method goes without a turn while it's proposed for the teacher, or for someone who's been called on more often. | `propose` |
+
+| The record | Where |
+|-|-|
+| Calling up the next turn records it, and calling any other changes nothing. At that point the method hadn't been presented, its prerequisites had, and its pupil was available and had been seen using it. | `Lesson.present` |
+| No journal has a pupil present twice, or runs backward in time. | `Journal` |
+| Erasing removes just the entry that was asked for, unless it's a presentation with another after it. If every presentation had its prerequisites before it, they all still do. So too for their sightings, unless the erased entry is one of those. | `Lesson.erase` |
+| A sighting, a hint or a conversation adds one entry, and leaves the others alone. | `Lesson.observe`, `hint`, `converse` |
+| A class that's kept for the next lesson has one more turn for each pupil who presented, up to 65,535, and none for anyone else. Everyone is back, at the same desk. | `Lesson.sequel` |
+| A file's lesson is whole exactly when its journal names only its own pupils and methods, and has no method presented twice. Presenting, erasing, and removing a pupil or a method keep it so. | `Lesson.is_whole`, `present`, `erase`, `remove_pupil`, `remove_method` |
 | Prerequisites are never circular, and no two pupils share a desk. | `Ladder`, `Room` |
 
-It's also proved, on Stet's experimental model of a page, that `shelf.delete` is called only after a yes.
+| The counts and the replay | Where |
+|-|-|
+| A pupil counts as unobserved exactly when there's no sighting of them, and as stuck, or as using a method, exactly when their last sighting says so. | `census.standing`, `head_count` |
+| A moment lists just its audience: those who got the hint, those who talked, or everyone but the presenter. Each has their last sighting before it, and their last one in the window after it, or else is unobserved there. | `changes.around` |
+| A pupil has changed exactly when both of those sightings exist and differ, and has stayed the same exactly when both exist and agree. | `Shift.outcome` |
+| The replay has just the entries that were made by its time, or up to the moment that it's stopped on. | `changes.replayed` |
 
-These are only tested:
+It's also proved, on Stet's experimental model of a page, that `shelf.delete` is called only after a yes. The compiler checks that no screen records or erases an entry except through the functions above.
 
-- That as many methods as possible get a pupil, which is compared with an exhaustive search on small classes.
-- That the teacher's picks are followed wherever the rules allow, and that only the next turn can be called up.
+### Where the proofs stop
+
+- **At the screens.** No claim says what a screen draws, or which values it passes to a rule. A screen can also replace a whole journal, as clearing it and Undo do.
+- **At a later correction.** A presentation stays on record if its sighting is erased afterward, or its method gains a prerequisite.
+- **At a file.** For that reason, a file's presentations aren't checked for their sightings or prerequisites. Nor are the example's. What's proposed and called up from then on keeps the rules all the same.
+- **At a panic.** The claims are about calls that return.
+
+### Checked as the page runs
+
+A file or a saved lesson is checked against the rules of `Journal`, `Ladder` and `Room` as it's read, and isn't opened if it breaks one. A file has to be whole too.
+
+### Only tested
+
+- That as many methods as possible get a pupil, that those are the least often called on overall, and that ties go by the class list. This is compared with an exhaustive search on small classes, amid picks, absences and changes of plan.
+- That whatever the teacher has done, a downloaded lesson opens again.
 - That a move changes no presenter, that its order lasts as they're called up, where a later method goes in, and which prerequisite a refusal names.
-- The count for each method, leaving the absent out of the counts, and carrying turns to the next lesson.
-- Which pupils and sightings belong to a moment, and the replay's chart.
-- The clock, Undo, saving, files, and all that the screens draw or do with a tap.
+- That removing a method passes its prerequisites on.
+- That the screens leave the absent out of the counts and the audiences, and ask for the window that was chosen.
+- The replay's chart, the clock, Undo, saving, files, and all else that the screens draw or do with a tap.
 
 ## Other things that you'd notice
 
 - Recording anything starts the clock. It stops by itself after half an hour in which nothing is recorded.
 - Each method is presented once. Presentations are erased from the last one back, and changing the plan doesn't rewrite them.
 - A move orders the methods that are waiting just then. Any other that joins them later goes after the last of them that's no more general than it is, and whatever builds on it waits for it. That goes for a new method, one that's brought back, and one whose presentation is erased.
+- A pick replaces any earlier one for that method, or of that pupil. If a file has two such picks, both are passed over.
 - A pupil or a method that's in the journal can't be removed. Removing a method passes its prerequisites on to whatever built on it.
 - A surprise starts with no prerequisites, which can be added under Plan. One with an existing method's name is that method.
 - The chart holds 96 pupils, in rows of 2 to 8. After ten methods the colors repeat, but the letters don't.
