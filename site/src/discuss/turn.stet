@@ -85,7 +85,10 @@ view Evidence(lesson: Lesson, pupil: Pupil, method: MethodId) {
 }
 
 fn why_the_teacher(lesson: Lesson, method: MethodId) -> Text {
-  if lesson.wishes.picks.has(discussion.Pick { method, pupil: none }) { return "You chose to show it yourself." }
+  if lesson.wishes.picks.has(discussion.Pick { method, pupil: none }) {
+    return "You chose to show it yourself."
+  }
+
   if agenda.was_seen(lesson.journal.entries, method) {
     return "Nobody who used it is free to present."
   }
