@@ -1,5 +1,5 @@
-import test_tabs { BrowserTab, css, open_tab, role }
-import ../steps { counts, observe }
+import test_tabs { BrowserTab, css, open_tab, role, wait }
+import ../steps { counts, newest_entry, observe }
 
 with test_tabs
 
@@ -72,6 +72,22 @@ test "undoing a cleared journal brings its clock back too" {
   expect counts(tab) == "0 0 0 0 0 0 0 23" and tab.texts(css(".clock")) == ["0:00"]
   tab.click("Undo")
   expect counts(tab) == "2 5 4 3 2 2 1 4" and tab.texts(css(".clock")) == ["15:30"]
+}
+
+test "undoing a clear loses none of the time since the last entry, and redoing it zeroes the clock" {
+  tab = open_tab("/")
+  observe(tab, "Mio", "Stuck")
+  wait(8m)
+  choose(tab, "Clear the journal and clock…")
+  tab.click("Clear")
+  wait(20s)
+  tab.click("Undo")
+  observe(tab, "Leo", "Make a table")
+  expect newest_entry(tab).starts_with("23:50 | Leo")
+
+  choose(tab, "Clear the journal and clock…")
+  for button in ["Clear", "Undo", "Redo"] { tab.click(button) }
+  expect counts(tab) == "0 0 0 0 0 0 0 23" and tab.texts(css(".clock")) == ["0:00"]
 }
 
 fn give_file(tab: BrowserTab, name: Str, text: Str) {
