@@ -290,6 +290,13 @@ pub fn Lesson.cleared(take self) -> Lesson {
   Lesson { ..self, journal: Journal(), wishes: Wishes {}, stopwatch: Stopwatch {} }
 }
 
+// Undoing a clear loses nothing, even if the clock was started again meanwhile, and redoing it
+// leaves nothing.
+pub proof fn clearing_can_be_undone(lesson: Lesson, restarted: Stopwatch) {
+  claim (Lesson { ..lesson.cleared(), stopwatch: restarted }).restored_to(lesson) == lesson
+  claim lesson.restored_to(lesson.cleared()) == lesson.cleared()
+}
+
 pub fn Lesson.turns_with_today(self, pupil: Pupil) -> u16 {
   pupil.earlier_turns.saturating_add(if has_presented(@journal.entries, pupil.id) { 1 } else { 0 })
 }
