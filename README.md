@@ -47,6 +47,7 @@ These are proved of the functions in site/src/rules, for every class, plan and j
 | A sighting, a hint or a conversation adds one entry, and leaves the others alone. | `Lesson.observe`, `hint`, `converse` |
 | A class that's kept for the next lesson has one more turn for each pupil who presented, up to 65,535, and none for anyone else. Everyone is back, at the same desk. | `Lesson.sequel` |
 | A file's lesson is whole exactly when its journal names only its own pupils and methods, and has no method presented twice. Presenting, erasing, and removing a pupil or a method keep it so. | `Lesson.is_whole`, `present`, `erase`, `remove_pupil`, `remove_method` |
+| Undoing a clear gives back the whole lesson, with its clock. | `clearing_can_be_undone` |
 | Prerequisites are never circular, and no two pupils share a desk. | `Ladder`, `Room` |
 
 | The counts and the replay | Where |
@@ -87,7 +88,7 @@ A file or a saved lesson is checked against the rules of `Journal`, `Ladder` and
 - A pupil or a method that's in the journal can't be removed. Removing a method passes its prerequisites on to whatever built on it.
 - A surprise starts with no prerequisites, which can be added under Plan. One with an existing method's name is that method.
 - The chart holds 96 pupils, in rows of 2 to 8. After ten methods the colors repeat, but the letters don't.
-- Undo leaves the clock and the plan's text alone. Its steps are forgotten on a reload, on switching lessons, and when another tab saves. If two tabs save one lesson at the same instant, the later one wins.
+- Undo leaves the plan's text alone, and the clock too, except that undoing a clear brings back the clock as if it had never been cleared. Undo's steps are forgotten on a reload, on switching lessons, and when another tab saves. If two tabs save one lesson at the same instant, the later one wins.
 
 ## The code
 

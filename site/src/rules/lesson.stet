@@ -17,6 +17,9 @@ pub data Lesson {
   journal: Journal = Journal(),
   wishes: Wishes = Wishes {},
   stopwatch: Stopwatch = Stopwatch {},
+
+  // Clearing starts a new clock, so Undo has to know whether it's crossing a clear.
+  times_cleared: u32 = 0,
 }
 
 pub Lesson is Json
@@ -265,29 +268,28 @@ pub fn Lesson.is_whole(self) -> Bool {
 }
 
 // What Undo and Redo bring back. The time has passed all the same, and a text field has an undo of
-// its own, so those stay as they are now.
+// its own, so those stay as they are now. Only across a clear does the version's own clock return.
 pub fn Lesson.restored_to(self, version: Lesson) -> Lesson {
   // These come back together, so a record is never set beside another version's class or plan.
   claim result.journal == version.journal
     and result.room == version.room
     and result.ladder == version.ladder
     and result.wishes == version.wishes
+  claim if version.times_cleared == @times_cleared { result.stopwatch == @stopwatch }
 
   Lesson {
     ..version,
     title: @title,
     problem: @problem,
     prepared_hints: @prepared_hints,
-    stopwatch: Stopwatch {
-      ..@stopwatch,
-      reading: max(@stopwatch.reading, version.journal.length()),
-    },
+    stopwatch: if version.times_cleared == @times_cleared { @stopwatch } else { version.stopwatch },
   }
 }
 
 // The same plan and class, with nothing recorded.
 pub fn Lesson.cleared(take self) -> Lesson {
-  Lesson { ..self, journal: Journal(), wishes: Wishes {}, stopwatch: Stopwatch {} }
+  times_cleared = @times_cleared +% 1
+  Lesson { ..self, journal: Journal(), wishes: Wishes {}, stopwatch: Stopwatch {}, times_cleared }
 }
 
 // Undoing a clear loses nothing, even if the clock was started again meanwhile, and redoing it
