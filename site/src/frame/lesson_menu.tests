@@ -65,6 +65,27 @@ test "deleting asks first, and leaves the other lessons" {
   expect tab.texts(role(:menuitemradio)) == ["One", "Matchstick squares (example)"]
 }
 
+fn open_title(tab: BrowserTab) -> Text { tab.texts(css(".lessons")).join("") }
+
+test "resetting the example stays on the example" {
+  tab = open_tab("/")
+  observe(tab, "Mio", "Stuck")
+  start_lesson(tab, "Mine", [])
+  choose(tab, "Matchstick squares (example)")
+  choose(tab, "Reset the example…")
+  tab.click("Delete")
+  tab.click("Walk")
+  expect open_title(tab) == "Matchstick squares (example)" and counts(tab) == "2 5 4 3 2 2 1 4"
+}
+
+test "a reload doesn't move a tab to the lesson that another tab opened" {
+  (walker, planner) = (open_tab("/"), open_tab("/"))
+  start_lesson(walker, "Today", [])
+  start_lesson(planner, "Tomorrow", [])
+  walker.reload()
+  expect open_title(walker) == "Today"
+}
+
 test "undoing a cleared journal brings its clock back too" {
   tab = open_tab("/")
   choose(tab, "Clear the journal and clock…")
