@@ -86,6 +86,50 @@ test "a reload doesn't move a tab to the lesson that another tab opened" {
   expect open_title(walker) == "Today"
 }
 
+type Errand = start | switch | clear | throw_away
+
+test "whatever is done from the menu, a tab changes lessons only when that's what it asked for" {
+  set_time_limit(120s)
+  example = "Matchstick squares (example)"
+  for errand in Errand.all {
+    for first in [example, "Two"] {
+      device = "{errand.name} {first}"
+      busy = open_tab("/", browser: device)
+      start_lesson(busy, "One", [])
+      idle = open_tab("/", browser: device)
+      start_lesson(busy, "Two", [])
+      choose(busy, first)
+
+      asked_for = match errand {
+        :start => {
+          start_lesson(busy, "Three", [])
+          "Three"
+        }
+        :switch => {
+          choose(busy, "One")
+          "One"
+        }
+        :clear => {
+          choose(busy, "Clear the journal and clock…")
+          busy.click("Clear")
+          first
+        }
+        :throw_away => {
+          choose(busy, if first == example { "Reset the example…" } else { "Delete this lesson…" })
+          busy.click("Delete")
+          if first == example { example } else { "One" }
+        }
+      }
+
+      // Each stays put through a reload, and a new tab starts at the lesson that was opened last.
+      for tab in [idle, busy] { tab.reload() }
+      tabs = [idle, busy, open_tab("/", browser: device)]
+      expect tabs.map(open_title) == ["One", asked_for, asked_for]
+      for tab in tabs { tab.close() }
+    }
+  }
+}
+
 test "undoing a cleared journal brings its clock back too" {
   tab = open_tab("/")
   choose(tab, "Clear the journal and clock…")
