@@ -12,9 +12,17 @@ const example_key = "example"
 live saved = storage.records<Lesson>("lessons", on.outside_change: @history.clear())
 live last_opened = storage.slot<Text>("last-opened", example_key)
 
-// Each tab keeps its own, so that no tap lands in a lesson that another tab has just opened.
-var opened_key = @last_opened.value
+// Each tab keeps its own, even through a reload, so that no tap lands in a lesson that another tab
+// has just opened.
+live opened_here = storage.slot<Text>("opened-here", example_key, area: :tab, shows_notice: false)
+var opened_key = @opened_here.found else @last_opened.value
 var history = undo.History<Lesson>.new(max_steps: 100)
+
+task remember_opened {
+  restart on @opened_key
+
+  @opened_here.set(@opened_key)
+}
 
 pub live can_undo = @history.can_undo()
 pub live can_redo = @history.can_redo()
@@ -47,7 +55,9 @@ pub fn add(new_lesson: Lesson) {
 
 pub fn delete(key: Str) {
   @saved.remove(key)
-  switch_to(@titles[0].0)
+
+  // Deleting the example only resets it.
+  switch_to(if key == example_key { example_key } else { @titles[0].0 })
 }
 
 // Makes a change that Undo can take back. If it fails, nothing is changed.
