@@ -1,5 +1,5 @@
 import test_tabs { BrowserTab, css, open_tab, role }
-import ../steps { counts, drawn_at, move_row, observe }
+import ../steps { counts, drawn_at, move_row, newest_entry, observe }
 
 with test_tabs
 
@@ -114,6 +114,34 @@ test "a new method doesn't replace a surprise that another tab added meanwhile" 
   walker.click("Add the surprise")
   planner.click("Save")
   expect walker.is_visible("Mio: Doubling") and planner.is_visible("Edit A graph")
+}
+
+test "a form that was left open doesn't give a newcomer's sightings to the pupil who left" {
+  (planner, walker) = (open_plan(), open_plan())
+  for tab in [planner, walker] { tab.click("Mio's desk") }
+  walker.click("Remove")
+  walker.type("Names to add, one to a line", "Jo")
+  walker.click("Seat them")
+  walker.click("Walk")
+  observe(walker, "Jo", "A rule for any row")
+  planner.press_in("Name", "enter")
+  expect newest_entry(walker).starts_with("15:30 | Jo: A rule for any row")
+}
+
+test "a form that was left open doesn't turn a surprise into the method that was removed" {
+  (planner, walker) = (open_plan(), open_plan())
+  planner.click("Add a general method")
+  planner.type("Name", "A graph")
+  planner.click("Save")
+  for tab in [planner, walker] { tab.click("Edit A graph") }
+  walker.click("Remove")
+  walker.click("Walk")
+  walker.click("Visit Mio")
+  walker.click("A surprise")
+  walker.type("What will you call it?", "Doubling")
+  walker.click("Add the surprise")
+  planner.press_in("Name", "enter")
+  expect newest_entry(walker).starts_with("15:30 | Mio: Doubling")
 }
 
 test "a method that nobody has used can be removed" {
