@@ -144,6 +144,55 @@ test "a form that was left open doesn't turn a surprise into the method that was
   expect newest_entry(walker).starts_with("15:30 | Mio: Doubling")
 }
 
+type Meddling = rename | adjust | remove | replace
+
+// Changes the pupil or the method whose form is open.
+fn meddle(tab: BrowserTab, meddling: Meddling, is_pupil: Bool) {
+  match meddling {
+    :rename => tab.type("Name", "Renamed")
+    :adjust => tab.click(if is_pupil { "Absent today" } else { "Concrete" })
+    :remove | :replace => tab.click("Remove")
+  }
+
+  if meddling is :rename | :adjust { tab.click("Save") }
+  if meddling != :replace { return }
+  if is_pupil {
+    tab.type("Names to add, one to a line", "Newcomer")
+    tab.click("Seat them")
+  } else {
+    add_method(tab, "Newcomer")
+  }
+}
+
+fn add_method(tab: BrowserTab, name: Str) {
+  tab.click("Add a general method")
+  tab.type("Name", name)
+  tab.click("Save")
+}
+
+test "no button of a form that was left open undoes what another tab did to its subject" {
+  set_time_limit(120s)
+  for (opener, is_pupil) in [("Mio's desk", true), ("Edit A graph", false)] {
+    for meddling in Meddling.all {
+      tabs = [0, 1].map(_ => open_tab("/", browser: "{opener} {meddling.name}"))
+      for tab in tabs { tab.click("Plan") }
+      (late, early) = (tabs[0], tabs[1])
+      add_method(early, "A graph")
+      for tab in tabs { tab.click(opener) }
+      meddle(early, meddling, is_pupil)
+
+      plan = early.screen()
+      if late.texts(css("dialog footer button:enabled")).last() is some(button) {
+        late.click(button)
+      }
+
+      expect early.screen() == plan
+      expect late.has_text(role(:alert), "Another tab has changed this")
+      for tab in tabs { tab.close() }
+    }
+  }
+}
+
 test "a method that nobody has used can be removed" {
   tab = open_plan()
   tab.click("Add a general method")
