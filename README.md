@@ -88,7 +88,7 @@ A file or a saved lesson is checked against the rules of `Journal`, `Ladder` and
 - A pupil or a method that's in the journal can't be removed. Removing a method passes its prerequisites on to whatever built on it.
 - A surprise starts with no prerequisites, which can be added under Plan. One with an existing method's name is that method.
 - The chart holds 96 pupils, in rows of 2 to 8. After ten methods the colors repeat, but the letters don't.
-- Each tab stays on its own lesson, even through a reload. A new tab starts at the one that was opened last.
+- Each tab stays on its own lesson, even through a reload. A new tab starts at the one that was opened last. A pupil's or a method's form can't be saved once another tab has changed that pupil or method.
 - Undo leaves the plan's text alone, and the clock too, except that undoing a clear brings back the clock as if it had never been cleared. Undo's steps are forgotten on a reload, on switching lessons, and when another tab saves. If two tabs save one lesson at the same instant, the later one wins.
 
 ## The code

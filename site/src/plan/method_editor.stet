@@ -7,11 +7,13 @@ import ../parts/words
 import ../rules/lesson { Lesson }
 import ../rules/methods { Flaw, Method, MethodId }
 import ../shelf
+import ./outdated { Outdated }
 
 pub view MethodEditor(lesson: Lesson, method: Method, on.close) {
   var draft = method
   var problem = ""
   var is_new = lesson.ladder.get(method.id) is none
+  live is_outdated = not @is_new and not lesson.ladder.methods.has(method)
 
   fn save() {
     // Another tab may have given this id to a surprise since the form opened.
@@ -35,6 +37,8 @@ pub view MethodEditor(lesson: Lesson, method: Method, on.close) {
     on.close()
   }
 
+  is_mentioned = not @is_new and lesson.mentions_method(method.id)
+
   <TitledDialog
     title={if @is_new { "A new method" } else { "Edit the method" }}
     on.close={on.close()}
@@ -48,16 +52,18 @@ pub view MethodEditor(lesson: Lesson, method: Method, on.close) {
         needs={edit @draft.needs}
       />
       if not @problem.is_empty() { <p class="alert danger" role="alert">{@problem}</p> }
-      if lesson.mentions_method(method.id) {
+      if @is_outdated {
+        <Outdated/>
+      } else if is_mentioned {
         <small class="muted">"It's in the journal, so it can't be removed."</small>
       }
       <footer>
         if not @is_new {
-          <button type="button" disabled={lesson.mentions_method(method.id)} on.click={remove()}>
+          <button type="button" disabled={is_mentioned or @is_outdated} on.click={remove()}>
             "Remove"
           </button>
         }
-        <button class="primary" disabled={@draft.name.is_blank()}>"Save"</button>
+        <button class="primary" disabled={@draft.name.is_blank() or @is_outdated}>"Save"</button>
       </footer>
     </form>
   </TitledDialog>

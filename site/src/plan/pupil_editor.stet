@@ -3,12 +3,14 @@ import ../parts/titled_dialog { TitledDialog }
 import ../rules/lesson { Lesson }
 import ../rules/room { Pupil }
 import ../shelf
+import ./outdated { Outdated }
 
 pub view PupilEditor(lesson: Lesson, pupil: Pupil, on.move, on.close) {
   var name = pupil.name
   var earlier_turns: u16? = pupil.earlier_turns
   var is_absent = pupil.is_absent
-  live is_incomplete = @name.is_blank() or @earlier_turns is none
+  live is_outdated = not lesson.room.pupils.has(pupil)
+  live can_save = not (@is_outdated or @name.is_blank() or @earlier_turns is none)
 
   fn save(then_move: Bool = false) {
     turns = @earlier_turns else return
@@ -31,15 +33,19 @@ pub view PupilEditor(lesson: Lesson, pupil: Pupil, on.move, on.close) {
         <input inputmode="numeric" value={edit @earlier_turns}/>
       </label>
       <label><input type="checkbox" role="switch" checked={edit @is_absent}/>"Absent today"</label>
-      if is_mentioned {
+      if @is_outdated {
+        <Outdated/>
+      } else if is_mentioned {
         <small class="muted">"{pupil.name} is in the journal, and so can't be removed."</small>
       }
       <footer>
-        <button type="button" disabled={is_mentioned} on.click={remove()}>"Remove"</button>
-        <button type="button" disabled={@is_incomplete} on.click={save(then_move: true)}>
+        <button type="button" disabled={is_mentioned or @is_outdated} on.click={remove()}>
+          "Remove"
+        </button>
+        <button type="button" disabled={not @can_save} on.click={save(then_move: true)}>
           "Change desks"
         </button>
-        <button class="primary" disabled={@is_incomplete}>"Save"</button>
+        <button class="primary" disabled={not @can_save}>"Save"</button>
       </footer>
     </form>
   </TitledDialog>
