@@ -144,3 +144,20 @@ test "the table doesn't list an absent pupil as unobserved" {
   names = tab.texts(css("tbody :is(th, td)")).filter(it => ["Mio", "Kenta"].has(it))
   expect names == ["Mio"]
 }
+
+fn mark_absent(tab: BrowserTab, name: Str) {
+  tab.click("{name}'s desk")
+  tab.click("Absent today")
+  tab.click("Save")
+}
+
+test "a pupil who went home partway through is still in the replay" {
+  tab = open_tab("/")
+  tab.click("Plan")
+  mark_absent(tab, "Sota")
+  tab.click("Replay")
+  expect tab.texts(css(".moment li"))
+    == ["Sota went from Stuck to Draw and count", "Kaito went from Stuck to Make a table"]
+  tab.click("Sota: Stuck")
+  expect tab.is_visible("Wrote 4 × 10, then crossed it out")
+}
