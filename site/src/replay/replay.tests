@@ -1,5 +1,5 @@
 import test_tabs { BrowserTab, css, open_tab, role, wait }
-import ../steps { counts, drawn_at, observe }
+import ../steps { counts, drawn_at, observe, tap_desk }
 
 with test_tabs
 
@@ -160,4 +160,29 @@ test "a pupil who went home partway through is still in the replay" {
     == ["Sota went from Stuck to Draw and count", "Kaito went from Stuck to Make a table"]
   tab.click("Sota: Stuck")
   expect tab.is_visible("Wrote 4 × 10, then crossed it out")
+}
+
+// All that the replay draws at each of its moments.
+fn whole_replay(tab: BrowserTab) -> List<Text> {
+  tab.click("Replay")
+  var drawn = [tab.attribute(css("path.tone-unobserved"), "d") else ""].list()
+  loop {
+    drawn.extend(tab.texts(css("main")) + ["{tab.count(css(".spotlight"))} lit"])
+    if tab.is_disabled("Next moment") { return drawn }
+    tab.click("Next moment")
+  }
+}
+
+test "no part of the replay changes when pupils who are in the journal are marked absent" {
+  set_time_limit(120s)
+  tab = open_tab("/")
+  tab.click("Hint")
+  tap_desk(tab, "Mio")
+  tab.click("Record the hint")
+  before = whole_replay(tab)
+
+  // One was stuck, one talked, one presented, and one only got a hint.
+  tab.click("Plan")
+  for name in ["Leo", "Minh", "Hina", "Mio"] { mark_absent(tab, name) }
+  expect whole_replay(tab) == before
 }
