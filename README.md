@@ -21,6 +21,7 @@ It's written in Stet, whose pages are experimental. It has been tried only in Ch
 - **What if a prerequisite is more general than the method that needs it?** The plan refuses that, as it does a circle, since no order could keep both rules.
 - **Does a method count once a pupil has moved on from it?** Yes. The proposal says that they've since changed.
 - **What if a presenter's sighting is erased, or a presented method gains a prerequisite?** The presentation stays, since it happened. The rules are kept when a pupil is called up, so such a lesson can still be downloaded and opened.
+- **What if a pupil is marked absent after being seen?** They went home. They're no longer proposed or counted on the walk, but they stay in the whole replay.
 - **What is "seldom called on"?** Having presented the fewest times in earlier lessons. Ties go by the class list.
 - **What is "around" a moment?** The last sighting before it, against the last one in the next 1, 3, 5 or 10 minutes. One change can show under two moments that are close together.
 
@@ -55,6 +56,7 @@ These are proved of the functions in site/src/rules, for every class, plan and j
 | A pupil counts as unobserved exactly when there's no sighting of them, and as stuck, or as using a method, exactly when their last sighting says so. | `census.standing`, `head_count` |
 | A moment lists just its audience: those who got the hint, those who talked, or everyone but the presenter. Each has their last sighting before it, and their last one in the window after it, or else is unobserved there. | `changes.around` |
 | A pupil has changed exactly when both of those sightings exist and differ, and has stayed the same exactly when both exist and agree. | `Shift.outcome` |
+| The replay counts a pupil as absent only if they're marked so and the journal never names them. | `Lesson.as_attended` |
 | The replay has just the entries that were made by its time, or up to the moment that it's stopped on. | `changes.replayed` |
 
 It's also proved, on Stet's experimental model of a page, that `shelf.delete` is called only after a yes. The compiler checks that no screen records or erases an entry except through the functions above.

@@ -26,7 +26,7 @@ pub view Replay(lesson: Lesson) {
       <p>"Once you've walked the room, you can watch here how the ideas spread."</p>
     </div>
   } else {
-    <Player lesson={lesson} end={Int(lesson.journal.length()) + tail}/>
+    <Player lesson={lesson.as_attended()} end={Int(lesson.journal.length()) + tail}/>
   }
 }
 

@@ -1,6 +1,7 @@
 // One lesson: its plan, its class and its record. This is what gets saved.
 import json { Json }
 import ./agenda
+import ./census
 import ./discussion { Turn, Wishes }
 import ./journal { Entry, Event, Journal, Work, has_presented }
 import ./methods { Ladder, Level, Method, MethodId }
@@ -190,6 +191,25 @@ pub fn Lesson.mentions_pupil(self, id: PupilId) -> Bool {
 
 pub fn Lesson.mentions_method(self, id: MethodId) -> Bool {
   @journal.entries.any(entry => entry.event.method() == id)
+}
+
+// The lesson for looking back on. A pupil who's in the journal was there, even if they went home
+// afterward and were marked absent.
+pub fn Lesson.as_attended(self) -> Lesson {
+  claim identical(result, Lesson { ..self, room: result.room })
+  claim result.room.pupils.size == @room.pupils.size
+  claim every at, pupil in @room.pupils {
+    result.room.pupils[at]
+      == (Pupil { ..pupil, is_absent: pupil.is_absent and not @mentions_pupil(pupil.id) })
+  }
+
+  // Nothing that was seen of a child is left out of the replay.
+  claim every pupil in result.room.pupils {
+    if pupil.is_absent { census.is_never_seen(@journal.entries, pupil.id) }
+  }
+
+  named = @journal.entries.flat_map(entry => entry.event.pupils())
+  Lesson { ..self, room: @room.with_present(named) }
 }
 
 // Ids are used again, so nothing may be left that a newcomer would inherit.

@@ -48,6 +48,12 @@ pub fn Room.present(self) -> List<Pupil> {
   @pupils.filter(pupil => not pupil.is_absent)
 }
 
+// The same room, with these pupils no longer absent.
+pub fn Room.with_present(self, ids: [PupilId]) -> Room {
+  pupils = @pupils.map(it => Pupil { ..it, is_absent: it.is_absent and not ids.has(it.id) })
+  Room { ..self, pupils }
+}
+
 // How many rows it takes to show everyone.
 pub fn Room.rows(self) -> Int { @pupils.map(pupil => pupil.desk / @columns + 1).max() else 0 }
 
