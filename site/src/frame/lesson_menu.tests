@@ -190,3 +190,25 @@ test "a file is refused if its journal names a stranger, or has a method present
     tab.click("Close")
   }
 }
+
+fn example_file(tab: BrowserTab) -> Text {
+  choose(tab, "Download this lesson")
+  tab.downloads()[0].text()
+}
+
+test "every file that's dropped is opened, or else named as damaged" {
+  tab = open_tab("/")
+  text = example_file(tab)
+  for title in ["One", "Two"] {
+    lesson = text.replace("Matchstick squares (example)", title)
+    tab.add_file("{title}.json", "application/json", lesson.bytes)
+  }
+
+  tab.add_file("Cut.json", "application/json", text.bytes[..500])
+  choose(tab, "Open a file…")
+  tab.drop_files(css(".drop-zone"), ["One.json", "Cut.json", "Two.json"])
+  expect tab.texts(role(:alert)) == ["“Cut.json” isn't a lesson, or it's damaged."]
+  tab.click("Close")
+  tab.click("Lessons")
+  expect tab.texts(role(:menuitemradio)).sorted() == ["Matchstick squares (example)", "One", "Two"]
+}
