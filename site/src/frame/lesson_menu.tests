@@ -169,7 +169,7 @@ test "a downloaded lesson opens on another device, unless it's damaged" {
   other = open_tab("/", browser: "laptop")
   choose(other, "Open a file…")
   give_file(other, "circular.json", text.replace(`"needs":[]`, `"needs":[4]`))
-  expect other.is_visible("That file isn't a lesson, or it's damaged.")
+  expect other.is_visible("“circular.json” isn't a lesson, or it's damaged.")
   give_file(other, "whole.json", text)
   expect counts(other) == "2 5 4 3 2 2 2 3"
 }
@@ -186,7 +186,7 @@ test "a file is refused if its journal names a stranger, or has a method present
   for at, forged in [`"presentation":[1,99]`, `"presentation":[0,12]`] {
     choose(tab, "Open a file…")
     give_file(tab, "{at}.json", text.replace(nanas_turn, forged))
-    expect tab.is_visible("That file isn't a lesson, or it's damaged.")
+    expect tab.is_visible("“{at}.json” isn't a lesson, or it's damaged.")
     tab.click("Close")
   }
 }

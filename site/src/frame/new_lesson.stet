@@ -34,33 +34,37 @@ pub view NewLesson(on.create, on.close) {
 }
 
 pub view OpenFile(on.close) {
-  var has_failed = false
+  var refused: List<Text> = []
 
-  action open(file: File) {
-    skip if running
+  action open(files: List<File>) {
+    queue if running
 
-    text = await Files.read_text(file) else ""
-    if json.try_decode<Lesson>(text) is some(opened) and opened.is_whole() {
-      shelf.add(opened)
-      await on.close()
-    } else {
-      @has_failed = true
+    @refused = []
+    for file in files {
+      text = await Files.read_text(file) else ""
+      if json.try_decode<Lesson>(text) is some(opened) and opened.is_whole() {
+        shelf.add(opened)
+      } else {
+        @refused.push(Files.name(file))
+      }
     }
+
+    if @refused.is_empty() { await on.close() }
   }
 
   <TitledDialog title="Open a file" on.close={on.close()}>
-    <uploads.DropZone class="empty" on.files={for file in value { open(file) }}>
+    <uploads.DropZone class="empty" on.files={open(value)}>
       <p>"Drop a lesson that was downloaded from this page."</p>
       <uploads.FileButton
         accept=".json"
         multiple={false}
-        on.files={for file in value { open(file) }}
+        on.files={open(value)}
       >
         "Choose a file"
       </uploads.FileButton>
     </uploads.DropZone>
-    if @has_failed {
-      <p class="alert danger" role="alert">"That file isn't a lesson, or it's damaged."</p>
+    for at, name in @refused key at {
+      <p class="alert danger" role="alert">"“{name}” isn't a lesson, or it's damaged."</p>
     }
   </TitledDialog>
 }
