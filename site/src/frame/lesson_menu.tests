@@ -212,3 +212,26 @@ test "every file that's dropped is opened, or else named as damaged" {
   tab.click("Lessons")
   expect tab.texts(role(:menuitemradio)).sorted() == ["Matchstick squares (example)", "One", "Two"]
 }
+
+fn open_edited_example(from: Str, to: Str) -> BrowserTab {
+  tab = open_tab("/")
+  text = example_file(tab)
+  expect text.contains(from)
+  choose(tab, "Open a file…")
+  give_file(tab, "edited.json", text.replace(from, to))
+  tab
+}
+
+test "a file whose last entry has the largest id still takes a sighting" {
+  tab = open_edited_example(`"id":36,`, `"id":4294967295,`)
+  observe(tab, "Mio", "Stuck")
+  expect newest_entry(tab).starts_with("15:30 | Mio: Stuck")
+}
+
+test "a file whose clock is behind its journal carries on from its last entry" {
+  tab = open_edited_example(`"reading":930`, `"reading":0`)
+  observe(tab, "Mio", "Stuck")
+  wait(1m)
+  observe(tab, "Mio", "Make a table")
+  expect newest_entry(tab).starts_with("16:30 | Mio: Make a table")
+}
