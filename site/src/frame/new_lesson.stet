@@ -1,5 +1,4 @@
 // The two ways to get another lesson: starting one, and opening a file.
-import json
 import uploads
 import ../parts/titled_dialog { TitledDialog }
 import ../rules/lesson { Lesson }
@@ -42,7 +41,7 @@ pub view OpenFile(on.close) {
     @refused = []
     for file in files {
       text = await Files.read_text(file) else ""
-      if json.try_decode<Lesson>(text) is some(opened) and opened.is_whole() {
+      if Lesson.from_file(text) is some(opened) {
         shelf.add(opened)
       } else {
         @refused.push(Files.name(file))

@@ -287,6 +287,12 @@ pub fn Lesson.is_whole(self) -> Bool {
   })
 }
 
+// The lesson in a file, unless it's damaged.
+pub fn Lesson.from_file(text: Str) -> Lesson? {
+  lesson = try json.try_decode<Lesson>(text)
+  if lesson.is_whole() { lesson } else { none }
+}
+
 // What Undo and Redo bring back. The time has passed all the same, and a text field has an undo of
 // its own, so those stay as they are now. Only across a clear does the version's own clock return.
 pub fn Lesson.restored_to(self, version: Lesson) -> Lesson {

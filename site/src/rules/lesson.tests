@@ -95,6 +95,29 @@ test "a presentation stays when its sighting is erased or it gains a prerequisit
   expect_to_reopen(lesson)
 }
 
+test "whatever a file's ids and clock, it keeps its entries, and times new ones truly" (
+  ids: List<u32>,
+  last_time: u16,
+  reading: u16,
+) {
+  entries = Set.of(ids + [0])
+    .keys()
+    .sorted()
+    .map(id => Entry { id, at: last_time, event: uses(0, 0), note: "{id}" })
+  written = Lesson {
+    ..sample(),
+    journal: json.decode<Journal>(`{"entries":` + json.encode(entries) + `}`),
+    stopwatch: Stopwatch { reading },
+  }
+
+  var lesson = Lesson.from_file(json.encode(written)) else panic("the file is whole")
+  now = Clock.now()
+  for later in [0s, 90s] { lesson.hint(now + later, [], "New") }
+  start = u32(max(last_time, reading))
+  expect lesson.journal.entries.map(it => (it.at, it.note))
+    == entries.map(it => (it.at, it.note)) + [(start, "New"), (start + 90, "New")]
+}
+
 test "a surprise that turned up after a move keeps its place as presenters are called up" {
   var lesson = Lesson { ..sample(), journal: journal_of([uses(0, 0), uses(1, 1), uses(2, 2)]) }
   expect_move(edit lesson, 2, 0)
