@@ -70,7 +70,7 @@ It's also proved, on Stet's experimental model of a page, that `shelf.delete` is
 
 ### Checked as the page runs
 
-A file or a saved lesson is checked against the rules of `Journal`, `Ladder` and `Room` as it's read, and isn't opened if it breaks one. A file has to be whole too.
+A file or a saved lesson is checked against the rules of `Journal`, `Ladder` and `Room` as it's read, and isn't opened if it breaks one. A file has to be whole too. If its clock is behind its last entry, it's set forward to that.
 
 ### Only tested
 

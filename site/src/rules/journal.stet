@@ -88,6 +88,16 @@ pub fn Journal.erase(edit self, id: u32) {
   if @entries.find_where(entry => entry.id == id) is some(at) { _ = @entries.remove(at) }
 }
 
+// Gives the entries the ids 0, 1, 2 and so on.
+pub fn Journal.renumber(edit self) {
+  claim @entries.size == old @entries.size
+  claim every at, entry in @entries {
+    Int(entry.id) == at and entry == (Entry { ..(old @entries)[at], id: entry.id })
+  }
+
+  @entries = List.filled_by(@entries.size, at => Entry { ..@entries[at], id: u32(at) })
+}
+
 // The time of the last entry.
 pub fn Journal.length(self) -> Seconds { @entries.last()?.at else 0 }
 

@@ -289,8 +289,13 @@ pub fn Lesson.is_whole(self) -> Bool {
 
 // The lesson in a file, unless it's damaged.
 pub fn Lesson.from_file(text: Str) -> Lesson? {
-  lesson = try json.try_decode<Lesson>(text)
-  if lesson.is_whole() { lesson } else { none }
+  var lesson = try json.try_decode<Lesson>(text)
+  if not lesson.is_whole() { return none }
+
+  // One that was edited by hand may have run out of ids, or have a clock that's behind its journal.
+  lesson.journal.renumber()
+  lesson.stopwatch.reading = max(lesson.stopwatch.reading, lesson.journal.length())
+  lesson
 }
 
 // What Undo and Redo bring back. The time has passed all the same, and a text field has an undo of
