@@ -29,3 +29,4 @@ test "a full room takes nobody else" {
 expect read_names("Sato, Aoi\r\n\n  Ren\tIto \n") == ["Sato, Aoi", "Ren Ito"]
 expect read_names("Aoi, Ren,,葵、　蓮\n") == ["Aoi", "Ren", "葵", "蓮"]
 expect read_names(" \n").is_empty()
+expect read_names("\u{200b}\nJo\n\u{2060} \n") == ["Jo"]
