@@ -115,5 +115,5 @@ pub fn read_names(text: Str) -> List<Text> {
 }
 
 fn tidied(names: [Str]) -> List<Text> {
-  names.map(name => unicode.trim(name).replace("\t", " ")).filter(name => not name.is_empty())
+  names.map(name => unicode.trim(name).replace("\t", " ")).filter(name => not name.is_blank())
 }
