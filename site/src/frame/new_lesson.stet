@@ -54,11 +54,7 @@ pub view OpenFile(on.close) {
   <TitledDialog title="Open a file" on.close={on.close()}>
     <uploads.DropZone class="empty" on.files={open(value)}>
       <p>"Drop a lesson that was downloaded from this page."</p>
-      <uploads.FileButton
-        accept=".json"
-        multiple={false}
-        on.files={open(value)}
-      >
+      <uploads.FileButton accept=".json" multiple={false} on.files={open(value)}>
         "Choose a file"
       </uploads.FileButton>
     </uploads.DropZone>
