@@ -20,9 +20,12 @@ It's written in Stet, whose pages are experimental. It has been tried only in Ch
 - **What if no pupil can present a prerequisite?** The teacher is given that turn. If the teacher leaves a method out, whatever builds on it is held back too.
 - **What if a prerequisite is more general than the method that needs it?** The plan refuses that, as it does a circle, since no order could keep both rules.
 - **Does a method count once a pupil has moved on from it?** Yes. The proposal says that they've since changed.
-- **What if a presenter's sighting is erased, or a presented method gains a prerequisite?** The presentation stays, since it happened. The rules are kept when a pupil is called up, so such a lesson can still be downloaded and opened.
+- **What if a presenter's sighting is erased, or a presented method gains a prerequisite?** The presentation stays, since it happened. The rules are kept when a pupil is called up, so such a lesson can still be downloaded and opened. The new prerequisite is proposed only if a pupil used it, or a waiting method needs it directly.
 - **What if a pupil is marked absent after being seen?** They went home. They're no longer proposed or counted on the walk, but they stay in the whole replay.
 - **What is "seldom called on"?** Having presented the fewest times in earlier lessons. Ties go by the class list.
+- **When are turns carried forward?** Just once, as the next lesson is started. One that was started before today's discussion misses today's turns, until they're typed in under Plan.
+- **Does “Go back to the page's proposal” bring back an excused pupil?** Yes. It drops all that the teacher asked for, so that child can be proposed again.
+- **Is a form that's half filled kept?** No. A note, a hint or a pasted list that hasn't been recorded is dropped without asking when its form is closed, as by a tap outside it, or the screen is changed.
 - **What is "around" a moment?** The last sighting before it, against the last one in the next 1, 3, 5 or 10 minutes. One change can show under two moments that are close together.
 
 ## The rules, and what's proved
@@ -56,7 +59,7 @@ These are proved of the functions in site/src/rules, for every class, plan and j
 | A pupil counts as unobserved exactly when there's no sighting of them, and as stuck, or as using a method, exactly when their last sighting says so. | `census.standing`, `head_count` |
 | A moment lists just its audience: those who got the hint, those who talked, or everyone but the presenter. Each has their last sighting before it, and their last one in the window after it, or else is unobserved there. | `changes.around` |
 | A pupil has changed exactly when both of those sightings exist and differ, and has stayed the same exactly when both exist and agree. | `Shift.outcome` |
-| The replay counts a pupil as absent only if they're marked so and the journal never names them. | `Lesson.as_attended` |
+| Every pupil who was seen is in the replay, even if they're marked absent afterward. | `Lesson.as_attended` |
 | The replay has just the entries that were made by its time, or up to the moment that it's stopped on. | `changes.replayed` |
 
 It's also proved, on Stet's experimental model of a page, that `shelf.delete` is called only after a yes. The compiler checks that no screen records or erases an entry except through the functions above.
@@ -64,6 +67,7 @@ It's also proved, on Stet's experimental model of a page, that `shelf.delete` is
 ### Where the proofs stop
 
 - **At the screens.** No claim says what a screen draws, or which values it passes to a rule. A screen can also replace a whole journal, as clearing it and Undo do.
+- **At the clock.** The claims take each entry's time as given. That it's the time of the tap is only tested.
 - **At a later correction.** A presentation stays on record if its sighting is erased afterward, or its method gains a prerequisite.
 - **At a file.** For that reason, a file's presentations aren't checked for their sightings or prerequisites. Nor are the example's. What's proposed and called up from then on keeps the rules all the same.
 - **At a panic.** The claims are about calls that return.
@@ -77,9 +81,9 @@ A file or a saved lesson is checked against the rules of `Journal`, `Ladder` and
 - That as many methods as possible get a pupil, that those are the least often called on overall, and that ties go by the class list. This is compared with an exhaustive search on small classes, amid picks, absences and changes of plan.
 - That whatever the teacher has done, a downloaded lesson opens again.
 - That a move changes no presenter, that its order lasts as they're called up, where a later method goes in, and which prerequisite a refusal names.
-- That removing a method passes its prerequisites on.
+- That the plan accepts an edit that breaks no rule, that removing a pupil or a method removes just that one, and that removing a method passes its prerequisites on.
 - That the screens leave the absent out of the counts and the audiences, and ask for the window that was chosen.
-- The replay's chart, the clock, Undo, saving, files, and all else that the screens draw or do with a tap.
+- The replay's chart, the clock, the rest of Undo, saving, several tabs, files, and all else that the screens draw or do with a tap.
 
 ## Other things that you'd notice
 
@@ -89,6 +93,7 @@ A file or a saved lesson is checked against the rules of `Journal`, `Ladder` and
 - A pick replaces any earlier one for that method, or of that pupil. If a file has two such picks, both are passed over.
 - A pupil or a method that's in the journal can't be removed. Removing a method passes its prerequisites on to whatever built on it.
 - A surprise starts with no prerequisites, which can be added under Plan. One with an existing method's name is that method.
+- A class list of just one line is split at its commas, so “Sato, Aoi” alone seats two pupils.
 - The chart holds 96 pupils, in rows of 2 to 8. After ten methods the colors repeat, but the letters don't.
 - Each tab stays on its own lesson, even through a reload. A new tab starts at the one that was opened last. A pupil's or a method's form can't be saved once another tab has changed that pupil or method.
 - Undo leaves the plan's text alone, and the clock too, except that undoing a clear brings back the clock as if it had never been cleared. Undo's steps are forgotten on a reload, on switching lessons, and when another tab saves. If two tabs save one lesson at the same instant, the later one wins.
