@@ -15,17 +15,24 @@ Lessons are saved in this browser, and nothing is sent anywhere. The menu under 
 
 It's written in Stet, whose pages are experimental. It has been tried only in Chromium, and not in a classroom.
 
+## What the owner has settled
+
+- **An excuse lasts for the lesson.** It ends by that pupil's own “Bring back”, by Undo, or by clearing the journal, and the next lesson starts with none. “Go back to the page's proposal” drops only the order, the picks and the methods that were left out, and shows only when there's one of those to drop.
+- **A desk's form asks before it discards words.** That's whenever it's closed without recording while it holds a note or a surprise's name that isn't blank. Saying no leaves it as it was.
+- **Drafts outlast a visit to another screen.** They are a hint or a conversation that's being noted, with its words and its pupils, and names that are typed under Plan and not yet seated. Cancel and Escape discard a hint or a conversation without asking. Drafts aren't in the journal or a download, and a reload or switching lessons drops them.
+- **An erased presentation goes back to the top.** If the teacher has set an order, its method goes first among those waiting, and the others keep their order. If it has since gained a prerequisite that's still waiting, it waits for that. With no order set, the proposal runs from concrete to general.
+- **Turns are copied once, and a lesson that was planned ahead can catch up.** Under Plan, “Count turns from another lesson…” gives each pupil the count that a next lesson started from that one now would have. Pupils are matched by their exact names. One whose name isn't in that lesson, or occurs twice in either class, keeps their count, and the page names them. It's one step for Undo, and doing it twice gives the same counts as doing it once.
+- **A presenter's sighting may be erased, and a presented method may gain a prerequisite.** The presentation stays, since it happened, and a teacher's own download must always open. The new prerequisite is proposed only if a pupil used it, or a waiting method needs it directly.
+- **A pupil who's absent but in the journal went home.** They're no longer proposed or counted on the walk, but they stay in the whole replay.
+- **A class list of one line is split at its commas,** so “Sato, Aoi” alone seats two pupils.
+- **Between tabs, the later save of a lesson wins.**
+
 ## Questions that the brief leaves open
 
 - **What if no pupil can present a prerequisite?** The teacher is given that turn. If the teacher leaves a method out, whatever builds on it is held back too.
 - **What if a prerequisite is more general than the method that needs it?** The plan refuses that, as it does a circle, since no order could keep both rules.
 - **Does a method count once a pupil has moved on from it?** Yes. The proposal says that they've since changed.
-- **What if a presenter's sighting is erased, or a presented method gains a prerequisite?** The presentation stays, since it happened. The rules are kept when a pupil is called up, so such a lesson can still be downloaded and opened. The new prerequisite is proposed only if a pupil used it, or a waiting method needs it directly.
-- **What if a pupil is marked absent after being seen?** They went home. They're no longer proposed or counted on the walk, but they stay in the whole replay.
 - **What is "seldom called on"?** Having presented the fewest times in earlier lessons. Ties go by the class list.
-- **When are turns carried forward?** Just once, as the next lesson is started. One that was started before today's discussion misses today's turns, until they're typed in under Plan.
-- **Does “Go back to the page's proposal” bring back an excused pupil?** Yes. It drops all that the teacher asked for, so that child can be proposed again.
-- **Is a form that's half filled kept?** No. A note, a hint or a pasted list that hasn't been recorded is dropped without asking when its form is closed, as by a tap outside it, or the screen is changed.
 - **What is "around" a moment?** The last sighting before it, against the last one in the next 1, 3, 5 or 10 minutes. One change can show under two moments that are close together.
 
 ## The rules, and what's proved
@@ -89,14 +96,13 @@ A file or a saved lesson is checked against the rules of `Journal`, `Ladder` and
 
 - Recording anything starts the clock. It stops by itself after half an hour in which nothing is recorded.
 - Each method is presented once. Presentations are erased from the last one back, and changing the plan doesn't rewrite them.
-- A move orders the methods that are waiting just then. Any other that joins them later goes after the last of them that's no more general than it is, and whatever builds on it waits for it. That goes for a new method, one that's brought back, and one whose presentation is erased.
+- A move orders the methods that are waiting just then. Any other that joins them later goes after the last of them that's no more general than it is, and whatever builds on it waits for it. That goes for a new method, and for one that was left out before the move and is brought back.
 - A pick replaces any earlier one for that method, or of that pupil. If a file has two such picks, both are passed over.
 - A pupil or a method that's in the journal can't be removed. Removing a method passes its prerequisites on to whatever built on it.
 - A surprise starts with no prerequisites, which can be added under Plan. One with an existing method's name is that method.
-- A class list of just one line is split at its commas, so “Sato, Aoi” alone seats two pupils.
 - The chart holds 96 pupils, in rows of 2 to 8. After ten methods the colors repeat, but the letters don't.
 - Each tab stays on its own lesson, even through a reload. A new tab starts at the one that was opened last. A pupil's or a method's form can't be saved once another tab has changed that pupil or method.
-- Undo leaves the plan's text alone, and the clock too, except that undoing a clear brings back the clock as if it had never been cleared. Undo's steps are forgotten on a reload, on switching lessons, and when another tab saves. If two tabs save one lesson at the same instant, the later one wins.
+- Undo leaves the plan's text alone, and the clock too, except that undoing a clear brings back the clock as if it had never been cleared. Undo's steps are forgotten on a reload, on switching lessons, and when another tab saves.
 
 ## The code
 
