@@ -8,6 +8,18 @@ pub fn observe(tab: BrowserTab, name: Str, method: Str) {
   tab.click(method)
 }
 
+pub fn choose(tab: BrowserTab, item: Str) {
+  tab.click("Lessons")
+  tab.click(item)
+}
+
+pub fn start_lesson(tab: BrowserTab, title: Str, ticks: [Str]) {
+  choose(tab, "New lesson…")
+  tab.type("What is it called?", title)
+  for tick in ticks { tab.click(tick) }
+  tab.click("Start planning")
+}
+
 // The methods' head counts in the ladder's order, then the stuck, and then the unobserved.
 pub fn counts(tab: BrowserTab) -> Text { tab.texts(css(".tally b")).join(" ") }
 

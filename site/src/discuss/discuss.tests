@@ -1,5 +1,5 @@
 import test_tabs { BrowserTab, css, open_tab, wait }
-import ../steps { drawn_at, move_row, newest_entry, observe, tap_desk }
+import ../steps { choose, drawn_at, move_row, newest_entry, observe, start_lesson, tap_desk }
 
 with test_tabs
 
@@ -214,4 +214,59 @@ test "the teacher can take a turn, and it's recorded as theirs" {
   tab.click("Show it yourself")
   tab.click("Walk")
   expect newest_entry(tab).starts_with("15:30 | The teacher showed “Draw and count”")
+}
+
+const go_back = "Go back to the page's proposal"
+
+fn after_excusing_emma() -> BrowserTab {
+  tab = after_calling([])
+  tab.click("Presenter of A rule for any row: Emma")
+  tab.click("Excuse Emma today")
+  tab
+}
+
+test "going back to the page's proposal keeps an excuse, which its own button ends" {
+  tab = after_excusing_emma()
+  expect not tab.is_visible(go_back)
+  tab.click("Leave out Tops, bottoms, uprights")
+  expect still_to_come(tab) == "Nana Kaito Riku Ren"
+  tab.click(go_back)
+  expect still_to_come(tab) == "Nana Kaito Riku Koharu Ren"
+  expect tab.texts(css(".left-out div")) == ["Emma Excused today"] and not tab.is_visible(go_back)
+  tab.click("Bring back Emma")
+  expect still_to_come(tab) == "Nana Kaito Riku Koharu Emma"
+}
+
+test "going back drops an order and a pick, and Undo then takes back each step" {
+  tab = after_excusing_emma()
+  move_row(tab, "A rule for any row", "up")
+  expect still_to_come(tab) == "Nana Kaito Riku Ren Koharu"
+  tab.click(go_back)
+  tab.click("Presenter of Draw and count: Nana")
+  tab.click("The teacher")
+  tab.click(go_back)
+  expect still_to_come(tab) == "Nana Kaito Riku Koharu Ren"
+  for _ in 0..4 {
+    tab.click("Undo")
+    expect tab.is_visible("Bring back Emma")
+  }
+
+  tab.click("Undo")
+  expect still_to_come(tab) == "Nana Kaito Riku Koharu Emma"
+}
+
+test "an excuse outlasts a reload, but not a cleared journal, and the next lesson has none" {
+  tab = after_excusing_emma()
+  tab.reload()
+  start_lesson(tab, "Next", [
+    "Keep this class, and count today's turns",
+    "Keep this problem and its methods",
+  ])
+  tab.click("Discuss")
+  expect not tab.is_visible("Bring back Emma")
+  choose(tab, "Matchstick squares (example)")
+  expect tab.is_visible("Bring back Emma")
+  choose(tab, "Clear the journal and clock…")
+  tab.click("Clear")
+  expect not tab.is_visible("Bring back Emma")
 }

@@ -3,7 +3,7 @@ import ../parts/marks { Mark }
 import ../parts/words
 import ../rules/agenda
 import ../rules/census
-import ../rules/discussion { Turn, Wishes }
+import ../rules/discussion { Turn }
 import ../rules/lesson { Lesson }
 import ../rules/methods { Method }
 import ../shelf
@@ -57,8 +57,8 @@ pub view LeftOut(lesson: Lesson, proposed: [Turn]) {
         </li>
       }
     </ul>
-    if lesson.wishes != (Wishes {}) {
-      <button on.click={shelf.change(it => it.wishes = Wishes {})}>
+    if lesson.wishes != lesson.wishes.excuses_only() {
+      <button on.click={shelf.change(it => it.wishes = it.wishes.excuses_only())}>
         "Go back to the page's proposal"
       </button>
     }

@@ -1,19 +1,7 @@
 import test_tabs { BrowserTab, css, open_tab, role, wait }
-import ../steps { counts, newest_entry, observe }
+import ../steps { choose, counts, newest_entry, observe, start_lesson }
 
 with test_tabs
-
-fn choose(tab: BrowserTab, item: Str) {
-  tab.click("Lessons")
-  tab.click(item)
-}
-
-fn start_lesson(tab: BrowserTab, title: Str, ticks: [Str]) {
-  choose(tab, "New lesson…")
-  tab.type("What is it called?", title)
-  for tick in ticks { tab.click(tick) }
-  tab.click("Start planning")
-}
 
 test "a lesson from scratch says what each screen needs, and is still open after a reload" {
   tab = open_tab("/")

@@ -43,6 +43,26 @@ pub fn Wishes.pick(edit self, method: MethodId, pupil: PupilId?) {
   @picks.push(Pick { method, pupil })
 }
 
+// What's left once the teacher goes back to the page's proposal.
+pub fn Wishes.excuses_only(self) -> Wishes {
+  claim result.order.is_empty() and result.picks.is_empty() and result.skipped.is_empty()
+  claim result.excused == @excused
+
+  Wishes { excused: @excused }
+}
+
+// A child who was excused isn't put on the spot because the teacher dropped their other wishes.
+pub proof fn going_back_spares_the_excused(
+  ladder: Ladder,
+  room: Room,
+  entries: [Entry],
+  wishes: Wishes,
+) {
+  claim every turn in propose(ladder, room, entries, wishes.excuses_only()) {
+    if turn.pupil is some(pupil) { not wishes.excused.has(pupil.id) }
+  }
+}
+
 // With no pupil, the teacher shows the method.
 pub data Turn { method: Method, pupil: Pupil? }
 
