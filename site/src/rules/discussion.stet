@@ -48,7 +48,7 @@ pub fn Wishes.excuses_only(self) -> Wishes {
   claim result.order.is_empty() and result.picks.is_empty() and result.skipped.is_empty()
   claim result.excused == @excused
 
-  Wishes { excused: @excused }
+  Wishes { excused: copy @excused }
 }
 
 // A child who was excused isn't put on the spot because the teacher dropped their other wishes.
