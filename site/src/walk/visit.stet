@@ -1,5 +1,6 @@
 // A visit to one desk. A single tap records what the pupil is trying.
 import icons { Icon }
+import widgets/dialog
 import ../parts/level_choice { LevelChoice }
 import ../parts/marks { Mark }
 import ../parts/titled_dialog { TitledDialog }
@@ -15,25 +16,53 @@ pub view Visit(lesson: Lesson, pupil: Pupil, on.close) {
   var note = ""
   var is_surprised = false
 
+  // These outlast the surprise's Back button, so that a slip there loses nothing.
+  var surprise_name = ""
+  var surprise_level = Level.numerical
+
+  live unrecorded: List<Text> = [@surprise_name, @note].filter(typed => not typed.is_blank())
+
+  action ask_to_close() {
+    skip if running
+
+    if @unrecorded.is_empty() { return on.close() }
+    is_sure = await dialog.confirm(
+      "Discard what you typed?",
+      detail: "Not yet recorded: {words.listed(@unrecorded.map(typed => "“{typed.trim()}”"))}",
+      accept: "Discard",
+      decline: "Keep it",
+      is_destructive: true,
+    )
+    if is_sure { return await on.close() }
+
+    // A browser can send one Escape to both the question and the form, which mustn't ask again.
+    await sleep(0s)
+  }
+
   fn record(work: Work) {
     shelf.change(it => it.observe(Clock.now(), pupil.id, work, @note))
     on.close()
   }
 
-  fn record_surprise(name: Str, level: Level) {
+  fn record_surprise() {
     shelf.change(it => {
-      method = it.add_surprise(name, level)
+      method = it.add_surprise(@surprise_name, @surprise_level)
       it.observe(Clock.now(), pupil.id, :using(method), @note)
     })
 
     on.close()
   }
 
-  <TitledDialog title="What is {pupil.name} trying?" on.close={on.close()}>
+  <TitledDialog title="What is {pupil.name} trying?" on.close={ask_to_close()}>
     <SeenBefore lesson={lesson} pupil={pupil}/>
     <input aria-label="Note" placeholder="Jot a note first, if you like" value={edit @note}/>
     if @is_surprised {
-      <SurpriseForm on.add={record_surprise(value.0, value.1)} on.back={@is_surprised = false}/>
+      <SurpriseForm
+        name={edit @surprise_name}
+        level={edit @surprise_level}
+        on.add={record_surprise()}
+        on.back={@is_surprised = false}
+      />
     } else {
       <div class="choices">
         for method in lesson.ladder.methods {
@@ -79,11 +108,8 @@ view Choice(work: Work, name: Str, detail: Str, on.choose: Work) {
   </button>
 }
 
-view SurpriseForm(on.add: (Text, Level), on.back) {
-  var name = ""
-  var level = Level.numerical
-
-  <form on.submit={on.add((@name, @level))}>
+view SurpriseForm(edit name: Text, edit level: Level, on.add, on.back) {
+  <form on.submit={on.add()}>
     <label>"What will you call it?" <input autofocus value={edit @name}/></label>
     <LevelChoice level={edit @level}/>
     <footer>

@@ -35,6 +35,7 @@ test "a visit that's abandoned records nothing, and leaves no note for the next"
   tap_desk(tab, "Mio")
   tab.type("Note", "Hmm")
   tab.press("escape")
+  tab.click("Discard")
   expect counts(tab) == "2 5 4 3 2 2 1 4"
   tap_desk(tab, "Leo")
   expect tab.value("Note") == ""
