@@ -22,6 +22,17 @@ pub view Visit(lesson: Lesson, pupil: Pupil, on.close) {
 
   live unrecorded: List<Text> = [@surprise_name, @note].filter(typed => not typed.is_blank())
 
+  // Once another tab has removed the pupil, their id may go to a newcomer.
+  var has_left = false
+  live name = if @has_left { pupil.name } else { lesson.room.get(pupil.id)?.name else pupil.name }
+
+  task notice_removal {
+    run while lesson.room.get(pupil.id) is none
+
+    @has_left = true
+    if @unrecorded.is_empty() { on.close() }
+  }
+
   action ask_to_close() {
     skip if running
 
@@ -53,10 +64,14 @@ pub view Visit(lesson: Lesson, pupil: Pupil, on.close) {
     on.close()
   }
 
-  <TitledDialog title="What is {pupil.name} trying?" on.close={ask_to_close()}>
-    <SeenBefore lesson={lesson} pupil={pupil}/>
+  <TitledDialog title="What is {@name} trying?" on.close={ask_to_close()}>
+    if not @has_left { <SeenBefore lesson={lesson} pupil={pupil}/> }
     <input aria-label="Note" placeholder="Jot a note first, if you like" value={edit @note}/>
-    if @is_surprised {
+    if @has_left {
+      <p class="alert danger" role="alert">
+        "Another tab has removed {@name} from the class, so this can't be recorded."
+      </p>
+    } else if @is_surprised {
       <SurpriseForm
         name={edit @surprise_name}
         level={edit @surprise_level}

@@ -105,3 +105,28 @@ test "a surprise is still there after Back, and closing still asks about it" {
   expect tab.texts(css(".tally .name"))[1..3] == ["Draw and count", "C shapes"]
   expect tab.is_visible("Mio: C shapes") and tab.count(css("dialog")) == 0
 }
+
+test "a note stays when another tab removes its pupil, and isn't given to a newcomer" {
+  (noted, empty, planner) = (at_desk("Mio"), at_desk("Mio"), open_tab("/"))
+  noted.type("Note", "Counts the corners")
+  for button in ["Plan", "Mio's desk", "Remove"] { planner.click(button) }
+  planner.type("Names to add, one to a line", "Jo")
+  planner.click("Seat them")
+  expect empty.count(css("dialog")) == 0
+  expect noted.value("Note") == "Counts the corners" and noted.count(css(".choice")) == 0
+  expect noted.is_visible("Another tab has removed Mio from the class, so this can't be recorded.")
+  leave_by(noted, :button)
+  noted.click("Discard")
+  expect noted.is_visible("Jo: Not yet observed")
+}
+
+test "a note is still recorded after another tab has renamed its pupil" {
+  (walker, planner) = (at_desk("Mio"), open_tab("/"))
+  walker.type("Note", "Counts the corners")
+  for button in ["Plan", "Mio's desk"] { planner.click(button) }
+  planner.type("Name", "Mio S.")
+  planner.click("Save")
+  expect walker.is_visible("What is Mio S. trying?")
+  walker.click("Stuck")
+  expect newest_entry(walker) == "15:30 | Mio S.: Stuck | Counts the corners"
+}

@@ -4,7 +4,7 @@ import ../parts/seating { Classroom, PupilDesk }
 import ../parts/tally { Tally }
 import ../rules/census
 import ../rules/lesson { Lesson }
-import ../rules/room { PupilId }
+import ../rules/room { Pupil, PupilId }
 import ./exchange { Exchange, ExchangeForm }
 import ./journal_list { JournalList }
 import ./visit { Visit }
@@ -12,19 +12,19 @@ import ./visit { Visit }
 const suggested_visits = 4
 
 pub view Walk(lesson: Lesson) {
-  var visiting: PupilId? = none
+  var visiting: Pupil? = none
 
   // While an exchange is being noted, a tap on a desk says who was in it.
   var noting: Exchange? = none
   var involved: List<PupilId> = []
 
-  fn tap(id: PupilId) {
+  fn tap(pupil: Pupil) {
     if @noting is none {
-      @visiting = id
-    } else if @involved.has(id) {
-      @involved.retain(other => other != id)
+      @visiting = pupil
+    } else if @involved.has(pupil.id) {
+      @involved.retain(other => other != pupil.id)
     } else {
-      @involved.push(id)
+      @involved.push(pupil.id)
     }
   }
 
@@ -59,7 +59,7 @@ pub view Walk(lesson: Lesson) {
             entries={entries}
             pupil={pupil}
             aria-pressed={if @noting is not none { @involved.has(pupil.id) }}
-            on.click={tap(pupil.id)}
+            on.click={tap(pupil)}
           />
         }
       </Classroom>
@@ -70,19 +70,19 @@ pub view Walk(lesson: Lesson) {
       <JournalList lesson={lesson}/>
     </aside>
   </div>
-  if @visiting is some(id) and lesson.room.get(id) is some(pupil) {
+  if @visiting is some(pupil) {
     <Visit lesson={lesson} pupil={pupil} on.close={@visiting = none}/>
   }
 }
 
-view VisitNext(lesson: Lesson, on.visit: PupilId) {
+view VisitNext(lesson: Lesson, on.visit: Pupil) {
   overdue = census.most_overdue_first(lesson.room.present(), lesson.journal.entries)
 
   <section class="panel">
     <header><h2>"Visit next"</h2><small>"Longest without a look"</small></header>
     <div class="row overdue">
       for pupil in overdue.first_items(suggested_visits) {
-        <button aria-label="Visit {pupil.name}" on.click={on.visit(pupil.id)}>{pupil.name}</button>
+        <button aria-label="Visit {pupil.name}" on.click={on.visit(pupil)}>{pupil.name}</button>
       }
     </div>
   </section>
