@@ -12,6 +12,7 @@ import ./replay/replay { Replay }
 import ./rules/journal { Journal }
 import ./rules/lesson { Lesson }
 import ./shelf
+import ./walk/exchange { Noting }
 import ./walk/walk { Walk }
 
 // Deleting a lesson is the one step that Undo can't take back.
@@ -84,10 +85,21 @@ view Page() {
   </div>
 }
 
+// The drafts are kept here, where they outlast a change of stage but not a change of lesson.
 view Screen(stage: Stage, lesson: Lesson) {
+  var noting = Noting {}
+  var unseated_names = ""
+
+  // Ids are used again, so a newcomer would otherwise be chosen in place of a pupil who was removed.
+  task forget_removed {
+    restart on lesson.room
+
+    @noting.pupils.retain(id => lesson.room.get(id) is not none)
+  }
+
   match stage {
-    :plan => <Plan lesson={lesson}/>
-    :walk => <Walk lesson={lesson}/>
+    :plan => <Plan lesson={lesson} unseated_names={edit @unseated_names}/>
+    :walk => <Walk lesson={lesson} noting={edit @noting}/>
     :discuss => <Discuss lesson={lesson}/>
     :replay => <Replay lesson={lesson}/>
   }

@@ -4,11 +4,11 @@ import ../shelf
 import ./ladder_board { LadderBoard }
 import ./seating_plan { SeatingPlan }
 
-pub view Plan(lesson: Lesson) {
+pub view Plan(lesson: Lesson, edit unseated_names: Text) {
   <div class="pile">
     <Outline lesson={lesson}/>
     <LadderBoard lesson={lesson}/>
-    <SeatingPlan lesson={lesson}/>
+    <SeatingPlan lesson={lesson} unseated_names={edit @unseated_names}/>
   </div>
 }
 

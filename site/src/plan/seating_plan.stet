@@ -6,7 +6,7 @@ import ../rules/room { Desk, Pupil, max_columns, max_desks }
 import ../shelf
 import ./pupil_editor { PupilEditor }
 
-pub view SeatingPlan(lesson: Lesson) {
+pub view SeatingPlan(lesson: Lesson, edit unseated_names: Text) {
   var editing: Pupil? = none
   var moving: Pupil? = none
 
@@ -58,7 +58,7 @@ pub view SeatingPlan(lesson: Lesson) {
         }
       </Classroom>
     </div>
-    <ClassList lesson={lesson}/>
+    <ClassList lesson={lesson} typed={edit @unseated_names}/>
   </div>
   if @editing is some(pupil) {
     <PupilEditor
@@ -71,13 +71,13 @@ pub view SeatingPlan(lesson: Lesson) {
   }
 }
 
-view ClassList(lesson: Lesson) {
-  var typed = ""
+view ClassList(lesson: Lesson, edit typed: Text) {
   live names = room.read_names(@typed)
   live is_too_many = lesson.room.pupils.size + @names.size > max_desks
 
   fn add() {
-    shelf.change(it => for name in @names { _ = it.room.add(name) })
+    newcomers = copy @names
+    shelf.change(it => for name in newcomers { _ = it.room.add(name) })
     @typed = ""
   }
 

@@ -9,13 +9,15 @@ pub table Exchange | least_pupils: Int | prompt: Str {
   conversation     | 2                 | "Tap the pupils who are talking."
 }
 
-pub view ExchangeForm(lesson: Lesson, kind: Exchange, pupils: [PupilId], on.close) {
-  var said = ""
+// While an exchange is being noted it has a kind, and a tap on a desk says who was in it.
+pub data Noting { kind: Exchange? = none, pupils: List<PupilId> = [], said: Text = "" }
 
+pub view ExchangeForm(lesson: Lesson, kind: Exchange, pupils: [PupilId], edit said: Text, on.close) {
   fn record() {
+    note = copy @said
     shelf.change(it => match kind {
-      :hint => it.hint(Clock.now(), pupils, @said)
-      :conversation => it.converse(Clock.now(), pupils, @said)
+      :hint => it.hint(Clock.now(), pupils, note)
+      :conversation => it.converse(Clock.now(), pupils, note)
     })
 
     on.close()

@@ -4,33 +4,27 @@ import ../parts/seating { Classroom, PupilDesk }
 import ../parts/tally { Tally }
 import ../rules/census
 import ../rules/lesson { Lesson }
-import ../rules/room { Pupil, PupilId }
-import ./exchange { Exchange, ExchangeForm }
+import ../rules/room { Pupil }
+import ./exchange { ExchangeForm, Noting }
 import ./journal_list { JournalList }
 import ./visit { Visit }
 
 const suggested_visits = 4
 
-pub view Walk(lesson: Lesson) {
+pub view Walk(lesson: Lesson, edit noting: Noting) {
   var visiting: Pupil? = none
 
-  // While an exchange is being noted, a tap on a desk says who was in it.
-  var noting: Exchange? = none
-  var involved: List<PupilId> = []
+  // A pupil may have been marked absent since they were tapped.
+  live involved = @noting.pupils.filter(id => lesson.room.get(id)?.is_absent == false)
 
   fn tap(pupil: Pupil) {
-    if @noting is none {
+    if @noting.kind is none {
       @visiting = pupil
-    } else if @involved.has(pupil.id) {
-      @involved.retain(other => other != pupil.id)
+    } else if @noting.pupils.has(pupil.id) {
+      @noting.pupils.retain(other => other != pupil.id)
     } else {
-      @involved.push(pupil.id)
+      @noting.pupils.push(pupil.id)
     }
-  }
-
-  fn begin(kind: Exchange) {
-    @noting = kind
-    @involved = []
   }
 
   entries = lesson.journal.entries
@@ -39,15 +33,19 @@ pub view Walk(lesson: Lesson) {
     <div class="pile">
       if lesson.room.pupils.is_empty() {
         <p class="alert">"Nobody is seated yet. Add your class under Plan."</p>
-      } else if @noting is some(kind) {
-        // Undo, or another tab, may have removed a pupil since they were tapped.
-        seated = @involved.filter(id => lesson.room.get(id) is not none)
-        <ExchangeForm lesson={lesson} kind={kind} pupils={seated} on.close={@noting = none}/>
+      } else if @noting.kind is some(kind) {
+        <ExchangeForm
+          lesson={lesson}
+          kind={kind}
+          pupils={@involved}
+          said={edit @noting.said}
+          on.close={@noting = Noting {}}
+        />
       } else {
         <div class="toolbar">
           <p>"Tap a pupil, then the method they're trying."</p>
-          <button on.click={begin(:hint)}><Icon name={icons.lightbulb}/>"Hint"</button>
-          <button on.click={begin(:conversation)}>
+          <button on.click={@noting.kind = :hint}><Icon name={icons.lightbulb}/>"Hint"</button>
+          <button on.click={@noting.kind = :conversation}>
             <Icon name={icons.messages_square}/>"Conversation"
           </button>
         </div>
@@ -58,7 +56,7 @@ pub view Walk(lesson: Lesson) {
             lesson={lesson}
             entries={entries}
             pupil={pupil}
-            aria-pressed={if @noting is not none { @involved.has(pupil.id) }}
+            aria-pressed={if @noting.kind is not none { @involved.has(pupil.id) }}
             on.click={tap(pupil)}
           />
         }

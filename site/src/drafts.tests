@@ -1,0 +1,114 @@
+// What's been typed or chosen, but not yet recorded.
+import test_tabs { BrowserTab, css, open_tab }
+import ./steps { choose, newest_entry, observe, start_lesson, tap_desk }
+
+with test_tabs
+
+const names_field = "Names to add, one to a line"
+const example_title = "Matchstick squares (example)"
+
+fn chosen(tab: BrowserTab) -> List<Text> { tab.texts(css(".desk[aria-pressed=true] strong")) }
+
+fn begin(tab: BrowserTab, kind: Str, names: [Str]) {
+  tab.click("Walk")
+  tab.click(kind)
+  for name in names { tap_desk(tab, name) }
+  tab.type("What was said", "Try three squares first")
+}
+
+fn type_names(tab: BrowserTab) {
+  tab.click("Plan")
+  tab.type(names_field, "Jo\nSam")
+}
+
+fn expect_no_drafts(tab: BrowserTab) {
+  tab.click("Plan")
+  expect tab.value(names_field) == ""
+  tab.click("Walk")
+  tab.click("Hint")
+  expect tab.value("What was said") == "" and chosen(tab).is_empty()
+  tab.click("Cancel")
+}
+
+test "a hint and a list of names outlast a visit to another screen" {
+  tab = open_tab("/")
+  entries = tab.count(css(".journal li"))
+  begin(tab, "Hint", ["Leo"])
+  for stage in ["Discuss", "Walk"] { tab.click(stage) }
+  expect tab.value("What was said") == "Try three squares first" and chosen(tab) == ["Leo"]
+  tab.click("Record the hint")
+  expect newest_entry(tab) == "15:30 | Hint to Leo | Try three squares first"
+  expect tab.count(css(".journal li")) == entries + 1
+  expect_no_drafts(tab)
+
+  type_names(tab)
+  for stage in ["Walk", "Plan"] { tab.click(stage) }
+  expect tab.value(names_field) == "Jo\nSam"
+  start_lesson(tab, "Next", [])
+  expect tab.value(names_field) == ""
+}
+
+test "a conversation outlasts every screen, and another tab's save" {
+  (tab, other) = (open_tab("/"), open_tab("/"))
+  begin(tab, "Conversation", ["Mio", "Leo"])
+  for stage in ["Plan", "Discuss", "Replay"] { tab.click(stage) }
+  observe(other, "Akari", "Stuck")
+  tab.click("Walk")
+  tab.click("Record the conversation")
+  expect newest_entry(tab) == "15:30 | Mio and Leo talked | Try three squares first"
+}
+
+test "Cancel and Escape discard a hint or a conversation without asking" {
+  tab = open_tab("/")
+  for kind in ["Hint", "Conversation"] {
+    for is_escaped in [false, true] {
+      begin(tab, kind, ["Mio", "Leo"])
+      for stage in ["Discuss", "Walk"] { tab.click(stage) }
+      if is_escaped { tab.press("escape") } else { tab.click("Cancel") }
+      expect tab.count(css("dialog")) == 0 and tab.is_disabled("Undo")
+      expect_no_drafts(tab)
+    }
+  }
+}
+
+test "drafts aren't in a download, and a reload or a change of lesson drops them" {
+  tab = open_tab("/")
+  choose(tab, "Download this lesson")
+  for is_reloaded in [true, false] {
+    begin(tab, "Hint", ["Leo"])
+    type_names(tab)
+    choose(tab, "Download this lesson")
+    expect tab.downloads().last()?.text() == tab.downloads()[0].text()
+    if is_reloaded {
+      tab.reload()
+    } else {
+      start_lesson(tab, "Next", ["Keep this class, and count today's turns"])
+      expect_no_drafts(tab)
+      choose(tab, example_title)
+    }
+
+    expect_no_drafts(tab)
+  }
+}
+
+test "a newcomer doesn't get the hint of a pupil who was removed while it was being noted" {
+  tab = open_tab("/")
+  begin(tab, "Hint", ["Mio", "Leo"])
+  for button in ["Plan", "Mio's desk", "Remove"] { tab.click(button) }
+  type_names(tab)
+  for button in ["Seat them", "Walk"] { tab.click(button) }
+  expect chosen(tab) == ["Leo"]
+  tab.click("Record the hint")
+  expect tab.is_visible("Hint to Leo")
+}
+
+test "a pupil who's marked absent drops out of a hint, and one who's renamed stays in it" {
+  tab = open_tab("/")
+  begin(tab, "Hint", ["Mio", "Leo"])
+  for button in ["Plan", "Mio's desk", "Absent today", "Save", "Leo's desk"] { tab.click(button) }
+  tab.type("Name", "Leo S.")
+  for button in ["Save", "Walk"] { tab.click(button) }
+  expect chosen(tab) == ["Leo S."]
+  tab.click("Record the hint")
+  expect tab.is_visible("Hint to Leo S.")
+}
