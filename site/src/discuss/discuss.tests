@@ -270,3 +270,28 @@ test "an excuse outlasts a reload, but not a cleared journal, and the next lesso
   tab.click("Clear")
   expect not tab.is_visible("Bring back Emma")
 }
+
+fn erase_turn(tab: BrowserTab, name: Str) {
+  tab.click("Walk")
+  tab.click(css("button[aria-label^=Erase][aria-label*=\"{name} presented\"]"))
+  tab.click("Discuss")
+}
+
+test "an erased presentation is next again, and Undo takes that back in one step" {
+  tab = after_calling(["Nana", "Kaito", "Riku"])
+  move_row(tab, "A rule for any row", "up")
+  erase_turn(tab, "Riku")
+  expect still_to_come(tab) == "Riku Emma Koharu"
+  tab.click("Undo")
+  expect presenters(tab) == "Hina Nana Kaito Riku Emma Koharu"
+  expect still_to_come(tab) == "Emma Koharu"
+}
+
+test "presentations that are erased one after another come back in their order" {
+  tab = after_calling(["Nana", "Kaito"])
+  move_row(tab, "Tops, bottoms, uprights", "up")
+  erase_turn(tab, "Kaito")
+  expect still_to_come(tab) == "Kaito Koharu Riku Emma"
+  erase_turn(tab, "Nana")
+  expect still_to_come(tab) == "Nana Kaito Koharu Riku Emma"
+}

@@ -142,6 +142,27 @@ pub fn check_order(wished: [Method], entries: [Entry]) {
   }
 }
 
+// The teacher's order, with one method put ahead of those that are waiting.
+pub fn order_led_by(
+  first: MethodId,
+  waiting: [Method],
+  all: [Method],
+  order: [MethodId],
+) -> List<MethodId> {
+  // Those that joined after the last move are named too, or one could get ahead of it.
+  var others = waiting.list()
+
+  // One that's left out keeps its place, for when it's brought back.
+  for method in all {
+    if method.id == first or not order.has(method.id) { continue }
+    if waiting.any(other => other.id == method.id) { continue }
+    after = others.find_where(other => rank(other, all, order) > rank(method, all, order))
+    others.insert(after else others.size, method)
+  }
+
+  [first] + others.map(method => method.id)
+}
+
 // Puts the named methods in the teacher's order. Any other, such as a new surprise, goes after the
 // last of them that's no more general than it is, even if that one is no longer waiting.
 fn rearranged(waiting: [Method], all: [Method], order: [MethodId]) -> List<Method> {

@@ -156,7 +156,12 @@ pub fn Lesson.erase(edit self, entry: Entry) {
   spec before = old @journal.entries
 
   // Just that entry goes, unless it's a presentation with another after it.
-  claim identical(self, Lesson { ..old self, journal: @journal })
+  claim identical(self, Lesson {
+    ..old self,
+    journal: @journal,
+    wishes: Wishes { ..old @wishes, order: @wishes.order },
+  })
+
   claim if not before.has(entry) { @journal.entries == before }
   claim every at in 0..before.size {
     if before[at] == entry {
@@ -167,6 +172,13 @@ pub fn Lesson.erase(edit self, entry: Entry) {
         @journal.entries == before[..at] + before[at + 1..]
       }
     }
+  }
+
+  // Only erasing a presentation changes the teacher's order, and it never sets one.
+  claim if @journal.entries == before
+      or entry.event is not :presentation(_, _)
+      or (old @wishes.order).is_empty() {
+    @wishes.order == old @wishes.order
   }
 
   // No presentation is left without its prerequisites, or without its sighting unless that's the
@@ -182,7 +194,14 @@ pub fn Lesson.erase(edit self, entry: Entry) {
   claim if (old self).hangs_together() { @hangs_together() }
 
   // An erased entry's id can be used again, so the id alone might name another one by now.
-  if @journal.entries.has(entry) and @can_erase(entry) { @journal.erase(entry.id) }
+  if not (@journal.entries.has(entry) and @can_erase(entry)) { return }
+
+  // Erasing mends a slip of the finger, so that turn is next again.
+  if entry.event is :presentation(method, _) and not @wishes.order.is_empty() {
+    @wishes.order = agenda.order_led_by(method, @waiting(), @ladder.methods, @wishes.order)
+  }
+
+  @journal.erase(entry.id)
 }
 
 pub fn Lesson.mentions_pupil(self, id: PupilId) -> Bool {

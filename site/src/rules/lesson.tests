@@ -128,14 +128,71 @@ test "a surprise that turned up after a move keeps its place as presenters are c
   }
 }
 
-test "a presentation that's erased after a move goes back in by its level" {
+test "a presentation that's erased after a move goes back to the top" {
   var lesson = sample()
   lesson.observe(Clock.now(), PupilId(2), :using(lesson.add_surprise("New", :concrete)), "")
   take_step(edit lesson, :call_up)
   expect_move(edit lesson, 1, 0)
   expect letters(lesson) == "BD"
   lesson.erase(copy lesson.journal.entries[3])
+  expect letters(lesson) == "ABD"
+}
+
+// Each method has been seen, and they're all of one level, so the page's order is A, B, C and so
+// on.
+fn level_lesson(size: u16) -> Lesson {
+  ids = List.filled_by(size, at => u16(at))
+  Lesson {
+    ..sample(),
+    ladder: Ladder.of(ids.map(id => method(id, :numerical))),
+    journal: journal_of(ids.map(id => uses(0, id))),
+  }
+}
+
+fn erase_last(edit lesson: Lesson) {
+  if lesson.journal.entries.last() is some(entry) { lesson.erase(entry) }
+}
+
+test "an erased presentation goes ahead of a surprise that turned up since the move" {
+  var lesson = level_lesson(3)
+  expect_move(edit lesson, 2, 0)
+  take_step(edit lesson, :call_up)
+  presentation = copy lesson.journal.entries[3]
+  lesson.observe(Clock.now(), PupilId(1), :using(lesson.add_surprise("New", :concrete)), "")
   expect letters(lesson) == "DAB"
+  lesson.erase(presentation)
+  expect letters(lesson) == "CDAB"
+}
+
+test "a method that's left out keeps its place while a presentation is erased" {
+  var lesson = level_lesson(5)
+  take_step(edit lesson, :call_up)
+  expect_move(edit lesson, 3, 1)
+  lesson.wishes.skipped = [MethodId(4), MethodId(2)]
+  erase_last(edit lesson)
+  expect letters(lesson) == "ABD"
+  lesson.wishes.skipped.clear()
+  expect letters(lesson) == "ABECD"
+}
+
+test "an erased presentation waits for a new prerequisite, and so does what builds on it" {
+  var lesson = level_lesson(5)
+  lesson.ladder = lesson.ladder.including(method(1, :numerical, needs: [0]))
+  take_step(edit lesson, :call_up)
+  expect_move(edit lesson, 3, 0)
+  expect letters(lesson) == "EBCD"
+  lesson.ladder = lesson.ladder.including(method(0, :numerical, needs: [2]))
+  erase_last(edit lesson)
+  expect letters(lesson) == "ECABD"
+}
+
+test "with no order set, an erased presentation goes back in by its level" {
+  var lesson = level_lesson(2)
+  take_step(edit lesson, :call_up)
+  presentation = copy lesson.journal.entries[2]
+  lesson.observe(Clock.now(), PupilId(1), :using(lesson.add_surprise("New", :concrete)), "")
+  lesson.erase(presentation)
+  expect letters(lesson) == "CAB" and lesson.wishes == Wishes {}
 }
 
 type Few = u16 where it < 3
@@ -249,7 +306,7 @@ test "at any point in a discussion, every move is followed exactly or refused" (
       :see(id) => lesson.observe(Clock.now(), PupilId(0), :using(MethodId(id)), "")
       :leave_out(id) => lesson.wishes.skipped.push(MethodId(id))
       :bring_back => lesson.wishes.skipped.clear()
-      :erase_last => if lesson.journal.entries.last() is some(entry) { lesson.erase(entry) }
+      :erase_last => erase_last(edit lesson)
     }
 
     places = lesson.proposal().size

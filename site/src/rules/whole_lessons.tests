@@ -99,3 +99,50 @@ test "whatever the teacher does, no casting beats the proposal, and a download o
     expect json.try_decode<Lesson>(json.encode(taught)) == taught and taught.is_whole()
   }
 }
+
+// The erased method and then the others, as they were. Each waits for its prerequisites.
+fn order_after_erasing(erased: MethodId, before: [Method], after: [Method]) -> List<Method> {
+  var rest = after.filter(it => it.id == erased) + before.filter(it => after.has(it))
+  var placed = List<Method>()
+  while rest.find_where(it => not rest.any(other => it.needs.has(other.id))) is some(ready) {
+    placed.push(rest.remove(ready))
+  }
+
+  placed
+}
+
+test "whatever the teacher has done, erased presentations go back to the top of their order" (
+  seed: u32,
+) {
+  var rng = random.new(seed)
+  var taught = Lesson {
+    title: "Drawn",
+    room: room_of(["Ann", "Bo", "Cy", "Di", "Ed"]),
+    ladder: Ladder.of(List.filled_by(6, id => method(u16(id), Level.all[rng.below(4)]))),
+  }
+
+  choices = acts + [:call_up, :move, :replan, :replan]
+  for _ in 0..40 {
+    pupil = copy taught.room.pupils[rng.below(5)]
+    used = copy taught.ladder.methods[rng.below(6)]
+    act(edit taught, choices[rng.below(choices.size)], pupil, used, rng.below(120))
+
+    var mended = copy taught
+    for entry in reverse taught.journal.entries {
+      :presentation(erased, _) = entry.event else continue
+      before = mended.waiting()
+      mended.erase(entry)
+      after = mended.waiting()
+      if taught.wishes.order.is_empty() {
+        expect after == taught.ladder.methods.filter(it => after.has(it))
+      } else if after.all(it => it.id == erased or before.has(it)) {
+        expect after == order_after_erasing(erased, before, after)
+      } else {
+        // A prerequisite that nobody used has joined too, and only holds back what needs it.
+        expect after.any(it => it.id == erased)
+        free = before.filter(it => it.needs.is_empty() and after.has(it))
+        expect after.filter(it => free.has(it)) == free
+      }
+    }
+  }
+}
