@@ -386,3 +386,24 @@ fn Lesson.room_afterward(self) -> Room {
 
   next
 }
+
+// Who one of this class is in another, if their name leaves no doubt.
+fn Lesson.match_in(self, class: Room, pupil: Pupil) -> Pupil? {
+  if @room.only_named(pupil.name) is none { none } else { class.only_named(pupil.name) }
+}
+
+// Catches up on the turns that were taken in another lesson. Returns those who couldn't be matched.
+pub fn Lesson.count_turns_from(edit self, other: Lesson) -> List<Pupil> {
+  class = other.room_afterward()
+  var counted = @room, unmatched = List<Pupil>()
+  for pupil in @room.pupils {
+    if @match_in(class, pupil) is some(same) {
+      counted.update(pupil.id, pupil.name, same.earlier_turns, pupil.is_absent)
+    } else {
+      unmatched.push(pupil)
+    }
+  }
+
+  @room = counted
+  unmatched
+}

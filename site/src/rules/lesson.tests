@@ -318,3 +318,34 @@ test "at any point in a discussion, every move is followed exactly or refused" (
     }
   }
 }
+
+fn lesson_of(class: [(Text, u16)]) -> Lesson {
+  var lesson = Lesson { ..sample(), room: room_of(class.map(it => it.0[..])), journal: Journal() }
+  for at, (name, turns) in class { lesson.room.update(PupilId(u16(at)), name, turns, false) }
+
+  lesson
+}
+
+fn turns_of(lesson: Lesson) -> List<u16> { lesson.room.pupils.map(pupil => pupil.earlier_turns) }
+
+test "turns are counted by exact names, up or down, wherever the pupils sit" {
+  var today = lesson_of([("Ann", 65535), ("Bo", 1), ("Cy", 2), ("Di", 3), ("Di", 4), ("Ed", 5)])
+  today.journal =
+    journal_of([:presentation(MethodId(0), PupilId(0)), :presentation(MethodId(1), PupilId(1))])
+  today.room.update(PupilId(1), "Bo", 1, true)
+
+  var tomorrow =
+    lesson_of([("Bo", 9), ("Ann", 9), ("cy", 9), ("Di", 9), ("Ed", 8), ("Ed", 7), ("Flo", 9)])
+  unmatched = tomorrow.count_turns_from(today)
+  expect turns_of(tomorrow) == [2, 65535, 9, 9, 8, 7, 9]
+  expect unmatched.map(pupil => pupil.name) == ["cy", "Di", "Ed", "Ed", "Flo"]
+}
+
+test "counting turns leaves an absence alone, and doesn't add this lesson's own turns" {
+  var tomorrow = sample()
+  take_step(edit tomorrow, :call_up)
+  tomorrow.room.update(PupilId(1), "Bo", 0, true)
+  before = copy tomorrow
+  expect tomorrow.count_turns_from(sample()).is_empty() and tomorrow == before
+  expect tomorrow.count_turns_from(lesson_of([])).size == 3 and tomorrow == before
+}

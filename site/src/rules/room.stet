@@ -40,6 +40,15 @@ pub fn Room.new() -> Room { Room { pupils: [], columns: 6 } }
 pub fn Room.get(self, id: PupilId) -> Pupil? { @pupils.first_where(pupil => pupil.id == id) }
 pub fn Room.at(self, desk: Int) -> Pupil? { @pupils.first_where(pupil => pupil.desk == desk) }
 
+// The pupil with exactly this name, unless there are several.
+pub fn Room.only_named(self, name: Str) -> Pupil? {
+  claim (result is none) == (@pupils.count(pupil => pupil.name == name) != 1)
+  claim if result is some(found) { @pupils.has(found) and found.name == name }
+
+  if @pupils.count(pupil => pupil.name == name) != 1 { return none }
+  @pupils.first_where(pupil => pupil.name == name)
+}
+
 pub fn Room.present(self) -> List<Pupil> {
   claim every pupil: Pupil {
     result.has(pupil) == (@pupils.has(pupil) and not pupil.is_absent)
