@@ -40,6 +40,11 @@ pub live titles: List<(Text, Text)> = @own_titles.sorted().reversed()
 live own_titles: List<(Text, Text)> =
   @saved.all.filter_map((key, it) => if key == example_key { none } else { some((key, it.title)) })
 
+pub fn get(key: Str) -> Lesson? {
+  if @saved.all.get(key) is some(found) { return found }
+  if key == example_key { example.matchsticks() } else { none }
+}
+
 pub fn switch_to(key: Str) {
   @opened_key = key
   @last_opened.set(key)

@@ -4,6 +4,7 @@ import icons { Icon }
 import json
 import widgets/dialog
 import widgets/menus
+import ../parts/words { or_untitled }
 import ../shelf
 import ./new_lesson { NewLesson, OpenFile }
 
@@ -37,10 +38,6 @@ pub view LessonMenu(on.create) {
     <NewLesson on.create={on.create()} on.close={@is_creating = false}/>
   }
   if @is_opening { <OpenFile on.close={@is_opening = false}/> }
-}
-
-fn or_untitled(title: Str) -> Str {
-  if title.is_blank() { "Untitled lesson" } else { title }
 }
 
 fn download() {

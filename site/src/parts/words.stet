@@ -5,6 +5,10 @@ import ../rules/lesson { Lesson }
 import ../rules/methods { Flaw, Method, MethodId }
 import ../rules/room { Pupil, PupilId }
 
+pub fn or_untitled(title: Str) -> Str {
+  if title.is_blank() { "Untitled lesson" } else { title }
+}
+
 pub fn method_name(lesson: Lesson, id: MethodId) -> Text {
   lesson.ladder.get(id)?.name else "A removed method"
 }

@@ -4,6 +4,7 @@ import ../parts/words
 import ../rules/lesson { Lesson }
 import ../rules/room { Desk, Pupil, max_columns, max_desks }
 import ../shelf
+import ./count_turns { CountTurns }
 import ./pupil_editor { PupilEditor }
 
 pub view SeatingPlan(lesson: Lesson, edit unseated_names: Text) {
@@ -103,5 +104,6 @@ view ClassList(lesson: Lesson, edit typed: Text) {
         for count in 2..=max_columns { <option value={count}>{count}</option> }
       </select>
     </label>
+    <CountTurns/>
   </section>
 }
