@@ -90,7 +90,8 @@ view Screen(stage: Stage, lesson: Lesson) {
   var noting = Noting {}
   var unseated_names = ""
 
-  // Ids are used again, so a newcomer would otherwise be chosen in place of a pupil who was removed.
+  // Ids are used again, so a newcomer would otherwise be chosen in place of a pupil who was
+  // removed.
   task forget_removed {
     restart on lesson.room
 

@@ -12,7 +12,13 @@ pub table Exchange | least_pupils: Int | prompt: Str {
 // While an exchange is being noted it has a kind, and a tap on a desk says who was in it.
 pub data Noting { kind: Exchange? = none, pupils: List<PupilId> = [], said: Text = "" }
 
-pub view ExchangeForm(lesson: Lesson, kind: Exchange, pupils: [PupilId], edit said: Text, on.close) {
+pub view ExchangeForm(
+  lesson: Lesson,
+  kind: Exchange,
+  pupils: [PupilId],
+  edit said: Text,
+  on.close,
+) {
   fn record() {
     note = copy @said
     shelf.change(it => match kind {
