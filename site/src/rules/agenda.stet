@@ -41,12 +41,20 @@ pub spec fn climbs(agenda: [Method]) -> Bool {
   }
 }
 
-// If the order names just these methods, and none ahead of its prerequisites, they're in that
-// order.
+// The order names each of these methods, and in this sequence, though it may name others too.
+pub spec fn names_in_turn(order: [MethodId], wished: [Method]) -> Bool {
+  every later in 0..wished.size {
+    order.find(wished[later].id) is some(second) and every earlier in 0..later {
+      order.find(wished[earlier].id) is some(first) and first < second
+    }
+  }
+}
+
+// If the order names all these methods, and none ahead of its prerequisites, they're in that order.
 pub spec fn follows(agenda: [Method], order: [MethodId], entries: [Entry]) -> Bool {
   every wished: [Method] {
     if is_permutation(wished, agenda)
-        and order == wished.map(method => method.id)
+        and names_in_turn(order, wished)
         and respects_prerequisites(wished, entries) {
       agenda == wished
     }
@@ -149,11 +157,20 @@ pub fn order_led_by(
   all: [Method],
   order: [MethodId],
 ) -> List<MethodId> {
+  proved require has_no_repeats(waiting)
+  claim every method: Method {
+    if method.id == first and (every other in waiting { other.id != first }) {
+      names_in_turn(result, [method] + waiting)
+    }
+  }
+
   // Those that joined after the last move are named too, or one could get ahead of it.
   var others = waiting.list()
 
   // One that's left out keeps its place, for when it's brought back.
   for method in all {
+    invariant names_in_turn(others.map(other => other.id), waiting)
+
     if method.id == first or not order.has(method.id) { continue }
     if waiting.any(other => other.id == method.id) { continue }
     after = others.find_where(other => rank(other, all, order) > rank(method, all, order))
@@ -172,7 +189,7 @@ fn rearranged(waiting: [Method], all: [Method], order: [MethodId]) -> List<Metho
   claim needs_nothing_later(result)
   claim every wished: [Method] {
     if is_permutation(wished, waiting)
-        and order == wished.map(method => method.id)
+        and names_in_turn(order, wished)
         and needs_nothing_later(wished) {
       result == wished
     }
@@ -180,14 +197,16 @@ fn rearranged(waiting: [Method], all: [Method], order: [MethodId]) -> List<Metho
 
   ranked = waiting.sorted_by(method => rank(method, all, order))
   prove every wished: [Method] {
-    if is_permutation(wished, waiting) and order == wished.map(method => method.id) {
-      ranked == wished
-    }
+    if is_permutation(wished, waiting) and names_in_turn(order, wished) { ranked == wished }
   } by {
     prove has_no_repeats(wished)
 
     // No two ranks tie, so the sort can end in only one way.
-    prove every at in 0..wished.size { rank(wished[at], all, order) == (at, false) }
+    prove every later in 0..wished.size {
+      every earlier in 0..later {
+        rank(wished[earlier], all, order) < rank(wished[later], all, order)
+      }
+    }
   }
 
   prerequisites_first(ranked)

@@ -46,6 +46,7 @@ pub fn Lesson.reorder(edit self, wished: [Method]) {
 
   agenda.check_order(wished, @journal.entries)
   @wishes.order = wished.map(method => method.id)
+  prove if agenda.has_no_repeats(wished) { agenda.names_in_turn(@wishes.order, wished) }
 }
 
 // The turns that have been taken.
@@ -181,6 +182,19 @@ pub fn Lesson.erase(edit self, entry: Entry) {
     @wishes.order == old @wishes.order
   }
 
+  // If there is one, the method comes back first and the others follow as they were, unless it's
+  // waiting for a prerequisite, or erasing it changes which others are waiting.
+  claim every method in @ladder.methods {
+    if @journal.entries != before
+        and entry.event is :presentation(shown, _)
+        and shown == method.id
+        and not (old @wishes.order).is_empty()
+        and (every need in method.needs { agenda.was_presented(@journal.entries, need) })
+        and is_permutation([method] + old @waiting(), @waiting()) {
+      @waiting() == [method] + old @waiting()
+    }
+  }
+
   // No presentation is left without its prerequisites, or without its sighting unless that's the
   // very entry that the teacher erased.
   claim if presentations.are_in_order(before, @ladder) {
@@ -195,6 +209,7 @@ pub fn Lesson.erase(edit self, entry: Entry) {
 
   // An erased entry's id can be used again, so the id alone might name another one by now.
   if not (@journal.entries.has(entry) and @can_erase(entry)) { return }
+  spec others = @waiting()
 
   // Erasing mends a slip of the finger, so that turn is next again.
   if entry.event is :presentation(method, _) and not @wishes.order.is_empty() {
@@ -202,6 +217,21 @@ pub fn Lesson.erase(edit self, entry: Entry) {
   }
 
   @journal.erase(entry.id)
+  prove every method in @ladder.methods {
+    if entry.event is :presentation(shown, _)
+        and shown == method.id
+        and not (old @wishes.order).is_empty() {
+      agenda.names_in_turn(@wishes.order, [method] + others)
+    }
+  }
+
+  prove every method in @ladder.methods {
+    if entry.event is :presentation(shown, _)
+        and shown == method.id
+        and (every need in method.needs { agenda.was_presented(@journal.entries, need) }) {
+      agenda.respects_prerequisites([method] + others, @journal.entries)
+    }
+  }
 }
 
 pub fn Lesson.mentions_pupil(self, id: PupilId) -> Bool {
@@ -235,6 +265,10 @@ pub fn Lesson.as_attended(self) -> Lesson {
 pub fn Lesson.remove_pupil(edit self, id: PupilId) {
   claim if (old self).hangs_together() { @hangs_together() }
   claim @journal == old @journal
+  claim every other in old @wishes.excused {
+    @wishes.excused.has(other) or (other == id and not @has_pupil(id))
+  }
+
   claim if not identical(self, old self) {
     not @has_pupil(id)
       and not @wishes.excused.has(id)
@@ -250,6 +284,7 @@ pub fn Lesson.remove_pupil(edit self, id: PupilId) {
 pub fn Lesson.remove_method(edit self, id: MethodId) {
   claim if (old self).hangs_together() { @hangs_together() }
   claim @journal == old @journal
+  claim @wishes.excused == old @wishes.excused
   claim if not identical(self, old self) {
     not @has_method(id)
       and not @wishes.order.has(id)
@@ -394,16 +429,68 @@ fn Lesson.match_in(self, class: Room, pupil: Pupil) -> Pupil? {
 
 // Catches up on the turns that were taken in another lesson. Returns those who couldn't be matched.
 pub fn Lesson.count_turns_from(edit self, other: Lesson) -> List<Pupil> {
-  class = other.room_afterward()
-  var counted = @room, unmatched = List<Pupil>()
-  for pupil in @room.pupils {
-    if @match_in(class, pupil) is some(same) {
-      counted.update(pupil.id, pupil.name, same.earlier_turns, pupil.is_absent)
+  spec before = old @room.pupils
+  spec next_class = other.sequel("", true, false).room.pupils
+
+  // Nothing changes but the counts.
+  claim identical(self, Lesson { ..old self, room: @room })
+  claim @room.columns == old @room.columns and @room.pupils.size == before.size
+  claim every at, pupil in @room.pupils {
+    pupil == (Pupil { ..before[at], earlier_turns: pupil.earlier_turns })
+  }
+
+  // Each gets the count that the other's next lesson would have, unless their name leaves doubt.
+  claim every at, pupil in before {
+    if is_in_both_once(pupil.name, before, other.room.pupils) {
+      every there, same in other.room.pupils {
+        if same.name == pupil.name {
+          @room.pupils[at].earlier_turns == next_class[there].earlier_turns
+        }
+      }
     } else {
-      unmatched.push(pupil)
+      @room.pupils[at] == pupil
     }
   }
 
-  @room = counted
+  claim result == before.filter(it => not is_in_both_once(it.name, before, other.room.pupils))
+
+  // No child who presented there is "Never called on" here, unless the teacher is told of them.
+  claim every at, pupil in before {
+    every same in other.room.pupils {
+      if same.name == pupil.name and has_presented(other.journal.entries, same.id) {
+        @room.pupils[at].earlier_turns > 0 or result.has(pupil)
+      }
+    }
+  }
+
+  turns = @room.pupils.map(pupil => match @match_in(other.room, pupil) {
+    some(same) => other.turns_with_today(same)
+    none => pupil.earlier_turns
+  })
+
+  unmatched = @room.pupils.filter(pupil => @match_in(other.room, pupil) is none)
+  @room = @room.with_turns(turns)
   unmatched
+}
+
+spec fn is_in_both_once(name: Str, ours: [Pupil], theirs: [Pupil]) -> Bool {
+  ours.count(pupil => pupil.name == name) == 1 and theirs.count(pupil => pupil.name == name) == 1
+}
+
+// A teacher who isn't sure whether they've counted can do it again.
+pub proof fn counting_twice_is_counting_once(lesson: Lesson, other: Lesson) {
+  claim counted(counted(lesson, other), other) == counted(lesson, other)
+
+  // Counting changes no name, so the same pupils are matched the second time.
+  (before, after) = (lesson.room.pupils, counted(lesson, other).room.pupils)
+  prove before.map(pupil => pupil.name) == after.map(pupil => pupil.name)
+  prove every pupil in before {
+    before.count(it => it.name == pupil.name) == after.count(it => it.name == pupil.name)
+  }
+}
+
+// A claim can't call a function that edits, so this gives the lesson afterward.
+fn counted(take lesson: Lesson, other: Lesson) -> Lesson {
+  _ = lesson.count_turns_from(other)
+  lesson
 }

@@ -63,6 +63,14 @@ pub fn Room.with_present(self, ids: [PupilId]) -> Room {
   Room { ..self, pupils }
 }
 
+// The same room, with these counts of earlier turns, in the order of the class list.
+pub fn Room.with_turns(self, turns: [u16]) -> Room {
+  proved require turns.size == @pupils.size
+
+  pupils = List.filled_by(turns.size, at => Pupil { ..@pupils[at], earlier_turns: turns[at] })
+  Room { ..self, pupils }
+}
+
 // How many rows it takes to show everyone.
 pub fn Room.rows(self) -> Int { @pupils.map(pupil => pupil.desk / @columns + 1).max() else 0 }
 
