@@ -199,8 +199,6 @@ fn rearranged(waiting: [Method], all: [Method], order: [MethodId]) -> List<Metho
   prove every wished: [Method] {
     if is_permutation(wished, waiting) and names_in_turn(order, wished) { ranked == wished }
   } by {
-    prove has_no_repeats(wished)
-
     // No two ranks tie, so the sort can end in only one way.
     prove every later in 0..wished.size {
       every earlier in 0..later {

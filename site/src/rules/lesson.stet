@@ -217,13 +217,6 @@ pub fn Lesson.erase(edit self, entry: Entry) {
   }
 
   @journal.erase(entry.id)
-  prove every method in @ladder.methods {
-    if entry.event is :presentation(shown, _)
-        and shown == method.id
-        and not (old @wishes.order).is_empty() {
-      agenda.names_in_turn(@wishes.order, [method] + others)
-    }
-  }
 
   prove every method in @ladder.methods {
     if entry.event is :presentation(shown, _)
