@@ -112,3 +112,14 @@ test "a pupil who's marked absent drops out of a hint, and one who's renamed sta
   tab.click("Record the hint")
   expect tab.is_visible("Hint to Leo S.")
 }
+
+test "coming back to the walk by the keys doesn't press Cancel" {
+  for key in ["enter", "space"] {
+    tab = open_tab("/", browser: key)
+    begin(tab, "Hint", ["Leo"])
+    tab.click("Discuss")
+    tab.press_in("Discuss", "left")
+    tab.press(key)
+    expect tab.value("What was said") == "Try three squares first" and chosen(tab) == ["Leo"]
+  }
+}
