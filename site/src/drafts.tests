@@ -123,3 +123,17 @@ test "coming back to the walk by the keys doesn't press Cancel" {
     expect tab.value("What was said") == "Try three squares first" and chosen(tab) == ["Leo"]
   }
 }
+
+test "clearing the journal or resetting the example keeps the drafts" {
+  tab = open_tab("/")
+  begin(tab, "Hint", ["Leo"])
+  type_names(tab)
+  for (item, yes) in [("Clear the journal and clock…", "Clear"), ("Reset the example…", "Delete")] {
+    choose(tab, item)
+    tab.click(yes)
+  }
+
+  expect tab.value(names_field) == "Jo\nSam"
+  tab.click("Walk")
+  expect tab.value("What was said") == "Try three squares first" and chosen(tab) == ["Leo"]
+}
