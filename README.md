@@ -2,7 +2,7 @@
 
 A seating chart for lesson study. Tap in each pupil's method as you walk between the desks, choose whose ideas to discuss, and replay afterward how the ideas spread. It opens on a made-up lesson that you can play with.
 
-- **Plan.** Write the problem, list the methods that you anticipate and what each builds on, and paste in the class.
+- **Plan.** Write the problem, list the methods that you anticipate and what each builds on, and paste in the class. If you planned ahead, count the turns from the lesson before.
 - **Walk.** Tap a pupil and then a method, or add a surprise. Note hints and conversations as they happen.
 - **Discuss.** The page proposes presenters, from concrete methods to general ones. Swap, excuse, reorder or leave out as you like, and call each to the board.
 - **Replay.** Drag along the lesson, and see who changed method around each hint, conversation and presentation.
@@ -45,6 +45,8 @@ These are proved of the functions in site/src/rules, for every class, plan and j
 | No pupil or method is proposed twice, or after presenting. | `propose` |
 | Each proposed method's prerequisites have been presented, or come earlier in the proposal. That holds whatever order the teacher asks for. | `propose` |
 | A move that leaves each waiting method's prerequisites presented or above it gives exactly the order that was asked for, at any point in a discussion. Any other move is refused, and changes nothing. | `Lesson.reorder` |
+| If the teacher has set an order, an erased presentation's method comes back first and the others follow as they were, so long as its prerequisites have been presented and it's the only change to what's waiting. Erasing never sets an order where there was none, and erasing any other kind of entry leaves it alone. | `Lesson.erase` |
+| Going back to the page's proposal drops the order, the picks and what was left out, and keeps every excuse, so no excused pupil is proposed afterward. Nor is an excuse ended by a pick, a move, adding or erasing an entry, counting turns, or removing a method or another pupil. | `Wishes.excuses_only`, `going_back_spares_the_excused`, and each of those |
 | Unless the teacher reorders it, the proposal runs from concrete to general. | `propose` |
 | Each of the lesson's methods that was seen is proposed or has been presented, unless the teacher left out that method or one that it's still waiting for. One that nobody used is proposed only as another's prerequisite. | `propose` |
 | The teacher's pick for a proposed method is followed, if it's of the teacher or of an available pupil who was seen using it, and no other pick contradicts it. A new pick replaces just those that it contradicts. | `propose`, `Wishes.pick` |
@@ -57,6 +59,7 @@ These are proved of the functions in site/src/rules, for every class, plan and j
 | Erasing removes just the entry that was asked for, unless it's a presentation with another after it. If every presentation had its prerequisites before it, they all still do. So too for their sightings, unless the erased entry is one of those. | `Lesson.erase` |
 | A sighting, a hint or a conversation adds one entry, and leaves the others alone. | `Lesson.observe`, `hint`, `converse` |
 | A class that's kept for the next lesson has one more turn for each pupil who presented, up to 65,535, and none for anyone else. Everyone is back, at the same desk. | `Lesson.sequel` |
+| Counting turns from another lesson gives each pupil whose name is in both classes just once the count that its next lesson would have. The rest keep their counts, and are exactly the ones reported. Nothing else changes, and counting twice is the same as counting once. | `Lesson.count_turns_from`, `counting_twice_is_counting_once` |
 | A file's lesson is whole exactly when its journal names only its own pupils and methods, and has no method presented twice. Presenting, erasing, and removing a pupil or a method keep it so. | `Lesson.is_whole`, `present`, `erase`, `remove_pupil`, `remove_method` |
 | Undoing a clear gives back the whole lesson, with its clock. | `clearing_can_be_undone` |
 | Prerequisites are never circular, and no two pupils share a desk. | `Ladder`, `Room` |
@@ -73,7 +76,7 @@ It's also proved, on Stet's experimental model of a page, that `shelf.delete` is
 
 ### Where the proofs stop
 
-- **At the screens.** No claim says what a screen draws, or which values it passes to a rule. A screen can also replace a whole journal, as clearing it and Undo do.
+- **At the screens.** No claim says what a screen draws, or which values it passes to a rule. A screen can also replace a whole journal, as clearing it and Undo do. The screens add and end excuses themselves, so that only “Bring back”, Undo and clearing end one is tested, and not proved.
 - **At the clock.** The claims take each entry's time as given. That it's the time of the tap is only tested.
 - **At a later correction.** A presentation stays on record if its sighting is erased afterward, or its method gains a prerequisite.
 - **At a file.** For that reason, a file's presentations aren't checked for their sightings or prerequisites. Nor are the example's. What's proposed and called up from then on keeps the rules all the same.
@@ -88,6 +91,8 @@ A file or a saved lesson is checked against the rules of `Journal`, `Ladder` and
 - That as many methods as possible get a pupil, that those are the least often called on overall, and that ties go by the class list. This is compared with an exhaustive search on small classes, amid picks, absences and changes of plan.
 - That whatever the teacher has done, a downloaded lesson opens again.
 - That a move changes no presenter, that its order lasts as they're called up, where a later method goes in, and which prerequisite a refusal names.
+- That an erased presentation's method is waiting again, and where it goes if it has to wait for a prerequisite, or if erasing it changes which others are waiting. This is compared with a plain model, amid changes of plan. That a method that's left out keeps its place meanwhile is tested by an example.
+- That a desk's form asks before it discards words, and all that's said here of drafts.
 - That the plan accepts an edit that breaks no rule, that removing a pupil or a method removes just that one, and that removing a method passes its prerequisites on.
 - That the screens leave the absent out of the counts and the audiences, and ask for the window that was chosen.
 - The replay's chart, the clock, the rest of Undo, saving, several tabs, files, and all else that the screens draw or do with a tap.
@@ -97,6 +102,11 @@ A file or a saved lesson is checked against the rules of `Journal`, `Ladder` and
 - Recording anything starts the clock. It stops by itself after half an hour in which nothing is recorded.
 - Each method is presented once. Presentations are erased from the last one back, and changing the plan doesn't rewrite them.
 - A move orders the methods that are waiting just then. Any other that joins them later goes after the last of them that's no more general than it is, and whatever builds on it waits for it. That goes for a new method, and for one that was left out before the move and is brought back.
+- Erasing a presentation counts as a move, though a method that's left out keeps its place. A new prerequisite that nobody used joins by its level, and the erased method waits for it there.
+- A surprise's name and level are kept through its form's Back button, so closing the desk's form still asks about that name.
+- If another tab removes a pupil whose form holds words, the form stays open and says that it can't be recorded. An empty one closes.
+- A pupil who's removed or marked absent drops out of a hint or a conversation that's being noted. Clearing the journal or resetting the example keeps the drafts.
+- Counting turns can lower a count, and replaces one that was typed in. Those who weren't matched are named until the next count, or until you leave Plan.
 - A pick replaces any earlier one for that method, or of that pupil. If a file has two such picks, both are passed over.
 - A pupil or a method that's in the journal can't be removed. Removing a method passes its prerequisites on to whatever built on it.
 - A surprise starts with no prerequisites, which can be added under Plan. One with an existing method's name is that method.
