@@ -7,7 +7,7 @@ A seating chart for lesson study. Tap in each pupil's method as you walk between
 - **Discuss.** The page proposes presenters, from concrete methods to general ones. Swap, excuse, reorder or leave out as you like, and call each to the board.
 - **Replay.** Drag along the lesson, and see who changed method around each hint, conversation and presentation.
 
-Lessons are saved in this browser, and nothing is sent anywhere. The menu under the title starts the class's next lesson with today's turns counted, and downloads or opens a lesson as a file.
+Lessons are saved in this browser, and nothing is sent anywhere. The menu under the title starts the class's next lesson with today's turns counted, downloads or opens a lesson as a file, and adds what other observers saw.
 
     stet run --watch    # serves it at http://127.0.0.1:8080
     stet test           # some of the tests need Chromium
@@ -27,12 +27,25 @@ It's written in Stet, whose pages are experimental. It has been tried only in Ch
 - **A class list of one line is split at its commas,** so “Sato, Aoi” alone seats two pupils.
 - **Between tabs, the later save of a lesson wins.**
 
+### A team of observers
+
+- **Adding.** “Observers…” lists those who were added, with their numbers of entries. To add one, choose their downloaded file, and give a name and a shift. The page first says how many entries will come, how many won't and why, which names weren't matched, which methods are new, and whether your clock will move. A damaged file, a blank name, a bad shift or a file with nothing to add changes nothing, and the page says why.
+- **What comes** is the file's own sightings, hints and conversations, with their notes, and nothing else. Pupils are matched as in counting turns, and an entry that names anyone unmatched is left out whole. Methods are matched by name, as surprises are. One that you lack, and that an added sighting uses, joins as a surprise, at its level there, without prerequisites.
+- **The shift,** from -59:59 to 59:59, is added to each of their times, and a time before 0:00 becomes 0:00. The page suggests the one that lines up your own first whole-class hint with the file's own, or else 0:00. Within one second, observers come in alphabetical order, and you come last. If their last entry is after your clock, your clock moves up to it, and Undo leaves that.
+- **Their entries count like yours,** can be erased, and show their name wherever they're listed. Discuss says who saw a proposed pupil use the method, if you didn't.
+- **A moment that's noted twice** is two entries in the journal, and one moment in Replay, at the first entry, with everyone's notes. In the journal's order, a hint or a conversation joins the earliest moment of its kind that has just the same pupils, began at most 30 seconds before, and has no entry by that same person.
+- **Adding under a name that's there,** ignoring case, replaces all of that observer's entries, and “Remove” takes them out. Their methods and your presentations stay. Each is one step for Undo, and none loses, alters or reorders anyone else's entries. Observers survive a reload and a download. Clearing the journal drops them, and the next lesson has none.
+- **In Replay,** markers never hide each other, a pupil's badge is on their own desk, a whole-class hint shows once, on the blackboard, and the axis marks round minutes.
+
 ## Questions that the brief leaves open
 
 - **What if no pupil can present a prerequisite?** The teacher is given that turn. If the teacher leaves a method out, whatever builds on it is held back too.
 - **What if a prerequisite is more general than the method that needs it?** The plan refuses that, as it does a circle, since no order could keep both rules.
 - **Does a method count once a pupil has moved on from it?** Yes. The proposal says that they've since changed.
 - **What is "seldom called on"?** Having presented the fewest times in earlier lessons. Ties go by the class list.
+- **Is an observer still listed once all their entries are erased?** No. The observers are those who have entries in the journal.
+- **Which spelling stays when “sato” replaces “Sato”?** The first. To change it, remove them and add them again.
+- **What if a colleague walks with a download that already has your entries?** Those are that file's own, so they come back under the colleague's name. Hand out the lesson before you record anything, or have them clear the journal first.
 - **What is "around" a moment?** The last sighting before it, against the last one in the next 1, 3, 5 or 10 minutes. One change can show under two moments that are close together.
 
 ## The rules, and what's proved
