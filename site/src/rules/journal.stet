@@ -1,5 +1,7 @@
-// What the observer saw, in the order that it happened.
+// What the observers saw, in the order that it happened.
 import json { Json }
+import unicode
+import extra/text_order
 import ./methods { MethodId }
 import ./room { PupilId }
 
@@ -18,8 +20,29 @@ pub type Event =
 
 pub Event is Json
 
-pub data Entry { key id: u32, at: Seconds, event: Event, note: Text = "" }
+// `observer` is the colleague whose file it came from. With none, it was recorded in this lesson.
+pub data Entry { key id: u32, at: Seconds, event: Event, note: Text = "", observer: Text? = none }
 pub Entry is Json
+
+pub fn Entry.is_by(self, name: Str) -> Bool {
+  @observer is some(own) and unicode.name_key(own) == unicode.name_key(name)
+}
+
+// An id only gives an entry's place in the journal, so it changes as observers come and go.
+pub fn Entry.unnumbered(self) -> Entry { Entry { ..self, id: 0 } }
+
+// Within one second, observers come in alphabetical order, and the lesson's own entries last.
+fn Entry.comes_before(self, other: Entry) -> Bool {
+  if @at != other.at { return @at < other.at }
+  name = @observer else return false
+  other_name = other.observer else return true
+  alphabetical_key(name) < alphabetical_key(other_name)
+}
+
+// Names that differ only in an accent mustn't tie, or their order would depend on who came first.
+pub fn alphabetical_key(name: Str) -> (Text, Text) {
+  (text_order.sort_key(name), unicode.name_key(name))
+}
 
 // What this entry saw the pupil doing, if it's a sighting of them.
 pub fn Entry.work_of(self, pupil: PupilId) -> Work? {
@@ -96,6 +119,46 @@ pub fn Journal.renumber(edit self) {
   }
 
   @entries = List.filled_by(@entries.size, at => Entry { ..@entries[at], id: u32(at) })
+}
+
+// One observer's entries, and everyone else's, without their ids.
+pub fn Journal.by(self, name: Str) -> List<Entry> {
+  @entries.map(entry => entry.unnumbered()).filter(entry => entry.is_by(name))
+}
+
+pub fn Journal.not_by(self, name: Str) -> List<Entry> {
+  @entries.map(entry => entry.unnumbered()).filter(entry => not entry.is_by(name))
+}
+
+// Puts these entries in place of all that an observer has.
+pub fn Journal.replace_observer(edit self, name: Str, added: [Entry]) {
+  proved require added.is_sorted_by(entry => entry.at)
+  proved require every entry in added {
+    entry.id == 0 and entry.is_by(name) and entry.event is not :presentation(_, _)
+  }
+
+  claim @by(name) == added and @not_by(name) == old @not_by(name)
+
+  pooled = merged(@not_by(name), added)
+
+  // New ids alone would be a step for Undo in which nothing seems to happen.
+  if pooled == @entries.map(entry => entry.unnumbered()) { return }
+  @entries = List.filled_by(pooled.size, at => Entry { ..pooled[at], id: u32(at) })
+}
+
+// Unlike a sort, this keeps each list's own order, whatever a file has in one second.
+fn merged(kept: [Entry], added: [Entry]) -> List<Entry> {
+  var pooled = List<Entry>(), next = 0
+  for entry in added {
+    while next < kept.size and kept[next].comes_before(entry) {
+      pooled.push(kept[next])
+      next += 1
+    }
+
+    pooled.push(entry)
+  }
+
+  pooled + kept[next..]
 }
 
 // The time of the last entry.
