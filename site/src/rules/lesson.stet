@@ -416,7 +416,7 @@ fn Lesson.room_afterward(self) -> Room {
 }
 
 // Who one of this class is in another, if their name leaves no doubt.
-fn Lesson.match_in(self, class: Room, pupil: Pupil) -> Pupil? {
+pub fn Lesson.match_in(self, class: Room, pupil: Pupil) -> Pupil? {
   if @room.only_named(pupil.name) is none { none } else { class.only_named(pupil.name) }
 }
 

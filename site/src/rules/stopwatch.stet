@@ -36,6 +36,18 @@ pub fn Stopwatch.toggle(edit self, now: Moment) {
   if @is_running(now) { self = Stopwatch { reading: @time(now) } } else { @run(now) }
 }
 
+// Moves it up to a time, unless it's there already. That neither starts nor stops it.
+pub fn Stopwatch.catch_up(edit self, now: Moment, time: Seconds) {
+  claim @time(now) == max(old @time(now), time) and @is_running(now) == old @is_running(now)
+
+  // The reading itself has to get there, or opening a download would set a running clock forward.
+  claim @reading >= time
+
+  if @reading >= time { return }
+  if @is_running(now) { @run(now) } else { self = Stopwatch { reading: @time(now) } }
+  @reading = max(@reading, time)
+}
+
 test "it counts only while it runs, and loses nothing to taps" {
   start = Clock.now()
   var watch = Stopwatch {}
