@@ -11,6 +11,7 @@ import ./plan/plan { Plan }
 import ./replay/replay { Replay }
 import ./rules/journal { Journal }
 import ./rules/lesson { Lesson }
+import ./rules/observers
 import ./shelf
 import ./walk/exchange { Noting }
 import ./walk/walk { Walk }
@@ -29,6 +30,7 @@ claim never uses Journal.record except [
 ]
 
 claim never uses Journal.erase except [Lesson.erase]
+claim never uses Journal.replace_observer except [observers.add, observers.remove]
 
 table Stage | label: Str {
   plan      | "Plan"

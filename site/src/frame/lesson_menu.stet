@@ -7,10 +7,12 @@ import widgets/menus
 import ../parts/words { or_untitled }
 import ../shelf
 import ./new_lesson { NewLesson, OpenFile }
+import ./observers_dialog { ObserversDialog }
 
 pub view LessonMenu(on.create) {
   var is_creating = false
   var is_opening = false
+  var is_pooling = false
 
   <menus.Menu class="plain lessons" aria-label="Lessons">
     view label() {
@@ -20,6 +22,7 @@ pub view LessonMenu(on.create) {
     <menus.MenuItem on.click={@is_creating = true}>"New lesson…"</menus.MenuItem>
     <menus.MenuItem on.click={@is_opening = true}>"Open a file…"</menus.MenuItem>
     <menus.MenuItem on.click={download()}>"Download this lesson"</menus.MenuItem>
+    <menus.MenuItem on.click={@is_pooling = true}>"Observers…"</menus.MenuItem>
     <menus.MenuItem on.click={clear_journal()}>"Clear the journal and clock…"</menus.MenuItem>
     <menus.MenuItem on.click={ask_to_delete()}>
       if shelf.is_example_open { "Reset the example…" } else { "Delete this lesson…" }
@@ -38,6 +41,9 @@ pub view LessonMenu(on.create) {
     <NewLesson on.create={on.create()} on.close={@is_creating = false}/>
   }
   if @is_opening { <OpenFile on.close={@is_opening = false}/> }
+  if @is_pooling {
+    <ObserversDialog key={shelf.open_key} lesson={shelf.open} on.close={@is_pooling = false}/>
+  }
 }
 
 fn download() {

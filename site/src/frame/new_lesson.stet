@@ -1,6 +1,7 @@
 // The two ways to get another lesson: starting one, and opening a file.
 import uploads
 import ../parts/titled_dialog { TitledDialog }
+import ../parts/words
 import ../rules/lesson { Lesson }
 import ../shelf
 
@@ -59,7 +60,7 @@ pub view OpenFile(on.close) {
       </uploads.FileButton>
     </uploads.DropZone>
     for at, name in @refused key at {
-      <p class="alert danger" role="alert">"“{name}” isn't a lesson, or it's damaged."</p>
+      <p class="alert danger" role="alert">{words.damaged(name)}</p>
     }
   </TitledDialog>
 }

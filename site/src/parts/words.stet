@@ -23,6 +23,12 @@ pub fn standing_name(lesson: Lesson, standing: Standing) -> Text {
 
 pub fn clock(seconds: Int) -> Text { "{seconds / 60}:{(seconds % 60).zero_pad(2)}" }
 
+pub fn shift(seconds: Int) -> Text {
+  if seconds < 0 { "-{clock(-seconds)}" } else { clock(seconds) }
+}
+
+pub fn damaged(file_name: Str) -> Text { "“{file_name}” isn't a lesson, or it's damaged." }
+
 pub fn pupil_name(lesson: Lesson, id: PupilId) -> Text {
   lesson.room.get(id)?.name else "A removed pupil"
 }

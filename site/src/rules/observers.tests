@@ -3,7 +3,6 @@ import random
 import ./journal { Work }
 import ./methods { Ladder, Level }
 import ./samples { is_stuck, journal_of, room_of, uses }
-import ./stopwatch { Stopwatch }
 
 test read_shift {
   "1:00"    => 60

@@ -1,0 +1,224 @@
+import json
+import test_tabs { BrowserTab, css, open_tab, role, wait }
+import ../colleagues {
+  abes_file, add_observer, at, confirm, drop_text, id_of, offer, remove_observer, satos_file,
+}
+import ../steps { choose, counts, observe, start_lesson }
+
+with test_tabs
+
+const untouched_counts = "2 5 4 3 2 2 1 4"
+
+fn preview(tab: BrowserTab) -> List<Text> { tab.texts(css(".preview li")) }
+fn entry_count(tab: BrowserTab) -> Int { tab.count(css(".journal li")) }
+fn clock(tab: BrowserTab) -> Text { tab.texts(css(".clock")).join("") }
+
+fn team(tab: BrowserTab) -> List<Text> {
+  choose(tab, "Observers…")
+  listed = tab.texts(css(".team li > div"))
+  tab.click("Close")
+  listed
+}
+
+fn waiting(tab: BrowserTab) -> Text {
+  tab.click("Discuss")
+  names = tab.texts(css(".presenter")).join(" ")
+  tab.click("Walk")
+  names
+}
+
+test "Sato's file is described, and then added in one step for Undo" {
+  tab = open_tab("/")
+  offer(tab, satos_file(), "Sato")
+  expect tab.value("Shift their times by") == "1:00" and entry_count(tab) == 37
+  expect preview(tab) == [
+    "6 entries will come.",
+    "1 entry won't: 1 presentation.",
+    "New to this lesson: “Pairs of squares”.",
+    "Your clock won't move.",
+  ]
+
+  confirm(tab)
+  expect entry_count(tab) == 43 and counts(tab) == "3 6 1 4 3 2 3 0 1"
+  expect tab.is_visible("Akari: Not yet observed") and clock(tab) == "15:30"
+  expect waiting(tab) == "Nana Itsuki Kaito Riku Koharu Takumi"
+  tab.click("Undo")
+  expect entry_count(tab) == 37 and counts(tab) == untouched_counts and tab.is_disabled("Undo")
+}
+
+test "adding under the same name replaces, and the same again isn't even a step for Undo" {
+  set_time_limit(120s)
+  tab = open_tab("/")
+  for name in ["Sato", "Sato", " sato "] { add_observer(tab, satos_file(), name, shift: "1:00") }
+  offer(tab, satos_file(), "sato", shift: "-2:00")
+  expect preview(tab)[2] == "They'll replace Sato's 6 entries."
+  confirm(tab)
+  expect team(tab) == ["Sato 6 entries"] and entry_count(tab) == 43
+  expect tab.texts(css(".journal li:last-child :is(time, p)"))
+    == ["0:00", "Mio: Build it with sticks"]
+  expect tab.is_visible("Leo: Stuck")
+
+  tab.click("Undo")
+  expect tab.is_visible("Leo: Draw and count")
+  tab.click("Undo")
+  expect entry_count(tab) == 37 and tab.is_disabled("Undo")
+}
+
+test "the page warns that the clock will move, and Undo leaves it there" {
+  tab = open_tab("/")
+  offer(tab, satos_file(), "Sato", shift: "3:30")
+  expect preview(tab).last() == "Your clock won't move."
+  tab.type("Shift their times by", "5:00")
+  expect preview(tab).last() == "Your clock will move up to 17:00, and Undo leaves that."
+  confirm(tab)
+  wait(5s)
+  expect clock(tab) == "17:00"
+  tab.click("Undo")
+  expect clock(tab) == "17:00" and entry_count(tab) == 37
+}
+
+test "the warning goes once a running clock has passed their last entry" {
+  tab = open_tab("/")
+  tab.click("Start the clock")
+  offer(tab, satos_file(), "Sato", shift: "3:40")
+  expect preview(tab).last() == "Your clock will move up to 15:40, and Undo leaves that."
+  wait(15s)
+  expect preview(tab).last() == "Your clock won't move."
+}
+
+test "an entry that names anyone unmatched is left out whole" {
+  var file = satos_file()
+  file.room.update(id_of("Leo"), "Leon", 0, false)
+  now = at(edit file, 14, 0)
+  file.hint(now, [id_of("Leo")], "")
+  file.converse(now, [id_of("Leo"), id_of("Mio")], "")
+
+  tab = open_tab("/")
+  offer(tab, file, "Sato", shift: "1:00")
+  expect preview(tab)[..2] == [
+    "5 entries will come.",
+    "4 entries won't: 1 presentation and 3 naming a pupil who wasn't matched.",
+  ]
+  expect preview(tab)[2].starts_with("Not matched: Leon. ")
+  confirm(tab)
+  expect entry_count(tab) == 42 and tab.is_visible("Leo: Stuck")
+}
+
+test "two observers give the same journal in either order, and one can be removed" {
+  set_time_limit(120s)
+  (tab, other) = (open_tab("/"), open_tab("/", browser: "other"))
+  add_observer(tab, satos_file(), "Sato")
+  offer(tab, abes_file(), "Abe")
+  expect tab.value("Shift their times by") == "0:00"
+  confirm(tab)
+  add_observer(other, abes_file(), "Abe")
+  add_observer(other, satos_file(), "Sato")
+  expect entry_count(tab) == 45 and tab.texts(css(".journal li")) == other.texts(css(".journal li"))
+  expect tab.is_visible("Mio: Build it with sticks") and tab.is_visible("Aoi: Make a table")
+  expect team(tab) == ["Abe 2 entries", "Sato 6 entries"]
+
+  remove_observer(tab, "Sato")
+  expect entry_count(tab) == 39 and tab.is_visible("Mio: Make a table")
+  expect tab.texts(css(".tally li:nth-child(3) :is(.name, b)")) == ["Pairs of squares", "0"]
+  expect waiting(tab) == "Nana Kaito Riku Koharu Emma"
+  tab.click("Undo")
+  expect entry_count(tab) == 45
+}
+
+fn download(tab: BrowserTab) -> Text {
+  choose(tab, "Download this lesson")
+  tab.downloads().last()?.text() else panic("nothing was downloaded")
+}
+
+fn reopen_download(tab: BrowserTab) {
+  text = download(tab)
+  choose(tab, "Open a file…")
+  drop_text(tab, text)
+  expect tab.count(css("dialog")) == 0
+}
+
+test "a presentation stays when the observer who saw its pupil is removed" {
+  set_time_limit(120s)
+  tab = open_tab("/")
+  add_observer(tab, satos_file(), "Sato")
+  tab.click("Discuss")
+  for name in ["Nana", "Itsuki"] {
+    tab.click("Call {name} to the board")
+    wait(1s)
+  }
+
+  remove_observer(tab, "Sato")
+  reopen_download(tab)
+  expect tab.texts(css(".staircase .done strong")) == ["Hina", "Nana", "Itsuki"]
+  add_observer(tab, satos_file(), "Sato")
+  expect waiting(tab) == "Kaito Riku Koharu Takumi"
+}
+
+test "observers survive a reload and a download, but not a clear" {
+  set_time_limit(120s)
+  tab = open_tab("/")
+  add_observer(tab, satos_file(), "Sato")
+  tab.reload()
+  reopen_download(tab)
+  expect team(tab) == ["Sato 6 entries"]
+  choose(tab, "Clear the journal and clock…")
+  tab.click("Clear")
+  expect team(tab) == []
+}
+
+test "the next lesson has no observers, takes only a file's own entries, and refuses mistakes" {
+  set_time_limit(120s)
+  tab = open_tab("/")
+  add_observer(tab, satos_file(), "Sato")
+  text = download(tab)
+  start_lesson(tab, "Next", [
+    "Keep this class, and count today's turns",
+    "Keep this problem and its methods",
+  ])
+  expect team(tab) == []
+  file = json.decode<Lesson>(text)
+  offer(tab, file, "Ito", shift: "0:00")
+  expect preview(tab)[..2] == [
+    "36 entries will come.",
+    "7 entries won't: 1 presentation and 6 that the file took from other observers.",
+  ]
+  confirm(tab)
+
+  bad_shift = "Give the shift as minutes and seconds, from -59:59 to 59:59."
+  for (offered, name, shift, why) in [
+    (abes_file(), " ", "0:00", "Give the observer's name."),
+    (abes_file(), "Ito", "soon", bad_shift),
+    (abes_file(), "Ito", "60:00", bad_shift),
+    (file.cleared(), "Ito", "0:00", "This file has nothing to add."),
+  ] {
+    offer(tab, offered, name, shift: shift)
+    tab.press_in("Their name", "enter")
+    expect tab.texts(role(:alert)) == [why] and tab.is_disabled("Add the observer")
+    expect tab.texts(css(".team li > div")) == ["Ito 36 entries"]
+    tab.click("Close")
+  }
+}
+
+test "a damaged file takes the place of the one before it, and an older file can be added" {
+  tab = open_tab("/")
+  offer(tab, satos_file(), "Sato")
+  text = json.encode(abes_file())
+  drop_text(tab, text.first_bytes(500))
+  expect tab.texts(role(:alert)) == ["“theirs.json” isn't a lesson, or it's damaged."]
+  expect not tab.is_visible("Add the observer") and entry_count(tab) == 37
+
+  older = text.replace(`,"observer":null`, "")
+  expect not older.contains("observer")
+  drop_text(tab, older)
+  expect tab.value("Shift their times by") == "0:00"
+  confirm(tab)
+  expect team(tab) == ["Sato 2 entries"]
+}
+
+test "what another tab records while the form is open is kept" {
+  (tab, walker) = (open_tab("/"), open_tab("/"))
+  offer(tab, satos_file(), "Sato")
+  observe(walker, "Akari", "Stuck")
+  confirm(tab)
+  expect entry_count(walker) == 44 and walker.is_visible("Akari: Stuck")
+}
