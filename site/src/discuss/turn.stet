@@ -2,9 +2,11 @@
 import icons { Icon }
 import widgets/menus
 import ../parts/marks { Mark }
+import ../parts/notes { SignedNote }
 import ../parts/words
 import ../rules/census
 import ../rules/discussion { Turn }
+import ../rules/journal { Entry }
 import ../rules/lesson { Lesson }
 import ../rules/methods { MethodId }
 import ../rules/room { Pupil, PupilId }
@@ -76,12 +78,20 @@ view Evidence(lesson: Lesson, pupil: Pupil, method: MethodId) {
   has_moved_on = census.standing(lesson.journal.entries, pupil.id) != :using(method)
 
   <p>
-    "Seen at {words.clock(latest.at)}{if has_moved_on { ", and has since changed" } else { "" }}. "
+    "{when_seen(sightings, latest)}{if has_moved_on { ", and has since changed" } else { "" }}. "
     "{words.turns_so_far(pupil)}."
   </p>
   if sightings.last_where(entry => not entry.note.is_empty()) is some(noted) {
-    <span class="note">{noted.note}</span>
+    <SignedNote entry={noted}/>
   }
+}
+
+// If none of the sightings is the teacher's own, this says whose they are.
+fn when_seen(sightings: [Entry], latest: Entry) -> Text {
+  time = words.clock(latest.at)
+  if sightings.any(entry => entry.observer is none) { return "Seen at {time}" }
+  names = Set.of(sightings.filter_map(entry => entry.observer)).keys()
+  "Seen by {words.listed(names)}{if names.size > 1 { ", last" } else { "" }} at {time}"
 }
 
 fn why_the_teacher(lesson: Lesson, method: MethodId) -> Text {

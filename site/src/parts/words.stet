@@ -1,6 +1,6 @@
 // How the page names the things in a lesson.
 import ../rules/census { Standing }
-import ../rules/journal { Event }
+import ../rules/journal { Entry, Event }
 import ../rules/lesson { Lesson }
 import ../rules/methods { Flaw, Method, MethodId }
 import ../rules/room { Pupil, PupilId }
@@ -53,6 +53,11 @@ pub fn headline(lesson: Lesson, event: Event) -> Text {
     :presentation(method, some(pupil)) =>
       "{pupil_name(lesson, pupil)} presented “{method_name(lesson, method)}”"
   }
+}
+
+// The end of a label, as in ", noted by Sato". It's empty for one's own entry.
+pub fn credit(entry: Entry) -> Text {
+  if entry.observer is some(name) { ", noted by {name}" } else { "" }
 }
 
 pub fn builds_on(lesson: Lesson, method: Method) -> Text {

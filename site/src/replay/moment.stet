@@ -1,6 +1,7 @@
 // What was seen before and after one hint, conversation or presentation.
 import icons { Icon }
 import ../parts/marks { Mark }
+import ../parts/notes { SignedNote }
 import ../parts/words
 import ../rules/changes { Outcome, Shift }
 import ../rules/journal { Entry }
@@ -22,7 +23,7 @@ pub view MomentPanel(lesson: Lesson, current: Entry?, on.choose: Entry, on.watch
     />
     if current is some(entry) and entries.find(entry) is some(position) {
       <div>
-        <h2>{words.headline(lesson, entry.event)}</h2><span class="note">{entry.note}</span>
+        <h2>{words.headline(lesson, entry.event)}</h2><SignedNote entry={entry}/>
       </div>
       <div class="row">
         <button on.click={on.watch(@minutes * 60)}><Icon name={icons.play}/>"Watch"</button>

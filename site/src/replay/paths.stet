@@ -72,7 +72,7 @@ view Trail(lesson: Lesson, pupil: PupilId, end: Int) {
   <div class="trail">
     for entry in lesson.journal.entries {
       standing = Standing.of(entry.work_of(pupil) else continue)
-      label = "{words.standing_name(lesson, standing)} at {words.clock(entry.at)}"
+      label = "{words.standing_name(lesson, standing)} at {words.clock(entry.at)}{words.credit(entry)}"
       <span
         role="img"
         aria-label={label}

@@ -17,7 +17,7 @@ pub view Timeline(
   <div class="timeline" style.--played={F64(time) / F64(end)}>
     <div class="flags">
       for entry in lesson.journal.entries if changes.is_moment(entry) {
-        label = "{words.clock(entry.at)} {words.headline(lesson, entry.event)}"
+        label = "{words.clock(entry.at)} {words.headline(lesson, entry.event)}{words.credit(entry)}"
         <button
           class="plain"
           style.--at={F64(entry.at) / F64(end)}

@@ -3,6 +3,7 @@ import icons { Icon }
 import widgets/dialog
 import ../parts/level_choice { LevelChoice }
 import ../parts/marks { Mark }
+import ../parts/notes { ObserverName }
 import ../parts/titled_dialog { TitledDialog }
 import ../parts/words
 import ../rules/census { Standing }
@@ -109,6 +110,7 @@ view SeenBefore(lesson: Lesson, pupil: Pupil) {
       <li>
         <Mark standing={standing}/>
         "{words.standing_name(lesson, standing)} at {words.clock(entry.at)}"
+        <ObserverName entry={entry}/>
       </li>
     }
   </ol>
