@@ -102,6 +102,8 @@ test "an entry that names anyone unmatched is left out whole" {
   expect preview(tab)[2].starts_with("Not matched: Leon. ")
   confirm(tab)
   expect entry_count(tab) == 42 and tab.is_visible("Leo: Stuck")
+  tab.click("Replay")
+  expect tab.count(css(".flags button")) == 5
 }
 
 test "two observers give the same journal in either order, and one can be removed" {

@@ -1,8 +1,15 @@
 import ../rules/journal { Entry }
 
-// An entry's note, with the name of the colleague who made the entry.
-pub view SignedNote(entry: Entry) {
-  <div class="signed"><ObserverName entry={entry}/><span class="note">{entry.note}</span></div>
+// An entry's note, with the name of the colleague who made the entry. `repeats` are other people's
+// entries for the same moment.
+pub view SignedNote(entry: Entry, repeats: [Entry] = []) {
+  for noted in [entry] + repeats {
+    <div class="signed">
+      if noted.observer is none and not repeats.is_empty() { <span class="badge">"You"</span> }
+      <ObserverName entry={noted}/>
+      <span class="note">{noted.note}</span>
+    </div>
+  }
 }
 
 pub view ObserverName(entry: Entry) {

@@ -55,9 +55,10 @@ pub fn headline(lesson: Lesson, event: Event) -> Text {
   }
 }
 
-// The end of a label, as in ", noted by Sato". It's empty for one's own entry.
-pub fn credit(entry: Entry) -> Text {
-  if entry.observer is some(name) { ", noted by {name}" } else { "" }
+// The end of a label, as in ", noted by Sato". It's empty if the entries are all one's own.
+pub fn credit(entries: [Entry]) -> Text {
+  if entries.all(entry => entry.observer is none) { return "" }
+  ", noted by {listed(entries.map(entry => entry.observer else "you"))}"
 }
 
 pub fn builds_on(lesson: Lesson, method: Method) -> Text {

@@ -6,24 +6,25 @@ import ../parts/words
 import ../rules/changes { Outcome, Shift }
 import ../rules/journal { Entry }
 import ../rules/lesson { Lesson }
+import ../rules/moments { Occasion }
 
 const minute_choices: List<u32> = [1, 3, 5, 10]
 
 // `on.watch` is given the number of seconds to play.
-pub view MomentPanel(lesson: Lesson, current: Entry?, on.choose: Entry, on.watch: u32) {
+pub view MomentPanel(lesson: Lesson, occasions: [Occasion], current: Entry?, on.choose: Entry, on.watch: u32) {
   var minutes: u32 = 3
 
   entries = lesson.journal.entries
 
   <section class="panel moment">
     <Stepper
-      moments={entries.filter(changes.is_moment)}
+      moments={occasions.map(occasion => occasion.first)}
       current={current}
       on.choose={on.choose(value)}
     />
     if current is some(entry) and entries.find(entry) is some(position) {
       <div>
-        <h2>{words.headline(lesson, entry.event)}</h2><SignedNote entry={entry}/>
+        <h2>{words.headline(lesson, entry.event)}</h2><SignedNote entry={entry} repeats={moments.holding(occasions, entry)?.repeats else []}/>
       </div>
       <div class="row">
         <button on.click={on.watch(@minutes * 60)}><Icon name={icons.play}/>"Watch"</button>

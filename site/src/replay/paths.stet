@@ -7,17 +7,22 @@ import ../parts/titled_dialog { TitledDialog }
 import ../parts/words
 import ../rules/census { Standing }
 import ../rules/lesson { Lesson }
+import ../rules/moments
 import ../rules/room { Pupil, PupilId }
 
 pub view Story(lesson: Lesson, pupil: Pupil, on.close) {
   entries = lesson.journal.entries.filter(entry => entry.event.involves(pupil.id))
+  occasions = moments.of(entries)
 
   <TitledDialog title="{pupil.name}'s lesson" on.close={on.close()}>
     if census.standing(entries, pupil.id) == :unobserved {
       <p class="muted">"Nobody saw {pupil.name}'s work."</p>
     }
     <ol class="story">
-      for entry in entries { <EntryRow lesson={lesson} entry={entry}/> }
+      for entry in entries if not occasions.any(it => it.repeats.has(entry)) {
+        repeats = occasions.first_where(it => it.first == entry)?.repeats else []
+        <EntryRow lesson={lesson} entry={entry} repeats={repeats}/>
+      }
     </ol>
   </TitledDialog>
 }
@@ -72,7 +77,7 @@ view Trail(lesson: Lesson, pupil: PupilId, end: Int) {
   <div class="trail">
     for entry in lesson.journal.entries {
       standing = Standing.of(entry.work_of(pupil) else continue)
-      label = "{words.standing_name(lesson, standing)} at {words.clock(entry.at)}{words.credit(entry)}"
+      label = "{words.standing_name(lesson, standing)} at {words.clock(entry.at)}{words.credit([entry])}"
       <span
         role="img"
         aria-label={label}

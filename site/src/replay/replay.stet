@@ -7,6 +7,7 @@ import ../parts/words
 import ../rules/changes
 import ../rules/journal { Entry }
 import ../rules/lesson { Lesson }
+import ../rules/moments
 import ../rules/room { Pupil }
 import ./moment { MomentPanel }
 import ./paths { PathTable, Story }
@@ -32,12 +33,18 @@ pub view Replay(lesson: Lesson) {
 
 view Player(lesson: Lesson, end: Int) {
   // The moment that was picked. It stays in view while the replay runs on past others.
-  var chosen_id = lesson.journal.entries.first_where(changes.is_moment)?.id
+  var picked: Entry? = lesson.journal.entries.first_where(changes.is_moment)
 
-  live moments = lesson.journal.entries.filter(changes.is_moment)
-  live head = playhead.playhead(@moments.first()?.at else 0, end)
-  live chosen: Entry? = @moments.first_where(entry => entry.id == @chosen_id)
-  live current: Entry? = @chosen else @moments.last_where(entry => entry.at <= @head.time)
+  live occasions = moments.of(lesson.journal.entries)
+  live starts = @occasions.map(occasion => occasion.first)
+  live head = playhead.playhead(@starts.first()?.at else 0, end)
+  live chosen: Entry? = if @picked is some(entry) {
+    moments.holding(@occasions, entry)?.first
+  } else {
+    none
+  }
+
+  live current: Entry? = @chosen else @starts.last_where(entry => entry.at <= @head.time)
   live lit: Entry? = if @current is some(entry)
       and (@chosen is not none or @head.time - entry.at <= glow) {
     entry
@@ -48,24 +55,24 @@ view Player(lesson: Lesson, end: Int) {
   live shown = changes.replayed(lesson.journal, @head.time, @chosen)
 
   fn choose(entry: Entry) {
-    @chosen_id = entry.id
+    @picked = entry
     @head.seek(entry.at)
   }
 
   fn seek(time: Int) {
-    @chosen_id = none
+    @picked = none
     @head.seek(time)
   }
 
   fn play_or_pause() {
     if @head.is_playing { return @head.pause() }
-    @chosen_id = none
+    @picked = none
     @head.play()
   }
 
   fn watch(seconds: u32) {
     entry = copy (@current else return)
-    @chosen_id = entry.id
+    @picked = entry
     @head.play_stretch(entry.at, Int(entry.at) + seconds)
   }
 
@@ -74,6 +81,7 @@ view Player(lesson: Lesson, end: Int) {
       <Transport time={@head.time} is_playing={@head.is_playing} on.toggle={play_or_pause()}/>
       <Timeline
         lesson={lesson}
+        occasions={@occasions}
         time={@head.time}
         end={end}
         current={@current}
@@ -86,6 +94,7 @@ view Player(lesson: Lesson, end: Int) {
       <aside class="pile">
         <MomentPanel
           lesson={lesson}
+          occasions={@occasions}
           current={@current}
           on.choose={choose(value)}
           on.watch={watch(value)}

@@ -1,13 +1,14 @@
 // The lesson as a river of methods, with a slider over it that moves the replay.
 import ../parts/marks
 import ../parts/words
-import ../rules/changes
 import ../rules/journal { Entry }
 import ../rules/lesson { Lesson }
+import ../rules/moments { Occasion }
 import ../rules/river
 
 pub view Timeline(
   lesson: Lesson,
+  occasions: [Occasion],
   time: Int,
   end: Int,
   current: Entry?,
@@ -16,8 +17,9 @@ pub view Timeline(
 ) {
   <div class="timeline" style.--played={F64(time) / F64(end)}>
     <div class="flags">
-      for entry in lesson.journal.entries if changes.is_moment(entry) {
-        label = "{words.clock(entry.at)} {words.headline(lesson, entry.event)}{words.credit(entry)}"
+      for occasion in occasions key occasion.first.id {
+        entry = occasion.first
+        label = "{words.clock(entry.at)} {words.headline(lesson, entry.event)}{words.credit(occasion.entries())}"
         <button
           class="plain"
           style.--at={F64(entry.at) / F64(end)}

@@ -17,7 +17,7 @@ pub view JournalList(lesson: Lesson) {
           if lesson.can_erase(entry) {
             <button
               class="ghost icon small"
-              aria-label="Erase {words.clock(entry.at)} {words.headline(lesson, entry.event)}{words.credit(entry)}"
+              aria-label="Erase {words.clock(entry.at)} {words.headline(lesson, entry.event)}{words.credit([entry])}"
               data-tip="Erase"
               on.click={shelf.change(it => it.erase(entry))}
             >
