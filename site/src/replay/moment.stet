@@ -24,7 +24,7 @@ pub view MomentPanel(lesson: Lesson, occasions: [Occasion], current: Entry?, on.
     />
     if current is some(entry) and entries.find(entry) is some(position) {
       <div>
-        <h2>{words.headline(lesson, entry.event)}</h2><SignedNote entry={entry} repeats={moments.holding(occasions, entry)?.repeats else []}/>
+        <h2>{words.headline(lesson, entry.event)}</h2><SignedNote entry={entry} repeats={moments.repeats_of(occasions, entry)}/>
       </div>
       <div class="row">
         <button on.click={on.watch(@minutes * 60)}><Icon name={icons.play}/>"Watch"</button>

@@ -2,11 +2,10 @@
 .story { margin: 0; padding: 0 }
 
 .trail {
-  position: relative;
+  --lane-height: 1.4rem;
   min-width: 10rem;
-  height: 1.4rem;
   margin-inline: 0.7rem;
-  background: linear-gradient(var(--border) 0 0) center / 100% 2px no-repeat;
+  background: linear-gradient(var(--border) 0 0) left 0 bottom calc(0.7rem - 1px) / 100% 2px no-repeat;
 }
 
-.trail span { position: absolute; display: flex; translate: -50% }
+.trail span { position: absolute; left: calc(var(--at) * 100%); display: flex; translate: -50% }

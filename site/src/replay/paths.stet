@@ -5,10 +5,11 @@ import ../parts/entry_row { EntryRow }
 import ../parts/marks { Mark }
 import ../parts/titled_dialog { TitledDialog }
 import ../parts/words
-import ../rules/census { Standing }
+import ../rules/census
 import ../rules/lesson { Lesson }
 import ../rules/moments
 import ../rules/room { Pupil, PupilId }
+import ./track { Track }
 
 pub view Story(lesson: Lesson, pupil: Pupil, on.close) {
   entries = lesson.journal.entries.filter(entry => entry.event.involves(pupil.id))
@@ -20,8 +21,7 @@ pub view Story(lesson: Lesson, pupil: Pupil, on.close) {
     }
     <ol class="story">
       for entry in entries if not occasions.any(it => it.repeats.has(entry)) {
-        repeats = occasions.first_where(it => it.first == entry)?.repeats else []
-        <EntryRow lesson={lesson} entry={entry} repeats={repeats}/>
+        <EntryRow lesson={lesson} entry={entry} repeats={moments.repeats_of(occasions, entry)}/>
       }
     </ol>
   </TitledDialog>
@@ -74,18 +74,17 @@ pub view PathTable(lesson: Lesson, end: Int) {
 
 // A mark for each sighting, at its time. Nothing is drawn between them, since nobody was looking.
 view Trail(lesson: Lesson, pupil: PupilId, end: Int) {
+  live sightings = lesson.journal.entries.filter(entry => entry.work_of(pupil) is not none)
+
   <div class="trail">
-    for entry in lesson.journal.entries {
-      standing = Standing.of(entry.work_of(pupil) else continue)
-      label = "{words.standing_name(lesson, standing)} at {words.clock(entry.at)}{words.credit([entry])}"
-      <span
-        role="img"
-        aria-label={label}
-        data-tip={label}
-        style.left="{Int(entry.at) * 100 / end}%"
-      >
-        <Mark standing={standing}/>
-      </span>
-    }
+    <Track entries={@sightings} end={end}>
+      view marker(entry) {
+        standing = census.standing([entry], pupil)
+        label = "{words.standing_name(lesson, standing)} at {words.clock(entry.at)}{words.credit([entry])}"
+        <span role="img" aria-label={label} data-tip={label} style.--at={F64(entry.at) / F64(end)}>
+          <Mark standing={standing}/>
+        </span>
+      }
+    </Track>
   </div>
 }

@@ -1,4 +1,4 @@
-import test_tabs { BrowserTab, css, open_tab, role, wait }
+import test_tabs { BoundingBox, BrowserTab, css, open_tab, role, wait }
 import ../steps { counts, drawn_at, observe, tap_desk }
 
 with test_tabs
@@ -102,7 +102,7 @@ test "the table has each pupil's sightings, and counts today's turn" {
   tab.type(css("input[type=search]"), "Aoi")
   expect tab.texts(css("tbody :is(th, td)")).filter(it => it != "")
     == ["Aoi", "Make a table", "2", "3"]
-  expect (tab.attribute(role(:img, "Make a table at 15:30"), "style") else "").contains("96%")
+  expect drawn_at(tab, role(:img, "Make a table at 15:30")) == "0.96875"
 }
 
 test "the flags and the playhead stand at their times, and a change is drawn from old to new" {
@@ -185,4 +185,35 @@ test "no part of the replay changes when pupils who are in the journal are marke
   tab.click("Plan")
   for name in ["Leo", "Minh", "Hina", "Mio"] { mark_absent(tab, name) }
   expect whole_replay(tab) == before
+}
+
+fn give_hint(tab: BrowserTab, name: Str) {
+  tab.click("Hint")
+  tap_desk(tab, name)
+  tab.click("Record the hint")
+}
+
+fn are_apart(boxes: [BoundingBox]) -> Bool {
+  boxes.all(box => boxes.count(other => other.overlaps(box)) == 1)
+}
+
+test "markers that are close together can each be seen and tapped, on a laptop and on a phone" {
+  set_time_limit(120s)
+  tab = open_tab("/")
+  give_hint(tab, "Leo")
+  observe(tab, "Aoi", "Stuck")
+  wait(5s)
+  give_hint(tab, "Mio")
+  tab.click("Replay")
+  for width in [1280, 360] {
+    tab.resize(width, 800)
+    wait(1s)
+    flags = tab.bounding_boxes(css(".flags button"))
+    expect flags.size == 7 and are_apart(flags)
+    expect are_apart(tab.bounding_boxes(css(".trail .mark")))
+    for (label, place) in [("15:30 Hint to Leo", 6), ("15:35 Hint to Mio", 7)] {
+      tab.click(label)
+      expect tab.has_text(css(".moment .place"), "Moment {place} of 7")
+    }
+  }
 }

@@ -25,9 +25,9 @@ input::-moz-range-thumb { width: 1px; height: 6.5rem; border: 0 }
 
 .axis { display: flex; justify-content: space-between; padding-top: 0.15rem; color: var(--muted-foreground) }
 
-.flags { position: relative; height: 1.9rem; --mark-size: 0.9rem }
-.flags button { position: absolute; left: calc(var(--at) * 100%); z-index: 1; display: flex; min-height: 0; padding: 0; translate: -50%; border-radius: 50% }
-.flags button[aria-pressed="true"] { --card: var(--ink); --foreground: var(--on-tone); z-index: 2; box-shadow: 0 0 0 3px #ffd54a }
+.flags { position: relative; z-index: 1; --lane-height: 1.9rem; --mark-size: 0.9rem }
+.flags button { position: absolute; left: calc(var(--at) * 100%); display: flex; min-height: 0; padding: 0; translate: -50%; border-radius: 50% }
+.flags button[aria-pressed="true"] { --card: var(--ink); --foreground: var(--on-tone); box-shadow: 0 0 0 3px #ffd54a }
 
 /* Each flag's pole runs down through the river. */
 .flags button::after {
@@ -35,7 +35,7 @@ input::-moz-range-thumb { width: 1px; height: 6.5rem; border: 0 }
   position: absolute;
   top: 100%;
   left: calc(50% - 0.5px);
-  height: 6.8rem;
+  height: calc(6.8rem + var(--lane) * var(--lane-height));
   border-left: 1px dashed var(--ink);
   pointer-events: none;
 }

@@ -5,6 +5,7 @@ import ../rules/journal { Entry }
 import ../rules/lesson { Lesson }
 import ../rules/moments { Occasion }
 import ../rules/river
+import ./track { Track }
 
 pub view Timeline(
   lesson: Lesson,
@@ -17,20 +18,23 @@ pub view Timeline(
 ) {
   <div class="timeline" style.--played={F64(time) / F64(end)}>
     <div class="flags">
-      for occasion in occasions key occasion.first.id {
-        entry = occasion.first
-        label = "{words.clock(entry.at)} {words.headline(lesson, entry.event)}{words.credit(occasion.entries())}"
-        <button
-          class="plain"
-          style.--at={F64(entry.at) / F64(end)}
-          aria-label={label}
-          data-tip={label}
-          aria-pressed={current == entry}
-          on.click={on.choose(entry)}
-        >
-          <marks.EventMark happening={entry.event}/>
-        </button>
-      }
+      <Track entries={occasions.map(occasion => occasion.first)} end={end}>
+        view marker(entry) {
+          noted = [entry] + moments.repeats_of(occasions, entry)
+          label =
+            "{words.clock(entry.at)} {words.headline(lesson, entry.event)}{words.credit(noted)}"
+          <button
+            class="plain"
+            style.--at={F64(entry.at) / F64(end)}
+            aria-label={label}
+            data-tip={label}
+            aria-pressed={current == entry}
+            on.click={on.choose(entry)}
+          >
+            <marks.EventMark happening={entry.event}/>
+          </button>
+        }
+      </Track>
     </div>
     <div class="river">
       <River lesson={lesson} end={end}/>

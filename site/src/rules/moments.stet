@@ -43,3 +43,8 @@ pub fn holding(occasions: [Occasion], entry: Entry) -> Occasion? {
   if occasions.first_where(it => it.first == entry) is some(found) { return found }
   occasions.first_where(it => it.entries().any(other => other.unnumbered() == entry.unnumbered()))
 }
+
+// The other entries of the moment that begins with this one, if one does.
+pub fn repeats_of(occasions: [Occasion], entry: Entry) -> List<Entry> {
+  occasions.first_where(it => it.first == entry)?.repeats else []
+}
