@@ -217,3 +217,13 @@ test "markers that are close together can each be seen and tapped, on a laptop a
     }
   }
 }
+
+test "the axis marks round minutes, each at its own time" {
+  tab = open_tab("/")
+  give_hint(tab, "Leo")
+  wait(40s)
+  give_hint(tab, "Mio")
+  tab.click("Replay")
+  expect tab.texts(css(".axis small")) == ["0:00", "5:00", "10:00", "15:00"]
+  expect drawn_at(tab, css(".axis small", text: "15:00")) == "0.9"
+}

@@ -23,7 +23,9 @@ input { position: absolute; inset: 0; width: 100%; height: 100%; margin: 0; opac
 input::-webkit-slider-thumb { width: 1px; height: 6.5rem; border: 0; appearance: none }
 input::-moz-range-thumb { width: 1px; height: 6.5rem; border: 0 }
 
-.axis { display: flex; justify-content: space-between; padding-top: 0.15rem; color: var(--muted-foreground) }
+.axis { position: relative; height: 1.4rem; color: var(--muted-foreground) }
+.axis small { position: absolute; left: calc(var(--at) * 100%); translate: -50%; font-size: 0.75rem; white-space: nowrap }
+.axis small::before { content: ""; display: block; width: 1px; height: 0.3rem; margin-inline: auto; background: currentColor }
 
 .flags { position: relative; z-index: 1; --lane-height: 1.9rem; --mark-size: 0.9rem }
 .flags button { position: absolute; left: calc(var(--at) * 100%); display: flex; min-height: 0; padding: 0; translate: -50%; border-radius: 50% }

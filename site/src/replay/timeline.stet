@@ -1,6 +1,7 @@
 // The lesson as a river of methods, with a slider over it that moves the replay.
 import ../parts/marks
 import ../parts/words
+import ../rules/chart
 import ../rules/journal { Entry }
 import ../rules/lesson { Lesson }
 import ../rules/moments { Occasion }
@@ -50,7 +51,9 @@ pub view Timeline(
       />
     </div>
     <div class="axis" aria-hidden="true">
-      for quarter in 0..=4 { <small>{words.clock(end * quarter / 4)}</small> }
+      for tick in chart.ticks(end) {
+        <small style.--at={F64(tick) / F64(end)}>{words.clock(tick)}</small>
+      }
     </div>
   </div>
 }

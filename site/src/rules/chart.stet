@@ -24,3 +24,21 @@ test lanes {
   [0, 10, 20], 10           => [0, 0, 0]
   [0, 0, 9, 10, 15, 40], 10 => [0, 1, 2, 0, 1, 0]
 }
+
+// The times that the axis labels. They're whole minutes, in fives once they're over five apart.
+pub fn ticks(end: Int) -> List<Int> {
+  require end > 0
+  claim every tick in result { tick % 60 == 0 and 0 <= tick <= end }
+
+  minutes = end.ceil_div(4 * 60)
+  step = 60 * (if minutes <= 5 { minutes } else { minutes.ceil_div(5) * 5 })
+  List.filled_by(end / step + 1, count => count * step)
+}
+
+test ticks {
+  30   => [0]
+  150  => [0, 60, 120]
+  960  => [0, 240, 480, 720, 960]
+  965  => [0, 300, 600, 900]
+  2730 => [0, 900, 1800, 2700]
+}
