@@ -7,9 +7,10 @@
 }
 
 .blackboard {
+  position: relative;
   max-width: 40rem;
   margin: 0 auto 0.9rem;
-  padding: 0.8rem 1.5rem;
+  padding: 0.8rem var(--board-margin, 1.5rem);
   border: 5px solid #b58a56;
   border-bottom-width: 9px;
   border-radius: 6px;

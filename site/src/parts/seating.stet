@@ -6,13 +6,14 @@ import ../rules/room { Pupil }
 import ./marks { Mark }
 import ./words
 
-// `desk` draws a pupil's place, and `vacancy` draws a free one.
-pub view Classroom(lesson: Lesson, rows: Int, desk: view(Pupil), vacancy: view(Int)) {
+// `desk` draws a pupil's place, `vacancy` draws a free one, and `board` adds to the blackboard.
+pub view Classroom(lesson: Lesson, rows: Int, desk: view(Pupil), vacancy: view(Int), board: view()) {
   columns = lesson.room.columns
 
   <div class="classroom">
     <p class="blackboard">
       {if lesson.problem.is_blank() { lesson.title } else { lesson.problem }}
+      board()
     </p>
     <div class="floor" role="group" aria-label="Seating chart" style.--columns={columns}>
       for number in 0..rows * columns {

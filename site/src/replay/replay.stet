@@ -76,7 +76,7 @@ view Player(lesson: Lesson, end: Int) {
     @head.play_stretch(entry.at, Int(entry.at) + seconds)
   }
 
-  <div class="pile" style.--row-height="5.6rem">
+  <div class="pile" style.--row-height="6rem" style.--board-margin="2.6rem">
     <section class="panel">
       <Transport time={@head.time} is_playing={@head.is_playing} on.toggle={play_or_pause()}/>
       <Timeline
@@ -119,21 +119,32 @@ view Transport(time: Int, is_playing: Bool, on.toggle) {
   </div>
 }
 
-// The room after these entries, with a badge on each pupil who's in the moment that's lit.
+// The room after these entries, with a badge on each pupil who's in the moment that's lit. A
+// hint to the whole class has just one, on the blackboard.
 view Scene(lesson: Lesson, entries: [Entry], lit: Entry?) {
   var followed: Pupil? = none
 
   <Classroom lesson={lesson} rows={lesson.room.rows()}>
     view desk(pupil) {
       <PupilDesk lesson={lesson} entries={entries} pupil={pupil} on.click={@followed = pupil}/>
-      if lit is some(entry) and entry.event.involves(pupil.id) and not pupil.is_absent {
-        <span class="spotlight" role="img" aria-label="{pupil.name} is in this moment">
-          <EventMark happening={entry.event}/>
-        </span>
+      if lit is some(entry) and entry.event.pupils().has(pupil.id) {
+        <Spotlight entry={entry} label="{pupil.name} is in this moment"/>
+      }
+    }
+
+    view board() {
+      if lit is some(entry) and entry.event is :hint([]) {
+        <Spotlight entry={entry} label="The whole class is in this moment"/>
       }
     }
   </Classroom>
   if @followed is some(pupil) {
     <Story lesson={lesson} pupil={pupil} on.close={@followed = none}/>
   }
+}
+
+view Spotlight(entry: Entry, label: Str) {
+  <span class="spotlight" class.on-board={entry.event is :hint([])} role="img" aria-label={label}>
+    <EventMark happening={entry.event}/>
+  </span>
 }

@@ -227,3 +227,29 @@ test "the axis marks round minutes, each at its own time" {
   expect tab.texts(css(".axis small")) == ["0:00", "5:00", "10:00", "15:00"]
   expect drawn_at(tab, css(".axis small", text: "15:00")) == "0.9"
 }
+
+fn is_within(inner: BoundingBox, outer: BoundingBox) -> Bool {
+  outer.x <= inner.x
+    and inner.x + inner.width <= outer.x + outer.width
+    and outer.y <= inner.y
+    and inner.y + inner.height <= outer.y + outer.height
+}
+
+test "a pupil's badge is within their desk, and a hint to the whole class is on the blackboard" {
+  set_time_limit(120s)
+  tab = open_replay()
+  for width in [1280, 360] {
+    tab.resize(width, 800)
+    tab.click("5:00 Hint to Sota, Kaito and Daiki")
+    wait(1s)
+    for name in ["Sota", "Kaito", "Daiki"] {
+      badge = tab.bounding_box(role(:img, "{name} is in this moment"))
+      expect badge.width > 10.0 and is_within(badge, tab.bounding_box("{name}: Stuck"))
+    }
+
+    tab.click("11:10 Hint to the whole class")
+    wait(1s)
+    expect tab.count(css(".spotlight")) == 1
+    expect is_within(tab.bounding_box(css(".spotlight")), tab.bounding_box(css(".blackboard")))
+  }
+}

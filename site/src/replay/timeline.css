@@ -1,3 +1,6 @@
+/* The margin has room for the half of a label that hangs over each end. */
+.timeline { margin-inline: 0.4rem }
+
 .river {
   position: relative;
   height: 6.5rem;
