@@ -83,7 +83,7 @@ view Page() {
     }
     <dialog.ConfirmDialog/>
     <toasts.ToastList/>
-    <tooltips.Tooltips/>
+    <tooltips.Tooltips popup_class="tip"/>
   </div>
 }
 

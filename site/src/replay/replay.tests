@@ -253,3 +253,14 @@ test "a pupil's badge is within their desk, and a hint to the whole class is on 
     expect is_within(tab.bounding_box(css(".spotlight")), tab.bounding_box(css(".blackboard")))
   }
 }
+
+test "a marker's tooltip doesn't keep the pointer from the marker below it" {
+  tab = open_tab("/")
+  for name in ["Leo", "Mio"] { give_hint(tab, name) }
+  tab.click("Replay")
+  tab.hover("15:30 Hint to Mio")
+  wait(1s)
+  expect tab.is_visible(role(:tooltip))
+  tab.click("15:30 Hint to Leo")
+  expect tab.is_visible("Moment 6 of 7, at 15:30")
+}
