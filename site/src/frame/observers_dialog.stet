@@ -78,7 +78,7 @@ view Team(lesson: Lesson) {
 view AddForm(lesson: Lesson, file: Lesson, edit name: Text, edit typed_shift: Text, on.add) {
   live coming = observers.coming(lesson, file)
   live shift = observers.read_shift(@typed_shift)
-  live replaced = lesson.journal.by(@name)
+  live replaced = lesson.journal.by(observers.spelling(lesson.journal, @name))
   live problem = problem_with(@coming.is_empty(), @shift, unicode.trim(@name).is_empty())
 
   fn add() {

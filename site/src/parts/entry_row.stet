@@ -9,7 +9,9 @@ pub view EntryRow(lesson: Lesson, entry: Entry, children: view(), repeats: [Entr
   <li>
     <time>{words.clock(entry.at)}</time>
     <EventMark happening={entry.event}/>
-    <div><p>{words.headline(lesson, entry.event)}</p><SignedNote entry={entry} repeats={repeats}/></div>
+    <div>
+      <p>{words.headline(lesson, entry.event)}</p><SignedNote entry={entry} repeats={repeats}/>
+    </div>
     children()
   </li>
 }

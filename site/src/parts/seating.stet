@@ -7,7 +7,13 @@ import ./marks { Mark }
 import ./words
 
 // `desk` draws a pupil's place, `vacancy` draws a free one, and `board` adds to the blackboard.
-pub view Classroom(lesson: Lesson, rows: Int, desk: view(Pupil), vacancy: view(Int), board: view()) {
+pub view Classroom(
+  lesson: Lesson,
+  rows: Int,
+  desk: view(Pupil),
+  vacancy: view(Int),
+  board: view(),
+) {
   columns = lesson.room.columns
 
   <div class="classroom">

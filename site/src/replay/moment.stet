@@ -11,7 +11,13 @@ import ../rules/moments { Occasion }
 const minute_choices: List<u32> = [1, 3, 5, 10]
 
 // `on.watch` is given the number of seconds to play.
-pub view MomentPanel(lesson: Lesson, occasions: [Occasion], current: Entry?, on.choose: Entry, on.watch: u32) {
+pub view MomentPanel(
+  lesson: Lesson,
+  occasions: [Occasion],
+  current: Entry?,
+  on.choose: Entry,
+  on.watch: u32,
+) {
   var minutes: u32 = 3
 
   entries = lesson.journal.entries
@@ -24,7 +30,8 @@ pub view MomentPanel(lesson: Lesson, occasions: [Occasion], current: Entry?, on.
     />
     if current is some(entry) and entries.find(entry) is some(position) {
       <div>
-        <h2>{words.headline(lesson, entry.event)}</h2><SignedNote entry={entry} repeats={moments.repeats_of(occasions, entry)}/>
+        <h2>{words.headline(lesson, entry.event)}</h2>
+        <SignedNote entry={entry} repeats={moments.repeats_of(occasions, entry)}/>
       </div>
       <div class="row">
         <button on.click={on.watch(@minutes * 60)}><Icon name={icons.play}/>"Watch"</button>

@@ -2,6 +2,7 @@
 
 // A lane for each of these times, counted from 0, so that those in a lane are at least `gap` apart.
 pub fn lanes(times: [Int], gap: Int) -> List<Int> {
+  require gap >= 0
   claim result.size == times.size
   claim every later in 0..times.size {
     every earlier in 0..later {
@@ -10,7 +11,17 @@ pub fn lanes(times: [Int], gap: Int) -> List<Int> {
   }
 
   var found = List<Int>(), free_from = List<Int>()
-  for time in times {
+  for at, time in times {
+    invariant found.size == at and every done in 0..at {
+      0 <= found[done] < free_from.size and times[done] + gap <= free_from[found[done]]
+    }
+
+    invariant every later in 0..at {
+      every earlier in 0..later {
+        found[earlier] != found[later] or times[later] - times[earlier] >= gap
+      }
+    }
+
     lane = free_from.find_where(free => free <= time) else free_from.size
     if lane == free_from.size { free_from.push(time + gap) } else { free_from[lane] = time + gap }
     found.push(lane)

@@ -3,6 +3,7 @@ import json { Json }
 import unicode
 import extra/text_order
 import ./methods { MethodId }
+import ./presentations
 import ./room { PupilId }
 
 // Time on the lesson's own clock.
@@ -23,10 +24,6 @@ pub Event is Json
 // `observer` is the colleague whose file it came from. With none, it was recorded in this lesson.
 pub data Entry { key id: u32, at: Seconds, event: Event, note: Text = "", observer: Text? = none }
 pub Entry is Json
-
-pub fn Entry.is_by(self, name: Str) -> Bool {
-  @observer is some(own) and unicode.name_key(own) == unicode.name_key(name)
-}
 
 // An id only gives an entry's place in the journal, so it changes as observers come and go.
 pub fn Entry.unnumbered(self) -> Entry { Entry { ..self, id: 0 } }
@@ -121,36 +118,73 @@ pub fn Journal.renumber(edit self) {
   @entries = List.filled_by(@entries.size, at => Entry { ..@entries[at], id: u32(at) })
 }
 
+pub fn Journal.unnumbered(self) -> List<Entry> { @entries.map(entry => entry.unnumbered()) }
+
 // One observer's entries, and everyone else's, without their ids.
 pub fn Journal.by(self, name: Str) -> List<Entry> {
-  @entries.map(entry => entry.unnumbered()).filter(entry => entry.is_by(name))
+  @unnumbered().filter(entry => entry.observer == name)
 }
 
 pub fn Journal.not_by(self, name: Str) -> List<Entry> {
-  @entries.map(entry => entry.unnumbered()).filter(entry => not entry.is_by(name))
+  @unnumbered().filter(entry => entry.observer != name)
+}
+
+// These could be all of an observer's entries.
+pub spec fn are_all_by(entries: [Entry], name: Str) -> Bool {
+  entries.is_sorted_by(entry => entry.at) and every entry in entries {
+    entry.id == 0 and entry.observer == name and entry.event is not :presentation(_, _)
+  }
+}
+
+spec fn presents_once(entries: [Entry]) -> Bool {
+  every later in 0..entries.size {
+    if entries[later].event.presenter() is some(pupil) {
+      every earlier in 0..later { entries[earlier].event.presenter() != pupil }
+    }
+  }
 }
 
 // Puts these entries in place of all that an observer has.
 pub fn Journal.replace_observer(edit self, name: Str, added: [Entry]) {
-  proved require added.is_sorted_by(entry => entry.at)
-  proved require every entry in added {
-    entry.id == 0 and entry.is_by(name) and entry.event is not :presentation(_, _)
+  proved require are_all_by(added, name)
+  claim @by(name) == added and @not_by(name) == old @not_by(name)
+  claim if old @by(name) == added { identical(self, old self) }
+  claim every entry in @entries {
+    added.has(entry.unnumbered()) or any before in old @entries { before.event == entry.event }
   }
 
-  claim @by(name) == added and @not_by(name) == old @not_by(name)
-
-  pooled = merged(@not_by(name), added)
+  claim if presentations.never_repeat(old @entries) { presentations.never_repeat(@entries) }
 
   // New ids alone would be a step for Undo in which nothing seems to happen.
-  if pooled == @entries.map(entry => entry.unnumbered()) { return }
+  if @by(name) == added { return }
+  pooled = @merged(name, added)
+  prove if presentations.never_repeat(@entries) { presentations.never_repeat(@unnumbered()) }
+  proof presentations.others_decide_repeats(@unnumbered(), name)
+  prove every entry in pooled { entry.observer != name or added.has(entry) }
+  proof presentations.others_decide_repeats(pooled, name)
+  prove if presentations.never_repeat(@entries) { presentations.never_repeat(pooled) }
   @entries = List.filled_by(pooled.size, at => Entry { ..pooled[at], id: u32(at) })
+  prove @unnumbered() == pooled
 }
 
 // Unlike a sort, this keeps each list's own order, whatever a file has in one second.
-fn merged(kept: [Entry], added: [Entry]) -> List<Entry> {
+fn Journal.merged(self, name: Str, added: [Entry]) -> List<Entry> {
+  proved require are_all_by(added, name)
+  claim result.filter(entry => entry.observer == name) == added
+  claim result.filter(entry => entry.observer != name) == @not_by(name)
+  claim result.is_sorted_by(entry => entry.at)
+  claim presents_once(result)
+  claim every entry in result { entry.id == 0 }
+
+  kept = @not_by(name)
+  prove presents_once(kept) and kept.is_sorted_by(entry => entry.at)
   var pooled = List<Entry>(), next = 0
-  for entry in added {
+  for done, entry in added {
+    invariant 0 <= next <= kept.size and is_part_merged(pooled, name, added, done, kept, next)
+
     while next < kept.size and kept[next].comes_before(entry) {
+      invariant 0 <= next <= kept.size and is_part_merged(pooled, name, added, done, kept, next)
+
       pooled.push(kept[next])
       next += 1
     }
@@ -158,7 +192,34 @@ fn merged(kept: [Entry], added: [Entry]) -> List<Entry> {
     pooled.push(entry)
   }
 
+  prove kept[next..].filter(entry => entry.observer == name).is_empty()
+  prove kept[next..].filter(entry => entry.observer != name) == kept[next..]
+  prove kept[..next] + kept[next..] == kept
   pooled + kept[next..]
+}
+
+// `pooled` has the first `done` of `added` and the first `next` of `kept`, and the rest can follow.
+spec fn is_part_merged(
+  pooled: [Entry],
+  name: Str,
+  added: [Entry],
+  done: Int,
+  kept: [Entry],
+  next: Int,
+) -> Bool {
+  pooled.filter(entry => entry.observer == name) == added[..done]
+    and pooled.filter(entry => entry.observer != name) == kept[..next]
+    and pooled.is_sorted_by(entry => entry.at)
+    and presents_once(pooled)
+    and every entry in pooled {
+      entry.id == 0
+        and (done == added.size or entry.at <= added[done].at)
+        and every at in next..kept.size {
+          entry.at <= kept[at].at
+            and (entry.event.presenter() is none
+              or entry.event.presenter() != kept[at].event.presenter())
+        }
+    }
 }
 
 // The time of the last entry.

@@ -18,14 +18,14 @@ test "within one second observers are alphabetical, whoever was added first, and
   }
 }
 
-test "an observer's entries are replaced or removed, whatever the case of their name" {
+test "an observer's entries are replaced or removed, and the others stay as they were" {
   mine = journal_of([uses(0, 0), uses(0, 1)])
   var record = copy mine
   record.replace_observer("Sato", sightings("Sato", [0, 30, 90]))
   expect outline(record) == ["0 Sato", "0 me", "30 Sato", "60 me", "90 Sato"]
-  record.replace_observer("SATO", sightings("Sato", [45]))
+  record.replace_observer("Sato", sightings("Sato", [45]))
   expect outline(record) == ["0 me", "45 Sato", "60 me"]
-  record.replace_observer("sato", [])
+  record.replace_observer("Sato", [])
   expect record == mine
 }
 

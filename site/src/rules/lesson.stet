@@ -84,6 +84,9 @@ pub fn Lesson.observe(edit self, now: Moment, pupil: PupilId, work: Work, note: 
 
 // Adds a method that nobody anticipated. If its name is already on the ladder, it's that method.
 pub fn Lesson.add_surprise(edit self, name: Str, level: Level) -> MethodId {
+  claim identical(self, Lesson { ..old self, ladder: @ladder })
+  claim @ladder.only_gains_surprises(old @ladder)
+
   if @ladder.named(name) is some(known) { return known.id }
   id = @ladder.unused_id()
   @ladder = @ladder.including(Method { id, name: name.trim(), level, is_surprise: true }) catch _ {
@@ -293,12 +296,12 @@ pub fn Lesson.remove_method(edit self, id: MethodId) {
 }
 
 // The journal speaks only of this lesson's pupils and methods, and has no method presented twice.
-spec fn Lesson.hangs_together(self) -> Bool {
+pub spec fn Lesson.hangs_together(self) -> Bool {
   presentations.never_repeat(@journal.entries)
     and every entry in @journal.entries { @knows_all_in(entry.event) }
 }
 
-spec fn Lesson.knows_all_in(self, event: Event) -> Bool {
+pub spec fn Lesson.knows_all_in(self, event: Event) -> Bool {
   match event {
     :seen(pupil, :stuck) => @has_pupil(pupil)
     :seen(pupil, :using(method)) | :presentation(method, some(pupil)) =>
@@ -466,7 +469,7 @@ pub fn Lesson.count_turns_from(edit self, other: Lesson) -> List<Pupil> {
   unmatched
 }
 
-spec fn is_in_both_once(name: Str, ours: [Pupil], theirs: [Pupil]) -> Bool {
+pub spec fn is_in_both_once(name: Str, ours: [Pupil], theirs: [Pupil]) -> Bool {
   ours.count(pupil => pupil.name == name) == 1 and theirs.count(pupil => pupil.name == name) == 1
 }
 

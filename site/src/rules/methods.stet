@@ -123,6 +123,13 @@ pub fn Ladder.all_anticipated(self) -> Ladder {
   Ladder { methods: @methods.map(method => Method { ..method, is_surprise: false }) }
 }
 
+// The methods that were there are as they were, and any other is a surprise without prerequisites.
+pub spec fn Ladder.only_gains_surprises(self, before: Ladder) -> Bool {
+  (every method in before.methods { @methods.has(method) }) and every method in @methods {
+    before.methods.has(method) or (method.is_surprise and method.needs.is_empty())
+  }
+}
+
 // No method builds on itself, or on one that comes after it.
 pub spec fn needs_nothing_later(methods: [Method]) -> Bool {
   every later in 0..methods.size {

@@ -148,7 +148,7 @@ fn drawn_lesson(edit rng: random.Rng) -> Lesson {
   made
 }
 
-fn is_in_both_once(name: Str, ours: Lesson, file: Lesson) -> Bool {
+fn is_matched(name: Str, ours: Lesson, file: Lesson) -> Bool {
   [ours, file].all(taught => taught.room.pupils.count(pupil => pupil.name == name) == 1)
 }
 
@@ -161,7 +161,7 @@ test "whoever is added, replaced or removed, the journal is as a plain model has
     name = ["Sato", "sato", "abe", "Ito"][rng.below(4)]
     who = name.lower_ascii()
     if rng.below(4) == 0 {
-      remove(edit ours, name)
+      remove(edit ours, spelling(ours.journal, name))
       model.retain(line => line.who != who)
     } else {
       var file = drawn_lesson(edit rng)
@@ -170,7 +170,7 @@ test "whoever is added, replaced or removed, the journal is as a plain model has
       brought = lines(file).filter(
         line => line.who == "~me"
           and line.kind != "shown"
-          and line.pupils.all(pupil => is_in_both_once(pupil, ours, file))
+          and line.pupils.all(pupil => is_matched(pupil, ours, file))
       )
       if not brought.is_empty() { model.retain(line => line.who != who) }
       model.append(brought.map(line => Line { ..line, who, at: max(0, line.at + shift) }))

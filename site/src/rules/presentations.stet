@@ -36,3 +36,17 @@ pub spec fn never_repeat(entries: [Entry]) -> Bool {
     if entries[at].event is :presentation(method, _) { not was_presented(entries[..at], method) }
   }
 }
+
+// Taking out an observer's entries repeats no method, and nor does putting in any that aren't
+// presentations.
+pub proof fn others_decide_repeats(entries: [Entry], name: Str) {
+  spec others = entries.filter(entry => entry.observer != name)
+  claim if never_repeat(entries) { never_repeat(others) }
+  claim if never_repeat(others) and every entry in entries {
+    entry.observer != name or entry.event is not :presentation(_, _)
+  } {
+    never_repeat(entries)
+  }
+
+  if entries.size > 0 { others_decide_repeats(entries[..entries.size - 1], name) }
+}

@@ -42,6 +42,7 @@ pub fn Stopwatch.catch_up(edit self, now: Moment, time: Seconds) {
 
   // The reading itself has to get there, or opening a download would set a running clock forward.
   claim @reading >= time
+  claim if old @reading >= time { identical(self, old self) }
 
   if @reading >= time { return }
   if @is_running(now) { @run(now) } else { self = Stopwatch { reading: @time(now) } }
