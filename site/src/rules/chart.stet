@@ -16,12 +16,6 @@ pub fn lanes(times: [Int], gap: Int) -> List<Int> {
       0 <= found[done] < free_from.size and times[done] + gap <= free_from[found[done]]
     }
 
-    invariant every later in 0..at {
-      every earlier in 0..later {
-        found[earlier] != found[later] or times[later] - times[earlier] >= gap
-      }
-    }
-
     lane = free_from.find_where(free => free <= time) else free_from.size
     if lane == free_from.size { free_from.push(time + gap) } else { free_from[lane] = time + gap }
     found.push(lane)

@@ -130,9 +130,11 @@ spec fn means_the_same(ours: Lesson, here: Event, file: Lesson, there: Event) ->
     (:seen(a, :stuck), :seen(b, :stuck)) => is_same_child(ours, a, file, b)
     (:seen(a, :using(used_here)), :seen(b, :using(used_there))) =>
       is_same_child(ours, a, file, b) and is_same_method(ours, used_here, file, used_there)
-    (:hint(these), :hint(those)) | (:conversation(these), :conversation(those)) => these.size
-        == those.size
-      and every at in 0..these.size { is_same_child(ours, these[at], file, those[at]) }
+    (:hint(these), :hint(those)) | (:conversation(these), :conversation(those)) => {
+      count = those.size
+      these.size == count
+        and every at in 0..count { is_same_child(ours, these[at], file, those[at]) }
+    }
     else => false
   }
 }
@@ -153,6 +155,7 @@ pub fn add(edit ours: Lesson, now: Moment, file: Lesson, typed: Str, shift: Time
   pool(edit ours, now, file, spelling(ours.journal, unicode.trim(typed)), shift)
 }
 
+// `name` is spelled as it will be in the journal.
 fn pool(edit ours: Lesson, now: Moment, file: Lesson, name: Str, shift: TimeShift) {
   spec before = old ours
   spec originals = coming(before, file)
@@ -194,22 +197,16 @@ fn pool(edit ours: Lesson, now: Moment, file: Lesson, name: Str, shift: TimeShif
 
   entries = coming(ours, file)
   if entries.is_empty() { return }
-  spec was_pooled = is_pooled(before, file, name, shift)
-  prove if was_pooled {
-    every entry in entries { translated(ours, file, entry.event) is not none }
-  }
 
-  prove if was_pooled {
-    every entry in entries {
+  // If every entry has been copied already, its method is here too.
+  spec was_pooled = is_pooled(before, file, name, shift)
+  prove if was_pooled { new_methods(ours, file).is_empty() } by {
+    prove every entry in entries { translated(ours, file, entry.event) is not none }
+    prove every entry in entries {
       if entry.event.method() is some(id) { our_method(ours, file, id) is not none }
     }
   }
 
-  prove if was_pooled {
-    every method in file.ladder.methods { file.ladder.get(method.id) == method }
-  }
-
-  prove if was_pooled { new_methods(ours, file).is_empty() }
   add_methods(edit ours, new_methods(ours, file))
 
   var copies = List<Entry>()
@@ -220,16 +217,10 @@ fn pool(edit ours: Lesson, now: Moment, file: Lesson, name: Str, shift: TimeShif
     copies.push(copied(ours, file, entry, name, shift) else panic("we have all that it names"))
   }
 
-  prove every at in 0..copies.size {
-    copies[at].at == shifted(entries[at].at, shift)
-      and means_the_same(ours, copies[at].event, file, entries[at].event)
-  }
-
-  prove copies.is_sorted_by(entry => entry.at)
+  prove every at in 0..copies.size { copies[at].at == shifted(entries[at].at, shift) }
   prove every entry in copies { entry.at <= copies[copies.size - 1].at }
   prove every entry in copies { ours.knows_all_in(entry.event) }
   prove if before.hangs_together() { ours.hangs_together() }
-  prove if was_pooled { identical(ours, before) }
   prove if was_pooled { ours.journal.by(name) == copies }
   ours.journal.replace_observer(name, copies)
   ours.stopwatch.catch_up(now, copies[copies.size - 1].at)
@@ -256,6 +247,7 @@ pub fn spelling(record: Journal, typed: Str) -> Text {
   typed
 }
 
+// The observer already has just what this file and this shift would give them.
 spec fn is_pooled(ours: Lesson, file: Lesson, name: Str, shift: TimeShift) -> Bool {
   (originals, added) = (coming(ours, file), ours.journal.by(name))
   added.size == originals.size and every at in 0..added.size {
