@@ -41,7 +41,7 @@ pub fn standing(entries: [Entry], pupil: PupilId) -> Standing {
   Standing.of(work)
 }
 
-// How many of these pupils have a standing. Every head count on the page comes from here.
+// How many of these pupils have a standing. Every head count that's written out comes from here.
 pub fn head_count(pupils: [Pupil], entries: [Entry], wanted: Standing) -> Int {
   claim if wanted == :unobserved {
     result == pupils.count(pupil => is_never_seen(entries, pupil.id))

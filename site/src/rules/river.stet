@@ -14,9 +14,11 @@ pub fn bands(ladder: Ladder, pupils: [Pupil], record: Journal) -> List<Band> {
   var stack =
     ([Standing.unobserved] + used + [:stuck]).map(standing => Band { standing, edges: [] })
   for time in Set.of([0] + record.entries.map(entry => Int(entry.at))) {
+    // A team's journal is long, so each pupil is looked up once, and not once for each band.
+    standings = pupils.map(pupil => census.standing(record.until(time), pupil.id))
     var top = 0
     for edit band in stack {
-      bottom = top + census.head_count(pupils, record.until(time), band.standing)
+      bottom = top + standings.count(standing => standing == band.standing)
       if not (band.edges.last() is some(last) and last.top == top and last.bottom == bottom) {
         band.edges.push(Edge { time, top, bottom })
       }
