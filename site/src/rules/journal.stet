@@ -26,7 +26,11 @@ pub data Entry { key id: u32, at: Seconds, event: Event, note: Text = "", observ
 pub Entry is Json
 
 // An id only gives an entry's place in the journal, so it changes as observers come and go.
-pub fn Entry.unnumbered(self) -> Entry { Entry { ..self, id: 0 } }
+pub fn Entry.unnumbered(self) -> Entry {
+  claim (Entry { ..result, id: @id }) == self
+
+  Entry { ..self, id: 0 }
+}
 
 // Within one second, observers come in alphabetical order, and the lesson's own entries last.
 fn Entry.comes_before(self, other: Entry) -> Bool {
@@ -126,6 +130,10 @@ pub fn Journal.by(self, name: Str) -> List<Entry> {
 }
 
 pub fn Journal.not_by(self, name: Str) -> List<Entry> {
+  // The claims about pooling rest on this, so it mustn't lose or reorder anything itself.
+  claim result
+    == @entries.map(entry => Entry { ..entry, id: 0 }).filter(entry => entry.observer != name)
+
   @unnumbered().filter(entry => entry.observer != name)
 }
 
