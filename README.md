@@ -77,6 +77,18 @@ These are proved of the functions in site/src/rules, for every class, plan and j
 | Undoing a clear gives back the whole lesson, with its clock. | `clearing_can_be_undone` |
 | Prerequisites are never circular, and no two pupils share a desk. | `Ladder`, `Room` |
 
+| The observers | Where |
+|-|-|
+| Adding, replacing or removing an observer leaves everyone else's entries as they were, in the same order, apart from their hidden ids. The class, its seats and turns, and the choices for the discussion don't change. | `observers.pool`, `remove` |
+| The entries that come are exactly the file's own sightings, hints and conversations whose pupils' names are all in both classes just once. | `coming` |
+| Afterward the observer has just those entries, in the file's order. Each is about the same children and method by name, with the same note, at its shifted time or else 0:00. With none to add, nothing changes. A removed observer has none. | `pool`, `remove` |
+| Adding the same file again, with the same shift and the name as the journal spells it, changes nothing. | `adding_again_changes_nothing` |
+| Your methods stay as they are, and any that joins is a surprise without prerequisites. | `pool`, `remove` |
+| The clock moves up to their last entry if it's behind that, and otherwise reads the same. | `pool` |
+| A lesson that was whole still is, so its download opens. | `pool`, `remove` |
+
+The proposal's rules hold for every journal, so a pupil is proposed only for a method that someone saw them using, and never twice.
+
 | The counts and the replay | Where |
 |-|-|
 | A pupil counts as unobserved exactly when there's no sighting of them, and as stuck, or as using a method, exactly when their last sighting says so. | `census.standing`, `head_count` |
@@ -84,6 +96,8 @@ These are proved of the functions in site/src/rules, for every class, plan and j
 | A pupil has changed exactly when both of those sightings exist and differ, and has stayed the same exactly when both exist and agree. | `Shift.outcome` |
 | Every pupil who was seen is in the replay, even if they're marked absent afterward. | `Lesson.as_attended` |
 | The replay has just the entries that were made by its time, or up to the moment that it's stopped on. | `changes.replayed` |
+| Every hint, conversation and presentation is in a moment. One that joins a moment is of its kind, has the same pupils, is at most 30 seconds after its first entry, and is by someone new to it. | `moments.of` |
+| Two markers in one lane are at least the given gap apart, and each label on the axis is a whole minute within the replay. | `chart.lanes`, `ticks` |
 
 It's also proved, on Stet's experimental model of a page, that `shelf.delete` is called only after a yes. The compiler checks that no screen records or erases an entry except through the functions above.
 
@@ -91,7 +105,7 @@ It's also proved, on Stet's experimental model of a page, that `shelf.delete` is
 
 - **At the screens.** No claim says what a screen draws, or which values it passes to a rule. A screen can also replace a whole journal, as clearing it and Undo do. The screens add and end excuses themselves, so that only “Bring back”, Undo and clearing end one is tested, and not proved.
 - **At the clock.** The claims take each entry's time as given. That it's the time of the tap is only tested.
-- **At a later correction.** A presentation stays on record if its sighting is erased afterward, or its method gains a prerequisite.
+- **At a later correction.** A presentation stays on record if its sighting is erased afterward or goes with its observer, or its method gains a prerequisite.
 - **At a file.** For that reason, a file's presentations aren't checked for their sightings or prerequisites. Nor are the example's. What's proposed and called up from then on keeps the rules all the same.
 - **At a panic.** The claims are about calls that return.
 
@@ -105,6 +119,9 @@ A file or a saved lesson is checked against the rules of `Journal`, `Ladder` and
 - That whatever the teacher has done, a downloaded lesson opens again.
 - That a move changes no presenter, that its order lasts as they're called up, where a later method goes in, and which prerequisite a refusal names.
 - That an erased presentation's method is waiting again, and where it goes if it has to wait for a prerequisite, or if erasing it changes which others are waiting. This is compared with a plain model, amid changes of plan. That a method that's left out keeps its place meanwhile is tested by an example.
+- The order of observers within one second, and that a name in another case is the same observer. These are compared with a plain model, amid adding, replacing and removing.
+- Reading and suggesting a shift, refusing a blank name, that just the methods in use join and at what level, and all that the page says before you confirm.
+- That an entry does join a moment when it can, and that it's the earliest. That the gap between markers is wide enough on the screen.
 - That a desk's form asks before it discards words, and all that's said here of drafts.
 - That the plan accepts an edit that breaks no rule, that removing a pupil or a method removes just that one, and that removing a method passes its prerequisites on.
 - That the screens leave the absent out of the counts and the audiences, and ask for the window that was chosen.
@@ -123,6 +140,11 @@ A file or a saved lesson is checked against the rules of `Journal`, `Ladder` and
 - A pick replaces any earlier one for that method, or of that pupil. If a file has two such picks, both are passed over.
 - A pupil or a method that's in the journal can't be removed. Removing a method passes its prerequisites on to whatever built on it.
 - A surprise starts with no prerequisites, which can be added under Plan. One with an existing method's name is that method.
+- If the two whole-class hints are an hour or more apart, the suggested shift is 0:00. Choosing another file suggests a shift again, and keeps the name.
+- Every name in the file's class that wasn't matched is listed, even if no entry names it. An entry that won't come is counted once: as a presentation, or else as another observer's, or else as unmatched.
+- Adding an observer neither starts nor pauses the clock. Replacing one brings back any of their entries that you'd erased.
+- Alphabetical order ignores case and accents, and puts “Observer 2” before “Observer 10”.
+- A pupil's story in Replay also shows a moment once, with everyone's notes. Markers that are close together are stacked, in a pupil's path too.
 - The chart holds 96 pupils, in rows of 2 to 8. After ten methods the colors repeat, but the letters don't.
 - Each tab stays on its own lesson, even through a reload. A new tab starts at the one that was opened last. A pupil's or a method's form can't be saved once another tab has changed that pupil or method.
 - Undo leaves the plan's text alone, and the clock too, except that undoing a clear brings back the clock as if it had never been cleared. Undo's steps are forgotten on a reload, on switching lessons, and when another tab saves.
@@ -131,8 +153,9 @@ A file or a saved lesson is checked against the rules of `Journal`, `Ladder` and
 
 In site/src, rules/ has plain functions and their claims, and shelf.stet has the saved state. plan/, walk/, discuss/ and replay/ are the screens, frame/ is the top bar, and parts/ is what they share.
 
-It uses Stet's look, icons, tabs, dialogs, menus, toasts, tooltips, shortcuts, MultiSelect, uploads, sortable, data_table and undo. It leaves these:
+It uses Stet's look, icons, tabs, dialogs, menus, toasts, tooltips, shortcuts, MultiSelect, uploads, sortable, data_table, text_order and undo. It leaves these:
 
+- data_table, for the observers. They're a short list of names, with nothing to sort or search.
 - sortable, for the seating chart. It shifts everyone along, and a change of desks should swap two pupils or leave a gap.
 - combobox, for prepared hints. A button takes one tap, and doesn't raise a tablet's keyboard over the chart.
 - panes and zoomable. The chart fits the screen's width, and a stray drag mustn't move it during a walk.
