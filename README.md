@@ -4,7 +4,7 @@ A seating chart for lesson study. Tap in each pupil's method as you walk between
 
 - **Plan.** Write the problem, list the methods that you anticipate and what each builds on, and paste in the class. If you planned ahead, count the turns from the lesson before.
 - **Walk.** Tap a pupil and then a method, or add a surprise. Note hints and conversations as they happen.
-- **Discuss.** The page proposes presenters, from concrete methods to general ones. Swap, excuse, reorder or leave out as you like, and call each to the board.
+- **Discuss.** The page proposes presenters, from concrete methods to general ones. Swap, excuse, reorder or leave out as you like, and call each to the board, or call a volunteer.
 - **Replay.** Drag along the lesson, and see who changed method around each hint, conversation and presentation.
 
 Lessons are saved in this browser, and nothing is sent anywhere. The menu under the title starts the class's next lesson with today's turns counted, downloads or opens a lesson as a file, and adds what other observers saw.
@@ -36,16 +36,25 @@ It's written in Stet, whose pages are experimental. It has been tried only in Ch
 - **A moment that's noted twice** is two entries in the journal, and one moment in Replay, at the first entry, with everyone's notes. In the journal's order, a hint or a conversation joins the earliest moment of its kind that has just the same pupils, began at most 30 seconds before, and has no entry by that same person.
 - **Adding under a name that's there,** ignoring case, replaces all of that observer's entries, and “Remove” takes them out. Their methods and your presentations stay. Each is one step for Undo, and none loses, alters or reorders anyone else's entries. Observers survive a reload and a download. Clearing the journal drops them, and the next lesson has none.
 - **In Replay,** markers never hide each other, a pupil's badge is on their own desk, a whole-class hint shows once, on the blackboard, and the axis marks round minutes.
+- **The observers are those who have entries in the journal,** so one whose entries are all erased leaves the list.
+- **When “sato” replaces “Sato”, the first spelling stays.** To change it, remove them and add them again.
+- **If a colleague walks with a download that already has your entries,** those are that file's own, and come back under the colleague's name. Hand out the lesson before you record anything, or have them clear the journal first.
+
+### A volunteer
+
+- **“Call a volunteer…”** is in Discuss whenever a method is still to come. Choose a pupil who's here and isn't excused, and one of those methods, and confirm. If the pupil was last seen using one of them, it's already chosen, and otherwise none is. Closing the form changes nothing. The first two questions below give two limits on this.
+- **They go to the board straight away,** and it's a presentation like any other. It's recorded for just the pupil and the method that you chose, or else nothing changes. It never alters an earlier entry, or ends an excuse.
+- **If nobody has seen them use that method,** a sighting of it is recorded just before the presentation, in the same second. Otherwise there's no new sighting, even if they've since moved on. It's all one step for Undo.
+- **The other methods keep their order,** and their presenters are worked out as ever. The pupil who gave way isn't counted as called on.
 
 ## Questions that the brief leaves open
 
+- **May a volunteer present a method ahead of its prerequisite?** No. The ticket allows any method that's still to come, but the brief says that the order respects the prerequisites, so that rule is kept. Such a method is listed and can be chosen, but can't be confirmed, and the form says what it's waiting for.
+- **May a pupil who has presented volunteer again?** No. The ticket allows anyone who's here and isn't excused, but the brief gives a pupil at most one turn in a discussion, so they aren't listed.
 - **What if no pupil can present a prerequisite?** The teacher is given that turn. If the teacher leaves a method out, whatever builds on it is held back too.
 - **What if a prerequisite is more general than the method that needs it?** The plan refuses that, as it does a circle, since no order could keep both rules.
 - **Does a method count once a pupil has moved on from it?** Yes. The proposal says that they've since changed.
 - **What is "seldom called on"?** Having presented the fewest times in earlier lessons. Ties go by the class list.
-- **Is an observer still listed once all their entries are erased?** No. The observers are those who have entries in the journal.
-- **Which spelling stays when “sato” replaces “Sato”?** The first. To change it, remove them and add them again.
-- **What if a colleague walks with a download that already has your entries?** Those are that file's own, so they come back under the colleague's name. Hand out the lesson before you record anything, or have them clear the journal first.
 - **What is "around" a moment?** The last sighting before it, against the last one in the next 1, 3, 5 or 10 minutes. One change can show under two moments that are close together.
 
 ## The rules, and what's proved
