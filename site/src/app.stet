@@ -26,6 +26,7 @@ claim never uses Journal.record except [
   Lesson.hint,
   Lesson.converse,
   Lesson.present,
+  Lesson.call_volunteer,
   example.matchsticks,
 ]
 

@@ -150,6 +150,46 @@ pub fn Lesson.present(edit self, now: Moment, turn: Turn) {
   @record(now, :presentation(turn.method.id, turn.pupil?.id))
 }
 
+// The pupils who could still go to the board.
+pub fn Lesson.free_pupils(self) -> List<Pupil> {
+  discussion.queue(@room, @journal.entries, @wishes)
+}
+
+// What a pupil was last seen using, if that method is still to come.
+pub fn Lesson.suggested_for(self, pupil: PupilId) -> Method? {
+  latest = census.standing(@journal.entries, pupil)
+  @waiting().first_where(method => latest == :using(method.id))
+}
+
+// A method's prerequisites that the class hasn't heard yet.
+pub fn Lesson.unheard_needs(self, method: Method) -> List<MethodId> {
+  method.needs.filter(need => not agenda.was_presented(@journal.entries, need))
+}
+
+// Ids are used again, so this asks for the very pupil and method that the teacher was looking at.
+pub fn Lesson.can_volunteer(self, pupil: Pupil, method: Method) -> Bool {
+  @free_pupils().has(pupil) and @waiting().has(method) and @unheard_needs(method).is_empty()
+}
+
+// Sends a volunteer to the board, ahead of those who are waiting. Returns false if it can't.
+pub fn Lesson.call_volunteer(edit self, now: Moment, pupil: Pupil, method: Method) -> Bool {
+  if not @can_volunteer(pupil, method) { return false }
+
+  // An order can name a method ahead of a prerequisite that it has since gained. Left as it is,
+  // that method would jump ahead once the volunteer had presented the prerequisite.
+  if not @wishes.order.is_empty() {
+    others = @waiting().filter(other => other.id != method.id)
+    @wishes.order = agenda.order_led_by(method.id, others, @ladder.methods, @wishes.order)
+  }
+
+  if not discussion.methods_used(@journal.entries, pupil.id).has(method.id) {
+    @record(now, :seen(pupil.id, :using(method.id)))
+  }
+
+  @record(now, :presentation(method.id, pupil.id))
+  true
+}
+
 // Presentations are taken back from the end, or one could be left without its prerequisite.
 pub fn Lesson.can_erase(self, entry: Entry) -> Bool {
   entry.event is not :presentation(_, _)

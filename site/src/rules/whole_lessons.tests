@@ -2,13 +2,25 @@
 // here is written from README.md, and calls none of the code that chooses presenters.
 import json
 import random
+import ./journal { Event }
 import ./lesson { Lesson }
 import ./methods { Ladder, Level, Method, MethodId }
 import ./room { Pupil, PupilId }
 import ./samples { method, room_of }
 
 // The sightings are repeated so that the pupils compete for turns.
-type Act = see | pick | excuse | leave_out | move | call_up | erase | edit_pupil | replan | remove
+type Act =
+  | see
+  | pick
+  | excuse
+  | leave_out
+  | move
+  | call_up
+  | volunteer
+  | erase
+  | edit_pupil
+  | replan
+  | remove
 
 const acts: List<Act> = Act.all + [:see, :see, :see, :see, :pick]
 
@@ -25,6 +37,7 @@ fn act(edit taught: Lesson, choice: Act, pupil: Pupil, used: Method, roll: Int) 
     :leave_out => taught.wishes.skipped = if roll % 2 == 0 { [used.id] } else { [] }
     :move => _ = taught.reorder(taught.waiting().reversed()) catch _ {}
     :call_up => if taught.proposal().first() is some(turn) { taught.present(Clock.now(), turn) }
+    :volunteer => _ = taught.call_volunteer(Clock.now(), pupil, used)
     :erase => if taught.journal.entries.reversed().get(roll % 4) is some(entry) {
       taught.erase(entry)
     }
@@ -144,5 +157,51 @@ test "whatever the teacher has done, erased presentations go back to the top of 
         expect after.filter(it => free.has(it)) == free
       }
     }
+  }
+}
+
+// Calls a volunteer, and expects what the ticket and the brief say, or else no change.
+fn expect_volunteer(before: Lesson, pupil: Pupil, used: Method) {
+  events = before.journal.entries.map(entry => entry.event)
+  heard = before.presented().map(turn => turn.method.id)
+  is_allowed = not pupil.is_absent
+    and not before.wishes.excused.has(pupil.id)
+    and not before.presented().any(turn => turn.pupil == pupil)
+    and before.waiting().has(used)
+    and used.needs.all(need => heard.has(need))
+
+  var after = copy before
+  expect after.call_volunteer(Clock.now(), pupil, used) == is_allowed
+  if not is_allowed {
+    expect after == before
+    return
+  }
+
+  var added: List<Event> = [:seen(pupil.id, :using(used.id)), :presentation(used.id, pupil.id)]
+  if events.has(added[0]) { _ = added.remove(0) }
+  expect after.journal.entries[..events.size] == before.journal.entries
+  expect after.journal.entries[events.size..].map(entry => entry.event) == added
+  expect after.waiting() == before.waiting().filter(it => it != used)
+  expect after.wishes.excused == before.wishes.excused
+  expect after.wishes.order.is_empty() == before.wishes.order.is_empty()
+}
+
+test "whatever the teacher has done, a volunteer takes just their own turn, or nothing changes" (
+  seed: u32,
+) {
+  var rng = random.new(seed)
+  var taught = Lesson {
+    title: "Drawn",
+    room: room_of(["Ann", "Bo", "Cy", "Di", "Ed"]),
+    ladder: Ladder.of(List.filled_by(6, id => method(u16(id), Level.all[rng.below(4)]))),
+  }
+
+  choices = acts + [:move, :replan, :replan]
+  for _ in 0..40 {
+    pupil = copy taught.room.pupils[rng.below(5)]
+    for used in taught.ladder.methods { expect_volunteer(taught, pupil, used) }
+
+    subject = copy taught.ladder.methods[rng.below(6)]
+    act(edit taught, choices[rng.below(choices.size)], pupil, subject, rng.below(120))
   }
 }
