@@ -1,5 +1,5 @@
 // Steps and questions that the page tests share.
-import test_tabs { BrowserTab, css }
+import test_tabs { BrowserTab, css, open_tab, wait }
 
 pub fn tap_desk(tab: BrowserTab, name: Str) { tab.click(css(".desk[aria-label^=\"{name}:\"]")) }
 
@@ -38,4 +38,27 @@ pub fn move_row(tab: BrowserTab, name: Str, arrow: Str) {
 pub fn drawn_at(tab: BrowserTab, target: Str) -> Text {
   style = tab.attribute(target, "style") else ""
   (style.cut(':').1 else "").replace(";", "").trim()
+}
+
+pub fn presenters(tab: BrowserTab) -> Text { tab.texts(css(".staircase strong")).join(" ") }
+
+pub fn call_up(tab: BrowserTab, name: Str) {
+  tab.click("Call {name} to the board")
+  wait(1s)
+}
+
+pub fn after_calling(names: [Str]) -> BrowserTab {
+  tab = open_tab("/")
+  tab.click("Discuss")
+  for name in names { call_up(tab, name) }
+
+  tab
+}
+
+pub fn still_to_come(tab: BrowserTab) -> Text { tab.texts(css(".turn .presenter")).join(" ") }
+
+pub fn erase_turn(tab: BrowserTab, name: Str) {
+  tab.click("Walk")
+  tab.click(css("button[aria-label^=Erase][aria-label*=\"{name} presented\"]"))
+  tab.click("Discuss")
 }

@@ -10,6 +10,7 @@ import ../shelf
 import ./sidelines { LeftOut, QuietVoices }
 import ./staircase { Staircase }
 import ./turn { TurnCard }
+import ./volunteer { CallVolunteer }
 
 pub view Discuss(lesson: Lesson) {
   live proposed = lesson.proposal()
@@ -20,7 +21,9 @@ pub view Discuss(lesson: Lesson) {
       <section class="panel">
         <header>
           <h2>"Still to come"</h2>
-          if @proposed.first() is some(next) { <CallUp next={next}/> }
+          if @proposed.first() is some(next) {
+            <div class="calls"><CallUp next={next}/><CallVolunteer lesson={lesson}/></div>
+          }
         </header>
         if @proposed.is_empty() {
           <p class="muted">

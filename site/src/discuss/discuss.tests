@@ -1,9 +1,10 @@
 import test_tabs { BrowserTab, css, open_tab, wait }
-import ../steps { choose, drawn_at, move_row, newest_entry, observe, start_lesson, tap_desk }
+import ../steps {
+  after_calling, call_up, choose, drawn_at, erase_turn, move_row, newest_entry, observe, presenters,
+  start_lesson, still_to_come, tap_desk,
+}
 
 with test_tabs
-
-fn presenters(tab: BrowserTab) -> Text { tab.texts(css(".staircase strong")).join(" ") }
 
 test "the proposal climbs, and goes to those least often called on" {
   tab = open_tab("/")
@@ -102,21 +103,6 @@ test "a turn can be moved, but not ahead of its prerequisite" {
     "“A rule for any row” builds on “Four, then threes”, so it has to come later."
   )
 }
-
-fn call_up(tab: BrowserTab, name: Str) {
-  tab.click("Call {name} to the board")
-  wait(1s)
-}
-
-fn after_calling(names: [Str]) -> BrowserTab {
-  tab = open_tab("/")
-  tab.click("Discuss")
-  for name in names { call_up(tab, name) }
-
-  tab
-}
-
-fn still_to_come(tab: BrowserTab) -> Text { tab.texts(css(".turn .presenter")).join(" ") }
 
 fn drag_row(tab: BrowserTab, name: Str, onto: Str) {
   tab.drag("Move {name}", "Move {onto}")
@@ -269,12 +255,6 @@ test "an excuse outlasts a reload, but not a cleared journal, and the next lesso
   choose(tab, "Clear the journal and clock…")
   tab.click("Clear")
   expect not tab.is_visible("Bring back Emma")
-}
-
-fn erase_turn(tab: BrowserTab, name: Str) {
-  tab.click("Walk")
-  tab.click(css("button[aria-label^=Erase][aria-label*=\"{name} presented\"]"))
-  tab.click("Discuss")
 }
 
 test "an erased presentation is next again, and Undo takes that back in one step" {

@@ -13,6 +13,10 @@ pub fn method_name(lesson: Lesson, id: MethodId) -> Text {
   lesson.ladder.get(id)?.name else "A removed method"
 }
 
+pub fn method_names(lesson: Lesson, ids: [MethodId]) -> Text {
+  listed(ids.map(id => "“{method_name(lesson, id)}”"))
+}
+
 pub fn standing_name(lesson: Lesson, standing: Standing) -> Text {
   match standing {
     :unobserved => "Not yet observed"
@@ -63,7 +67,7 @@ pub fn credit(entries: [Entry]) -> Text {
 
 pub fn builds_on(lesson: Lesson, method: Method) -> Text {
   if method.needs.is_empty() { return "" }
-  "Builds on {listed(method.needs.map(need => "“{method_name(lesson, need)}”"))}"
+  "Builds on {method_names(lesson, method.needs)}"
 }
 
 pub fn turns_so_far(pupil: Pupil) -> Text {

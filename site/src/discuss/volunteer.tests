@@ -1,0 +1,228 @@
+import test_tabs { BrowserTab, css, open_blank_tab, open_tab, role, wait }
+import ../colleagues { add_observer, satos_file }
+import ../steps {
+  after_calling, call_up, counts, erase_turn, move_row, newest_entry, observe, presenters,
+  start_lesson, still_to_come,
+}
+
+with test_tabs
+
+const opener = "Call a volunteer…"
+const confirm = "Call to the board"
+
+fn choose_pupil(tab: BrowserTab, name: Str) {
+  tab.click(opener)
+  tab.type("Pupil", name)
+}
+
+fn choose_method(tab: BrowserTab, name: Str) { tab.click(role(:radio, name)) }
+
+fn call_volunteer(tab: BrowserTab, name: Str, method: Str) {
+  choose_pupil(tab, name)
+  choose_method(tab, method)
+  tab.click(confirm)
+}
+
+fn chosen_method(tab: BrowserTab) -> Text? {
+  tab.attribute(css("dialog input:checked"), "aria-label")
+}
+
+fn has_no_method(tab: BrowserTab) -> Bool {
+  tab.count(css("dialog input")) > 0 and tab.count(css("dialog input:checked")) == 0
+}
+
+fn offered(tab: BrowserTab) -> List<Text> { tab.texts(css("dialog option"))[1..] }
+
+// Goes to Walk, where the journal is.
+fn entry_count(tab: BrowserTab) -> Int {
+  tab.click("Walk")
+  tab.count(css(".journal li"))
+}
+
+test "a volunteer's last method is already chosen, and their turn counts like any other" {
+  tab = after_calling([])
+  choose_pupil(tab, "Saki")
+  expect chosen_method(tab) == "Draw and count"
+  tab.click(confirm)
+  expect still_to_come(tab) == "Kaito Riku Koharu Emma" and tab.count(css("dialog")) == 0
+  expect entry_count(tab) == 38
+  expect newest_entry(tab) == "15:30 | Saki presented “Draw and count” | "
+  tab.click("Replay")
+  expect tab.count(css(".flags button")) == 6
+
+  start_lesson(tab, "Next", ["Keep this class, and count today's turns"])
+  expect tab.has_text("Saki's desk", "Called on 3 times")
+  expect tab.has_text("Nana's desk", "Never called on")
+}
+
+test "an unobserved volunteer gets a sighting first, which Undo takes back and erasing doesn't" {
+  tab = after_calling([])
+  choose_pupil(tab, "Mio")
+  expect has_no_method(tab) and tab.is_disabled(confirm)
+  choose_method(tab, "Draw and count")
+  tab.click(confirm)
+  expect entry_count(tab) == 39 and counts(tab) == "2 6 4 3 2 2 1 3"
+  expect tab.texts(css(".journal li:nth-child(-n + 2) :is(time, p)"))
+    == ["15:30", "Mio presented “Draw and count”", "15:30", "Mio: Draw and count"]
+  tab.click("Undo")
+  expect entry_count(tab) == 37 and tab.is_visible("Mio: Not yet observed")
+  expect tab.is_disabled("Undo")
+
+  tab.click("Redo")
+  erase_turn(tab, "Mio")
+  expect tab.is_visible("Call Nana to the board")
+  expect entry_count(tab) == 38 and newest_entry(tab) == "15:30 | Mio: Draw and count | "
+}
+
+test "a volunteer goes ahead of those who are waiting, and sets no order" {
+  tab = after_calling(["Nana"])
+  call_volunteer(tab, "Minh", "Tops, bottoms, uprights")
+  expect tab.texts(css(".staircase .done strong")) == ["Hina", "Nana", "Minh"]
+  expect still_to_come(tab) == "Kaito Riku Emma"
+  expect not tab.is_visible("Go back to the page's proposal")
+}
+
+test "a volunteer who has moved on from the method gets no new sighting" {
+  tab = after_calling(["Nana"])
+  call_volunteer(tab, "Emma", "Make a table")
+  expect still_to_come(tab) == "Riku Koharu Ren"
+  expect entry_count(tab) == 39 and tab.is_visible("Emma: A rule for any row")
+}
+
+test "the others keep the teacher's order, and an erased volunteer's method goes to its top" {
+  tab = after_calling(["Nana"])
+  for _ in 0..2 { move_row(tab, "Tops, bottoms, uprights", "up") }
+  call_volunteer(tab, "Yui", "Four, then threes")
+  expect still_to_come(tab) == "Koharu Kaito Emma"
+  erase_turn(tab, "Yui")
+  expect still_to_come(tab) == "Riku Koharu Kaito Emma"
+}
+
+test "a colleague's sighting chooses the method, and needs no second one" {
+  tab = open_tab("/")
+  add_observer(tab, satos_file(), "Sato", shift: "1:00")
+  tab.click("Discuss")
+  choose_pupil(tab, "Leo")
+  expect chosen_method(tab) == "Draw and count"
+  tab.click(confirm)
+  expect entry_count(tab) == 44
+}
+
+test "the excused, the absent and those who've presented aren't listed, and closing does nothing" {
+  tab = after_calling([])
+  tab.click("Presenter of Draw and count: Nana")
+  tab.click("Excuse Nana today")
+  choose_pupil(tab, "Saki")
+  expect offered(tab).join(" ")
+    == "Akari Aoi Daiki Emma Haruto Itsuki Kaito Koharu Leo Mei Minh Mio Ren Riku Rin Saki Sakura "
+      + "Sota Takumi Yui Yuto"
+  tab.click("Close")
+  expect entry_count(tab) == 37 and tab.is_visible("Start the clock")
+
+  tab.click("Discuss")
+  for name in ["Sota", "Kaito", "Riku", "Koharu", "Emma"] {
+    expect tab.is_visible(opener)
+    call_up(tab, name)
+  }
+
+  expect not tab.is_visible(opener)
+}
+
+test "on a phone both buttons can be tapped, and the form fits the width" {
+  tab = open_blank_tab()
+  tab.add_touch_screen()
+  tab.resize(360, 740)
+  tab.visit("/")
+  tab.tap("Discuss")
+  for button in ["Call Nana to the board", opener] {
+    box = tab.bounding_box(button)
+    expect box.x >= 0.0 and box.x + box.width <= 360.0 and box.y + box.height <= 740.0
+  }
+
+  tab.tap("Call Nana to the board")
+  wait(1s)
+  tab.tap(opener)
+  tab.type("Pupil", "Emma")
+  form = tab.bounding_box(css("dialog"))
+  expect form.x >= 0.0 and form.x + form.width <= 360.0
+  expect not tab.overflows_horizontally(css("dialog"))
+  tab.tap(role(:radio, "Make a table"))
+  tab.tap(confirm)
+  expect presenters(tab) == "Hina Nana Emma Riku Koharu Ren"
+}
+
+test "a method whose prerequisite is still waiting can't be confirmed, and the form says why" {
+  tab = after_calling(["Nana", "Kaito"])
+  choose_pupil(tab, "Ren")
+  expect chosen_method(tab) == "A rule for any row" and tab.is_disabled(confirm)
+  expect tab.texts(css("dialog .method small")) == ["Waits for “Four, then threes”"]
+  expect tab.texts(css("dialog .alert"))
+    == ["“A rule for any row” builds on “Four, then threes”, so it has to come later."]
+  choose_method(tab, "Four, then threes")
+  expect tab.is_enabled(confirm) and tab.count(css("dialog .alert")) == 0
+}
+
+test "choosing another pupil, or opening the form again, keeps nothing of the last choice" {
+  tab = after_calling([])
+  tab.click("Leave out Tops, bottoms, uprights")
+  tab.click(opener)
+
+  // Leo is stuck, Yuto's method has been presented, and Minh's is left out.
+  for name in ["Leo", "Yuto", "Minh"] {
+    tab.type("Pupil", "Saki")
+    expect chosen_method(tab) == "Draw and count"
+    tab.type("Pupil", name)
+    expect has_no_method(tab) and tab.is_disabled(confirm)
+  }
+
+  choose_method(tab, "Draw and count")
+  tab.press("escape")
+  tab.click(opener)
+  expect tab.value("Pupil") == "" and has_no_method(tab) and tab.is_disabled(confirm)
+}
+
+test "a double tap on the form's button records one turn" {
+  tab = after_calling([])
+  choose_pupil(tab, "Saki")
+  tab.double_click(confirm)
+  expect still_to_come(tab) == "Kaito Riku Koharu Emma" and entry_count(tab) == 38
+}
+
+test "two pupils with one name are told apart by their desks" {
+  tab = open_tab("/")
+  tab.click("Plan")
+  tab.type("Names to add, one to a line", "Saki")
+  tab.click("Seat them")
+  tab.click("Discuss")
+  choose_pupil(tab, "Saki (row 5, desk 1)")
+  expect has_no_method(tab)
+  tab.type("Pupil", "Saki (row 4, desk 1)")
+  expect chosen_method(tab) == "Draw and count"
+}
+
+test "a newcomer isn't called in place of a volunteer whom another tab has removed" {
+  (caller, planner) = (after_calling([]), open_tab("/"))
+  choose_pupil(caller, "Mio")
+  choose_method(caller, "Draw and count")
+  for button in ["Plan", "Mio's desk", "Remove"] { planner.click(button) }
+  planner.type("Names to add, one to a line", "Jo")
+  planner.click("Seat them")
+  expect offered(caller).has("Jo") and caller.value("Pupil") == "" and caller.is_disabled(confirm)
+  expect caller.is_visible("Mio has been changed, or is no longer free. Choose again.")
+}
+
+test "another tab's sighting doesn't change the chosen method, and its presentation stops it" {
+  (caller, other) = (after_calling([]), open_tab("/"))
+  choose_pupil(caller, "Saki")
+  observe(other, "Saki", "Make a table")
+  expect chosen_method(caller) == "Draw and count" and caller.is_enabled(confirm)
+  other.click("Discuss")
+  call_up(other, "Nana")
+  expect has_no_method(caller) and caller.is_disabled(confirm)
+  expect caller.is_visible(
+    "“Draw and count” has been changed, or is no longer waiting. Choose again."
+  )
+  choose_method(caller, "Make a table")
+  caller.click(confirm)
+  expect presenters(other) == "Hina Nana Saki Riku Koharu Emma"
+}
