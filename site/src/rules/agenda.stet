@@ -93,6 +93,30 @@ pub spec fn has_nothing_idle(agenda: [Method], entries: [Entry]) -> Bool {
   }
 }
 
+pub spec fn keeps_order_of(agenda: [Method], all: [Method]) -> Bool {
+  every later in 0..agenda.size {
+    every earlier in 0..later {
+      (all.find(agenda[earlier]) else -1) < (all.find(agenda[later]) else -1)
+    }
+  }
+}
+
+// The agenda has just the methods that are waiting, in the ladder's order.
+pub spec fn is_all_that_waits(
+  agenda: [Method],
+  ladder: Ladder,
+  entries: [Entry],
+  skipped: [MethodId],
+) -> Bool {
+  (every method in agenda {
+    ladder.methods.has(method) and not was_presented(entries, method.id)
+  })
+    and drops_no_idea(agenda, ladder.methods, entries, skipped)
+    and has_nothing_idle(agenda, entries)
+    and respects_prerequisites(agenda, entries)
+    and keeps_order_of(agenda, ladder.methods)
+}
+
 // `order` is the teacher's own order, if they've chosen one, and `skipped` is what they left out.
 pub fn draw_up(
   ladder: Ladder,
@@ -107,7 +131,9 @@ pub fn draw_up(
       and not was_presented(entries, method.id)
   }
 
-  claim if order.is_empty() { climbs(result) }
+  claim if order.is_empty() {
+    climbs(result) and result == still_to_hear(ladder, entries, skipped)
+  }
 
   // An order adds and drops nothing, and one that breaks no rule is followed exactly.
   claim is_permutation(result, still_to_hear(ladder, entries, skipped))
@@ -137,6 +163,8 @@ pub fn draw_up(
 
 // The waiting methods, in the ladder's order.
 pub fn still_to_hear(ladder: Ladder, entries: [Entry], skipped: [MethodId]) -> List<Method> {
+  claim is_all_that_waits(result, ladder, entries, skipped)
+
   without_unneeded(reachable(ladder, entries, skipped), entries)
 }
 
@@ -158,6 +186,7 @@ pub fn order_led_by(
   order: [MethodId],
 ) -> List<MethodId> {
   proved require has_no_repeats(waiting)
+  claim result.first() == first
   claim every method: Method {
     if method.id == first and (every other in waiting { other.id != first }) {
       names_in_turn(result, [method] + waiting)
@@ -225,7 +254,7 @@ fn reachable(ladder: Ladder, entries: [Entry], skipped: [MethodId]) -> List<Meth
       and not was_presented(entries, method.id)
   }
 
-  claim climbs(result)
+  claim climbs(result) and keeps_order_of(result, ladder.methods)
   claim if skipped.is_empty() {
     every method in ladder.methods { was_presented(entries, method.id) or result.has(method) }
   }
@@ -260,6 +289,10 @@ fn without_unneeded(open: [Method], entries: [Entry]) -> List<Method> {
   }
 
   claim if climbs(open) { climbs(result) }
+  claim every all: [Method] {
+    if keeps_order_of(open, all) { keeps_order_of(result, all) }
+  }
+
   claim has_nothing_idle(result, entries)
 
   var agenda = open.list()

@@ -135,6 +135,9 @@ pub fn propose(ladder: Ladder, room: Room, entries: [Entry], wishes: Wishes) -> 
   // Their own order adds and drops nothing, and is followed exactly if it breaks no rule.
   claim is_permutation(proposed, agenda.still_to_hear(ladder, entries, wishes.skipped))
   claim agenda.follows(proposed, wishes.order, entries)
+  claim if wishes.order.is_empty() {
+    proposed == agenda.still_to_hear(ladder, entries, wishes.skipped)
+  }
 
   // No method is proposed twice, after it's been presented, while it's left out, or for no reason.
   claim agenda.has_no_repeats(proposed) and agenda.has_nothing_idle(proposed, entries)

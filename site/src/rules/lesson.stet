@@ -5,6 +5,7 @@ import ./census
 import ./discussion { Turn, Wishes }
 import ./journal { Entry, Event, Journal, Work, has_presented }
 import ./methods { Ladder, Level, Method, MethodId }
+import ./out_of_turn
 import ./presentations
 import ./room { Pupil, PupilId, Room }
 import ./stopwatch { Stopwatch }
@@ -30,7 +31,19 @@ pub fn Lesson.proposal(self) -> List<Turn> {
 }
 
 // The methods that are still to come, in order.
-pub fn Lesson.waiting(self) -> List<Method> { @proposal().map(turn => turn.method) }
+pub fn Lesson.waiting(self) -> List<Method> {
+  spec unordered = agenda.still_to_hear(@ladder, @journal.entries, @wishes.skipped)
+  claim if @wishes.order.is_empty() { result == unordered }
+  claim every wished: [Method] {
+    if is_permutation(wished, unordered)
+        and agenda.names_in_turn(@wishes.order, wished)
+        and agenda.respects_prerequisites(wished, @journal.entries) {
+      result == wished
+    }
+  }
+
+  @proposal().map(turn => turn.method)
+}
 
 // Puts the waiting methods in the teacher's order, or fails with the reason why it can't.
 pub fn Lesson.reorder(edit self, wished: [Method]) {
@@ -157,12 +170,21 @@ pub fn Lesson.free_pupils(self) -> List<Pupil> {
 
 // What a pupil was last seen using, if that method is still to come.
 pub fn Lesson.suggested_for(self, pupil: PupilId) -> Method? {
+  claim every method: Method {
+    (result == method)
+      == (@waiting().has(method)
+        and census.has_standing(@journal.entries, pupil, :using(method.id)))
+  }
+
   latest = census.standing(@journal.entries, pupil)
   @waiting().first_where(method => latest == :using(method.id))
 }
 
 // A method's prerequisites that the class hasn't heard yet.
 pub fn Lesson.unheard_needs(self, method: Method) -> List<MethodId> {
+  claim result.is_empty()
+    == every need in method.needs { agenda.was_presented(@journal.entries, need) }
+
   method.needs.filter(need => not agenda.was_presented(@journal.entries, need))
 }
 
@@ -173,7 +195,66 @@ pub fn Lesson.can_volunteer(self, pupil: Pupil, method: Method) -> Bool {
 
 // Sends a volunteer to the board, ahead of those who are waiting. Returns false if it can't.
 pub fn Lesson.call_volunteer(edit self, now: Moment, pupil: Pupil, method: Method) -> Bool {
+  spec before = old @journal.entries
+
+  // Anyone who's here and isn't excused can take any method that's still to come, unless that would
+  // give a child a second turn, or put a method ahead of its prerequisite.
+  claim result
+    == ((old @room.pupils).has(pupil)
+      and discussion.is_available(pupil, before, old @wishes)
+      and (old @waiting()).has(method)
+      and every need in method.needs { agenda.was_presented(before, need) })
+  claim if not result { identical(self, old self) }
+
+  // The turn is for just that pupil and method. If nobody had seen them use it, a sighting comes
+  // first, in the same second.
+  spec was_seen = discussion.was_seen_using(before, pupil.id, method.id)
+  claim if result {
+    @journal.entries.size == before.size + (if was_seen { 1 } else { 2 })
+      and @journal.entries.last()?.event == :presentation(method.id, pupil.id)
+  }
+
+  claim if result and not was_seen {
+    @journal.entries[before.size].event == :seen(pupil.id, :using(method.id))
+      and @journal.entries[before.size].at == @journal.entries[before.size + 1].at
+  }
+
+  // No earlier entry is altered, no excuse ends, and no order is set where there was none.
+  claim @journal.entries[..before.size] == before
+  claim identical(self, Lesson {
+    ..old self,
+    journal: @journal,
+    stopwatch: @stopwatch,
+    wishes: Wishes { ..old @wishes, order: @wishes.order },
+  })
+
+  claim if (old @wishes.order).is_empty() { @wishes.order.is_empty() }
+
+  // The other methods keep their order.
+  claim if result {
+    @waiting() == (old @waiting()).filter(other => other.id != method.id)
+  }
+
+  // Nobody else is counted as called on, such as the pupil who gave way.
+  claim every other: PupilId {
+    has_presented(@journal.entries, other)
+      == (has_presented(before, other) or (result and other == pupil.id))
+  }
+
+  // The class never hears a method before what it builds on, or from a child who wasn't seen using
+  // it, and the lesson's download still opens.
+  claim if presentations.are_in_order(before, @ladder) {
+    presentations.are_in_order(@journal.entries, @ladder)
+  }
+
+  claim if presentations.follow_sightings(before) {
+    presentations.follow_sightings(@journal.entries)
+  }
+
+  claim if (old self).hangs_together() { @hangs_together() }
+
   if not @can_volunteer(pupil, method) { return false }
+  spec was = @waiting()
 
   // An order can name a method ahead of a prerequisite that it has since gained. Left as it is,
   // that method would jump ahead once the volunteer had presented the prerequisite.
@@ -182,12 +263,57 @@ pub fn Lesson.call_volunteer(edit self, now: Moment, pupil: Pupil, method: Metho
     @wishes.order = agenda.order_led_by(method.id, others, @ladder.methods, @wishes.order)
   }
 
+  @record_volunteer(now, pupil, method)
+
+  spec rest = was.filter(other => other.id != method.id)
+  proof out_of_turn.others_can_follow(
+    @ladder, method, was, before, @journal.entries, @wishes.skipped,
+  )
+  prove if not @wishes.order.is_empty() { agenda.names_in_turn(@wishes.order, rest) }
+  prove if @wishes.order.is_empty() {
+    rest == agenda.still_to_hear(@ladder, @journal.entries, @wishes.skipped)
+  }
+
+  true
+}
+
+fn Lesson.record_volunteer(edit self, now: Moment, pupil: Pupil, method: Method) {
+  proved require not has_presented(@journal.entries, pupil.id)
+  spec before = old @journal.entries
+  spec was_seen = discussion.was_seen_using(before, pupil.id, method.id)
+  claim identical(self, Lesson { ..old self, journal: @journal, stopwatch: @stopwatch })
+  claim @journal.entries.size == before.size + (if was_seen { 1 } else { 2 })
+    and @journal.entries[..before.size] == before
+    and @journal.entries.last()?.event == :presentation(method.id, pupil.id)
+  claim if not was_seen {
+    @journal.entries[before.size].event == :seen(pupil.id, :using(method.id))
+      and @journal.entries[before.size].at == @journal.entries[before.size + 1].at
+  }
+
+  claim every id: MethodId {
+    agenda.was_presented(@journal.entries, id)
+        == (agenda.was_presented(before, id) or id == method.id)
+      and agenda.was_seen(@journal.entries, id) == (agenda.was_seen(before, id) or id == method.id)
+  }
+
+  claim if presentations.are_in_order(before, @ladder)
+      and @ladder.methods.has(method)
+      and every need in method.needs { agenda.was_presented(before, need) } {
+    presentations.are_in_order(@journal.entries, @ladder)
+  }
+
+  claim if (old self).hangs_together()
+      and @ladder.methods.has(method)
+      and @room.pupils.has(pupil)
+      and not agenda.was_presented(before, method.id) {
+    @hangs_together()
+  }
+
   if not discussion.methods_used(@journal.entries, pupil.id).has(method.id) {
     @record(now, :seen(pupil.id, :using(method.id)))
   }
 
   @record(now, :presentation(method.id, pupil.id))
-  true
 }
 
 // Presentations are taken back from the end, or one could be left without its prerequisite.

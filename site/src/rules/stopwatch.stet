@@ -22,6 +22,8 @@ pub fn Stopwatch.is_running(self, now: Moment) -> Bool {
 
 // Starts it, or keeps it going for longer.
 pub fn Stopwatch.run(edit self, now: Moment) {
+  claim @time(now) == old @time(now)
+
   // The part of a second that the reading leaves out is carried over, or each tap would lose it.
   spare = if @running_since is some(since) and @is_running(now) {
     max(0, (now - since).ms()) % 1000

@@ -1,0 +1,163 @@
+// The proof that presenting a method out of turn neither adds, drops nor moves any other.
+import ./agenda {
+  is_all_that_waits, is_held_back, keeps_order_of, still_to_hear, was_presented, was_seen,
+}
+import ./journal { Entry }
+import ./methods { Ladder, Method, MethodId }
+
+// The two journals agree on what was seen and presented, apart from one method that's free to go.
+pub spec fn differ_only_in(
+  shown: Method,
+  one: [Entry],
+  other: [Entry],
+  skipped: [MethodId],
+) -> Bool {
+  not skipped.has(shown.id)
+    and (every need in shown.needs { was_presented(one, need) and was_presented(other, need) })
+    and every id: MethodId {
+      id == shown.id
+        or (was_presented(one, id) == was_presented(other, id)
+          and was_seen(one, id) == was_seen(other, id))
+    }
+}
+
+// Take the presented method out of an order that was allowed, and what's left is allowed too.
+pub proof fn others_can_follow(
+  ladder: Ladder,
+  shown: Method,
+  ordered: [Method],
+  before: [Entry],
+  after: [Entry],
+  skipped: [MethodId],
+) {
+  require ladder.methods.has(shown) and differ_only_in(shown, before, after, skipped)
+  require was_presented(after, shown.id)
+  require is_permutation(ordered, still_to_hear(ladder, before, skipped))
+  require agenda.respects_prerequisites(ordered, before)
+
+  spec rest = ordered.filter(method => method.id != shown.id)
+  claim is_permutation(rest, still_to_hear(ladder, after, skipped))
+  claim agenda.respects_prerequisites(rest, after)
+  claim if ordered == still_to_hear(ladder, before, skipped) {
+    rest == still_to_hear(ladder, after, skipped)
+  }
+
+  others_still_wait(ladder, shown, before, after, skipped)
+  permutation_filter(
+    ordered,
+    still_to_hear(ladder, before, skipped),
+    method => method.id != shown.id,
+  )
+  still_respects(ordered, shown.id, before, after)
+}
+
+proof fn still_respects(ordered: [Method], shown: MethodId, before: [Entry], after: [Entry]) {
+  require agenda.respects_prerequisites(ordered, before)
+  require every id: MethodId {
+    was_presented(after, id) == (was_presented(before, id) or id == shown)
+  }
+
+  claim agenda.respects_prerequisites(ordered.filter(method => method.id != shown), after)
+
+  if ordered.size > 0 {
+    spec earlier = ordered[..ordered.size - 1]
+    still_respects(earlier, shown, before, after)
+    prove every need in ordered[ordered.size - 1].needs {
+      was_presented(after, need)
+        or any method in earlier.filter(method => method.id != shown) { method.id == need }
+    }
+  }
+}
+
+proof fn others_still_wait(
+  ladder: Ladder,
+  shown: Method,
+  before: [Entry],
+  after: [Entry],
+  skipped: [MethodId],
+) {
+  require ladder.methods.has(shown) and differ_only_in(shown, before, after, skipped)
+  require was_presented(after, shown.id)
+  claim still_to_hear(ladder, after, skipped)
+    == still_to_hear(ladder, before, skipped).filter(method => method.id != shown.id)
+
+  (was, now) = (still_to_hear(ladder, before, skipped), still_to_hear(ladder, after, skipped))
+  prove every at in 0..ladder.methods.size {
+    now.has(ladder.methods[at])
+      == (was.has(ladder.methods[at]) and ladder.methods[at].id != shown.id)
+  } by {
+    waits_in_both(ladder, shown, before, was, after, now, skipped, at)
+    waits_in_both(ladder, shown, after, now, before, was, skipped, at)
+  }
+
+  one_order(now, was.filter(method => method.id != shown.id), ladder.methods)
+}
+
+proof fn one_order(ours: [Method], theirs: [Method], all: [Method]) {
+  require keeps_order_of(ours, all) and keeps_order_of(theirs, all)
+  require every method: Method { ours.has(method) == theirs.has(method) }
+  claim ours == theirs
+
+  if ours.size > 0 and theirs.size > 0 {
+    prove theirs.has(ours[0]) and ours.has(theirs[0])
+    prove ours[0] == theirs[0]
+    one_order(ours[1..], theirs[1..], all)
+  }
+}
+
+// A method that nobody used waits because a later one does, so this works down from the top.
+proof fn waits_in_both(
+  ladder: Ladder,
+  shown: Method,
+  one: [Entry],
+  ours: [Method],
+  other: [Entry],
+  theirs: [Method],
+  skipped: [MethodId],
+  at: Int,
+) {
+  require ladder.methods.has(shown) and differ_only_in(shown, one, other, skipped)
+  require is_all_that_waits(ours, ladder, one, skipped)
+    and is_all_that_waits(theirs, ladder, other, skipped)
+  require 0 <= at < ladder.methods.size
+  decreases ladder.methods.size - at
+
+  spec all = ladder.methods
+  claim if all[at].id != shown.id and ours.has(all[at]) { theirs.has(all[at]) }
+
+  held_back_in_both(ladder, shown, one, other, skipped, at)
+  if all[at].id == shown.id or not ours.has(all[at]) or was_seen(one, all[at].id) { return }
+  prove any later in at + 1..all.size {
+    ours.has(all[later]) and all[later].needs.has(all[at].id) and all[later].id != shown.id
+  }
+
+  prove every later in at + 1..all.size {
+    if all[later].id != shown.id and ours.has(all[later]) { theirs.has(all[later]) }
+  } by {
+    waits_in_both(ladder, shown, one, ours, other, theirs, skipped, later)
+  }
+
+  prove any method in theirs { method.needs.has(all[at].id) }
+}
+
+proof fn held_back_in_both(
+  ladder: Ladder,
+  shown: Method,
+  one: [Entry],
+  other: [Entry],
+  skipped: [MethodId],
+  at: Int,
+) {
+  require ladder.methods.has(shown) and differ_only_in(shown, one, other, skipped)
+  require 0 <= at < ladder.methods.size
+  decreases at
+
+  spec all = ladder.methods
+  claim is_held_back(all, at, one, skipped) == is_held_back(all, at, other, skipped)
+
+  prove every earlier in 0..at {
+    is_held_back(all, earlier, one, skipped) == is_held_back(all, earlier, other, skipped)
+  } by {
+    held_back_in_both(ladder, shown, one, other, skipped, earlier)
+  }
+}
