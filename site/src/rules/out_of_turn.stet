@@ -43,11 +43,6 @@ pub proof fn others_can_follow(
   }
 
   others_still_wait(ladder, shown, before, after, skipped)
-  permutation_filter(
-    ordered,
-    still_to_hear(ladder, before, skipped),
-    method => method.id != shown.id,
-  )
   still_respects(ordered, shown.id, before, after)
 }
 
@@ -100,7 +95,6 @@ proof fn one_order(ours: [Method], theirs: [Method], all: [Method]) {
 
   if ours.size > 0 and theirs.size > 0 {
     prove theirs.has(ours[0]) and ours.has(theirs[0])
-    prove ours[0] == theirs[0]
     one_order(ours[1..], theirs[1..], all)
   }
 }
