@@ -151,6 +151,18 @@ test "on a phone both buttons can be tapped, and the form fits the width" {
   expect presenters(tab) == "Hina Nana Emma Riku Koharu Ren"
 }
 
+test "a long name keeps the buttons and the form within a phone's width" {
+  name = "Maximiliana Featherstonehaugh de la Cruz Wolfeschlegel"
+  tab = open_tab("/")
+  tab.resize(360, 740)
+  for button in ["Plan", "Nana's desk"] { tab.click(button) }
+  tab.type("Name", name)
+  for button in ["Save", "Discuss"] { tab.click(button) }
+  expect tab.is_visible("Call {name} to the board") and not tab.overflows_horizontally(css("html"))
+  choose_pupil(tab, name)
+  expect not tab.overflows_horizontally(css("dialog"))
+}
+
 test "a method whose prerequisite is still waiting can't be confirmed, and the form says why" {
   tab = after_calling(["Nana", "Kaito"])
   choose_pupil(tab, "Ren")
