@@ -86,6 +86,14 @@ These are proved of the functions in site/src/rules, for every class, plan and j
 | Undoing a clear gives back the whole lesson, with its clock. | `clearing_can_be_undone` |
 | Prerequisites are never circular, and no two pupils share a desk. | `Ladder`, `Room` |
 
+| A volunteer | Where |
+|-|-|
+| A volunteer is called exactly when they're here, aren't excused and haven't presented, and the method is still to come, with its prerequisites presented. Otherwise nothing changes. | `Lesson.call_volunteer` |
+| The presentation is of just that pupil and method. A sighting of them using it comes just before, in the same second, exactly when the journal had none. Nothing else is added, and nobody else is counted as having presented. | `call_volunteer` |
+| No earlier entry, excuse or pick changes, and no order is set where there was none. The other methods are all still waiting, in the same order, and no new one joins them. | `call_volunteer` |
+| If every presentation had its prerequisites and its sighting before it, they all still do. A lesson that was whole still is. | `call_volunteer` |
+| The method that's suggested for a pupil is the one that they were last seen using, if it's still to come, and otherwise there's none. | `Lesson.suggested_for` |
+
 | The observers | Where |
 |-|-|
 | Adding, replacing or removing an observer leaves everyone else's entries as they were, in the same order, apart from their hidden ids. The class, its seats and turns, and the choices for the discussion don't change. | `observers.pool`, `remove` |
@@ -131,6 +139,7 @@ A file or a saved lesson is checked against the rules of `Journal`, `Ladder` and
 - The order of observers within one second, and that a name in another case is the same observer. These are compared with a plain model, amid adding, replacing and removing.
 - Reading and suggesting a shift, refusing a blank name, that just the methods in use join and at what level, and all that the page says before you confirm.
 - That an entry does join a moment when it can, and that it's the earliest. That the gap between markers is wide enough on the screen.
+- That the volunteer's form passes on the pupil and the method that you chose, even while another tab changes the lesson, that closing it changes nothing, and that a volunteer is one step for Undo.
 - That a desk's form asks before it discards words, and all that's said here of drafts.
 - That the plan accepts an edit that breaks no rule, that removing a pupil or a method removes just that one, and that removing a method passes its prerequisites on.
 - That the screens leave the absent out of the counts and the audiences, and ask for the window that was chosen.
@@ -142,6 +151,8 @@ A file or a saved lesson is checked against the rules of `Journal`, `Ladder` and
 - Each method is presented once. Presentations are erased from the last one back, and changing the plan doesn't rewrite them.
 - A move orders the methods that are waiting just then. Any other that joins them later goes after the last of them that's no more general than it is, and whatever builds on it waits for it. That goes for a new method, and for one that was left out before the move and is brought back.
 - Erasing a presentation counts as a move, though a method that's left out keeps its place. A new prerequisite that nobody used joins by its level, and the erased method waits for it there.
+- If you've set an order, calling a volunteer counts as moving their method to the top. If you haven't, it sets none, so an erased volunteer's method goes back in by its level.
+- The volunteer's form lists pupils alphabetically, and adds the row and desk to a name that occurs twice. The pupil comes first, and choosing another chooses the method afresh. If another tab changes the chosen pupil or method, the form asks you to choose again.
 - A surprise's name and level are kept through its form's Back button, so closing the desk's form still asks about that name.
 - If another tab removes a pupil whose form holds words, the form stays open and says that it can't be recorded. An empty one closes.
 - A pupil who's removed or marked absent drops out of a hint or a conversation that's being noted. Clearing the journal or resetting the example keeps the drafts.
@@ -160,11 +171,12 @@ A file or a saved lesson is checked against the rules of `Journal`, `Ladder` and
 
 ## The code
 
-In site/src, rules/ has plain functions and their claims, and shelf.stet has the saved state. plan/, walk/, discuss/ and replay/ are the screens, frame/ is the top bar, and parts/ is what they share.
+In site/src, rules/ has plain functions, their claims and their proofs, and shelf.stet has the saved state. plan/, walk/, discuss/ and replay/ are the screens, frame/ is the top bar, and parts/ is what they share.
 
 It uses Stet's look, icons, tabs, dialogs, menus, toasts, tooltips, shortcuts, MultiSelect, uploads, sortable, data_table, text_order and undo. It leaves these:
 
 - data_table, for the observers. They're a short list of names, with nothing to sort or search.
 - sortable, for the seating chart. It shifts everyone along, and a change of desks should swap two pupils or leave a gap.
 - combobox, for prepared hints. A button takes one tap, and doesn't raise a tablet's keyboard over the chart.
+- combobox and the menus' Select, for the volunteer. The browser's own list raises no keyboard either, and its names need no markup.
 - panes and zoomable. The chart fits the screen's width, and a stray drag mustn't move it during a walk.
