@@ -59,39 +59,42 @@ It's written in Stet, whose pages are experimental. It has been tried only in Ch
 
 ## The rules, and what's proved
 
-These are proved of the functions in site/src/rules, for every class, plan and journal.
+These are proved of the functions in site/src/rules, for every class, plan and journal. A pupil is *free* if they're here, aren't excused and haven't presented. A lesson is *whole* if its journal names only its own pupils and methods, and has no method presented twice.
 
 | The proposal | Where |
 |-|-|
 | A pupil is proposed only for a method that they were seen using, and never while absent or excused. That holds whoever the teacher picks. | `discussion.propose` |
-| No pupil or method is proposed twice, or after presenting. | `propose` |
+| No pupil or method is in the proposal twice, or is proposed after presenting. | `propose` |
 | Each proposed method's prerequisites have been presented, or come earlier in the proposal. That holds whatever order the teacher asks for. | `propose` |
-| A move that leaves each waiting method's prerequisites presented or above it gives exactly the order that was asked for, at any point in a discussion. Any other move is refused, and changes nothing. | `Lesson.reorder` |
-| If the teacher has set an order, an erased presentation's method comes back first and the others follow as they were, so long as its prerequisites have been presented and it's the only change to what's waiting. Erasing never sets an order where there was none, and erasing any other kind of entry leaves it alone. | `Lesson.erase` |
-| Going back to the page's proposal drops the order, the picks and what was left out, and keeps every excuse, so no excused pupil is proposed afterward. Nor is an excuse ended by a pick, a move, adding or erasing an entry, counting turns, or removing a method or another pupil. | `Wishes.excuses_only`, `going_back_spares_the_excused`, and each of those |
-| Unless the teacher reorders it, the proposal runs from concrete to general. | `propose` |
+| A move is refused, and changes nothing, if it puts a method ahead of a prerequisite that hasn't been presented. Any other move gives exactly the order that was asked for. | `Lesson.reorder` |
+| If the teacher has set an order, an erased presentation's method comes back first, and the others follow as they were. This is proved only where its prerequisites have been presented, and no other method joins or leaves. | `Lesson.erase` |
+| Erasing never sets an order where there was none. Erasing anything but a presentation leaves the teacher's order alone. | `erase` |
+| Going back to the page's proposal drops the order, the picks and what was left out, and keeps every excuse. | `Wishes.excuses_only`, `going_back_spares_the_excused` |
+| An excuse isn't ended by a pick, a move, adding or erasing an entry, counting turns, or removing a method or another pupil. | each of those |
+| Unless the teacher reorders them, the methods that are still to come run from concrete to general. | `propose` |
 | Each of the lesson's methods that was seen is proposed or has been presented, unless the teacher left out that method or one that it's still waiting for. One that nobody used is proposed only as another's prerequisite. | `propose` |
-| The teacher's pick for a proposed method is followed, if it's of the teacher or of an available pupil who was seen using it, and no other pick contradicts it. A new pick replaces just those that it contradicts. | `propose`, `Wishes.pick` |
-| On each turn that has no such pick, no available pupil who used the method goes without a turn while it's proposed for the teacher, or for someone who's been called on more often. | `propose` |
+| If the teacher picks themselves, or a free pupil who was seen using the method, that's who is proposed, unless another pick is for the same method or pupil. A new pick replaces any earlier one for that method or pupil, and no others. | `propose`, `Wishes.pick` |
+| If a free pupil gets no turn, each proposed method that they used went to a pupil who's been called on no more often, or to whoever the teacher picked. | `propose` |
 
 | The record | Where |
 |-|-|
-| Calling up the next turn records it, and calling any other changes nothing. At that point the method hadn't been presented, its prerequisites had, and its pupil was available and had been seen using it. | `Lesson.present` |
+| Calling up the next turn records it, and calling any other changes nothing. At that point the method hadn't been presented, its prerequisites had, and its pupil was free and had been seen using it. | `Lesson.present` |
 | No journal has a pupil present twice, or runs backward in time. | `Journal` |
-| Erasing removes just the entry that was asked for, unless it's a presentation with another after it. If every presentation had its prerequisites before it, they all still do. So too for their sightings, unless the erased entry is one of those. | `Lesson.erase` |
-| A sighting, a hint or a conversation adds one entry, and leaves the others alone. | `Lesson.observe`, `hint`, `converse` |
+| Erasing removes just the entry that was asked for. A presentation with another after it can't be erased. | `Lesson.erase` |
+| If every presentation had its prerequisites and its sighting before it, erasing keeps that so, unless it's a presenter's sighting that's erased. | `erase` |
+| A sighting, a hint or a conversation adds one entry, about just the given pupils and method, and leaves the others alone. | `Lesson.observe`, `hint`, `converse` |
 | A class that's kept for the next lesson has one more turn for each pupil who presented, up to 65,535, and none for anyone else. Everyone is back, at the same desk. | `Lesson.sequel` |
-| Counting turns from another lesson gives each pupil whose name is in both classes just once the count that its next lesson would have. The rest keep their counts, and are exactly the ones reported. Nothing else changes, and counting twice is the same as counting once. | `Lesson.count_turns_from`, `counting_twice_is_counting_once` |
-| A file's lesson is whole exactly when its journal names only its own pupils and methods, and has no method presented twice. Presenting, erasing, and removing a pupil or a method keep it so. | `Lesson.is_whole`, `present`, `erase`, `remove_pupil`, `remove_method` |
-| Undoing a clear gives back the whole lesson, with its clock. | `clearing_can_be_undone` |
+| Counting turns from another lesson gives a pupil their count there, plus any turn that they took in it, if their name is in each class just once. The rest keep their counts, and are exactly the ones reported. Nothing else changes, and counting twice is the same as counting once. | `Lesson.count_turns_from`, `counting_twice_is_counting_once` |
+| The check on a file passes exactly when its lesson is whole. A lesson stays whole through presenting, a volunteer, erasing, removing a pupil or a method, and adding or removing an observer. | `Lesson.is_whole`, and each of those |
+| If Undo still has the step, undoing a clear gives back all of the lesson, with its clock. | `clearing_can_be_undone` |
 | Prerequisites are never circular, and no two pupils share a desk. | `Ladder`, `Room` |
 
 | A volunteer | Where |
 |-|-|
-| A volunteer is called exactly when they're here, aren't excused and haven't presented, and the method is still to come, with its prerequisites presented. Otherwise nothing changes. | `Lesson.call_volunteer` |
+| A volunteer is called exactly when they're free, and the method is still to come, with its prerequisites presented. Otherwise nothing changes. | `Lesson.call_volunteer` |
 | The presentation is of just that pupil and method. A sighting of them using it comes just before, in the same second, exactly when the journal had none. Nothing else is added, and nobody else is counted as having presented. | `call_volunteer` |
 | No earlier entry, excuse or pick changes, and no order is set where there was none. The other methods are all still waiting, in the same order, and no new one joins them. | `call_volunteer` |
-| If every presentation had its prerequisites and its sighting before it, they all still do. A lesson that was whole still is. | `call_volunteer` |
+| If every presentation had its prerequisites and its sighting before it, they all still do. | `call_volunteer` |
 | The method that's suggested for a pupil is the one that they were last seen using, if it's still to come, and otherwise there's none. | `Lesson.suggested_for` |
 
 | The observers | Where |
@@ -99,12 +102,11 @@ These are proved of the functions in site/src/rules, for every class, plan and j
 | Adding, replacing or removing an observer leaves everyone else's entries as they were, in the same order, apart from their hidden ids. The class, its seats and turns, and the choices for the discussion don't change. | `observers.pool`, `remove` |
 | The entries that come are exactly the file's own sightings, hints and conversations whose pupils' names are all in both classes just once. | `coming` |
 | Afterward the observer has just those entries, in the file's order. Each is about the same children and method by name, with the same note, at its shifted time or else 0:00. With none to add, nothing changes. A removed observer has none. | `pool`, `remove` |
-| Adding the same file again, with the same shift and the name as the journal spells it, changes nothing. | `adding_again_changes_nothing` |
+| Adding the same file twice in a row, with the same shift and the name as the journal spells it, changes nothing the second time. | `adding_again_changes_nothing` |
 | Your methods stay as they are, and any that joins is a surprise without prerequisites. | `pool`, `remove` |
 | The clock moves up to their last entry if it's behind that, and otherwise reads the same. | `pool` |
-| A lesson that was whole still is, so its download opens. | `pool`, `remove` |
 
-The proposal's rules hold for every journal, so a pupil is proposed only for a method that someone saw them using, and never twice.
+The proposal's rules hold with observers too, and a sighting by any of them counts.
 
 | The counts and the replay | Where |
 |-|-|
@@ -114,17 +116,19 @@ The proposal's rules hold for every journal, so a pupil is proposed only for a m
 | Every pupil who was seen is in the replay, even if they're marked absent afterward. | `Lesson.as_attended` |
 | The replay has just the entries that were made by its time, or up to the moment that it's stopped on. | `changes.replayed` |
 | Every hint, conversation and presentation is in a moment. One that joins a moment is of its kind, has the same pupils, is at most 30 seconds after its first entry, and is by someone new to it. | `moments.of` |
-| Two markers in one lane are at least the given gap apart, and each label on the axis is a whole minute within the replay. | `chart.lanes`, `ticks` |
+| Two markers at the same height are at least the gap apart that the screen asks for, and each label on the axis is a whole minute within the replay. | `chart.lanes`, `ticks` |
 
-It's also proved, on Stet's experimental model of a page, that `shelf.delete` is called only after a yes. The compiler checks that no screen records or erases an entry except through the functions above.
+It's also proved, on Stet's experimental model of a page, that deleting a lesson (`shelf.delete`) comes only after a yes. That it deletes the one that you were asked about is only tested. The compiler checks that no screen records or erases an entry except through the functions above.
 
 ### Where the proofs stop
 
-- **At the screens.** No claim says what a screen draws, or which values it passes to a rule. A screen can also replace a whole journal, as clearing it and Undo do. The screens add and end excuses themselves, so that only “Bring back”, Undo and clearing end one is tested, and not proved.
-- **At the clock.** The claims take each entry's time as given. That it's the time of the tap is only tested.
+- **At the screens.** No claim says what a screen draws, or which values it passes to a rule. A screen can also replace a whole journal, as clearing it and Undo do. The screens also add and end excuses themselves, so it's only tested that nothing but “Bring back”, Undo and clearing ends one.
+- **Between one proposal and the next.** The presenters are worked out afresh after every change, and no claim says that they stay the same. Calling one pupil up can swap two who are still waiting, which REVIEWS.md lists as a bug.
+- **At a new entry's time and note.** It's only tested that an entry that you record has the time of the tap, keeps your note, and counts as yours and not an observer's.
+- **At saving and Undo.** No claim says that a lesson is saved, or that its download opens with everything in it, even if it's whole. Nor does any say which steps Undo keeps, and a cleared journal is gone once they're forgotten.
 - **At a later correction.** A presentation stays on record if its sighting is erased afterward or goes with its observer, or its method gains a prerequisite.
-- **At a file.** For that reason, a file's presentations aren't checked for their sightings or prerequisites. Nor are the example's. What's proposed and called up from then on keeps the rules all the same.
-- **At a panic.** The claims are about calls that return.
+- **At a file.** Since those corrections are allowed, a file's presentations aren't checked for their sightings or prerequisites. Nor are the example's. What's proposed and called up from then on keeps the rules all the same.
+- **At a crash.** The claims say nothing of a step that crashes or never ends.
 
 ### Checked as the page runs
 
