@@ -275,3 +275,66 @@ test "presentations that are erased one after another come back in their order" 
   erase_turn(tab, "Nana")
   expect still_to_come(tab) == "Nana Kaito Koharu Riku Emma"
 }
+
+// Kaito and Nana could each show either of two methods, and Hina could show one of those too.
+fn after_six_sightings() -> BrowserTab {
+  tab = open_tab("/")
+  choose(tab, "Clear the journal and clock…")
+  tab.click("Clear")
+  for (name, first, second) in [
+    ("Hina", "Build it with sticks", "Draw and count"),
+    ("Kaito", "Draw and count", "Make a table"),
+    ("Nana", "Draw and count", "Make a table"),
+  ] {
+    for method in [first, second] { observe(tab, name, method) }
+  }
+
+  tab.click("Discuss")
+  tab
+}
+
+test "calling up the next pupil leaves the others their methods, and makes no pick" {
+  tab = after_six_sightings()
+  methods: List<Text> = ["Build it with sticks", "Draw and count", "Make a table"]
+  expect tab.texts(css(".turn strong")) == methods
+  expect still_to_come(tab) == "Hina Nana Kaito" or still_to_come(tab) == "Hina Kaito Nana"
+  names = tab.texts(css(".turn .presenter"))
+  for called in 1..=2 {
+    call_up(tab, names[called - 1])
+    for is_reloaded in [false, true] {
+      if is_reloaded {
+        tab.reload()
+        tab.click("Discuss")
+      }
+
+      expect tab.texts(css(".turn .presenter")) == names[called..]
+      expect tab.texts(css(".turn strong")) == methods[called..]
+      expect not tab.is_visible(go_back)
+    }
+  }
+}
+
+test "Undo brings back the first proposal, and a method that's seen after a call still joins" {
+  tab = after_six_sightings()
+  at_first = still_to_come(tab)
+  call_up(tab, "Hina")
+  tab.click("Undo")
+  expect still_to_come(tab) == at_first
+  call_up(tab, "Hina")
+  tab.click("Walk")
+  observe(tab, "Mio", "Four, then threes")
+  tab.click("Discuss")
+  expect "Hina {still_to_come(tab)}" == "{at_first} Mio"
+  expect tab.texts(css(".turn strong")) == ["Draw and count", "Make a table", "Four, then threes"]
+}
+
+test "calling each of the example's presenters leaves the rest as they were" {
+  tab = after_calling([])
+  names: List<Text> = ["Nana", "Kaito", "Riku", "Koharu", "Emma"]
+  methods = tab.texts(css(".turn strong"))
+  for at, name in names {
+    expect tab.texts(css(".turn .presenter")) == names[at..]
+    expect tab.texts(css(".turn strong")) == methods[at..]
+    call_up(tab, name)
+  }
+}
