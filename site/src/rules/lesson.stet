@@ -132,6 +132,9 @@ pub fn Lesson.present(edit self, now: Moment, turn: Turn) {
     identical(self, old self)
   }
 
+  // Each child who's waiting may have been told what to show, and when.
+  claim if (old @proposal()).first() == turn { @proposal() == (old @proposal())[1..] }
+
   // Whichever turn it's given, it records only a method that's new to the class, and whose
   // prerequisites they've heard.
   claim if @journal.entries != before {

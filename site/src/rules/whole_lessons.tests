@@ -113,6 +113,32 @@ test "whatever the teacher does, no casting beats the proposal, and a download o
   }
 }
 
+test "whatever the teacher has done, calling up each turn leaves the rest as they were" (
+  seed: u32,
+) {
+  var rng = random.new(seed)
+  var taught = Lesson {
+    title: "Drawn",
+    room: room_of(["Ann", "Bo", "Cy", "Di", "Ed"]),
+    ladder: Ladder.of(List.filled_by(6, id => method(u16(id), Level.all[rng.below(4)]))),
+  }
+
+  // With most pupils seen using several methods, many pairings are equally good.
+  choices = acts + List.filled(12, Act.see) + [:move, :replan]
+  for _ in 0..40 {
+    pupil = copy taught.room.pupils[rng.below(5)]
+    used = copy taught.ladder.methods[rng.below(6)]
+    act(edit taught, choices[rng.below(choices.size)], pupil, used, rng.below(120))
+
+    var later = copy taught
+    proposed = taught.proposal()
+    for at, turn in proposed {
+      later.present(Clock.now(), turn)
+      expect later.proposal() == proposed[at + 1..] and later.wishes == taught.wishes
+    }
+  }
+}
+
 // The erased method and then the others, as they were. Each waits for its prerequisites.
 fn order_after_erasing(erased: MethodId, before: [Method], after: [Method]) -> List<Method> {
   var rest = after.filter(it => it.id == erased) + before.filter(it => after.has(it))
