@@ -3,9 +3,14 @@
 // Simply giving each method to its first pupil would go wrong when the only child who found a
 // general rule also began with the blocks. So pupils who have a method may be moved to another of
 // theirs to make room. This is Kuhn's algorithm for a largest matching.
+//
+// The same pupils can often be paired with the methods in several ways. Then the first in the queue
+// has first choice, the second has the next, and so on. That leaves just one answer, and it's still
+// the answer for the rest once any one turn has been taken.
 import ./methods { MethodId }
 
-// `offers` has the methods that each pupil could present, and `roles` the one that each will.
+// `offers` has the methods that each pupil could present, with their first choice first, and
+// `roles` the one that each will.
 spec fn is_matching(offers: [List<MethodId>], roles: [MethodId?]) -> Bool {
   roles.size == offers.size and every pupil in 0..roles.size {
     if roles[pupil] is some(method) {
@@ -27,29 +32,37 @@ pub fn share_out(offers: [List<MethodId>]) -> List<MethodId?> {
     }
   }
 
-  var roles: List<MethodId?> = List.filled(offers.size, none)
+  var roles = give_turns(offers)
 
-  // Those who hold these methods have been found to have nowhere else to go.
-  var settled = List<MethodId>()
+  // Each pupil chooses again, among the methods that those ahead of them have left.
+  var chosen = Set<MethodId>()
   for pupil in 0..offers.size {
-    invariant every behind in pupil..offers.size { roles[behind] is none }
-    invariant every method in settled { roles.has(method) }
-    invariant every done in 0..pupil {
-      if roles[done] is none {
-        every method in offers[done] {
-          settled.has(method) and any ahead in 0..done { roles[ahead] == method }
-        }
-      }
-    }
-
-    var tried = Set.of(settled)
-    if not place(pupil, offers, edit roles, edit tried) { settled.extend(offers[pupil]) }
+    if roles[pupil] is none { continue }
+    roles[pupil] = none
+    var tried = copy chosen
+    _ = place(pupil, offers, edit roles, edit tried)
+    chosen.add(roles[pupil] else panic("the method that they gave up is free"))
   }
 
   roles
 }
 
-// Gives the pupil a method that hasn't been tried yet, and moves its holder on if it has one.
+// Settles who gets a turn.
+fn give_turns(offers: [List<MethodId>]) -> List<MethodId?> {
+  var roles: List<MethodId?> = List.filled(offers.size, none)
+
+  // Those who hold these methods have been found to have nowhere else to go.
+  var settled = Set<MethodId>()
+  for pupil in 0..offers.size {
+    var tried = copy settled
+    if not place(pupil, offers, edit roles, edit tried) { settled = tried }
+  }
+
+  roles
+}
+
+// Gives the pupil the first of their methods that hasn't been tried yet, and is free or can be
+// freed by moving its holder on.
 fn place(
   pupil: Size,
   offers: [List<MethodId>],
@@ -75,22 +88,18 @@ fn place(
       and every method in offers[pupil] { (old tried).has(method) or roles.has(method) }
   }
 
-  if offers[pupil].first_where(method => not tried.has(method) and not roles.has(method))
-      is some(free) {
-    roles[pupil] = free
-    return true
-  }
-
   for method in offers[pupil] {
     invariant roles == old roles
     invariant every earlier in old tried { tried.has(earlier) }
 
     if tried.has(method) { continue }
     tried.add(method)
-    if roles.find(method) is some(holder) and place(holder, offers, edit roles, edit tried) {
-      roles[pupil] = method
-      return true
+    if roles.find(method) is some(holder) and not place(holder, offers, edit roles, edit tried) {
+      continue
     }
+
+    roles[pupil] = method
+    return true
   }
 
   false

@@ -31,3 +31,9 @@ test "no sharing covers more methods, or does better by the front of the queue" 
   best = every_outcome(offers, []).map(outcome => (outcome.count(it => it), outcome)).max()
   expect best.map(it => it.1) == share_out(offers).map(role => role is not none)
 }
+
+test "of two equally good pairings, the pupil who's ahead in the queue has their first choice" {
+  expect share_out(ids([[1, 0], [1, 0]])) == [some(MethodId(1)), some(MethodId(0))]
+  expect share_out(ids([[0, 1, 2], [0, 1, 2], [0]]))
+    == [some(MethodId(1)), some(MethodId(2)), some(MethodId(0))]
+}
