@@ -11,7 +11,7 @@ import ./methods { MethodId }
 
 // `offers` has the methods that each pupil could present, with their first choice first, and
 // `roles` the one that each will.
-spec fn is_matching(offers: [List<MethodId>], roles: [MethodId?]) -> Bool {
+pub spec fn is_matching(offers: [List<MethodId>], roles: [MethodId?]) -> Bool {
   roles.size == offers.size and every pupil in 0..roles.size {
     if roles[pupil] is some(method) {
       offers[pupil].has(method)
@@ -20,8 +20,42 @@ spec fn is_matching(offers: [List<MethodId>], roles: [MethodId?]) -> Bool {
   }
 }
 
+// Everyone before this place in the queue who has a turn in `roles` has one in `other` too.
+pub spec fn keeps_turns(roles: [MethodId?], other: [MethodId?], before: Int) -> Bool {
+  every pupil in 0..before { roles[pupil] is none or other[pupil] is not none }
+}
+
+// A pupil goes without only if their turn would cost someone ahead of them theirs.
+pub spec fn is_owed_no_turn(offers: [List<MethodId>], roles: [MethodId?], pupil: Int) -> Bool {
+  roles[pupil] is not none or every other: [MethodId?] {
+    if is_matching(offers, other) and keeps_turns(roles, other, pupil) { other[pupil] is none }
+  }
+}
+
+// A pupil could have an earlier choice only by taking someone's turn, or moving someone ahead.
+pub spec fn has_best_choice(offers: [List<MethodId>], roles: [MethodId?], pupil: Int) -> Bool {
+  every other: [MethodId?] {
+    if is_matching(offers, other)
+        and keeps_turns(roles, other, roles.size)
+        and (every ahead in 0..pupil { other[ahead] == roles[ahead] }) {
+      is_no_later(offers[pupil], roles[pupil], other[pupil])
+    }
+  }
+}
+
+pub spec fn is_no_later(offer: [MethodId], role: MethodId?, other: MethodId?) -> Bool {
+  (some(given), some(wanted)) = (role, other) else return true
+  (offer.find(given) else 0) <= (offer.find(wanted) else 0)
+}
+
+pub spec fn is_best(offers: [List<MethodId>], roles: [MethodId?]) -> Bool {
+  is_matching(offers, roles) and every pupil in 0..offers.size {
+    is_owed_no_turn(offers, roles, pupil) and has_best_choice(offers, roles, pupil)
+  }
+}
+
 pub fn share_out(offers: [List<MethodId>]) -> List<MethodId?> {
-  claim is_matching(offers, result)
+  claim is_best(offers, result)
 
   // A pupil goes without only if all that they offered went to pupils ahead of them.
   claim every pupil in 0..offers.size {
@@ -33,32 +67,219 @@ pub fn share_out(offers: [List<MethodId>]) -> List<MethodId?> {
   }
 
   var roles = give_turns(offers)
+  spec given = roles
 
   // Each pupil chooses again, among the methods that those ahead of them have left.
   var chosen = Set<MethodId>()
   for pupil in 0..offers.size {
+    invariant is_matching(offers, roles)
+    invariant every at in 0..offers.size { (roles[at] is none) == (given[at] is none) }
+    invariant every method: MethodId {
+      chosen.has(method) == any ahead in 0..pupil { roles[ahead] == method }
+    }
+
+    invariant every ahead in 0..pupil { has_best_choice(offers, roles, ahead) }
+
     if roles[pupil] is none { continue }
+    spec before = roles
     roles[pupil] = none
+    spec vacated = roles
     var tried = copy chosen
     _ = place(pupil, offers, edit roles, edit tried)
+    prove roles[pupil] is not none
+    prove every ahead in 0..pupil { roles[ahead] == before[ahead] }
+    prove every other: [MethodId?] {
+      if is_matching(offers, other)
+          and keeps_turns(roles, other, roles.size)
+          and (every ahead in 0..pupil { other[ahead] == roles[ahead] }) {
+        is_no_later(offers[pupil], roles[pupil], other[pupil])
+      }
+    } by {
+      prove keeps_turns(vacated, other, vacated.size)
+      prove stay_within(chosen, vacated, other)
+    }
+
+    prove has_best_choice(offers, roles, pupil)
+    prove every ahead in 0..pupil { has_best_choice(offers, roles, ahead) } by {
+      prove has_best_choice(offers, before, ahead)
+      still_best_choice(offers, before, roles, ahead)
+    }
+
     chosen.add(roles[pupil] else panic("the method that they gave up is free"))
+  }
+
+  prove every pupil in 0..offers.size { is_owed_no_turn(offers, roles, pupil) } by {
+    still_owed_none(offers, given, roles, pupil)
+  }
+
+  prove every pupil in 0..offers.size {
+    if roles[pupil] is none {
+      every method in offers[pupil] {
+        any ahead in 0..pupil { roles[ahead] == method }
+      }
+    }
+  } by {
+    prove every method in offers[pupil] {
+      any ahead in 0..pupil { roles[ahead] == method }
+    } by {
+      went_ahead(offers, roles, pupil, method)
+    }
   }
 
   roles
 }
 
+proof fn still_best_choice(
+  offers: [List<MethodId>],
+  before: [MethodId?],
+  roles: [MethodId?],
+  pupil: Int,
+) {
+  require 0 <= pupil < offers.size and before.size == offers.size and roles.size == offers.size
+  require has_best_choice(offers, before, pupil)
+  require every at in 0..offers.size { (roles[at] is none) == (before[at] is none) }
+  require every at in 0..=pupil { roles[at] == before[at] }
+  claim has_best_choice(offers, roles, pupil)
+}
+
+proof fn still_owed_none(
+  offers: [List<MethodId>],
+  before: [MethodId?],
+  roles: [MethodId?],
+  pupil: Int,
+) {
+  require 0 <= pupil < offers.size and before.size == offers.size and roles.size == offers.size
+  require is_owed_no_turn(offers, before, pupil)
+  require every at in 0..=pupil { (roles[at] is none) == (before[at] is none) }
+  claim is_owed_no_turn(offers, roles, pupil)
+}
+
+// Otherwise the pupil could just take the method from whoever has it.
+proof fn went_ahead(offers: [List<MethodId>], roles: [MethodId?], pupil: Int, method: MethodId) {
+  require is_matching(offers, roles) and 0 <= pupil < offers.size
+  require is_owed_no_turn(offers, roles, pupil)
+    and roles[pupil] is none
+    and offers[pupil].has(method)
+  claim any ahead in 0..pupil { roles[ahead] == method }
+
+  spec other = range_list(0, roles.size).map(at => if at == pupil {
+    some(method)
+  } else if roles[at] == method {
+    none
+  } else {
+    roles[at]
+  })
+
+  prove is_matching(offers, other)
+  prove not keeps_turns(roles, other, pupil)
+}
+
 // Settles who gets a turn.
 fn give_turns(offers: [List<MethodId>]) -> List<MethodId?> {
+  claim is_matching(offers, result)
+  claim every pupil in 0..offers.size { is_owed_no_turn(offers, result, pupil) }
+
   var roles: List<MethodId?> = List.filled(offers.size, none)
 
   // Those who hold these methods have been found to have nowhere else to go.
   var settled = Set<MethodId>()
   for pupil in 0..offers.size {
+    invariant is_matching(offers, roles)
+    invariant every behind in pupil..offers.size { roles[behind] is none }
+    invariant are_explored(Set<MethodId>(), settled, offers, roles)
+    invariant every ahead in 0..pupil { is_owed_no_turn(offers, roles, ahead) }
+
+    spec before = roles
+    spec was_settled = settled
     var tried = copy settled
     if not place(pupil, offers, edit roles, edit tried) { settled = tried }
+    prove every ahead in 0..pupil { is_owed_no_turn(offers, roles, ahead) } by {
+      still_owed_none(offers, before, roles, ahead)
+    }
+
+    prove every other: [MethodId?] {
+      if roles[pupil] is none and is_matching(offers, other) and keeps_turns(roles, other, pupil) {
+        other[pupil] is none
+      }
+    } by {
+      prove keeps_turns(before, other, before.size)
+      prove stay_within(was_settled, before, other)
+    }
+
+    prove is_owed_no_turn(offers, roles, pupil)
   }
 
   roles
+}
+
+// Each method that's been tried since then has a holder, all of whose methods have been tried.
+spec fn are_explored(
+  then: Set<MethodId>,
+  tried: Set<MethodId>,
+  offers: [List<MethodId>],
+  roles: [MethodId?],
+) -> Bool {
+  (every method in tried { then.has(method) or roles.has(method) })
+    and every holder in 0..roles.size {
+      if roles[holder] is some(method) and tried.has(method) and not then.has(method) {
+        every choice in offers[holder] { tried.has(choice) }
+      }
+    }
+}
+
+// Each of these methods has a holder, who has one of them in `other` too.
+spec fn stay_within(methods: Set<MethodId>, roles: [MethodId?], other: [MethodId?]) -> Bool {
+  (every method in methods { roles.has(method) }) and every holder in 0..roles.size {
+    if roles[holder] is some(method) and methods.has(method) {
+      other[holder] is some(moved) and methods.has(moved)
+    }
+  }
+}
+
+// There are as many holders as methods, so none is left over for anyone else.
+proof fn none_to_spare(
+  offers: [List<MethodId>],
+  methods: [MethodId],
+  roles: [MethodId?],
+  other: [MethodId?],
+  pupil: Int,
+) {
+  require is_matching(offers, other) and roles.size == offers.size and 0 <= pupil < offers.size
+  require every method in methods { roles.has(method) and roles[pupil] != method }
+  require every holder in 0..roles.size {
+    if roles[holder] is some(method) and methods.has(method) {
+      other[holder] is some(moved) and methods.has(moved)
+    }
+  }
+
+  decreases methods.size
+  claim every method in methods { other[pupil] != method }
+
+  if other[pupil] is some(taken) and methods.has(taken) and roles.find(taken) is some(holder) {
+    none_to_spare(offers, methods.filter(method => method != taken), roles, other, holder)
+  }
+}
+
+proof fn out_of_reach(
+  offers: [List<MethodId>],
+  then: Set<MethodId>,
+  tried: Set<MethodId>,
+  roles: [MethodId?],
+  pupil: Int,
+) {
+  require is_matching(offers, roles) and 0 <= pupil < offers.size
+  require are_explored(then, tried, offers, roles) and every method in then { tried.has(method) }
+  claim every other: [MethodId?] {
+    if roles[pupil] is none
+        and is_matching(offers, other)
+        and keeps_turns(roles, other, roles.size)
+        and stay_within(then, roles, other) {
+      every method in tried { other[pupil] != method }
+    }
+  } by {
+    prove stay_within(tried, roles, other)
+    none_to_spare(offers, tried.keys(), roles, other, pupil)
+  }
 }
 
 // Gives the pupil the first of their methods that hasn't been tried yet, and is free or can be
@@ -85,14 +306,29 @@ fn place(
   claim if result { roles[pupil] is some(method) and not (old tried).has(method) }
   claim if not result {
     roles == old roles
-      and every method in offers[pupil] { (old tried).has(method) or roles.has(method) }
+      and are_explored(old tried, tried, offers, roles)
+      and every method in offers[pupil] { tried.has(method) }
   }
 
-  for method in offers[pupil] {
+  // The search misses nothing.
+  claim every other: [MethodId?] {
+    if (old roles)[pupil] is none
+        and is_matching(offers, other)
+        and keeps_turns(old roles, other, offers.size)
+        and stay_within(old tried, old roles, other)
+        and other[pupil] is not none {
+      result and is_no_later(offers[pupil], roles[pupil], other[pupil])
+    }
+  }
+
+  for at, method in offers[pupil] {
     invariant roles == old roles
     invariant every earlier in old tried { tried.has(earlier) }
+    invariant every earlier in 0..at { tried.has(offers[pupil][earlier]) }
+    invariant are_explored(old tried, tried, offers, roles)
 
     if tried.has(method) { continue }
+    proof out_of_reach(offers, old tried, tried, roles, pupil)
     tried.add(method)
     if roles.find(method) is some(holder) and not place(holder, offers, edit roles, edit tried) {
       continue
@@ -102,5 +338,6 @@ fn place(
     return true
   }
 
+  proof out_of_reach(offers, old tried, tried, roles, pupil)
   false
 }
