@@ -1,6 +1,8 @@
 // Which methods a discussion still has to hear, and in what order.
 import ./journal { Entry }
-import ./methods { Flaw, Ladder, Method, MethodId, needs_nothing_later, prerequisites_first }
+import ./methods {
+  Flaw, Ladder, Method, MethodId, needs_nothing_later, prerequisites_first, waits_for,
+}
 import ./room { PupilId }
 
 pub fn was_presented(entries: [Entry], method: MethodId) -> Bool {
@@ -117,6 +119,22 @@ pub spec fn is_all_that_waits(
     and keeps_order_of(agenda, ladder.methods)
 }
 
+// The teacher's order decides which of two methods goes first, or else the ladder's does.
+pub spec fn goes_before(one: Method, other: Method, all: [Method], order: [MethodId]) -> Bool {
+  (ours, theirs) = (rank(one, all, order), rank(other, all, order))
+  ours < theirs or (ours == theirs and (all.find(one) else -1) < (all.find(other) else -1))
+}
+
+// A method is overtaken only while it's waiting for a prerequisite.
+pub spec fn yields_only_to_needs(agenda: [Method], all: [Method], order: [MethodId]) -> Bool {
+  every later in 0..agenda.size {
+    every earlier in 0..later {
+      goes_before(agenda[earlier], agenda[later], all, order)
+        or waits_for(agenda[later], agenda[earlier..])
+    }
+  }
+}
+
 // `order` is the teacher's own order, if they've chosen one, and `skipped` is what they left out.
 pub fn draw_up(
   ladder: Ladder,
@@ -138,6 +156,7 @@ pub fn draw_up(
   // An order adds and drops nothing, and one that breaks no rule is followed exactly.
   claim is_permutation(result, still_to_hear(ladder, entries, skipped))
   claim follows(result, order, entries)
+  claim if not order.is_empty() { yields_only_to_needs(result, ladder.methods, order) }
 
   // No child's idea is dropped unless the teacher leaves it out, or something that it builds on.
   claim drops_no_idea(result, ladder.methods, entries, skipped)
@@ -213,7 +232,9 @@ pub fn order_led_by(
 // last of them that's no more general than it is, even if that one is no longer waiting.
 fn rearranged(waiting: [Method], all: [Method], order: [MethodId]) -> List<Method> {
   proved require has_no_repeats(waiting) and needs_nothing_later(waiting)
+  proved require keeps_order_of(waiting, all)
   claim is_permutation(result, waiting)
+  claim yields_only_to_needs(result, all, order)
   claim has_no_repeats(result)
   claim needs_nothing_later(result)
   claim every wished: [Method] {
@@ -234,6 +255,10 @@ fn rearranged(waiting: [Method], all: [Method], order: [MethodId]) -> List<Metho
         rank(wished[earlier], all, order) < rank(wished[later], all, order)
       }
     }
+  }
+
+  prove every later in 0..ranked.size {
+    every earlier in 0..later { goes_before(ranked[earlier], ranked[later], all, order) }
   }
 
   prerequisites_first(ranked)

@@ -137,6 +137,11 @@ pub spec fn needs_nothing_later(methods: [Method]) -> Bool {
   }
 }
 
+// This method builds on one of these.
+pub spec fn waits_for(method: Method, others: [Method]) -> Bool {
+  any other in others { method.needs.has(other.id) }
+}
+
 // Keeps the given order as far as it can, but has each method wait for its prerequisites.
 pub fn prerequisites_first(methods: [Method]) -> List<Method> {
   claim is_permutation(result, methods)
@@ -148,6 +153,16 @@ pub fn prerequisites_first(methods: [Method]) -> List<Method> {
   }
 
   claim if is_possible { needs_nothing_later(result) }
+
+  // A method is overtaken only while it's waiting for a prerequisite.
+  claim if is_possible {
+    every later in 0..result.size {
+      every earlier in 0..later {
+        appears_before(methods, result[earlier], result[later])
+          or waits_for(result[later], result[earlier..])
+      }
+    }
+  }
 
   var waiting = methods.list(), placed = List<Method>()
   while not waiting.is_empty() {
@@ -162,12 +177,36 @@ pub fn prerequisites_first(methods: [Method]) -> List<Method> {
       }
     }
 
+    invariant every later in 0..waiting.size {
+      every earlier in 0..later { appears_before(methods, waiting[earlier], waiting[later]) }
+    }
+
+    invariant if is_possible {
+      every earlier in 0..placed.size {
+        every method in placed[earlier + 1..] + waiting {
+          appears_before(methods, placed[earlier], method)
+            or waits_for(method, placed[earlier..] + waiting)
+        }
+      }
+    }
+
     ready = waiting.find_where(method => not method.needs.any(need => has_method(waiting, need)))
 
     prove if is_possible { ready is not none } by { one_is_ready(waiting, methods) }
 
     // Nothing is ready only if the prerequisites are circular, which Ladder.of refuses.
+    spec were_placed = placed
+    spec were_waiting = waiting
+    prove if ready is some(first) {
+      every at in 0..first { waits_for(waiting[at], waiting) }
+    }
+
     placed.push(waiting.remove(ready else 0))
+    prove every earlier in 0..placed.size {
+      every method in were_placed[earlier..] + were_waiting {
+        (placed[earlier..] + waiting).has(method)
+      }
+    }
   }
 
   placed

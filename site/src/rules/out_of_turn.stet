@@ -1,9 +1,10 @@
 // The proof that presenting a method out of turn neither adds, drops nor moves any other.
 import ./agenda {
   is_all_that_waits, is_held_back, keeps_order_of, still_to_hear, was_presented, was_seen,
+  yields_only_to_needs,
 }
 import ./journal { Entry }
-import ./methods { Ladder, Method, MethodId }
+import ./methods { Ladder, Method, MethodId, needs_nothing_later, waits_for }
 
 // The two journals agree on what was seen and presented, apart from one method that's free to go.
 pub spec fn differ_only_in(
@@ -44,6 +45,47 @@ pub proof fn others_can_follow(
 
   others_still_wait(ladder, shown, before, after, skipped)
   still_respects(ordered, shown.id, before, after)
+}
+
+// Presenting the first method moves no other, even where the teacher's order doesn't name them all.
+pub proof fn others_move_up(
+  ladder: Ladder,
+  was: [Method],
+  now: [Method],
+  before: [Entry],
+  after: [Entry],
+  order: [MethodId],
+  skipped: [MethodId],
+) {
+  require was == agenda.draw_up(ladder, before, order, skipped)
+  require now == agenda.draw_up(ladder, after, order, skipped)
+  require was.size > 0 and differ_only_in(was[0], before, after, skipped)
+  require was_presented(after, was[0].id)
+  claim now == was[1..]
+
+  others_can_follow(ladder, was[0], was, before, after, skipped)
+  prove was.filter(method => method.id != was[0].id) == was[1..]
+  if not order.is_empty() {
+    prove is_permutation(now, was[1..])
+    prove needs_nothing_later(now)
+    prove needs_nothing_later(was[1..])
+    prove yields_only_to_needs(was[1..], ladder.methods, order)
+    one_arrangement(now, was[1..], ladder.methods, order)
+  }
+}
+
+proof fn one_arrangement(ours: [Method], theirs: [Method], all: [Method], order: [MethodId]) {
+  require is_permutation(ours, theirs)
+  require needs_nothing_later(ours) and yields_only_to_needs(ours, all, order)
+  require needs_nothing_later(theirs) and yields_only_to_needs(theirs, all, order)
+  claim ours == theirs
+
+  if ours.size > 0 {
+    prove theirs.has(ours[0]) and ours.has(theirs[0])
+    prove not waits_for(ours[0], theirs) and not waits_for(theirs[0], ours)
+    prove ours[0] == theirs[0]
+    one_arrangement(ours[1..], theirs[1..], all, order)
+  }
 }
 
 proof fn still_respects(ordered: [Method], shown: MethodId, before: [Entry], after: [Entry]) {
