@@ -6,6 +6,8 @@ import ./matching
 import ./methods { Ladder, Method, MethodId }
 import ./room { Pupil, PupilId, Room }
 
+part calling_up
+
 // The teacher's pick for a method. With no pupil, the teacher will show it.
 pub data Pick { method: MethodId, pupil: PupilId? }
 pub Pick is Json
@@ -89,6 +91,13 @@ pub spec fn is_available(pupil: Pupil, entries: [Entry], wishes: Wishes) -> Bool
   }
 }
 
+// The less often called on is ahead, and ties go by the class list.
+pub spec fn is_ahead_of(one: Pupil, other: Pupil, room: Room) -> Bool {
+  one.earlier_turns < other.earlier_turns
+    or (one.earlier_turns == other.earlier_turns
+      and (room.pupils.find(one) else -1) < (room.pupils.find(other) else -1))
+}
+
 // The pupils who could still present, with the least often called on first.
 pub fn queue(room: Room, entries: [Entry], wishes: Wishes) -> List<Pupil> {
   claim every pupil: Pupil {
@@ -100,6 +109,10 @@ pub fn queue(room: Room, entries: [Entry], wishes: Wishes) -> List<Pupil> {
       result[earlier].id != result[later].id
         and result[earlier].earlier_turns <= result[later].earlier_turns
     }
+  }
+
+  claim every later in 0..result.size {
+    every earlier in 0..later { is_ahead_of(result[earlier], result[later], room) }
   }
 
   available = room.present()
@@ -183,11 +196,21 @@ pub fn propose(ladder: Ladder, room: Room, entries: [Entry], wishes: Wishes) -> 
 
   to_hear = agenda.draw_up(ladder, entries, wishes.order, wishes.skipped)
   pupils = queue(room, entries, wishes)
-  picks = wishes.picks.filter(
+  cast(to_hear, pupils, entries, in_force(wishes.picks, to_hear, pupils, entries))
+}
+
+fn in_force(picks: [Pick], to_hear: [Method], pupils: [Pupil], entries: [Entry]) -> List<Pick> {
+  claim every pick: Pick {
+    result.has(pick)
+      == (picks.has(pick)
+        and is_possible(pick, to_hear, pupils, entries)
+        and is_uncontested(pick, picks))
+  }
+
+  picks.filter(
     pick => is_possible(pick, to_hear, pupils, entries)
-      and not wishes.picks.any(other => contradicts(other, pick))
+      and not picks.any(other => contradicts(other, pick))
   )
-  cast(to_hear, pupils, entries, picks)
 }
 
 // A pick is of the teacher, or of an available pupil who was seen using the method, and no other

@@ -163,7 +163,11 @@ pub fn Lesson.present(edit self, now: Moment, turn: Turn) {
   claim if (old self).hangs_together() { @hangs_together() }
 
   if @proposal().first() != turn { return }
+  spec was = @proposal()
   @record(now, :presentation(turn.method.id, turn.pupil?.id))
+  prove if @proposal() returns rest { rest == was[1..] } by {
+    discussion.the_rest_stay(@ladder, @room, before, @journal.entries, @wishes, was, @proposal())
+  }
 }
 
 // The pupils who could still go to the board.

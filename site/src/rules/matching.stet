@@ -70,21 +70,21 @@ pub fn share_out(offers: [List<MethodId>]) -> List<MethodId?> {
   spec given = roles
 
   // Each pupil chooses again, among the methods that those ahead of them have left.
-  var chosen = Set<MethodId>()
   for pupil in 0..offers.size {
     invariant is_matching(offers, roles)
     invariant every at in 0..offers.size { (roles[at] is none) == (given[at] is none) }
-    invariant every method: MethodId {
-      chosen.has(method) == any ahead in 0..pupil { roles[ahead] == method }
-    }
-
     invariant every ahead in 0..pupil { has_best_choice(offers, roles, ahead) }
 
     if roles[pupil] is none { continue }
     spec before = roles
     roles[pupil] = none
     spec vacated = roles
-    var tried = copy chosen
+    var tried = Set.of(roles[..pupil].filter_map(role => role))
+    spec chosen = tried
+    prove every method: MethodId {
+      chosen.has(method) == any ahead in 0..pupil { roles[ahead] == method }
+    }
+
     _ = place(pupil, offers, edit roles, edit tried)
     prove roles[pupil] is not none
     prove every ahead in 0..pupil { roles[ahead] == before[ahead] }
@@ -104,8 +104,6 @@ pub fn share_out(offers: [List<MethodId>]) -> List<MethodId?> {
       prove has_best_choice(offers, before, ahead)
       still_best_choice(offers, before, roles, ahead)
     }
-
-    chosen.add(roles[pupil] else panic("the method that they gave up is free"))
   }
 
   prove every pupil in 0..offers.size { is_owed_no_turn(offers, roles, pupil) } by {

@@ -1,0 +1,272 @@
+// The proof that calling up the first turn leaves the rest of the proposal as it was.
+part of discussion
+
+import ./out_of_turn
+import ./same_presenters { former_place }
+
+// The journal has one more entry, which is this turn's presentation.
+pub spec fn records(after: [Entry], before: [Entry], turn: Turn) -> Bool {
+  after.size == before.size + 1
+    and after[..before.size] == before
+    and after[before.size].event == :presentation(turn.method.id, turn.pupil?.id)
+}
+
+pub proof fn the_rest_stay(
+  ladder: Ladder,
+  room: Room,
+  before: [Entry],
+  after: [Entry],
+  wishes: Wishes,
+  was: [Turn],
+  now: [Turn],
+) {
+  require was == propose(ladder, room, before, wishes)
+    and now == propose(ladder, room, after, wishes)
+  require was.size > 0 and records(after, before, was[0])
+  claim now == was[1..]
+
+  to_hear = agenda.draw_up(ladder, before, wishes.order, wishes.skipped)
+  left = agenda.draw_up(ladder, after, wishes.order, wishes.skipped)
+  prove to_hear.size > 0 and to_hear[0] == was[0].method
+  one_more_heard(before, after, was[0])
+  out_of_turn.others_move_up(ladder, to_hear, left, before, after, wishes.order, wishes.skipped)
+  pupils = queue(room, before, wishes)
+  fewer = queue(room, after, wishes)
+  spec gone = (if was[0].pupil is some(pupil) { pupils.find(pupil) } else { none }) else pupils.size
+  queue_closes_up(room, before, after, wishes, was[0], pupils, fewer, gone)
+  picks = in_force(wishes.picks, to_hear, pupils, before)
+  later_picks = in_force(wishes.picks, left, fewer, after)
+  is_cast(ladder, room, before, wishes)
+  is_cast(ladder, room, after, wishes)
+  picks_stay(
+    wishes.picks, to_hear, pupils, before, picks, was, left, fewer, after, later_picks, gone,
+  )
+  cast_stays(to_hear, pupils, before, picks, was, left, fewer, after, later_picks, now, gone)
+}
+
+proof fn is_cast(ladder: Ladder, room: Room, entries: [Entry], wishes: Wishes) {
+  spec to_hear = agenda.draw_up(ladder, entries, wishes.order, wishes.skipped)
+  spec pupils = queue(room, entries, wishes)
+  claim propose(ladder, room, entries, wishes)
+    == cast(to_hear, pupils, entries, in_force(wishes.picks, to_hear, pupils, entries))
+}
+
+proof fn picks_stay(
+  wished: [Pick],
+  to_hear: [Method],
+  pupils: [Pupil],
+  before: [Entry],
+  picks: [Pick],
+  was: [Turn],
+  left: [Method],
+  fewer: [Pupil],
+  after: [Entry],
+  later_picks: [Pick],
+  gone: Int,
+) {
+  require picks == in_force(wished, to_hear, pupils, before)
+    and later_picks == in_force(wished, left, fewer, after)
+  require was == cast(to_hear, pupils, before, picks)
+  require to_hear.size > 0 and agenda.has_no_repeats(to_hear) and left == to_hear[1..]
+  require records(after, before, was[0]) and closes_up(fewer, pupils, was[0], gone)
+  claim every pick: Pick {
+    later_picks.has(pick) == (picks.has(pick) and pick.method != to_hear[0].id)
+  } by {
+    prove if picks.has(pick) and pick.method != to_hear[0].id and pick.pupil is not none {
+      pick.pupil != was[0].pupil?.id
+    }
+
+    still_possible(pick, to_hear, pupils, before, left, fewer, after, was[0], gone)
+  }
+}
+
+proof fn still_possible(
+  pick: Pick,
+  to_hear: [Method],
+  pupils: [Pupil],
+  before: [Entry],
+  left: [Method],
+  fewer: [Pupil],
+  after: [Entry],
+  turn: Turn,
+  gone: Int,
+) {
+  require to_hear.size > 0 and agenda.has_no_repeats(to_hear) and left == to_hear[1..]
+  require records(after, before, turn) and closes_up(fewer, pupils, turn, gone)
+  claim if is_possible(pick, left, fewer, after) {
+    is_possible(pick, to_hear, pupils, before) and pick.method != to_hear[0].id
+  }
+
+  claim if is_possible(pick, to_hear, pupils, before)
+      and pick.method != to_hear[0].id
+      and (pick.pupil is none or pick.pupil != turn.pupil?.id) {
+    is_possible(pick, left, fewer, after)
+  }
+
+  one_more_heard(before, after, turn)
+  prove every at in 0..pupils.size {
+    at == gone or fewer[if at < gone { at } else { at - 1 }] == pupils[at]
+  }
+}
+
+proof fn one_more_heard(before: [Entry], after: [Entry], turn: Turn) {
+  require records(after, before, turn)
+  claim every id: MethodId {
+    agenda.was_presented(after, id) == (agenda.was_presented(before, id) or id == turn.method.id)
+      and agenda.was_seen(after, id) == agenda.was_seen(before, id)
+  }
+
+  claim every pupil: PupilId { methods_used(after, pupil) == methods_used(before, pupil) }
+
+  prove after == before + [after[before.size]]
+}
+
+spec fn closes_up(fewer: [Pupil], pupils: [Pupil], turn: Turn, gone: Int) -> Bool {
+  0 <= gone <= pupils.size
+    and pupils.get(gone) == turn.pupil
+    and fewer.size == (if gone < pupils.size { pupils.size - 1 } else { pupils.size })
+    and every at in 0..fewer.size { fewer[at] == pupils[former_place(at, gone)] }
+}
+
+proof fn queue_closes_up(
+  room: Room,
+  before: [Entry],
+  after: [Entry],
+  wishes: Wishes,
+  turn: Turn,
+  pupils: [Pupil],
+  fewer: [Pupil],
+  gone: Int,
+) {
+  require records(after, before, turn)
+  require pupils == queue(room, before, wishes) and fewer == queue(room, after, wishes)
+  require 0 <= gone <= pupils.size and pupils.get(gone) == turn.pupil
+  claim closes_up(fewer, pupils, turn, gone)
+
+  spec rest = if gone < pupils.size { pupils[..gone] + pupils[gone + 1..] } else { pupils }
+  prove after == before + [after[before.size]]
+  prove every pupil: Pupil {
+    fewer.has(pupil) == (pupils.has(pupil) and turn.pupil?.id != pupil.id)
+  }
+
+  prove every pupil: Pupil { rest.has(pupil) == fewer.has(pupil) }
+  one_queue(fewer, rest, room)
+}
+
+proof fn one_queue(ours: [Pupil], theirs: [Pupil], room: Room) {
+  require every later in 0..ours.size {
+    every earlier in 0..later { is_ahead_of(ours[earlier], ours[later], room) }
+  }
+
+  require every later in 0..theirs.size {
+    every earlier in 0..later { is_ahead_of(theirs[earlier], theirs[later], room) }
+  }
+
+  require every pupil: Pupil { ours.has(pupil) == theirs.has(pupil) }
+  claim ours == theirs
+
+  if ours.size > 0 and theirs.size > 0 {
+    prove theirs.has(ours[0]) and ours.has(theirs[0])
+    one_queue(ours[1..], theirs[1..], room)
+  }
+}
+
+proof fn cast_stays(
+  to_hear: [Method],
+  pupils: [Pupil],
+  before: [Entry],
+  picks: [Pick],
+  was: [Turn],
+  left: [Method],
+  fewer: [Pupil],
+  after: [Entry],
+  later_picks: [Pick],
+  now: [Turn],
+  gone: Int,
+) {
+  require was == cast(to_hear, pupils, before, picks)
+    and now == cast(left, fewer, after, later_picks)
+  require to_hear.size > 0 and agenda.has_no_repeats(to_hear) and left == to_hear[1..]
+  require records(after, before, was[0]) and closes_up(fewer, pupils, was[0], gone)
+  require every pick: Pick {
+    later_picks.has(pick) == (picks.has(pick) and pick.method != to_hear[0].id)
+  }
+
+  claim now == was[1..]
+
+  spec shown = to_hear[0].id
+  offers = pupils.map(pupil => offer(pupil.id, to_hear, before, picks))
+  later_offers = fewer.map(pupil => offer(pupil.id, left, after, later_picks))
+  roles = matching.share_out(offers)
+  rest = matching.share_out(later_offers)
+  one_more_heard(before, after, was[0])
+  prove every pupil in 0..offers.size { (roles[pupil] == shown) == (pupil == gone) }
+  prove every at in 0..fewer.size {
+    later_offers[at] == offers[former_place(at, gone)].filter(method => method != shown)
+  } by {
+    prove fewer[at].id != was[0].pupil?.id
+    offer_shrinks(fewer[at].id, to_hear, before, picks, left, after, later_picks)
+  }
+
+  same_presenters.others_keep_their_roles(offers, roles, later_offers, rest, shown, gone)
+  prove every step in 0..now.size { now[step] == was[step + 1] } by {
+    prove left[step].id != shown
+    same_holder(roles, rest, left[step].id, gone)
+    prove now[step].pupil == rest.find(left[step].id).map(at => fewer[at])
+    prove was[step + 1].pupil == roles.find(left[step].id).map(at => pupils[at])
+  }
+}
+
+proof fn same_holder(roles: [MethodId?], rest: [MethodId?], method: MethodId, gone: Int) {
+  require 0 <= gone <= roles.size and (gone == roles.size or roles[gone] != method)
+  require rest.size == (if gone < roles.size { roles.size - 1 } else { roles.size })
+  require every at in 0..rest.size { rest[at] == roles[former_place(at, gone)] }
+  claim if rest.find(method) is some(at) {
+    roles.find(method) is some(was) and was == former_place(at, gone)
+  } else {
+    roles.find(method) is none
+  }
+
+  prove every at in 0..roles.size {
+    at == gone or rest[if at < gone { at } else { at - 1 }] == roles[at]
+  }
+}
+
+proof fn offer_shrinks(
+  pupil: PupilId,
+  to_hear: [Method],
+  before: [Entry],
+  picks: [Pick],
+  left: [Method],
+  after: [Entry],
+  later_picks: [Pick],
+) {
+  require to_hear.size > 0 and agenda.has_no_repeats(to_hear) and left == to_hear[1..]
+  require methods_used(after, pupil) == methods_used(before, pupil)
+  require every pick: Pick {
+    later_picks.has(pick) == (picks.has(pick) and pick.method != to_hear[0].id)
+  }
+
+  require every pick in picks { pick.method != to_hear[0].id or pick.pupil != pupil }
+  claim offer(pupil, left, after, later_picks)
+    == offer(pupil, to_hear, before, picks).filter(method => method != to_hear[0].id)
+
+  filters_agree(
+    methods_used(before, pupil),
+    to_hear[0].id,
+    used => to_hear.any(method => method.id == used)
+      and picks.all(pick => (pick.pupil == pupil) == (pick.method == used)),
+    used => left.any(method => method.id == used)
+      and later_picks.all(pick => (pick.pupil == pupil) == (pick.method == used)),
+  )
+}
+
+proof fn filters_agree(
+  used: [MethodId],
+  shown: MethodId,
+  wide: fn(MethodId) -> Bool,
+  narrow: fn(MethodId) -> Bool,
+) {
+  require every id in used { narrow(id) == (wide(id) and id != shown) }
+  claim used.filter(narrow) == used.filter(wide).filter(id => id != shown)
+}
