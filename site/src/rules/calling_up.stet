@@ -28,7 +28,6 @@ pub proof fn the_rest_stay(
   to_hear = agenda.draw_up(ladder, before, wishes.order, wishes.skipped)
   left = agenda.draw_up(ladder, after, wishes.order, wishes.skipped)
   prove to_hear.size > 0 and to_hear[0] == was[0].method
-  one_more_heard(before, after, was[0])
   out_of_turn.others_move_up(ladder, to_hear, left, before, after, wishes.order, wishes.skipped)
   pupils = queue(room, before, wishes)
   fewer = queue(room, after, wishes)
@@ -72,10 +71,6 @@ proof fn picks_stay(
   claim every pick: Pick {
     later_picks.has(pick) == (picks.has(pick) and pick.method != to_hear[0].id)
   } by {
-    prove if picks.has(pick) and pick.method != to_hear[0].id and pick.pupil is not none {
-      pick.pupil != was[0].pupil?.id
-    }
-
     still_possible(pick, to_hear, pupils, before, left, fewer, after, was[0], gone)
   }
 }
@@ -103,22 +98,9 @@ proof fn still_possible(
     is_possible(pick, left, fewer, after)
   }
 
-  one_more_heard(before, after, turn)
   prove every at in 0..pupils.size {
     at == gone or fewer[if at < gone { at } else { at - 1 }] == pupils[at]
   }
-}
-
-proof fn one_more_heard(before: [Entry], after: [Entry], turn: Turn) {
-  require records(after, before, turn)
-  claim every id: MethodId {
-    agenda.was_presented(after, id) == (agenda.was_presented(before, id) or id == turn.method.id)
-      and agenda.was_seen(after, id) == agenda.was_seen(before, id)
-  }
-
-  claim every pupil: PupilId { methods_used(after, pupil) == methods_used(before, pupil) }
-
-  prove after == before + [after[before.size]]
 }
 
 spec fn closes_up(fewer: [Pupil], pupils: [Pupil], turn: Turn, gone: Int) -> Bool {
@@ -144,12 +126,7 @@ proof fn queue_closes_up(
   claim closes_up(fewer, pupils, turn, gone)
 
   spec rest = if gone < pupils.size { pupils[..gone] + pupils[gone + 1..] } else { pupils }
-  prove after == before + [after[before.size]]
-  prove every pupil: Pupil {
-    fewer.has(pupil) == (pupils.has(pupil) and turn.pupil?.id != pupil.id)
-  }
 
-  prove every pupil: Pupil { rest.has(pupil) == fewer.has(pupil) }
   one_queue(fewer, rest, room)
 }
 
@@ -165,10 +142,7 @@ proof fn one_queue(ours: [Pupil], theirs: [Pupil], room: Room) {
   require every pupil: Pupil { ours.has(pupil) == theirs.has(pupil) }
   claim ours == theirs
 
-  if ours.size > 0 and theirs.size > 0 {
-    prove theirs.has(ours[0]) and ours.has(theirs[0])
-    one_queue(ours[1..], theirs[1..], room)
-  }
+  if ours.size > 0 and theirs.size > 0 { one_queue(ours[1..], theirs[1..], room) }
 }
 
 proof fn cast_stays(
@@ -199,21 +173,16 @@ proof fn cast_stays(
   later_offers = fewer.map(pupil => offer(pupil.id, left, after, later_picks))
   roles = matching.share_out(offers)
   rest = matching.share_out(later_offers)
-  one_more_heard(before, after, was[0])
-  prove every pupil in 0..offers.size { (roles[pupil] == shown) == (pupil == gone) }
   prove every at in 0..fewer.size {
     later_offers[at] == offers[former_place(at, gone)].filter(method => method != shown)
   } by {
-    prove fewer[at].id != was[0].pupil?.id
     offer_shrinks(fewer[at].id, to_hear, before, picks, left, after, later_picks)
   }
 
   same_presenters.others_keep_their_roles(offers, roles, later_offers, rest, shown, gone)
   prove every step in 0..now.size { now[step] == was[step + 1] } by {
-    prove left[step].id != shown
     same_holder(roles, rest, left[step].id, gone)
     prove now[step].pupil == rest.find(left[step].id).map(at => fewer[at])
-    prove was[step + 1].pupil == roles.find(left[step].id).map(at => pupils[at])
   }
 }
 
@@ -225,10 +194,6 @@ proof fn same_holder(roles: [MethodId?], rest: [MethodId?], method: MethodId, go
     roles.find(method) is some(was) and was == former_place(at, gone)
   } else {
     roles.find(method) is none
-  }
-
-  prove every at in 0..roles.size {
-    at == gone or rest[if at < gone { at } else { at - 1 }] == roles[at]
   }
 }
 

@@ -95,19 +95,12 @@ pub fn share_out(offers: [List<MethodId>]) -> List<MethodId?> {
         is_no_later(offers[pupil], roles[pupil], other[pupil])
       }
     } by {
-      prove keeps_turns(vacated, other, vacated.size)
       prove stay_within(chosen, vacated, other)
     }
 
-    prove has_best_choice(offers, roles, pupil)
     prove every ahead in 0..pupil { has_best_choice(offers, roles, ahead) } by {
       prove has_best_choice(offers, before, ahead)
-      still_best_choice(offers, before, roles, ahead)
     }
-  }
-
-  prove every pupil in 0..offers.size { is_owed_no_turn(offers, roles, pupil) } by {
-    still_owed_none(offers, given, roles, pupil)
   }
 
   prove every pupil in 0..offers.size {
@@ -125,31 +118,6 @@ pub fn share_out(offers: [List<MethodId>]) -> List<MethodId?> {
   }
 
   roles
-}
-
-proof fn still_best_choice(
-  offers: [List<MethodId>],
-  before: [MethodId?],
-  roles: [MethodId?],
-  pupil: Int,
-) {
-  require 0 <= pupil < offers.size and before.size == offers.size and roles.size == offers.size
-  require has_best_choice(offers, before, pupil)
-  require every at in 0..offers.size { (roles[at] is none) == (before[at] is none) }
-  require every at in 0..=pupil { roles[at] == before[at] }
-  claim has_best_choice(offers, roles, pupil)
-}
-
-proof fn still_owed_none(
-  offers: [List<MethodId>],
-  before: [MethodId?],
-  roles: [MethodId?],
-  pupil: Int,
-) {
-  require 0 <= pupil < offers.size and before.size == offers.size and roles.size == offers.size
-  require is_owed_no_turn(offers, before, pupil)
-  require every at in 0..=pupil { (roles[at] is none) == (before[at] is none) }
-  claim is_owed_no_turn(offers, roles, pupil)
 }
 
 // Otherwise the pupil could just take the method from whoever has it.
@@ -182,29 +150,11 @@ fn give_turns(offers: [List<MethodId>]) -> List<MethodId?> {
   // Those who hold these methods have been found to have nowhere else to go.
   var settled = Set<MethodId>()
   for pupil in 0..offers.size {
-    invariant is_matching(offers, roles)
     invariant every behind in pupil..offers.size { roles[behind] is none }
     invariant are_explored(Set<MethodId>(), settled, offers, roles)
-    invariant every ahead in 0..pupil { is_owed_no_turn(offers, roles, ahead) }
 
-    spec before = roles
-    spec was_settled = settled
     var tried = copy settled
     if not place(pupil, offers, edit roles, edit tried) { settled = tried }
-    prove every ahead in 0..pupil { is_owed_no_turn(offers, roles, ahead) } by {
-      still_owed_none(offers, before, roles, ahead)
-    }
-
-    prove every other: [MethodId?] {
-      if roles[pupil] is none and is_matching(offers, other) and keeps_turns(roles, other, pupil) {
-        other[pupil] is none
-      }
-    } by {
-      prove keeps_turns(before, other, before.size)
-      prove stay_within(was_settled, before, other)
-    }
-
-    prove is_owed_no_turn(offers, roles, pupil)
   }
 
   roles
@@ -321,7 +271,6 @@ fn place(
 
   for at, method in offers[pupil] {
     invariant roles == old roles
-    invariant every earlier in old tried { tried.has(earlier) }
     invariant every earlier in 0..at { tried.has(offers[pupil][earlier]) }
     invariant are_explored(old tried, tried, offers, roles)
 

@@ -83,7 +83,6 @@ proof fn one_arrangement(ours: [Method], theirs: [Method], all: [Method], order:
   if ours.size > 0 {
     prove theirs.has(ours[0]) and ours.has(theirs[0])
     prove not waits_for(ours[0], theirs) and not waits_for(theirs[0], ours)
-    prove ours[0] == theirs[0]
     one_arrangement(ours[1..], theirs[1..], all, order)
   }
 }

@@ -46,9 +46,7 @@ pub proof fn others_keep_their_roles(
     rest[if pupil < gone { pupil } else { pupil - 1 }]
   })
 
-  prove is_matching(fewer, shortened)
   prove is_matching(offers, restored)
-  prove are_rivals(offers, roles, restored, fewer, rest, shortened, shown, gone)
   same_turns(offers, roles, restored, fewer, rest, shortened, shown, gone, rest.size)
   same_choices(offers, roles, restored, fewer, rest, shortened, shown, gone, rest.size)
 }
@@ -99,7 +97,6 @@ proof fn same_turns(
   same_turns(offers, roles, restored, fewer, rest, shortened, shown, gone, count - 1)
   spec at = count - 1
   spec pupil = former_place(at, gone)
-  prove is_owed_no_turn(fewer, rest, at) and keeps_turns(rest, shortened, at)
   prove is_owed_no_turn(offers, roles, pupil) and keeps_turns(roles, restored, pupil)
 }
 
@@ -124,11 +121,8 @@ proof fn same_choices(
   same_choices(offers, roles, restored, fewer, rest, shortened, shown, gone, count - 1)
   spec at = count - 1
   spec pupil = former_place(at, gone)
-  prove has_best_choice(fewer, rest, at) and keeps_turns(rest, shortened, rest.size)
-  prove is_no_later(fewer[at], rest[at], shortened[at])
   prove has_best_choice(offers, roles, pupil) and keeps_turns(roles, restored, roles.size)
   prove every ahead in 0..pupil { restored[ahead] == roles[ahead] }
-  prove is_no_later(offers[pupil], roles[pupil], restored[pupil])
   if rest[at] is some(ours) and shortened[at] is some(theirs) {
     one_choice(offers[pupil], shown, ours, theirs)
   }
