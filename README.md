@@ -47,6 +47,11 @@ It's written in Stet, whose pages are experimental. It has been tried only in Ch
 - **If nobody has seen them use that method,** a sighting of it is recorded just before the presentation, in the same second. Otherwise there's no new sighting, even if they've since moved on. It's all one step for Undo.
 - **The other methods keep their order,** and their presenters are worked out as ever. The pupil who gave way isn't counted as called on.
 
+### Steady presenters
+
+- **Calling up the proposed turn,** a pupil's or your own, leaves every other turn with its presenter and its place, and makes no pick. A new sighting, an excuse or a volunteer may still change the presenters.
+- **Of two equally good pairings,** the presenter who's been called on least has first choice, with ties by the class list, and then the next. Each gets the method that they were seen using most recently, of those that cost nobody a turn.
+
 ## Questions that the brief leaves open
 
 - **May a volunteer present a method ahead of its prerequisite?** No. The ticket allows any method that's still to come, but the brief says that the order respects the prerequisites, so that rule is kept. Such a method is listed and can be chosen, but can't be confirmed, and the form says what it's waiting for.
@@ -79,6 +84,7 @@ These are proved of the functions in site/src/rules, for every class, plan and j
 | The record | Where |
 |-|-|
 | Calling up the next turn records it, and calling any other changes nothing. At that point the method hadn't been presented, its prerequisites had, and its pupil was free and had been seen using it. | `Lesson.present` |
+| Calling up the next turn leaves the rest of the proposal exactly as it was, and changes no pick, order or excuse. | `present` |
 | No journal has a pupil present twice, or runs backward in time. | `Journal` |
 | Erasing removes just the entry that was asked for. A presentation with another after it can't be erased. | `Lesson.erase` |
 | If every presentation had its prerequisites and its sighting before it, erasing keeps that so, unless it's a presenter's sighting that's erased. | `erase` |
@@ -123,7 +129,7 @@ It's also proved, on Stet's experimental model of a page, that deleting a lesson
 ### Where the proofs stop
 
 - **At the screens.** No claim says what a screen draws, or which values it passes to a rule. A screen can also replace a whole journal, as clearing it and Undo do. The screens also add and end excuses themselves, so it's only tested that nothing but “Bring back”, Undo and clearing ends one.
-- **Between one proposal and the next.** The presenters are worked out afresh after every change, and no claim says that they stay the same. Calling one pupil up can swap two who are still waiting, which REVIEWS.md lists as a bug.
+- **Between one proposal and the next.** The presenters are worked out afresh after every change. It's proved that they stay the same only when the next turn is called up.
 - **At a new entry's time and note.** It's only tested that an entry that you record has the time of the tap, keeps your note, and counts as yours and not an observer's.
 - **At saving and Undo.** No claim says that a lesson is saved, or that its download opens with everything in it, even if it's whole. Nor does any say which steps Undo keeps, and a cleared journal is gone once they're forgotten.
 - **At a later correction.** A presentation stays on record if its sighting is erased afterward or goes with its observer, or its method gains a prerequisite.
@@ -136,9 +142,9 @@ A file or a saved lesson is checked against the rules of `Journal`, `Ladder` and
 
 ### Only tested
 
-- That as many methods as possible get a pupil, that those are the least often called on overall, and that ties go by the class list. This is compared with an exhaustive search on small classes, amid picks, absences and changes of plan.
+- That as many methods as possible get a pupil, that those are the least often called on overall, and that ties go by the class list. This is compared with an exhaustive search on small classes, amid picks, absences and changes of plan. Which of two equally good pairings is proposed is tested by examples.
 - That whatever the teacher has done, a downloaded lesson opens again.
-- That a move changes no presenter, that its order lasts as they're called up, where a later method goes in, and which prerequisite a refusal names.
+- That a move changes no presenter, where a later method goes in, and which prerequisite a refusal names.
 - That an erased presentation's method is waiting again, and where it goes if it has to wait for a prerequisite, or if erasing it changes which others are waiting. This is compared with a plain model, amid changes of plan. That a method that's left out keeps its place meanwhile is tested by an example.
 - The order of observers within one second, and that a name in another case is the same observer. These are compared with a plain model, amid adding, replacing and removing.
 - Reading and suggesting a shift, refusing a blank name, that just the methods in use join and at what level, and all that the page says before you confirm.

@@ -43,6 +43,7 @@ pub proof fn the_rest_stay(
   cast_stays(to_hear, pupils, before, picks, was, left, fewer, after, later_picks, now, gone)
 }
 
+// The steps of `propose`, so that the proof can compare them one at a time.
 proof fn is_cast(ladder: Ladder, room: Room, entries: [Entry], wishes: Wishes) {
   spec to_hear = agenda.draw_up(ladder, entries, wishes.order, wishes.skipped)
   spec pupils = queue(room, entries, wishes)
@@ -50,6 +51,7 @@ proof fn is_cast(ladder: Ladder, room: Room, entries: [Entry], wishes: Wishes) {
     == cast(to_hear, pupils, entries, in_force(wishes.picks, to_hear, pupils, entries))
 }
 
+// Just the pick for the turn that was taken lapses, and none comes into force.
 proof fn picks_stay(
   wished: [Pick],
   to_hear: [Method],
@@ -103,6 +105,7 @@ proof fn still_possible(
   }
 }
 
+// The presenter has left the queue at `gone`, which is past its end if the teacher took the turn.
 spec fn closes_up(fewer: [Pupil], pupils: [Pupil], turn: Turn, gone: Int) -> Bool {
   0 <= gone <= pupils.size
     and pupils.get(gone) == turn.pupil
@@ -126,7 +129,6 @@ proof fn queue_closes_up(
   claim closes_up(fewer, pupils, turn, gone)
 
   spec rest = if gone < pupils.size { pupils[..gone] + pupils[gone + 1..] } else { pupils }
-
   one_queue(fewer, rest, room)
 }
 
@@ -197,6 +199,7 @@ proof fn same_holder(roles: [MethodId?], rest: [MethodId?], method: MethodId, go
   }
 }
 
+// Any other pupil offers what they did before, apart from the method that was shown.
 proof fn offer_shrinks(
   pupil: PupilId,
   to_hear: [Method],

@@ -194,13 +194,13 @@ pub fn prerequisites_first(methods: [Method]) -> List<Method> {
 
     prove if is_possible { ready is not none } by { one_is_ready(waiting, methods) }
 
-    // Nothing is ready only if the prerequisites are circular, which Ladder.of refuses.
     spec were_placed = placed
     spec were_waiting = waiting
     prove if ready is some(first) {
       every at in 0..first { waits_for(waiting[at], waiting) }
     }
 
+    // Nothing is ready only if the prerequisites are circular, which Ladder.of refuses.
     placed.push(waiting.remove(ready else 0))
     prove every earlier in 0..placed.size {
       every method in were_placed[earlier..] + were_waiting {

@@ -1,4 +1,4 @@
-// The proof that presenting a method out of turn neither adds, drops nor moves any other.
+// The proof that presenting a method, in turn or out of it, adds, drops and moves no other.
 import ./agenda {
   is_all_that_waits, is_held_back, keeps_order_of, still_to_hear, was_presented, was_seen,
   yields_only_to_needs,

@@ -51,6 +51,7 @@ pub proof fn others_keep_their_roles(
   same_choices(offers, roles, restored, fewer, rest, shortened, shown, gone, rest.size)
 }
 
+// `shortened` is `roles` without the turn that was taken, and `restored` is `rest` with it.
 spec fn are_rivals(
   offers: [List<MethodId>],
   roles: [MethodId?],
@@ -77,6 +78,7 @@ spec fn are_rivals(
     }
 }
 
+// Down the queue, the same pupils have turns in both.
 proof fn same_turns(
   offers: [List<MethodId>],
   roles: [MethodId?],
@@ -97,9 +99,13 @@ proof fn same_turns(
   same_turns(offers, roles, restored, fewer, rest, shortened, shown, gone, count - 1)
   spec at = count - 1
   spec pupil = former_place(at, gone)
+
+  // Neither can deny this pupil a turn that the other has for them.
+  prove is_owed_no_turn(fewer, rest, at) and keeps_turns(rest, shortened, at)
   prove is_owed_no_turn(offers, roles, pupil) and keeps_turns(roles, restored, pupil)
 }
 
+// Down the queue again, each pupil likes neither of their two methods better than the other.
 proof fn same_choices(
   offers: [List<MethodId>],
   roles: [MethodId?],
@@ -128,6 +134,7 @@ proof fn same_choices(
   }
 }
 
+// Taking a method out of an offer leaves the others in their order.
 proof fn one_choice(offer: [MethodId], shown: MethodId, ours: MethodId, theirs: MethodId) {
   require offer.has(ours) and offer.has(theirs) and ours != shown and theirs != shown
   require is_no_later(offer.filter(method => method != shown), ours, theirs)
