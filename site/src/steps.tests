@@ -1,5 +1,5 @@
 // Steps and questions that the page tests share.
-import test_tabs { BrowserTab, css, open_tab, wait }
+import test_tabs { BoundingBox, BrowserTab, css, open_tab, wait }
 
 pub fn tap_desk(tab: BrowserTab, name: Str) { tab.click(css(".desk[aria-label^=\"{name}:\"]")) }
 
@@ -38,6 +38,13 @@ pub fn move_row(tab: BrowserTab, name: Str, arrow: Str) {
 pub fn drawn_at(tab: BrowserTab, target: Str) -> Text {
   style = tab.attribute(target, "style") else ""
   (style.cut(':').1 else "").replace(";", "").trim()
+}
+
+pub fn is_within(inner: BoundingBox, outer: BoundingBox) -> Bool {
+  outer.x <= inner.x
+    and inner.x + inner.width <= outer.x + outer.width
+    and outer.y <= inner.y
+    and inner.y + inner.height <= outer.y + outer.height
 }
 
 pub fn presenters(tab: BrowserTab) -> Text { tab.texts(css(".staircase strong")).join(" ") }

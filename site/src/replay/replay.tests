@@ -1,5 +1,5 @@
 import test_tabs { BoundingBox, BrowserTab, css, open_tab, role, wait }
-import ../steps { counts, drawn_at, observe, tap_desk }
+import ../steps { counts, drawn_at, is_within, observe, tap_desk }
 
 with test_tabs
 
@@ -228,13 +228,6 @@ test "the axis marks round minutes, each at its own time" {
   expect drawn_at(tab, css(".axis small", text: "15:00")) == "0.9"
 }
 
-fn is_within(inner: BoundingBox, outer: BoundingBox) -> Bool {
-  outer.x <= inner.x
-    and inner.x + inner.width <= outer.x + outer.width
-    and outer.y <= inner.y
-    and inner.y + inner.height <= outer.y + outer.height
-}
-
 test "a pupil's badge is within their desk, and a hint to the whole class is on the blackboard" {
   set_time_limit(120s)
   tab = open_replay()
@@ -263,4 +256,32 @@ test "a marker's tooltip doesn't keep the pointer from the marker below it" {
   expect tab.is_visible(role(:tooltip))
   tab.click("15:30 Hint to Leo")
   expect tab.is_visible("Moment 6 of 7, at 15:30")
+}
+
+// Counts the marks that neither their cell nor the table's box cuts off. The window is tall, since
+// only the rows in view are drawn.
+fn whole_marks(tab: BrowserTab, width: Int) -> Int {
+  tab.resize(width, 5000)
+  wait(1s)
+  cells = tab.bounding_boxes(css("td:has(.trail)"))
+  frame = tab.bounding_box(css(".data-table"))
+  tab.bounding_boxes(css(".trail .mark"))
+    .count(mark => is_within(mark, frame) and cells.any(cell => is_within(mark, cell)))
+}
+
+test "the example's paths show all 32 sightings whole, on a phone, a tablet and a laptop" {
+  set_time_limit(120s)
+  tab = open_replay()
+  widths: List<Int> = [320, 390, 768, 769, 800, 820, 834, 1024, 1280]
+  expect widths.map(width => (width, whole_marks(tab, width))) == widths.map(width => (width, 32))
+  for (name, first, second) in [
+    ("Daiki", "Stuck at 2:50", "Draw and count at 13:25"),
+    ("Emma", "Make a table at 3:10", "A rule for any row at 11:45"),
+  ] {
+    tab.type(css("input[type=search]"), name)
+    for width in widths {
+      expect whole_marks(tab, width) == 2
+      expect tab.bounding_box(role(:img, first)).x < tab.bounding_box(role(:img, second)).x
+    }
+  }
 }
