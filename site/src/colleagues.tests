@@ -1,6 +1,6 @@
 // Colleagues' files, which have the example's class and plan, and the steps that add them.
 import json
-import test_tabs { BrowserTab, css }
+import test_tabs { BrowserTab, css, open_tab }
 import ./example
 import ./rules/journal
 import ./rules/lesson { Lesson }
@@ -53,6 +53,14 @@ pub fn abes_file() -> Lesson {
 pub fn drop_text(tab: BrowserTab, text: Str) {
   tab.add_file("theirs.json", "application/json", text.bytes)
   tab.drop_files(css(".drop-zone"), ["theirs.json"])
+}
+
+// A new tab, on a file that it has opened as a lesson of its own.
+pub fn open_lesson(file: Lesson) -> BrowserTab {
+  tab = open_tab("/")
+  choose(tab, "Open a file…")
+  drop_text(tab, json.encode(file))
+  tab
 }
 
 // Fills in the form, and stops short of confirming.

@@ -1,4 +1,6 @@
 import test_tabs { BoundingBox, BrowserTab, css, open_tab, role, wait }
+import ../colleagues { open_lesson, see }
+import ../example
 import ../steps { counts, drawn_at, is_within, observe, tap_desk }
 
 with test_tabs
@@ -283,5 +285,20 @@ test "the example's paths show all 32 sightings whole, on a phone, a tablet and 
       expect whole_marks(tab, width) == 2
       expect tab.bounding_box(role(:img, first)).x < tab.bounding_box(role(:img, second)).x
     }
+  }
+}
+
+// The longer the lesson, the nearer its last sighting is to the end of the line.
+test "at any width, marks at the very start and end of a long lesson, or crowded, show whole" {
+  set_time_limit(120s)
+  var long = example.matchsticks().cleared()
+  for minute in [u32(0), 0, 1, 50, 98, 99, 99] { see(edit long, minute, 0, "Aoi", "Stuck") }
+  tab = open_lesson(long)
+  tab.click("Replay")
+  tab.type(css("input[type=search]"), "Aoi")
+  for width in 320..=1280 by 16 {
+    expect (width, whole_marks(tab, width)) == (width, 7)
+    expect are_apart(tab.bounding_boxes(css(".trail .mark")))
+    expect not tab.overflows_horizontally(css("html, .data-table"))
   }
 }
