@@ -47,10 +47,11 @@ It's written in Stet, whose pages are experimental. It has been tried only in Ch
 - **If nobody has seen them use that method,** a sighting of it is recorded just before the presentation, in the same second. Otherwise there's no new sighting, even if they've since moved on. It's all one step for Undo.
 - **The other methods keep their order,** and their presenters are worked out as ever. The pupil who gave way isn't counted as called on.
 
-### Steady presenters
+### Steady presenters, and whole paths and names
 
 - **Calling up the proposed turn,** a pupil's or your own, leaves every other turn with its presenter and its place, and makes no pick. A new sighting, an excuse or a volunteer may still change the presenters.
 - **Of two equally good pairings,** the presenter who's been called on least has first choice, with ties by the class list, and then the next. Each gets the method that they were seen using most recently, of those that cost nobody a turn.
+- **A pupil's path in Replay shows every sighting whole,** at any width from 320 to 1,280. Where the table has too little room for its columns, as on an upright tablet, each pupil has a card.
 
 ## Questions that the brief leaves open
 
