@@ -1,0 +1,48 @@
+// Names that don't fit on one line.
+import test_tabs { BrowserTab, css, open_tab }
+import ../steps { is_within }
+
+with test_tabs
+
+const long_method = "Makeatableofallthesticksforeverysquareintherowofsquares"
+
+fn rename(tab: BrowserTab, button: Str, name: Str) {
+  tab.click("Plan")
+  tab.click(button)
+  tab.type("Name", name)
+  tab.click("Save")
+  tab.click("Discuss")
+}
+
+// Nothing in a row is cut short, runs into its neighbor, or leaves the row or the screen.
+fn expect_whole_rows(tab: BrowserTab) {
+  expect not tab.overflows_horizontally(css(".turn, .turn *"))
+  expect not tab.overflows_horizontally(css("html"))
+  buttons = tab.bounding_boxes(css(".presenter"))
+  for at, name in tab.bounding_boxes(css(".presenter span")) { expect is_within(name, buttons[at]) }
+}
+
+test "Still to come shows full names whole, and so does the blackboard where it has room" {
+  tab = open_tab("/")
+  for name in ["Nana", "Koharu"] { rename(tab, "{name}'s desk", "Yamamoto {name}") }
+  names: List<Text> = ["Yamamoto Nana", "Kaito", "Riku", "Yamamoto Koharu", "Emma"]
+  for width in [320, 390, 800, 1280] {
+    tab.resize(width, 1280)
+    expect tab.texts(css(".presenter")) == names
+      and tab.texts(css(".staircase strong"))[1..] == names
+    expect_whole_rows(tab)
+    if width >= 800 {
+      expect not tab.overflows_horizontally(css(".staircase, .staircase strong"))
+    }
+  }
+}
+
+test "a method's long name stays in its own row, and in that of what builds on it" {
+  tab = open_tab("/")
+  rename(tab, "Edit Make a table", long_method)
+  tab.resize(390, 800)
+  expect tab.texts(css(".turn strong"))[1] == long_method
+  expect tab.texts(css(".turn .method small")).last()
+    == "Builds on “{long_method}” and “Four, then threes”"
+  expect_whole_rows(tab)
+}
