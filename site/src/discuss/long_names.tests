@@ -1,5 +1,9 @@
 // Names that don't fit on one line.
 import test_tabs { BrowserTab, css, open_tab }
+import ../colleagues { open_lesson }
+import ../example
+import ../rules/lesson { Lesson }
+import ../rules/methods { Ladder, Method }
 import ../steps { is_within }
 
 with test_tabs
@@ -45,4 +49,39 @@ test "a method's long name stays in its own row, and in that of what builds on i
   expect tab.texts(css(".turn .method small")).last()
     == "Builds on “{long_method}” and “Four, then threes”"
   expect_whole_rows(tab)
+}
+
+// The example, with these words before each pupil's and each method's name.
+fn lengthened(words: Str) -> Lesson {
+  var taught = example.matchsticks()
+  for pupil in copy taught.room.pupils {
+    taught.room.update(pupil.id, "{words}{pupil.name}", pupil.earlier_turns, pupil.is_absent)
+  }
+
+  taught.ladder =
+    Ladder.of(taught.ladder.methods.map(it => Method { ..it, name: "{words}{it.name}" }))
+  taught
+}
+
+test "whatever the names and the width, Discuss shows them whole, and no screen scrolls sideways" {
+  set_time_limit(120s)
+  words = each(
+    "Yamamoto ",
+    "María de los Ángeles Fernández de la Torre ",
+    long_method,
+    "勅使河原さくらこ",
+  )
+  tab = open_lesson(lengthened(words))
+  for stage in ["Plan", "Walk", "Replay", "Discuss"] {
+    tab.click(stage)
+    for width in [320, 390, 575, 576, 703, 704, 800, 991, 992, 1280] {
+      tab.resize(width, 1280)
+      expect not tab.overflows_horizontally(css("html"))
+      if stage != "Discuss" { continue }
+      expect_whole_rows(tab)
+      if width >= 576 {
+        expect not tab.overflows_horizontally(css(".staircase strong"))
+      }
+    }
+  }
 }
