@@ -52,6 +52,8 @@ It's written in Stet, whose pages are experimental. It has been tried only in Ch
 - **Calling up the proposed turn,** a pupil's or your own, leaves every other turn with its presenter and its place, and makes no pick. A new sighting, an excuse or a volunteer may still change the presenters.
 - **Of two equally good pairings,** the presenter who's been called on least has first choice, with ties by the class list, and then the next. Each gets the method that they were seen using most recently, of those that cost nobody a turn.
 - **A pupil's path in Replay shows every sighting whole,** at any width from 320 to 1,280. Where the table has too little room for its columns, as on an upright tablet, each pupil has a card.
+- **“Still to come” shows every pupil's and method's name whole,** inside its row, on as many lines as it takes.
+- **Discuss's blackboard shows presenters' names whole** at widths of 576 and up. Below that, as on a phone, a name wraps between its words, and a word that's wider than its step ends in “…”, as in “Yam… Nana”.
 
 ## Questions that the brief leaves open
 

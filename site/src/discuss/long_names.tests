@@ -1,5 +1,5 @@
 // Names that don't fit on one line.
-import test_tabs { BrowserTab, css, open_tab }
+import test_tabs { BrowserTab, css, open_tab, role }
 import ../colleagues { open_lesson }
 import ../example
 import ../rules/lesson { Lesson }
@@ -84,4 +84,8 @@ test "whatever the names and the width, Discuss shows them whole, and no screen 
       }
     }
   }
+
+  tab.resize(320, 1280)
+  tab.click("Presenter of {words}Draw and count: {words}Nana")
+  expect not tab.overflows_horizontally(role(:menu))
 }

@@ -22,14 +22,7 @@ p { margin: 3rem 1rem; font: italic 1.25rem var(--font-heading); text-align: cen
 
 li { flex: 1 0 5.2rem; min-width: 0; max-width: 14rem; margin: 0; text-align: center }
 
-strong {
-  display: block;
-  padding-bottom: 0.25rem;
-  overflow: hidden;
-  font: italic 1.35rem var(--font-heading);
-  text-overflow: ellipsis;
-  white-space: nowrap;
-}
+strong { display: block; padding-bottom: 0.25rem; font: italic 1.35rem var(--font-heading) }
 
 /* A long name mustn't raise its step. */
 .method { display: -webkit-box; max-width: 100%; overflow: hidden; -webkit-box-orient: vertical; -webkit-line-clamp: 2 }
@@ -51,11 +44,12 @@ small { margin-top: auto; color: #d5dccb }
 .done .step { border-inline-color: transparent; background: #0003 }
 [aria-current] .step { border-inline: 1.5px solid var(--tone); background: #ffffff1c }
 
-/* On a phone the letters stand for the methods, which the list below names. */
+/* On a phone the letters stand for the methods, which the list below names. A word that's wider
+   than its step is cut short there, since it would otherwise be in several pieces. */
 @media (width < 36rem) {
   .staircase { gap: 0.2rem; padding-inline: 0.4rem }
   li { flex-basis: 3rem }
-  strong { font-size: 1rem }
+  strong { overflow: hidden; font-size: 1rem; overflow-wrap: normal; text-overflow: ellipsis }
   .step { min-height: calc(2.6rem + var(--level) * 1.1rem) }
   .method, small { display: none }
 }
