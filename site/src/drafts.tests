@@ -1,5 +1,5 @@
 // What's been typed or chosen, but not yet recorded.
-import test_tabs { BrowserTab, css, open_tab }
+import test_tabs { BrowserTab, css, open_tab, role }
 import ./steps { choose, newest_entry, observe, start_lesson, tap_desk }
 
 with test_tabs
@@ -68,6 +68,38 @@ test "Cancel and Escape discard a hint or a conversation without asking" {
       expect tab.count(css("dialog")) == 0 and tab.is_disabled("Undo")
       expect_no_drafts(tab)
     }
+  }
+}
+
+test "Escape discards a conversation or a hint just after a pupil is tapped" {
+  tab = open_tab("/")
+  tab.click("Conversation")
+  for name in ["Leo", "Mio"] { tap_desk(tab, name) }
+  expect tab.is_visible("Leo and Mio talked")
+  tab.press("escape")
+  expect not tab.is_visible("Cancel") and tab.count(css(".journal li")) == 37
+  tap_desk(tab, "Akari")
+  expect tab.is_visible("What is Akari trying?")
+  for button in ["Close", "Hint"] { tab.click(button) }
+  tap_desk(tab, "Leo")
+  tab.press("escape")
+  expect not tab.is_visible("Cancel")
+  expect_no_drafts(tab)
+}
+
+test "Escape leaves a hint alone if it closes the menu, or is pressed on another screen" {
+  tab = open_tab("/")
+  tab.click("Hint")
+  tap_desk(tab, "Leo")
+  tab.click("Lessons")
+  expect tab.is_visible(role(:menu))
+  tab.press("escape")
+  expect not tab.is_visible(role(:menu)) and tab.is_visible("Hint to Leo")
+  for stage in ["Plan", "Discuss", "Replay"] {
+    tab.click(stage)
+    tab.press("escape")
+    tab.click("Walk")
+    expect tab.is_visible("Hint to Leo")
   }
 }
 
