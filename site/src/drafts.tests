@@ -1,5 +1,5 @@
 // What's been typed or chosen, but not yet recorded.
-import test_tabs { BrowserTab, css, open_tab, role }
+import test_tabs { BrowserTab, css, open_tab, role, wait }
 import ./steps { choose, newest_entry, observe, start_lesson, tap_desk }
 
 with test_tabs
@@ -100,6 +100,58 @@ test "Escape leaves a hint alone if it closes the menu, or is pressed on another
     tab.press("escape")
     tab.click("Walk")
     expect tab.is_visible("Hint to Leo")
+  }
+}
+
+// Some of these take the focus, some drop it, and after an erasure a tooltip is showing.
+test "wherever on Walk the last tap was, Escape does what Cancel does" {
+  set_time_limit(120s)
+  tab = open_tab("/")
+  for at, place in [
+    "Aoi: Make a table",
+    "What was said",
+    css(".blackboard"),
+    css(".coverage"),
+    css("h1"),
+    "Walk",
+    "Erase 15:30 Aoi: Make a table",
+    "Undo",
+    "Start the clock",
+  ] {
+    begin(tab, if at % 2 == 0 { "Hint" } else { "Conversation" }, ["Mio", "Leo"])
+    tab.click(place)
+    wait(1s)
+    entries = tab.texts(css(".journal li"))
+    tab.press("escape")
+    expect (place, tab.is_visible("Cancel")) == (place, false)
+    expect tab.texts(css(".journal li")) == entries
+    expect_no_drafts(tab)
+  }
+}
+
+test "Escape closes just the menu or dialog that's open, even if it's held, and next the draft" {
+  set_time_limit(120s)
+  tab = open_tab("/")
+  openers: List<List<Text>> = [
+    ["Lessons"],
+    ["Lessons", "New lesson…"],
+    ["Lessons", "Open a file…"],
+    ["Lessons", "Observers…"],
+    ["Lessons", "Clear the journal and clock…"],
+    ["Visit Mio"],
+  ]
+  for buttons in openers {
+    begin(tab, "Hint", ["Leo"])
+    for button in buttons { tab.click(button) }
+    expect tab.count(css("dialog, [role=menu]")) == 1
+    tab.key_down("escape")
+    wait(1s)
+    tab.key_repeat("escape")
+    tab.key_up("escape")
+    expect tab.count(css("dialog, [role=menu]")) == 0
+    expect tab.value("What was said") == "Try three squares first" and chosen(tab) == ["Leo"]
+    tab.press("escape")
+    expect not tab.is_visible("Cancel")
   }
 }
 
