@@ -19,7 +19,7 @@ It's written in Stet, whose pages are experimental. It has been tried only in Ch
 
 - **An excuse lasts for the lesson.** It ends by that pupil's own “Bring back”, by Undo, or by clearing the journal, and the next lesson starts with none. “Go back to the page's proposal” drops only the order, the picks and the methods that were left out, and shows only when there's one of those to drop.
 - **A desk's form asks before it discards words.** That's whenever it's closed without recording while it holds a note or a surprise's name that isn't blank. Saying no leaves it as it was.
-- **Drafts outlast a visit to another screen.** They are a hint or a conversation that's being noted, with its words and its pupils, and names that are typed under Plan and not yet seated. Cancel and Escape discard a hint or a conversation without asking. Drafts aren't in the journal or a download, and a reload or switching lessons drops them.
+- **Drafts outlast a visit to another screen.** They are a hint or a conversation that's being noted, with its words and its pupils, and names that are typed under Plan and not yet seated. Cancel and Escape discard a hint or a conversation without asking. Escape does that wherever on Walk you last tapped, but if a menu or a dialog is open it closes only that, and on another screen it leaves the draft alone. Drafts aren't in the journal or a download, and a reload or switching lessons drops them.
 - **An erased presentation goes back to the top.** If the teacher has set an order, its method goes first among those waiting, and the others keep their order. If it has since gained a prerequisite that's still waiting, it waits for that. With no order set, the proposal runs from concrete to general.
 - **Turns are copied once, and a lesson that was planned ahead can catch up.** Under Plan, “Count turns from another lesson…” gives each pupil the count that a next lesson started from that one now would have. Pupils are matched by their exact names. One whose name isn't in that lesson, or occurs twice in either class, keeps their count, and the page names them. It's one step for Undo, and doing it twice gives the same counts as doing it once.
 - **A presenter's sighting may be erased, and a presented method may gain a prerequisite.** The presentation stays, since it happened, and a teacher's own download must always open. The new prerequisite is proposed only if a pupil used it, or a waiting method needs it directly.

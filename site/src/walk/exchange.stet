@@ -1,4 +1,5 @@
 // The form for noting a hint, or a conversation between neighbors.
+import browser
 import ../parts/words
 import ../rules/lesson { Lesson }
 import ../rules/room { PupilId }
@@ -29,7 +30,18 @@ pub view ExchangeForm(
     on.close()
   }
 
-  <form class="panel" on.submit={record()} on.keydown.escape={on.close()}>
+  // A tap takes the focus out of the form, so this listens on the window. It hears the key first,
+  // while a menu or a dialog is still open, and before a tooltip can swallow it.
+  fn cancel_on_escape() {
+    window.on_keydown(
+      pressed => if is_escape(pressed) and document.query_selector("dialog, [role=menu]") is none {
+        on.close()
+      },
+      capture: true,
+    )
+  }
+
+  <form class="panel" on.submit={record()} on.mount={cancel_on_escape()}>
     <strong role="status">
       if pupils.size < max(1, kind.least_pupils) {
         {kind.prompt}
@@ -53,4 +65,10 @@ pub view ExchangeForm(
       </div>
     }
   </form>
+}
+
+// An Escape that's held down has closed something else already, and an input method has its own use
+// for one.
+fn is_escape(pressed: KeyboardEvent) -> Bool {
+  pressed.key == "Escape" and not (pressed.repeat or pressed.is_composing or pressed.shift_key)
 }
