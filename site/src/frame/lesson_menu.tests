@@ -1,4 +1,4 @@
-import test_tabs { BrowserTab, css, open_tab, role, wait }
+import test_tabs { BrowserTab, TestFile, css, open_tab, role, wait }
 import ../steps { choose, counts, newest_entry, observe, start_lesson }
 
 with test_tabs
@@ -222,4 +222,34 @@ test "a file whose clock is behind its journal carries on from its last entry" {
   wait(1m)
   observe(tab, "Mio", "Make a table")
   expect newest_entry(tab).starts_with("16:30 | Mio: Make a table")
+}
+
+fn download_as(tab: BrowserTab, title: Str) -> TestFile {
+  tab.click("Plan")
+  tab.type("Title", title)
+  choose(tab, "Download this lesson")
+  tab.downloads().last() else panic("nothing was downloaded")
+}
+
+// A test's browser takes any name, so this asks what a disk would. Chromium adds ".crdownload"
+// while it writes, and the whole name can have 255 bytes.
+test "a lesson with a long title gives a file that a disk can hold, with the whole title inside" {
+  (character, count) = each(("算", 80), ("a", 300), ("🍎", 100))
+  tab = open_tab("/")
+  file = download_as(tab, character.repeat(count))
+  expect "{file.name}.crdownload".size <= 255
+  expect file.name.starts_with(character.repeat(50))
+  expect file.name.replace(character, "") == ".json"
+
+  other = open_tab("/", browser: "laptop")
+  choose(other, "Open a file…")
+  give_file(other, file.name, file.text())
+  expect open_title(other) == character.repeat(count)
+}
+
+test "a short title is the file's name" {
+  tab = open_tab("/")
+  choose(tab, "Download this lesson")
+  expect tab.downloads()[0].name == "Matchstick squares (example).json"
+  expect download_as(tab, "").name == "Untitled lesson.json"
 }
