@@ -4,7 +4,7 @@ import icons { Icon }
 import json
 import widgets/dialog
 import widgets/menus
-import ../parts/words { or_untitled }
+import ../parts/words { download_name, or_untitled }
 import ../shelf
 import ./new_lesson { NewLesson, OpenFile }
 import ./observers_dialog { ObserversDialog }
@@ -47,7 +47,7 @@ pub view LessonMenu(on.create) {
 }
 
 fn download() {
-  Files.download(File([json.encode(shelf.open)], "{or_untitled(shelf.open.title)}.json"))
+  Files.download(File([json.encode(shelf.open)], download_name(shelf.open.title)))
 }
 
 action clear_journal() {

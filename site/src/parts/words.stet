@@ -9,6 +9,15 @@ pub fn or_untitled(title: Str) -> Str {
   if title.is_blank() { "Untitled lesson" } else { title }
 }
 
+// What a lesson's download is called.
+pub fn download_name(title: Str) -> Text {
+  // A disk takes names of 255 bytes, and a browser adds these to a later copy while it writes it.
+  claim result.size + " (100)".size + ".crdownload".size <= 255
+  claim result.ends_with(".json")
+
+  "{or_untitled(title)}.json"
+}
+
 pub fn method_name(lesson: Lesson, id: MethodId) -> Text {
   lesson.ladder.get(id)?.name else "A removed method"
 }
