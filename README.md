@@ -54,6 +54,7 @@ It's written in Stet, whose pages are experimental. It has been tried only in Ch
 - **A pupil's path in Replay shows every sighting whole,** at any width from 320 to 1,280. Where the table has too little room for its columns, as on an upright tablet, each pupil has a card.
 - **“Still to come” shows every pupil's and method's name whole,** inside its row, on as many lines as it takes.
 - **Discuss's blackboard shows presenters' names whole** at widths of 576 and up. Below that, as on a phone, a name wraps between its words, and a word that's wider than its step ends in “…”, as in “Yam… Nana”.
+- **Any title gives a download.** The file's name is the title and then “.json”, and the lesson inside keeps its whole title. A title of over 233 bytes, which is 77 Japanese characters, is shortened between whole characters. If that leaves a blank, or only dots, the name is “Untitled lesson.json”.
 
 ## Questions that the brief leaves open
 

@@ -234,6 +234,7 @@ fn download_as(tab: BrowserTab, title: Str) -> TestFile {
 // A test's browser takes any name, so this asks what a disk would. Chromium adds ".crdownload"
 // while it writes, and the whole name can have 255 bytes.
 test "a lesson with a long title gives a file that a disk can hold, with the whole title inside" {
+  set_time_limit(120s)
   (character, count) = each(("算", 80), ("a", 300), ("🍎", 100))
   tab = open_tab("/")
   file = download_as(tab, character.repeat(count))

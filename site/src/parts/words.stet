@@ -1,4 +1,5 @@
 // How the page names the things in a lesson.
+import unicode
 import ../rules/census { Standing }
 import ../rules/journal { Entry, Event }
 import ../rules/lesson { Lesson }
@@ -9,13 +10,18 @@ pub fn or_untitled(title: Str) -> Str {
   if title.is_blank() { "Untitled lesson" } else { title }
 }
 
-// What a lesson's download is called.
+const most_title_bytes = 233
+
+// What a lesson's download is called: as much of its title as fits, in whole characters.
 pub fn download_name(title: Str) -> Text {
   // A disk takes names of 255 bytes, and a browser adds these to a later copy while it writes it.
   claim result.size + " (100)".size + ".crdownload".size <= 255
   claim result.ends_with(".json")
 
-  "{or_untitled(title)}.json"
+  kept = title[..unicode.grapheme_start(title, most_title_bytes)]
+
+  // A browser drops the dots that a name starts with, and would take the one of ".json" too.
+  "{or_untitled(if kept.bytes.all(byte => byte == '.') { "" } else { kept })}.json"
 }
 
 pub fn method_name(lesson: Lesson, id: MethodId) -> Text {

@@ -17,3 +17,9 @@ test "a download is named by as many of its title's whole characters as fit in 2
 
   expect download_name(typed.join("")) == "{kept}.json"
 }
+
+test "a title that leaves nothing to name a file by gives the name of an untitled lesson" {
+  for title in ["", " ", "...", "e" + "\u{301}".repeat(200)] {
+    expect download_name(title) == "Untitled lesson.json"
+  }
+}
