@@ -42,10 +42,15 @@ It's written in Stet, whose pages are experimental. It has been tried only in Ch
 
 ### A volunteer
 
-- **“Call a volunteer…”** is in Discuss whenever a method is still to come. Choose a pupil who's here and isn't excused, and one of those methods, and confirm. If the pupil was last seen using one of them, it's already chosen, and otherwise none is. Closing the form changes nothing. The first two questions below give two limits on this.
+- **“Call a volunteer…”** is in Discuss whenever a method is still to come. Choose a pupil who's here and isn't excused, and one of those methods, and confirm. If the pupil was last seen using one of them, it's already chosen, and otherwise none is. Closing the form changes nothing.
+- **A volunteer can't go ahead of a prerequisite,** since the order respects those. Such a method is listed and can be chosen, but can't be confirmed, and the form says what it's waiting for.
+- **A pupil who has presented can't volunteer again,** since a pupil has at most one turn in a discussion. They aren't listed.
+- **The form lists pupils alphabetically,** and adds the row and desk to a name that occurs twice. The pupil comes first, and choosing another chooses the method afresh.
+- **If another tab changes the chosen pupil or method,** the form asks you to choose again.
 - **They go to the board straight away,** and it's a presentation like any other. It's recorded for just the pupil and the method that you chose, or else nothing changes. It never alters an earlier entry, or ends an excuse.
 - **If nobody has seen them use that method,** a sighting of it is recorded just before the presentation, in the same second. Otherwise there's no new sighting, even if they've since moved on. It's all one step for Undo.
 - **The other methods keep their order,** and their presenters are worked out as ever. The pupil who gave way isn't counted as called on.
+- **If you've set an order,** calling a volunteer counts as moving their method to the top. If you haven't, it sets none, so an erased volunteer's method goes back in by its level.
 
 ### Steady presenters, and whole paths and names
 
@@ -54,12 +59,19 @@ It's written in Stet, whose pages are experimental. It has been tried only in Ch
 - **A pupil's path in Replay shows every sighting whole,** at any width from 320 to 1,280. Where the table has too little room for its columns, as on an upright tablet, each pupil has a card.
 - **“Still to come” shows every pupil's and method's name whole,** inside its row, on as many lines as it takes.
 - **Discuss's blackboard shows presenters' names whole** at widths of 576 and up. Below that, as on a phone, a name wraps between its words, and a word that's wider than its step ends in “…”, as in “Yam… Nana”.
-- **Any title gives a download.** The file's name is the title and then “.json”, and the lesson inside keeps its whole title. A title of over 233 bytes, which is 77 Japanese characters, is shortened between whole characters. If that leaves a blank, or only dots, the name is “Untitled lesson.json”.
+- **Any title gives a download.** The file's name is the title and then “.json”, and the lesson inside keeps its whole title. A title of over 233 bytes, such as one of 78 Japanese characters, is shortened between whole characters. If that leaves a blank, or only dots, the name is “Untitled lesson.json”.
+
+### Limits
+
+What else REVIEWS.md reports or asks stays as it is. That includes these:
+
+- **Only “,” and “、” split a class list of one line.** The full-width “，” doesn't, so “葵，陽翔” seats one pupil.
+- **A crash soon after switching lessons can reopen an earlier one.** No entry is lost, and the later lesson is in the menu.
+- **Only Undo brings back a cleared journal,** and its steps are forgotten on a reload, on switching lessons, and when another tab saves.
+- **A reload needs the network.** A page that's open goes on without one.
 
 ## Questions that the brief leaves open
 
-- **May a volunteer present a method ahead of its prerequisite?** No. The ticket allows any method that's still to come, but the brief says that the order respects the prerequisites, so that rule is kept. Such a method is listed and can be chosen, but can't be confirmed, and the form says what it's waiting for.
-- **May a pupil who has presented volunteer again?** No. The ticket allows anyone who's here and isn't excused, but the brief gives a pupil at most one turn in a discussion, so they aren't listed.
 - **What if no pupil can present a prerequisite?** The teacher is given that turn. If the teacher leaves a method out, whatever builds on it is held back too.
 - **What if a prerequisite is more general than the method that needs it?** The plan refuses that, as it does a circle, since no order could keep both rules.
 - **Does a method count once a pupil has moved on from it?** Yes. The proposal says that they've since changed.
@@ -128,6 +140,8 @@ The proposal's rules hold with observers too, and a sighting by any of them coun
 | Every hint, conversation and presentation is in a moment. One that joins a moment is of its kind, has the same pupils, is at most 30 seconds after its first entry, and is by someone new to it. | `moments.of` |
 | Two markers at the same height are at least the gap apart that the screen asks for, and each label on the axis is a whole minute within the replay. | `chart.lanes`, `ticks` |
 
+It's proved that a download's name ends in “.json” and has at most 238 bytes, whatever the title (`words.download_name`).
+
 It's also proved, on Stet's experimental model of a page, that deleting a lesson (`shelf.delete`) comes only after a yes. That it deletes the one that you were asked about is only tested. The compiler checks that no screen records or erases an entry except through the functions above.
 
 ### Where the proofs stop
@@ -154,7 +168,9 @@ A file or a saved lesson is checked against the rules of `Journal`, `Ladder` and
 - Reading and suggesting a shift, refusing a blank name, that just the methods in use join and at what level, and all that the page says before you confirm.
 - That an entry does join a moment when it can, and that it's the earliest. That the gap between markers is wide enough on the screen.
 - That the volunteer's form passes on the pupil and the method that you chose, even while another tab changes the lesson, that closing it changes nothing, and that a volunteer is one step for Undo.
-- That a desk's form asks before it discards words, and all that's said here of drafts.
+- That a desk's form asks before it discards words, and all that's said here of drafts and of Escape.
+- That paths and names show whole. This is measured in Chromium, at widths from 320 to 1,280.
+- That a download's name is as much of the title as fits, in whole characters. That Chromium then saves the file was tried by hand, on Linux.
 - That the plan accepts an edit that breaks no rule, that removing a pupil or a method removes just that one, and that removing a method passes its prerequisites on.
 - That the screens leave the absent out of the counts and the audiences, and ask for the window that was chosen.
 - The replay's chart, the clock, the rest of Undo, saving, several tabs, files, and all else that the screens draw or do with a tap.
@@ -165,8 +181,6 @@ A file or a saved lesson is checked against the rules of `Journal`, `Ladder` and
 - Each method is presented once. Presentations are erased from the last one back, and changing the plan doesn't rewrite them.
 - A move orders the methods that are waiting just then. Any other that joins them later goes after the last of them that's no more general than it is, and whatever builds on it waits for it. That goes for a new method, and for one that was left out before the move and is brought back.
 - Erasing a presentation counts as a move, though a method that's left out keeps its place. A new prerequisite that nobody used joins by its level, and the erased method waits for it there.
-- If you've set an order, calling a volunteer counts as moving their method to the top. If you haven't, it sets none, so an erased volunteer's method goes back in by its level.
-- The volunteer's form lists pupils alphabetically, and adds the row and desk to a name that occurs twice. The pupil comes first, and choosing another chooses the method afresh. If another tab changes the chosen pupil or method, the form asks you to choose again.
 - A surprise's name and level are kept through its form's Back button, so closing the desk's form still asks about that name.
 - If another tab removes a pupil whose form holds words, the form stays open and says that it can't be recorded. An empty one closes.
 - A pupil who's removed or marked absent drops out of a hint or a conversation that's being noted. Clearing the journal or resetting the example keeps the drafts.
