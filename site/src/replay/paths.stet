@@ -61,7 +61,12 @@ pub view PathTable(lesson: Lesson, end: Int) {
   <section class="panel">
     <header><h2>"Each pupil's path"</h2><data_table.Search table={@table}/></header>
     // In a pane, the rows are cards until the table itself is wide enough for all its columns.
-    <data_table.Table table={@table} class="in-pane" label="Each pupil's path" style.max-height="80vh">
+    <data_table.Table
+      table={@table}
+      class="in-pane"
+      label="Each pupil's path"
+      style.max-height="80vh"
+    >
       view cell(row, field) {
         if field == "path" {
           <Trail lesson={lesson} pupil={PupilId(row.id)} end={end}/>
