@@ -1,5 +1,5 @@
 import test_tabs { css, open_tab, wait }
-import ./steps { counts, drawn_at, newest_entry, observe }
+import ./steps { clock_reading, counts, drawn_at, newest_entry, observe }
 
 with test_tabs
 
@@ -28,7 +28,7 @@ test "the clock starts with a sighting, runs through a reload, and can be paused
   wait(20s)
   tab.reload()
   wait(20s)
-  expect tab.texts(css(".clock")) == ["16:10"]
+  expect clock_reading(tab) == "16:10"
   tab.click("Pause the clock")
   wait(5m)
   observe(tab, "Mio", "Make a table")
@@ -40,7 +40,7 @@ test "Undo and Redo take back a sighting, but not the time that has passed" {
   observe(tab, "Mio", "Stuck")
   wait(10s)
   tab.press("ctrl+z")
-  expect counts(tab) == "2 5 4 3 2 2 1 4" and tab.texts(css(".clock")) == ["15:40"]
+  expect counts(tab) == "2 5 4 3 2 2 1 4" and clock_reading(tab) == "15:40"
   tab.click("Redo")
   expect counts(tab) == "2 5 4 3 2 2 2 3"
 }

@@ -1,33 +1,10 @@
 // Colleagues' files, which have the example's class and plan, and the steps that add them.
 import json
-import test_tabs { BrowserTab, css, open_tab }
+import test_tabs { BrowserTab }
 import ./example
-import ./rules/journal
+import ./lesson_files { at, drop_file, see }
 import ./rules/lesson { Lesson }
-import ./rules/room { PupilId }
-import ./rules/stopwatch { Stopwatch }
 import ./steps { choose }
-
-pub fn id_of(name: Str) -> PupilId {
-  example.matchsticks().room.only_named(name)?.id else panic("the example has no such pupil")
-}
-
-// Sets the clock, and gives the moment at which to record.
-pub fn at(edit taught: Lesson, minute: u32, second: u32) -> Moment {
-  taught.stopwatch = Stopwatch { reading: minute * 60 + second }
-  Clock.now()
-}
-
-pub fn see(edit taught: Lesson, minute: u32, second: u32, name: Str, method: Str, note: Str = "") {
-  now = at(edit taught, minute, second)
-  work = if method == "Stuck" {
-    journal.Work.stuck
-  } else {
-    :using(taught.add_surprise(method, :pictorial))
-  }
-
-  taught.observe(now, id_of(name), work, note)
-}
 
 pub fn satos_file() -> Lesson {
   var taught = example.matchsticks().cleared()
@@ -50,23 +27,10 @@ pub fn abes_file() -> Lesson {
   taught
 }
 
-pub fn drop_text(tab: BrowserTab, text: Str) {
-  tab.add_file("theirs.json", "application/json", text.bytes)
-  tab.drop_files(css(".drop-zone"), ["theirs.json"])
-}
-
-// A new tab, on a file that it has opened as a lesson of its own.
-pub fn open_lesson(file: Lesson) -> BrowserTab {
-  tab = open_tab("/")
-  choose(tab, "Open a file…")
-  drop_text(tab, json.encode(file))
-  tab
-}
-
 // Fills in the form, and stops short of confirming.
 pub fn offer(tab: BrowserTab, file: Lesson, name: Str, shift: Str? = none) {
   choose(tab, "Observers…")
-  drop_text(tab, json.encode(file))
+  drop_file(tab, "theirs.json", json.encode(file))
   tab.type("Their name", name)
   if shift is some(typed) { tab.type("Shift their times by", typed) }
 }

@@ -1,11 +1,12 @@
 // What's been typed or chosen, but not yet recorded.
 import test_tabs { BrowserTab, css, open_tab, role, wait }
-import ./steps { choose, newest_entry, observe, start_lesson, tap_desk }
+import ./lesson_files { download_lesson }
+import ./steps {
+  choose, clear_the_journal, entry_count, example_title, keep_class, mark_absent, names_field,
+  newest_entry, observe, remove_pupil, rename_pupil, start_lesson, tap_desk,
+}
 
 with test_tabs
-
-const names_field = "Names to add, one to a line"
-const example_title = "Matchstick squares (example)"
 
 fn chosen(tab: BrowserTab) -> List<Text> { tab.texts(css(".desk[aria-pressed=true] strong")) }
 
@@ -32,13 +33,13 @@ fn expect_no_drafts(tab: BrowserTab) {
 
 test "a hint and a list of names outlast a visit to another screen" {
   tab = open_tab("/")
-  entries = tab.count(css(".journal li"))
+  entries = entry_count(tab)
   begin(tab, "Hint", ["Leo"])
   for stage in ["Discuss", "Walk"] { tab.click(stage) }
   expect tab.value("What was said") == "Try three squares first" and chosen(tab) == ["Leo"]
   tab.click("Record the hint")
   expect newest_entry(tab) == "15:30 | Hint to Leo | Try three squares first"
-  expect tab.count(css(".journal li")) == entries + 1
+  expect entry_count(tab) == entries + 1
   expect_no_drafts(tab)
 
   type_names(tab)
@@ -77,7 +78,7 @@ test "Escape discards a conversation or a hint just after a pupil is tapped" {
   for name in ["Leo", "Mio"] { tap_desk(tab, name) }
   expect tab.is_visible("Leo and Mio talked")
   tab.press("escape")
-  expect not tab.is_visible("Cancel") and tab.count(css(".journal li")) == 37
+  expect not tab.is_visible("Cancel") and entry_count(tab) == 37
   tap_desk(tab, "Akari")
   expect tab.is_visible("What is Akari trying?")
   for button in ["Close", "Hint"] { tab.click(button) }
@@ -157,16 +158,15 @@ test "Escape closes just the menu or dialog that's open, even if it's held, and 
 
 test "drafts aren't in a download, and a reload or a change of lesson drops them" {
   tab = open_tab("/")
-  choose(tab, "Download this lesson")
+  untouched = download_lesson(tab).text()
   for is_reloaded in [true, false] {
     begin(tab, "Hint", ["Leo"])
     type_names(tab)
-    choose(tab, "Download this lesson")
-    expect tab.downloads().last()?.text() == tab.downloads()[0].text()
+    expect download_lesson(tab).text() == untouched
     if is_reloaded {
       tab.reload()
     } else {
-      start_lesson(tab, "Next", ["Keep this class, and count today's turns"])
+      start_lesson(tab, "Next", [keep_class])
       expect_no_drafts(tab)
       choose(tab, example_title)
     }
@@ -178,7 +178,8 @@ test "drafts aren't in a download, and a reload or a change of lesson drops them
 test "a newcomer doesn't get the hint of a pupil who was removed while it was being noted" {
   tab = open_tab("/")
   begin(tab, "Hint", ["Mio", "Leo"])
-  for button in ["Plan", "Mio's desk", "Remove"] { tab.click(button) }
+  tab.click("Plan")
+  remove_pupil(tab, "Mio")
   type_names(tab)
   for button in ["Seat them", "Walk"] { tab.click(button) }
   expect chosen(tab) == ["Leo"]
@@ -189,9 +190,10 @@ test "a newcomer doesn't get the hint of a pupil who was removed while it was be
 test "a pupil who's marked absent drops out of a hint, and one who's renamed stays in it" {
   tab = open_tab("/")
   begin(tab, "Hint", ["Mio", "Leo"])
-  for button in ["Plan", "Mio's desk", "Absent today", "Save", "Leo's desk"] { tab.click(button) }
-  tab.type("Name", "Leo S.")
-  for button in ["Save", "Walk"] { tab.click(button) }
+  tab.click("Plan")
+  mark_absent(tab, "Mio")
+  rename_pupil(tab, "Leo", "Leo S.")
+  tab.click("Walk")
   expect chosen(tab) == ["Leo S."]
   tab.click("Record the hint")
   expect tab.is_visible("Hint to Leo S.")
@@ -212,11 +214,9 @@ test "clearing the journal or resetting the example keeps the drafts" {
   tab = open_tab("/")
   begin(tab, "Hint", ["Leo"])
   type_names(tab)
-  for (item, yes) in [("Clear the journal and clock…", "Clear"), ("Reset the example…", "Delete")] {
-    choose(tab, item)
-    tab.click(yes)
-  }
-
+  clear_the_journal(tab)
+  choose(tab, "Reset the example…")
+  tab.click("Delete")
   expect tab.value(names_field) == "Jo\nSam"
   tab.click("Walk")
   expect tab.value("What was said") == "Try three squares first" and chosen(tab) == ["Leo"]

@@ -1,7 +1,8 @@
 // How the screens show the entries that came from other observers.
 import test_tabs { BrowserTab, css, open_tab, role }
-import ./colleagues { add_observer, remove_observer, satos_file, see }
+import ./colleagues { add_observer, remove_observer, satos_file }
 import ./example
+import ./lesson_files { see }
 import ./steps { observe, tap_desk }
 
 with test_tabs

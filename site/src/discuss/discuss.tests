@@ -1,14 +1,14 @@
 import test_tabs { BrowserTab, css, open_tab, wait }
 import ../steps {
-  after_calling, call_up, choose, drawn_at, erase_turn, move_row, newest_entry, observe, presenters,
+  after_calling, call_up, choose, clear_the_journal, drawn_at, erase_turn, example_title, excuse,
+  go_back, keep_class, keep_plan, move_row, newest_entry, observe, open_at, presenters,
   start_lesson, still_to_come, tap_desk,
 }
 
 with test_tabs
 
 test "the proposal climbs, and goes to those least often called on" {
-  tab = open_tab("/")
-  tab.click("Discuss")
+  tab = open_at("Discuss")
   expect presenters(tab) == "Hina Nana Kaito Riku Koharu Emma"
   expect tab.texts(css(".staircase small")).join(" ")
     == "✓ Presented Pictorial Numerical Numerical Numerical General"
@@ -39,8 +39,7 @@ test "new sightings change the proposal, but nobody gets a second turn" {
 }
 
 test "a double tap calls up one pupil, and the discussion runs to its end" {
-  tab = open_tab("/")
-  tab.click("Discuss")
+  tab = open_at("Discuss")
   tab.double_click("Call Nana to the board")
   for name in ["Kaito", "Riku", "Koharu", "Emma"] {
     wait(1m)
@@ -53,8 +52,7 @@ test "a double tap calls up one pupil, and the discussion runs to its end" {
 }
 
 test "the teacher can choose only among those who were seen using the method" {
-  tab = open_tab("/")
-  tab.click("Discuss")
+  tab = open_at("Discuss")
   tab.click("Presenter of A rule for any row: Emma")
   expect tab.texts(css("[role=menuitemradio]"))
     == ["Emma Called on 2 times", "Ren Called on 7 times", "The teacher"]
@@ -63,18 +61,13 @@ test "the teacher can choose only among those who were seen using the method" {
   tab.click("Presenter of Four, then threes: Riku")
   tab.click("Ren Called on 7 times")
   expect presenters(tab) == "Hina Nana Kaito Ren Koharu Emma"
-  tab.click("Go back to the page's proposal")
+  tab.click(go_back)
   expect presenters(tab) == "Hina Nana Kaito Riku Koharu Emma"
 }
 
 test "an excused pupil gives way to the next, and at last to the teacher" {
-  tab = open_tab("/")
-  tab.click("Discuss")
-  for name in ["Emma", "Ren"] {
-    tab.click("Presenter of A rule for any row: {name}")
-    tab.click("Excuse {name} today")
-  }
-
+  tab = open_at("Discuss")
+  for name in ["Emma", "Ren"] { excuse(tab, name, "A rule for any row") }
   expect presenters(tab).ends_with("Teacher")
     and tab.is_visible("Nobody who used it is free to present.")
   tab.click("Bring back Ren")
@@ -82,8 +75,7 @@ test "an excused pupil gives way to the next, and at last to the teacher" {
 }
 
 test "leaving out a method holds back what builds on it, and says so" {
-  tab = open_tab("/")
-  tab.click("Discuss")
+  tab = open_at("Discuss")
   tab.click("Leave out Make a table")
   expect presenters(tab) == "Hina Nana Riku Koharu"
   expect tab.texts(css(".left-out div"))
@@ -93,8 +85,7 @@ test "leaving out a method holds back what builds on it, and says so" {
 }
 
 test "a turn can be moved, but not ahead of its prerequisite" {
-  tab = open_tab("/")
-  tab.click("Discuss")
+  tab = open_at("Discuss")
   move_row(tab, "A rule for any row", "up")
   expect presenters(tab) == "Hina Nana Kaito Riku Emma Koharu"
   move_row(tab, "A rule for any row", "up")
@@ -167,15 +158,13 @@ test "a surprise that turns up after a move goes in by its level" {
 }
 
 test "the unobserved are listed with the least often called on first" {
-  tab = open_tab("/")
-  tab.click("Discuss")
+  tab = open_at("Discuss")
   expect tab.texts(css(".quiet div")) == ["Takumi", "Mio", "Itsuki", "Akari"]
   expect tab.is_visible("4 pupils can't be proposed until you've seen their work.")
 }
 
 test "each step is as high as its method is general, and the next one is marked" {
-  tab = open_tab("/")
-  tab.click("Discuss")
+  tab = open_at("Discuss")
   heights = [1, 2, 3, 4, 5, 6].map(step => drawn_at(tab, css(".staircase li:nth-child({step})")))
   expect heights.join(" ") == "0 1 2 2 2 3"
   expect tab.texts(css(".staircase [aria-current] strong")) == ["Nana"]
@@ -185,14 +174,13 @@ test "a pupil who has presented, or is excused, isn't among the teacher's choice
   tab = open_tab("/")
   observe(tab, "Hina", "A rule for any row")
   tab.click("Discuss")
-  tab.click("Presenter of A rule for any row: Emma")
-  tab.click("Excuse Emma today")
+  excuse(tab, "Emma", "A rule for any row")
   tab.click("Presenter of A rule for any row: Ren")
   expect tab.texts(css("[role=menuitemradio]")) == ["Ren Called on 7 times", "The teacher"]
 }
 
 test "the teacher can take a turn, and it's recorded as theirs" {
-  tab = after_calling([])
+  tab = open_at("Discuss")
   tab.click("Presenter of Draw and count: Nana")
   tab.click("The teacher")
   expect still_to_come(tab) == "Teacher Kaito Riku Koharu Emma"
@@ -202,12 +190,9 @@ test "the teacher can take a turn, and it's recorded as theirs" {
   expect newest_entry(tab).starts_with("15:30 | The teacher showed “Draw and count”")
 }
 
-const go_back = "Go back to the page's proposal"
-
 fn after_excusing_emma() -> BrowserTab {
-  tab = after_calling([])
-  tab.click("Presenter of A rule for any row: Emma")
-  tab.click("Excuse Emma today")
+  tab = open_at("Discuss")
+  excuse(tab, "Emma", "A rule for any row")
   tab
 }
 
@@ -244,16 +229,12 @@ test "going back drops an order and a pick, and Undo then takes back each step" 
 test "an excuse outlasts a reload, but not a cleared journal, and the next lesson has none" {
   tab = after_excusing_emma()
   tab.reload()
-  start_lesson(tab, "Next", [
-    "Keep this class, and count today's turns",
-    "Keep this problem and its methods",
-  ])
+  start_lesson(tab, "Next", [keep_class, keep_plan])
   tab.click("Discuss")
   expect not tab.is_visible("Bring back Emma")
-  choose(tab, "Matchstick squares (example)")
+  choose(tab, example_title)
   expect tab.is_visible("Bring back Emma")
-  choose(tab, "Clear the journal and clock…")
-  tab.click("Clear")
+  clear_the_journal(tab)
   expect not tab.is_visible("Bring back Emma")
 }
 
@@ -279,8 +260,7 @@ test "presentations that are erased one after another come back in their order" 
 // Kaito and Nana could each show either of two methods, and Hina could show one of those too.
 fn after_six_sightings() -> BrowserTab {
   tab = open_tab("/")
-  choose(tab, "Clear the journal and clock…")
-  tab.click("Clear")
+  clear_the_journal(tab)
   for (name, first, second) in [
     ("Hina", "Build it with sticks", "Draw and count"),
     ("Kaito", "Draw and count", "Make a table"),
@@ -329,7 +309,7 @@ test "Undo brings back the first proposal, and a method that's seen after a call
 }
 
 test "calling each of the example's presenters leaves the rest as they were" {
-  tab = after_calling([])
+  tab = open_at("Discuss")
   names: List<Text> = ["Nana", "Kaito", "Riku", "Koharu", "Emma"]
   methods = tab.texts(css(".turn strong"))
   for at, name in names {

@@ -1,22 +1,14 @@
 // Names that don't fit on one line.
-import test_tabs { BrowserTab, css, open_tab, role }
-import ../colleagues { open_lesson }
+import test_tabs { BrowserTab, css, role }
 import ../example
+import ../lesson_files { open_lesson }
 import ../rules/lesson { Lesson }
 import ../rules/methods { Ladder, Method }
-import ../steps { is_within }
+import ../steps { is_within, open_at, rename_method, rename_pupil }
 
 with test_tabs
 
 const long_method = "Makeatableofallthesticksforeverysquareintherowofsquares"
-
-fn rename(tab: BrowserTab, button: Str, name: Str) {
-  tab.click("Plan")
-  tab.click(button)
-  tab.type("Name", name)
-  tab.click("Save")
-  tab.click("Discuss")
-}
 
 // Nothing in a row is cut short, runs into its neighbor, or leaves the row or the screen.
 fn expect_whole_rows(tab: BrowserTab) {
@@ -27,8 +19,9 @@ fn expect_whole_rows(tab: BrowserTab) {
 }
 
 test "Still to come shows full names whole, and so does the blackboard where it has room" {
-  tab = open_tab("/")
-  for name in ["Nana", "Koharu"] { rename(tab, "{name}'s desk", "Yamamoto {name}") }
+  tab = open_at("Plan")
+  for name in ["Nana", "Koharu"] { rename_pupil(tab, name, "Yamamoto {name}") }
+  tab.click("Discuss")
   names: List<Text> = ["Yamamoto Nana", "Kaito", "Riku", "Yamamoto Koharu", "Emma"]
   for width in [320, 390, 800, 1280] {
     tab.resize(width, 1280)
@@ -42,8 +35,9 @@ test "Still to come shows full names whole, and so does the blackboard where it 
 }
 
 test "a method's long name stays in its own row, and in that of what builds on it" {
-  tab = open_tab("/")
-  rename(tab, "Edit Make a table", long_method)
+  tab = open_at("Plan")
+  rename_method(tab, "Make a table", long_method)
+  tab.click("Discuss")
   tab.resize(390, 800)
   expect tab.texts(css(".turn strong"))[1] == long_method
   expect tab.texts(css(".turn .method small")).last()

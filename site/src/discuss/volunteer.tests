@@ -1,8 +1,9 @@
 import test_tabs { BrowserTab, css, open_blank_tab, open_tab, role, wait }
 import ../colleagues { add_observer, satos_file }
 import ../steps {
-  after_calling, call_up, counts, erase_turn, move_row, newest_entry, observe, presenters,
-  start_lesson, still_to_come,
+  after_calling, call_up, counts, entry_count, erase_turn, excuse, go_back, keep_class, move_row,
+  newest_entry, observe, open_at, presenters, remove_pupil, rename_pupil, seat, start_lesson,
+  still_to_come,
 }
 
 with test_tabs
@@ -33,34 +34,30 @@ fn has_no_method(tab: BrowserTab) -> Bool {
 
 fn offered(tab: BrowserTab) -> List<Text> { tab.texts(css("dialog option"))[1..] }
 
-// Goes to Walk, where the journal is.
-fn entry_count(tab: BrowserTab) -> Int {
-  tab.click("Walk")
-  tab.count(css(".journal li"))
-}
-
 test "a volunteer's last method is already chosen, and their turn counts like any other" {
-  tab = after_calling([])
+  tab = open_at("Discuss")
   choose_pupil(tab, "Saki")
   expect chosen_method(tab) == "Draw and count"
   tab.click(confirm)
   expect still_to_come(tab) == "Kaito Riku Koharu Emma" and tab.count(css("dialog")) == 0
+  tab.click("Walk")
   expect entry_count(tab) == 38
   expect newest_entry(tab) == "15:30 | Saki presented “Draw and count” | "
   tab.click("Replay")
   expect tab.count(css(".flags button")) == 6
 
-  start_lesson(tab, "Next", ["Keep this class, and count today's turns"])
+  start_lesson(tab, "Next", [keep_class])
   expect tab.has_text("Saki's desk", "Called on 3 times")
   expect tab.has_text("Nana's desk", "Never called on")
 }
 
 test "an unobserved volunteer gets a sighting first, which Undo takes back and erasing doesn't" {
-  tab = after_calling([])
+  tab = open_at("Discuss")
   choose_pupil(tab, "Mio")
   expect has_no_method(tab) and tab.is_disabled(confirm)
   choose_method(tab, "Draw and count")
   tab.click(confirm)
+  tab.click("Walk")
   expect entry_count(tab) == 39 and counts(tab) == "2 6 4 3 2 2 1 3"
   expect tab.texts(css(".journal li:nth-child(-n + 2) :is(time, p)"))
     == ["15:30", "Mio presented “Draw and count”", "15:30", "Mio: Draw and count"]
@@ -71,6 +68,7 @@ test "an unobserved volunteer gets a sighting first, which Undo takes back and e
   tab.click("Redo")
   erase_turn(tab, "Mio")
   expect tab.is_visible("Call Nana to the board")
+  tab.click("Walk")
   expect entry_count(tab) == 38 and newest_entry(tab) == "15:30 | Mio: Draw and count | "
 }
 
@@ -79,13 +77,14 @@ test "a volunteer goes ahead of those who are waiting, and sets no order" {
   call_volunteer(tab, "Minh", "Tops, bottoms, uprights")
   expect tab.texts(css(".staircase .done strong")) == ["Hina", "Nana", "Minh"]
   expect still_to_come(tab) == "Kaito Riku Emma"
-  expect not tab.is_visible("Go back to the page's proposal")
+  expect not tab.is_visible(go_back)
 }
 
 test "a volunteer who has moved on from the method gets no new sighting" {
   tab = after_calling(["Nana"])
   call_volunteer(tab, "Emma", "Make a table")
   expect still_to_come(tab) == "Riku Koharu Ren"
+  tab.click("Walk")
   expect entry_count(tab) == 39 and tab.is_visible("Emma: A rule for any row")
 }
 
@@ -105,18 +104,19 @@ test "a colleague's sighting chooses the method, and needs no second one" {
   choose_pupil(tab, "Leo")
   expect chosen_method(tab) == "Draw and count"
   tab.click(confirm)
+  tab.click("Walk")
   expect entry_count(tab) == 44
 }
 
 test "the excused, the absent and those who've presented aren't listed, and closing does nothing" {
-  tab = after_calling([])
-  tab.click("Presenter of Draw and count: Nana")
-  tab.click("Excuse Nana today")
+  tab = open_at("Discuss")
+  excuse(tab, "Nana", "Draw and count")
   choose_pupil(tab, "Saki")
   expect offered(tab).join(" ")
     == "Akari Aoi Daiki Emma Haruto Itsuki Kaito Koharu Leo Mei Minh Mio Ren Riku Rin Saki Sakura "
       + "Sota Takumi Yui Yuto"
   tab.click("Close")
+  tab.click("Walk")
   expect entry_count(tab) == 37 and tab.is_visible("Start the clock")
 
   tab.click("Discuss")
@@ -155,9 +155,9 @@ test "a long name keeps the buttons and the form within a phone's width" {
   name = "Maximiliana Featherstonehaugh de la Cruz Wolfeschlegel"
   tab = open_tab("/")
   tab.resize(360, 740)
-  for button in ["Plan", "Nana's desk"] { tab.click(button) }
-  tab.type("Name", name)
-  for button in ["Save", "Discuss"] { tab.click(button) }
+  tab.click("Plan")
+  rename_pupil(tab, "Nana", name)
+  tab.click("Discuss")
   expect tab.is_visible("Call {name} to the board") and not tab.overflows_horizontally(css("html"))
   choose_pupil(tab, name)
   expect not tab.overflows_horizontally(css("dialog"))
@@ -175,7 +175,7 @@ test "a method whose prerequisite is still waiting can't be confirmed, and the f
 }
 
 test "choosing another pupil, or opening the form again, keeps nothing of the last choice" {
-  tab = after_calling([])
+  tab = open_at("Discuss")
   tab.click("Leave out Tops, bottoms, uprights")
   tab.click(opener)
 
@@ -194,17 +194,17 @@ test "choosing another pupil, or opening the form again, keeps nothing of the la
 }
 
 test "a double tap on the form's button records one turn" {
-  tab = after_calling([])
+  tab = open_at("Discuss")
   choose_pupil(tab, "Saki")
   tab.double_click(confirm)
-  expect still_to_come(tab) == "Kaito Riku Koharu Emma" and entry_count(tab) == 38
+  expect still_to_come(tab) == "Kaito Riku Koharu Emma"
+  tab.click("Walk")
+  expect entry_count(tab) == 38
 }
 
 test "two pupils with one name are told apart by their desks" {
-  tab = open_tab("/")
-  tab.click("Plan")
-  tab.type("Names to add, one to a line", "Saki")
-  tab.click("Seat them")
+  tab = open_at("Plan")
+  seat(tab, "Saki")
   tab.click("Discuss")
   choose_pupil(tab, "Saki (row 5, desk 1)")
   expect has_no_method(tab)
@@ -213,18 +213,17 @@ test "two pupils with one name are told apart by their desks" {
 }
 
 test "a newcomer isn't called in place of a volunteer whom another tab has removed" {
-  (caller, planner) = (after_calling([]), open_tab("/"))
+  (caller, planner) = (open_at("Discuss"), open_at("Plan"))
   choose_pupil(caller, "Mio")
   choose_method(caller, "Draw and count")
-  for button in ["Plan", "Mio's desk", "Remove"] { planner.click(button) }
-  planner.type("Names to add, one to a line", "Jo")
-  planner.click("Seat them")
+  remove_pupil(planner, "Mio")
+  seat(planner, "Jo")
   expect offered(caller).has("Jo") and caller.value("Pupil") == "" and caller.is_disabled(confirm)
   expect caller.is_visible("Mio has been changed, or is no longer free. Choose again.")
 }
 
 test "another tab's sighting doesn't change the chosen method, and its presentation stops it" {
-  (caller, other) = (after_calling([]), open_tab("/"))
+  (caller, other) = (open_at("Discuss"), open_tab("/"))
   choose_pupil(caller, "Saki")
   observe(other, "Saki", "Make a table")
   expect chosen_method(caller) == "Draw and count" and caller.is_enabled(confirm)

@@ -1,30 +1,23 @@
 import json
 import test_tabs { BrowserTab, css, open_tab, role, wait }
-import ../colleagues {
-  abes_file, add_observer, at, confirm, drop_text, id_of, offer, remove_observer, satos_file,
+import ../colleagues { abes_file, add_observer, confirm, offer, remove_observer, satos_file }
+import ../lesson_files { at, download_lesson, drop_file, id_of, open_file }
+import ../steps {
+  call_up, choose, clear_the_journal, clock_reading, counts, entry_count, keep_class, keep_plan,
+  observe, start_lesson, still_to_come,
 }
-import ../steps { choose, counts, observe, start_lesson }
 
 with test_tabs
 
 const untouched_counts = "2 5 4 3 2 2 1 4"
 
 fn preview(tab: BrowserTab) -> List<Text> { tab.texts(css(".preview li")) }
-fn entry_count(tab: BrowserTab) -> Int { tab.count(css(".journal li")) }
-fn clock(tab: BrowserTab) -> Text { tab.texts(css(".clock")).join("") }
 
 fn team(tab: BrowserTab) -> List<Text> {
   choose(tab, "Observers…")
   listed = tab.texts(css(".team li > div"))
   tab.click("Close")
   listed
-}
-
-fn waiting(tab: BrowserTab) -> Text {
-  tab.click("Discuss")
-  names = tab.texts(css(".presenter")).join(" ")
-  tab.click("Walk")
-  names
 }
 
 test "Sato's file is described, and then added in one step for Undo" {
@@ -40,9 +33,10 @@ test "Sato's file is described, and then added in one step for Undo" {
 
   confirm(tab)
   expect entry_count(tab) == 43 and counts(tab) == "3 6 1 4 3 2 3 0 1"
-  expect tab.is_visible("Akari: Not yet observed") and clock(tab) == "15:30"
-  expect waiting(tab) == "Nana Itsuki Kaito Riku Koharu Takumi"
-  tab.click("Undo")
+  expect tab.is_visible("Akari: Not yet observed") and clock_reading(tab) == "15:30"
+  tab.click("Discuss")
+  expect still_to_come(tab) == "Nana Itsuki Kaito Riku Koharu Takumi"
+  for button in ["Walk", "Undo"] { tab.click(button) }
   expect entry_count(tab) == 37 and counts(tab) == untouched_counts and tab.is_disabled("Undo")
 }
 
@@ -72,9 +66,9 @@ test "the page warns that the clock will move, and Undo leaves it there" {
   expect preview(tab).last() == "Your clock will move up to 17:00, and Undo leaves that."
   confirm(tab)
   wait(5s)
-  expect clock(tab) == "17:00"
+  expect clock_reading(tab) == "17:00"
   tab.click("Undo")
-  expect clock(tab) == "17:00" and entry_count(tab) == 37
+  expect clock_reading(tab) == "17:00" and entry_count(tab) == 37
 }
 
 test "the warning goes once a running clock has passed their last entry" {
@@ -122,20 +116,14 @@ test "two observers give the same journal in either order, and one can be remove
   remove_observer(tab, "Sato")
   expect entry_count(tab) == 39 and tab.is_visible("Mio: Make a table")
   expect tab.texts(css(".tally li:nth-child(3) :is(.name, b)")) == ["Pairs of squares", "0"]
-  expect waiting(tab) == "Nana Kaito Riku Koharu Emma"
-  tab.click("Undo")
+  tab.click("Discuss")
+  expect still_to_come(tab) == "Nana Kaito Riku Koharu Emma"
+  for button in ["Walk", "Undo"] { tab.click(button) }
   expect entry_count(tab) == 45
 }
 
-fn download(tab: BrowserTab) -> Text {
-  choose(tab, "Download this lesson")
-  tab.downloads().last()?.text() else panic("nothing was downloaded")
-}
-
 fn reopen_download(tab: BrowserTab) {
-  text = download(tab)
-  choose(tab, "Open a file…")
-  drop_text(tab, text)
+  open_file(tab, "again.json", download_lesson(tab).text())
   expect tab.count(css("dialog")) == 0
 }
 
@@ -144,16 +132,12 @@ test "a presentation stays when the observer who saw its pupil is removed" {
   tab = open_tab("/")
   add_observer(tab, satos_file(), "Sato")
   tab.click("Discuss")
-  for name in ["Nana", "Itsuki"] {
-    tab.click("Call {name} to the board")
-    wait(1s)
-  }
-
+  for name in ["Nana", "Itsuki"] { call_up(tab, name) }
   remove_observer(tab, "Sato")
   reopen_download(tab)
   expect tab.texts(css(".staircase .done strong")) == ["Hina", "Nana", "Itsuki"]
   add_observer(tab, satos_file(), "Sato")
-  expect waiting(tab) == "Kaito Riku Koharu Takumi"
+  expect still_to_come(tab) == "Kaito Riku Koharu Takumi"
 }
 
 test "observers survive a reload and a download, but not a clear" {
@@ -163,8 +147,7 @@ test "observers survive a reload and a download, but not a clear" {
   tab.reload()
   reopen_download(tab)
   expect team(tab) == ["Sato 6 entries"]
-  choose(tab, "Clear the journal and clock…")
-  tab.click("Clear")
+  clear_the_journal(tab)
   expect team(tab) == []
 }
 
@@ -172,11 +155,8 @@ test "the next lesson has no observers, takes only a file's own entries, and ref
   set_time_limit(120s)
   tab = open_tab("/")
   add_observer(tab, satos_file(), "Sato")
-  text = download(tab)
-  start_lesson(tab, "Next", [
-    "Keep this class, and count today's turns",
-    "Keep this problem and its methods",
-  ])
+  text = download_lesson(tab).text()
+  start_lesson(tab, "Next", [keep_class, keep_plan])
   expect team(tab) == []
   file = json.decode<Lesson>(text)
   offer(tab, file, "Ito", shift: "0:00")
@@ -205,13 +185,13 @@ test "a damaged file takes the place of the one before it, and an older file can
   tab = open_tab("/")
   offer(tab, satos_file(), "Sato")
   text = json.encode(abes_file())
-  drop_text(tab, text.first_bytes(500))
+  drop_file(tab, "theirs.json", text.first_bytes(500))
   expect tab.texts(role(:alert)) == ["“theirs.json” isn't a lesson, or it's damaged."]
   expect not tab.is_visible("Add the observer") and entry_count(tab) == 37
 
   older = text.replace(`,"observer":null`, "")
   expect not older.contains("observer")
-  drop_text(tab, older)
+  drop_file(tab, "theirs.json", older)
   expect tab.value("Shift their times by") == "0:00"
   confirm(tab)
   expect team(tab) == ["Sato 2 entries"]

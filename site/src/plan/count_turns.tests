@@ -1,19 +1,14 @@
-import test_tabs { BrowserTab, css, open_tab, role, wait }
-import ../steps { choose, start_lesson }
+import test_tabs { BrowserTab, css, open_tab }
+import ../steps { call_up, choose, example_title, keep_class, rename_pupil, seat, start_lesson }
 
 with test_tabs
 
-const example_title = "Matchstick squares (example)"
-const keep_class = "Keep this class, and count today's turns"
 const count_button = "Count turns from another lesson…"
 
 fn call_nana_and_kaito(tab: BrowserTab) {
   choose(tab, example_title)
   tab.click("Discuss")
-  for name in ["Nana", "Kaito"] {
-    tab.click("Call {name} to the board")
-    wait(1s)
-  }
+  for name in ["Nana", "Kaito"] { call_up(tab, name) }
 }
 
 fn planned_ahead() -> BrowserTab {
@@ -52,12 +47,7 @@ test "a lesson that was planned ahead catches up on turns, and counting again ch
 
 test "a pupil who can't be matched keeps their count and is named, and one Undo takes it all back" {
   tab = planned_ahead()
-  for (name, renamed) in [("Kaito", "Kai"), ("Mio", "Riku")] {
-    tab.click("{name}'s desk")
-    tab.type("Name", renamed)
-    tab.click("Save")
-  }
-
+  for (name, renamed) in [("Kaito", "Kai"), ("Mio", "Riku")] { rename_pupil(tab, name, renamed) }
   desks = tab.texts(css(".desk"))
   count_from(tab, example_title)
   expect turns(tab, ["Nana", "Kai", "Riku"])
@@ -73,8 +63,8 @@ test "just the other lessons are offered, and the example can be counted before 
   expect tab.is_visible("There's no other lesson in this browser yet.")
   tab.click("Close")
   for title in ["One", "Two"] { start_lesson(tab, title, []) }
-  tab.type("Names to add, one to a line", "Ren\nHina")
-  for button in ["Seat them", count_button] { tab.click(button) }
+  seat(tab, "Ren\nHina")
+  tab.click(count_button)
   expect tab.texts(css(".source")) == ["One", example_title]
   tab.click(css(".source", text: "One"))
   expect tab.has_text(css(".alert"), "Not matched: Ren and Hina. ")

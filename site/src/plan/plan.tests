@@ -1,12 +1,15 @@
 import test_tabs { BrowserTab, css, open_tab, role }
-import ../steps { counts, drawn_at, move_row, newest_entry, observe }
+import ../steps {
+  counts, drawn_at, mark_absent, move_row, names_field, newest_entry, observe, open_at,
+  remove_pupil, rename_method, rename_pupil, seat,
+}
 
 with test_tabs
 
-fn open_plan() -> BrowserTab {
-  tab = open_tab("/")
-  tab.click("Plan")
-  tab
+fn add_method(tab: BrowserTab, name: Str) {
+  tab.click("Add a general method")
+  tab.type("Name", name)
+  tab.click("Save")
 }
 
 fn add_prerequisite(tab: BrowserTab, name: Str) {
@@ -15,7 +18,7 @@ fn add_prerequisite(tab: BrowserTab, name: Str) {
 }
 
 test "a prerequisite that nobody used is given to the teacher" {
-  tab = open_plan()
+  tab = open_at("Plan")
   tab.click("Add a pictorial method")
   tab.type("Name", "Color the C shapes")
   tab.click("Save")
@@ -30,7 +33,7 @@ test "a prerequisite that nobody used is given to the teacher" {
 }
 
 test "a circular prerequisite or a repeated name is refused, and nothing is saved" {
-  tab = open_plan()
+  tab = open_at("Plan")
   tab.click("Edit Draw and count")
   expect tab.is_disabled("Remove")
   add_prerequisite(tab, "Make a table")
@@ -44,7 +47,7 @@ test "a circular prerequisite or a repeated name is refused, and nothing is save
 }
 
 test "a card moves to another level, but not past what builds on it" {
-  tab = open_plan()
+  tab = open_at("Plan")
   move_row(tab, "Build it with sticks", "right")
   expect tab.texts(css("[aria-label=Pictorial] strong"))
     == ["Build it with sticks", "Draw and count"]
@@ -65,7 +68,7 @@ test "the problem goes on the board as it's typed, and Undo leaves it there" {
 }
 
 test "pupils swap desks or take a free one, and a canceled move changes nothing" {
-  tab = open_plan()
+  tab = open_at("Plan")
   for (mover, target) in [("Aoi", "Mei's desk"), ("Haruto", "Free desk 26"), ("Sota", "Cancel")] {
     tab.click("{mover}'s desk")
     tab.click("Change desks")
@@ -77,10 +80,8 @@ test "pupils swap desks or take a free one, and a canceled move changes nothing"
 }
 
 test "absences and earlier turns reach the counts and the proposal" {
-  tab = open_plan()
-  tab.click("Nana's desk")
-  tab.click("Absent today")
-  tab.click("Save")
+  tab = open_at("Plan")
+  mark_absent(tab, "Nana")
   tab.click("Emma's desk")
   tab.type("Times called on before this lesson", "")
   expect tab.is_disabled("Save") and tab.is_disabled("Remove")
@@ -93,19 +94,17 @@ test "absences and earlier turns reach the counts and the proposal" {
 }
 
 test "a pasted list is seated whole, or not at all" {
-  tab = open_plan()
-  tab.click("Mio's desk")
-  tab.click("Remove")
-  tab.type("Names to add, one to a line", "Jo\n".repeat(74))
+  tab = open_at("Plan")
+  remove_pupil(tab, "Mio")
+  tab.type(names_field, "Jo\n".repeat(74))
   expect tab.is_disabled("Seat them") and tab.is_visible("The chart has room for 96 pupils.")
-  tab.type("Names to add, one to a line", "Jo\nKim")
-  tab.click("Seat them")
+  seat(tab, "Jo\nKim")
   expect tab.texts(css(".desk strong"))[20..] == ["Jo", "Leo", "Akari", "Kenta", "Kim"]
   expect tab.is_visible("25 pupils") and tab.is_disabled("Seat them")
 }
 
 test "a new method doesn't replace a surprise that another tab added meanwhile" {
-  (planner, walker) = (open_plan(), open_tab("/"))
+  (planner, walker) = (open_at("Plan"), open_tab("/"))
   planner.click("Add a general method")
   planner.type("Name", "A graph")
   walker.click("Visit Mio")
@@ -117,11 +116,10 @@ test "a new method doesn't replace a surprise that another tab added meanwhile" 
 }
 
 test "a form that was left open doesn't give a newcomer's sightings to the pupil who left" {
-  (planner, walker) = (open_plan(), open_plan())
+  (planner, walker) = (open_at("Plan"), open_at("Plan"))
   for tab in [planner, walker] { tab.click("Mio's desk") }
   walker.click("Remove")
-  walker.type("Names to add, one to a line", "Jo")
-  walker.click("Seat them")
+  seat(walker, "Jo")
   walker.click("Walk")
   observe(walker, "Jo", "A rule for any row")
   planner.press_in("Name", "enter")
@@ -129,10 +127,8 @@ test "a form that was left open doesn't give a newcomer's sightings to the pupil
 }
 
 test "a form that was left open doesn't turn a surprise into the method that was removed" {
-  (planner, walker) = (open_plan(), open_plan())
-  planner.click("Add a general method")
-  planner.type("Name", "A graph")
-  planner.click("Save")
+  (planner, walker) = (open_at("Plan"), open_at("Plan"))
+  add_method(planner, "A graph")
   for tab in [planner, walker] { tab.click("Edit A graph") }
   walker.click("Remove")
   walker.click("Walk")
@@ -156,18 +152,7 @@ fn meddle(tab: BrowserTab, meddling: Meddling, is_pupil: Bool) {
 
   if meddling is :rename | :adjust { tab.click("Save") }
   if meddling != :replace { return }
-  if is_pupil {
-    tab.type("Names to add, one to a line", "Newcomer")
-    tab.click("Seat them")
-  } else {
-    add_method(tab, "Newcomer")
-  }
-}
-
-fn add_method(tab: BrowserTab, name: Str) {
-  tab.click("Add a general method")
-  tab.type("Name", name)
-  tab.click("Save")
+  if is_pupil { seat(tab, "Newcomer") } else { add_method(tab, "Newcomer") }
 }
 
 test "no button of a form that was left open undoes what another tab did to its subject" {
@@ -194,17 +179,15 @@ test "no button of a form that was left open undoes what another tab did to its 
 }
 
 test "a method that nobody has used can be removed" {
-  tab = open_plan()
-  tab.click("Add a general method")
-  tab.type("Name", "A graph")
-  tab.click("Save")
+  tab = open_at("Plan")
+  add_method(tab, "A graph")
   tab.click("Edit A graph")
   tab.click("Remove")
   expect tab.texts(css("[aria-label=General] strong")) == ["A rule for any row"]
 }
 
 test "the walk has as many desks in a row as the plan says" {
-  tab = open_plan()
+  tab = open_at("Plan")
   tab.type("Desks in a row", "5")
   tab.click("Walk")
   expect drawn_at(tab, css(".floor")) == "5"
@@ -212,22 +195,15 @@ test "the walk has as many desks in a row as the plan says" {
 }
 
 test "renaming a pupil keeps their turns and their absence" {
-  tab = open_plan()
-  for name in ["Akari", "Kenta"] {
-    tab.click("{name}'s desk")
-    tab.type("Name", "{name} S.")
-    tab.click("Save")
-  }
-
+  tab = open_at("Plan")
+  for name in ["Akari", "Kenta"] { rename_pupil(tab, name, "{name} S.") }
   expect tab.texts(css(".desk :is(strong, small)"))[44..]
     == ["Akari S.", "Called on 3 times", "Kenta S.", "Absent"]
 }
 
 test "renaming a method keeps its prerequisites" {
-  tab = open_plan()
-  tab.click("Edit A rule for any row")
-  tab.type("Name", "A formula")
-  tab.click("Save")
+  tab = open_at("Plan")
+  rename_method(tab, "A rule for any row", "A formula")
   expect tab.texts(css("[aria-label=General] :is(strong, small)"))
     == ["A formula", "Builds on “Make a table” and “Four, then threes”"]
 }

@@ -1,20 +1,14 @@
-import test_tabs { BoundingBox, BrowserTab, css, open_tab, role, wait }
-import ../colleagues { open_lesson, see }
+import test_tabs { BrowserTab, css, open_tab, role, wait }
 import ../example
-import ../steps { counts, drawn_at, is_within, observe, tap_desk }
+import ../lesson_files { open_lesson, see }
+import ../steps { are_apart, counts, drawn_at, give_hint, is_within, mark_absent, observe, open_at }
 
 with test_tabs
-
-fn open_replay() -> BrowserTab {
-  tab = open_tab("/")
-  tab.click("Replay")
-  tab
-}
 
 fn played(tab: BrowserTab) -> Text { tab.texts(css(".played")).join("") }
 
 test "the chart and the counts show only what had been seen by then" {
-  tab = open_replay()
+  tab = open_at("Replay")
   tab.type("Time in the lesson", "0")
   expect counts(tab) == "0 0 0 0 0 0 0 23"
   tab.type("Time in the lesson", "170")
@@ -23,7 +17,7 @@ test "the chart and the counts show only what had been seen by then" {
 }
 
 test "the river's lowest band rises and falls with the number who are stuck" {
-  tab = open_replay()
+  tab = open_at("Replay")
   outline = tab.attribute(css("path.tone-stuck"), "d") else ""
   expect outline.starts_with(
     "M0 0H0V23H105V22H170V21H250V20H340V21H365V22H410V21H640V20H805V21H880V22H960"
@@ -33,7 +27,7 @@ test "the river's lowest band rises and falls with the number who are stuck" {
 }
 
 test "it plays to the end, starts over from there, and stays put while paused" {
-  tab = open_replay()
+  tab = open_at("Replay")
   tab.type("Time in the lesson", "940")
   tab.click("Play")
   wait(2s)
@@ -46,7 +40,7 @@ test "it plays to the end, starts over from there, and stays put while paused" {
 }
 
 test "a hint's pupils are compared before and after, for as long afterward as is asked" {
-  tab = open_replay()
+  tab = open_at("Replay")
   expect played(tab) == "5:00" and tab.is_visible("Hint to Sota, Kaito and Daiki")
   expect tab.count(css(".spotlight")) == 3 and tab.is_visible(role(:img, "Daiki is in this moment"))
   expect tab.texts(css(".moment li"))
@@ -58,7 +52,7 @@ test "a hint's pupils are compared before and after, for as long afterward as is
 }
 
 test "Watch plays just the time after a moment, and keeps to it while passing others" {
-  tab = open_replay()
+  tab = open_at("Replay")
   tab.click("Next moment")
   expect tab.is_visible("Minh: Draw and count")
   tab.click("Watch")
@@ -70,7 +64,7 @@ test "Watch plays just the time after a moment, and keeps to it while passing ot
 }
 
 test "a presentation's audience is the rest of the class" {
-  tab = open_replay()
+  tab = open_at("Replay")
   tab.click("14:00 Hina presented “Build it with sticks”")
   expect tab.texts(css(".moment h3")) == ["Changed: 3", "Not observed in that time: 19"]
   expect tab.is_disabled("Next moment")
@@ -78,8 +72,7 @@ test "a presentation's audience is the rest of the class" {
 
 test "a sighting in the same second as a hint still comes after it" {
   tab = open_tab("/")
-  tab.click("Hint")
-  tab.click("Record the hint")
+  give_hint(tab, [])
   observe(tab, "Mio", "Stuck")
   observe(tab, "Leo", "Stuck")
   tab.click("Replay")
@@ -90,14 +83,14 @@ test "a sighting in the same second as a hint still comes after it" {
 }
 
 test "a desk opens its pupil's story" {
-  tab = open_replay()
+  tab = open_at("Replay")
   tab.click("Sota: Stuck")
   expect tab.texts(css(".story time")) == ["1:45", "5:00", "5:40", "11:10"]
   expect tab.is_visible("Wrote 4 × 10, then crossed it out")
 }
 
 test "the table has each pupil's sightings, and counts today's turn" {
-  tab = open_replay()
+  tab = open_at("Replay")
   tab.type(css("input[type=search]"), "Hina")
   expect tab.texts(css("tbody :is(th, td)")).filter(it => it != "")
     == ["Hina", "Build it with sticks", "1", "1"]
@@ -108,7 +101,7 @@ test "the table has each pupil's sightings, and counts today's turn" {
 }
 
 test "the flags and the playhead stand at their times, and a change is drawn from old to new" {
-  tab = open_replay()
+  tab = open_at("Replay")
   expect drawn_at(tab, "8:00 Koharu and Minh talked") == "0.5"
   expect drawn_at(tab, css(".timeline")) == "0.3125"
   expect tab.attribute(css(".moment li:first-child strong + .mark"), "data-sign") == "?"
@@ -118,8 +111,7 @@ test "the flags and the playhead stand at their times, and a change is drawn fro
 test "each window takes in a sighting in its last second, and not one in the next" {
   set_time_limit(120s)
   tab = open_tab("/")
-  tab.click("Hint")
-  tab.click("Record the hint")
+  give_hint(tab, [])
   for (gap, in_time, too_late) in [
     (60s, "Aoi", "Mei"),
     (119s, "Yui", "Ren"),
@@ -141,21 +133,14 @@ test "each window takes in a sighting in its last second, and not one in the nex
 }
 
 test "the table doesn't list an absent pupil as unobserved" {
-  tab = open_replay()
+  tab = open_at("Replay")
   tab.type(css("input[type=search]"), "Not yet observed")
   names = tab.texts(css("tbody :is(th, td)")).filter(it => ["Mio", "Kenta"].has(it))
   expect names == ["Mio"]
 }
 
-fn mark_absent(tab: BrowserTab, name: Str) {
-  tab.click("{name}'s desk")
-  tab.click("Absent today")
-  tab.click("Save")
-}
-
 test "a pupil who went home partway through is still in the replay" {
-  tab = open_tab("/")
-  tab.click("Plan")
+  tab = open_at("Plan")
   mark_absent(tab, "Sota")
   tab.click("Replay")
   expect tab.texts(css(".moment li"))
@@ -178,9 +163,7 @@ fn whole_replay(tab: BrowserTab) -> List<Text> {
 test "no part of the replay changes when pupils who are in the journal are marked absent" {
   set_time_limit(120s)
   tab = open_tab("/")
-  tab.click("Hint")
-  tap_desk(tab, "Mio")
-  tab.click("Record the hint")
+  give_hint(tab, ["Mio"])
   before = whole_replay(tab)
 
   // One was stuck, one talked, one presented, and one only got a hint.
@@ -189,23 +172,13 @@ test "no part of the replay changes when pupils who are in the journal are marke
   expect whole_replay(tab) == before
 }
 
-fn give_hint(tab: BrowserTab, name: Str) {
-  tab.click("Hint")
-  tap_desk(tab, name)
-  tab.click("Record the hint")
-}
-
-fn are_apart(boxes: [BoundingBox]) -> Bool {
-  boxes.all(box => boxes.count(other => other.overlaps(box)) == 1)
-}
-
 test "markers that are close together can each be seen and tapped, on a laptop and on a phone" {
   set_time_limit(120s)
   tab = open_tab("/")
-  give_hint(tab, "Leo")
+  give_hint(tab, ["Leo"])
   observe(tab, "Aoi", "Stuck")
   wait(5s)
-  give_hint(tab, "Mio")
+  give_hint(tab, ["Mio"])
   tab.click("Replay")
   for width in [1280, 360] {
     tab.resize(width, 800)
@@ -222,9 +195,9 @@ test "markers that are close together can each be seen and tapped, on a laptop a
 
 test "the axis marks round minutes, each at its own time" {
   tab = open_tab("/")
-  give_hint(tab, "Leo")
+  give_hint(tab, ["Leo"])
   wait(40s)
-  give_hint(tab, "Mio")
+  give_hint(tab, ["Mio"])
   tab.click("Replay")
   expect tab.texts(css(".axis small")) == ["0:00", "5:00", "10:00", "15:00"]
   expect drawn_at(tab, css(".axis small", text: "15:00")) == "0.9"
@@ -232,7 +205,7 @@ test "the axis marks round minutes, each at its own time" {
 
 test "a pupil's badge is within their desk, and a hint to the whole class is on the blackboard" {
   set_time_limit(120s)
-  tab = open_replay()
+  tab = open_at("Replay")
   for width in [1280, 360] {
     tab.resize(width, 800)
     tab.click("5:00 Hint to Sota, Kaito and Daiki")
@@ -251,7 +224,7 @@ test "a pupil's badge is within their desk, and a hint to the whole class is on 
 
 test "a marker's tooltip doesn't keep the pointer from the marker below it" {
   tab = open_tab("/")
-  for name in ["Leo", "Mio"] { give_hint(tab, name) }
+  for name in ["Leo", "Mio"] { give_hint(tab, [name]) }
   tab.click("Replay")
   tab.hover("15:30 Hint to Mio")
   wait(1s)
@@ -273,7 +246,7 @@ fn whole_marks(tab: BrowserTab, width: Int) -> Int {
 
 test "the example's paths show all 32 sightings whole, on a phone, a tablet and a laptop" {
   set_time_limit(120s)
-  tab = open_replay()
+  tab = open_at("Replay")
   widths: List<Int> = [320, 390, 768, 769, 800, 820, 834, 1024, 1280]
   expect widths.map(width => (width, whole_marks(tab, width))) == widths.map(width => (width, 32))
   for (name, first, second) in [

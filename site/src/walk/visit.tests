@@ -1,5 +1,5 @@
 import test_tabs { BrowserTab, css, open_tab, wait }
-import ../steps { newest_entry, tap_desk }
+import ../steps { newest_entry, open_at, remove_pupil, rename_pupil, seat, tap_desk }
 
 with test_tabs
 
@@ -107,11 +107,10 @@ test "a surprise is still there after Back, and closing still asks about it" {
 }
 
 test "a note stays when another tab removes its pupil, and isn't given to a newcomer" {
-  (noted, empty, planner) = (at_desk("Mio"), at_desk("Mio"), open_tab("/"))
+  (noted, empty, planner) = (at_desk("Mio"), at_desk("Mio"), open_at("Plan"))
   noted.type("Note", "Counts the corners")
-  for button in ["Plan", "Mio's desk", "Remove"] { planner.click(button) }
-  planner.type("Names to add, one to a line", "Jo")
-  planner.click("Seat them")
+  remove_pupil(planner, "Mio")
+  seat(planner, "Jo")
   expect empty.count(css("dialog")) == 0
   expect noted.value("Note") == "Counts the corners" and noted.count(css(".choice")) == 0
   expect noted.is_visible("Another tab has removed Mio from the class, so this can't be recorded.")
@@ -121,11 +120,9 @@ test "a note stays when another tab removes its pupil, and isn't given to a newc
 }
 
 test "a note is still recorded after another tab has renamed its pupil" {
-  (walker, planner) = (at_desk("Mio"), open_tab("/"))
+  (walker, planner) = (at_desk("Mio"), open_at("Plan"))
   walker.type("Note", "Counts the corners")
-  for button in ["Plan", "Mio's desk"] { planner.click(button) }
-  planner.type("Name", "Mio S.")
-  planner.click("Save")
+  rename_pupil(planner, "Mio", "Mio S.")
   expect walker.is_visible("What is Mio S. trying?")
   walker.click("Stuck")
   expect newest_entry(walker) == "15:30 | Mio S.: Stuck | Counts the corners"

@@ -1,5 +1,5 @@
 import test_tabs { css, open_tab, wait }
-import ../steps { counts, newest_entry, observe, tap_desk }
+import ../steps { counts, newest_entry, observe, open_at, seat, tap_desk }
 
 with test_tabs
 
@@ -96,10 +96,8 @@ test "a double tap neither records the method that opens under it, nor erases tw
 }
 
 test "a pupil whom Undo takes out of the room drops out of the hint that's being noted" {
-  tab = open_tab("/")
-  tab.click("Plan")
-  tab.type("Names to add, one to a line", "Jo")
-  tab.click("Seat them")
+  tab = open_at("Plan")
+  seat(tab, "Jo")
   tab.click("Walk")
   tab.click("Hint")
   for name in ["Jo", "Leo"] { tap_desk(tab, name) }
