@@ -121,6 +121,10 @@ pub fn presenters(tab: BrowserTab) -> Text { tab.texts(css(".staircase strong"))
 
 pub fn still_to_come(tab: BrowserTab) -> Text { tab.texts(css(".turn .presenter")).join(" ") }
 
+// Replay
+
+pub fn played(tab: BrowserTab) -> Text { tab.texts(css(".played")).join("") }
+
 // Lists and drawings
 
 // Moves a row of a sortable list by one place, with the keys.
