@@ -35,6 +35,15 @@ test "the clock starts with a sighting, runs through a reload, and can be paused
   expect newest_entry(tab).starts_with("16:10 | Mio: Make a table")
 }
 
+test "a forgotten clock stops after half an hour, and the next sighting starts it from there" {
+  tab = open_tab("/")
+  observe(tab, "Mio", "Stuck")
+  wait(31m)
+  expect clock_reading(tab) == "45:30" and tab.is_visible("Start the clock")
+  observe(tab, "Mio", "Make a table")
+  expect newest_entry(tab) == "45:30 | Mio: Make a table | " and tab.is_visible("Pause the clock")
+}
+
 test "Undo and Redo take back a sighting, but not the time that has passed" {
   tab = open_tab("/")
   observe(tab, "Mio", "Stuck")

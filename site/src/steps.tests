@@ -105,6 +105,22 @@ pub fn after_calling(names: [Str]) -> BrowserTab {
   tab
 }
 
+// Kaito and Nana could each show either of two methods, and Hina could show one of those too.
+pub fn after_six_sightings() -> BrowserTab {
+  tab = open_tab("/")
+  clear_the_journal(tab)
+  for (name, first, second) in [
+    ("Hina", "Build it with sticks", "Draw and count"),
+    ("Kaito", "Draw and count", "Make a table"),
+    ("Nana", "Draw and count", "Make a table"),
+  ] {
+    for method in [first, second] { observe(tab, name, method) }
+  }
+
+  tab.click("Discuss")
+  tab
+}
+
 pub fn excuse(tab: BrowserTab, name: Str, method: Str) {
   tab.click("Presenter of {method}: {name}")
   tab.click("Excuse {name} today")

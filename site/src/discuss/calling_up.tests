@@ -1,7 +1,7 @@
 // Calling pupils to the board in their turn, and erasing a turn afterward.
-import test_tabs { BrowserTab, css, open_tab, wait }
+import test_tabs { css, wait }
 import ../steps {
-  after_calling, call_up, clear_the_journal, erase_turn, go_back, move_row, newest_entry, observe,
+  after_calling, after_six_sightings, call_up, erase_turn, go_back, move_row, newest_entry, observe,
   open_at, presenters, still_to_come,
 }
 
@@ -29,22 +29,6 @@ test "calling each of the example's presenters leaves the rest as they were" {
     expect tab.texts(css(".turn strong")) == methods[at..]
     call_up(tab, name)
   }
-}
-
-// Kaito and Nana could each show either of two methods, and Hina could show one of those too.
-fn after_six_sightings() -> BrowserTab {
-  tab = open_tab("/")
-  clear_the_journal(tab)
-  for (name, first, second) in [
-    ("Hina", "Build it with sticks", "Draw and count"),
-    ("Kaito", "Draw and count", "Make a table"),
-    ("Nana", "Draw and count", "Make a table"),
-  ] {
-    for method in [first, second] { observe(tab, name, method) }
-  }
-
-  tab.click("Discuss")
-  tab
 }
 
 test "calling up the next pupil leaves the others their methods, and makes no pick" {

@@ -1,6 +1,8 @@
 // What the page proposes by itself, and whom it has yet to see.
 import test_tabs { css, open_tab }
-import ../steps { drawn_at, observe, open_at, presenters }
+import ../steps {
+  after_six_sightings, clear_the_journal, drawn_at, observe, open_at, presenters, still_to_come,
+}
 
 with test_tabs
 
@@ -42,8 +44,34 @@ test "new sightings change the proposal, but nobody gets a second turn" {
   expect tab.is_visible("Seen at 6:30, and has since changed. Never called on.")
 }
 
+test "of two equally good pairings, the pupil who's least called on gets their latest method" {
+  tab = after_six_sightings()
+  methods: List<Text> = ["Build it with sticks", "Draw and count", "Make a table"]
+  expect still_to_come(tab) == "Hina Nana Kaito" and tab.texts(css(".turn strong")) == methods
+  for button in ["Plan", "Kaito's desk"] { tab.click(button) }
+  tab.type("Times called on before this lesson", "1")
+  for button in ["Save", "Discuss"] { tab.click(button) }
+  expect still_to_come(tab) == "Hina Kaito Nana" and tab.texts(css(".turn strong")) == methods
+}
+
 test "the unobserved are listed with the least often called on first" {
   tab = open_at("Discuss")
   expect tab.texts(css(".quiet div")) == ["Takumi", "Mio", "Itsuki", "Akari"]
   expect tab.is_visible("4 pupils can't be proposed until you've seen their work.")
+}
+
+test "with nobody seen, five pupils are worth a lap, and every method is left out as unseen" {
+  tab = open_tab("/")
+  clear_the_journal(tab)
+  tab.click("Discuss")
+  expect tab.is_visible("23 pupils can't be proposed until you've seen their work.")
+  expect tab.texts(css(".quiet div")) == ["Hina", "Kaito", "Nana", "Takumi", "Mio"]
+  expect tab.texts(css(".left-out div")) == [
+    "Build it with sticks Nobody was seen using it",
+    "Draw and count Nobody was seen using it",
+    "Make a table Nobody was seen using it",
+    "Four, then threes Nobody was seen using it",
+    "Tops, bottoms, uprights Nobody was seen using it",
+    "A rule for any row Nobody was seen using it",
+  ]
 }

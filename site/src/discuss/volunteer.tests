@@ -1,9 +1,9 @@
 import test_tabs { BrowserTab, css, open_blank_tab, open_tab, role, wait }
 import ../colleagues { add_observer, satos_file }
 import ../steps {
-  after_calling, call_up, counts, entry_count, erase_turn, excuse, go_back, keep_class, move_row,
-  newest_entry, observe, open_at, presenters, remove_pupil, rename_pupil, seat, start_lesson,
-  still_to_come,
+  after_calling, call_up, counts, entry_count, erase_turn, excuse, go_back, keep_class, keep_plan,
+  move_row, newest_entry, observe, open_at, presenters, remove_pupil, rename_pupil, seat,
+  start_lesson, still_to_come,
 }
 
 with test_tabs
@@ -126,6 +126,21 @@ test "the excused, the absent and those who've presented aren't listed, and clos
   }
 
   expect not tab.is_visible(opener)
+}
+
+test "once the only pupil is excused, the teacher has every turn, and nobody can volunteer" {
+  tab = open_tab("/")
+  start_lesson(tab, "Small", [keep_plan])
+  seat(tab, "Jo")
+  tab.click("Walk")
+  observe(tab, "Jo", "Make a table")
+  tab.click("Discuss")
+  expect tab.texts(css(".turn strong")) == ["Draw and count", "Make a table"]
+  expect still_to_come(tab) == "Teacher Jo"
+  excuse(tab, "Jo", "Make a table")
+  expect still_to_come(tab) == "Teacher Teacher"
+  tab.click(opener)
+  expect tab.texts(css("dialog option")) == ["Nobody is free"] and tab.is_disabled(confirm)
 }
 
 test "on a phone both buttons can be tapped, and the form fits the width" {

@@ -84,6 +84,15 @@ test "leaving out a method holds back what builds on it, and says so" {
   expect presenters(tab) == "Hina Nana Kaito Riku Koharu Emma"
 }
 
+test "the keys undo and redo leaving a method out" {
+  tab = open_at("Discuss")
+  tab.click("Leave out Make a table")
+  tab.press("ctrl+z")
+  expect still_to_come(tab) == "Nana Kaito Riku Koharu Emma"
+  tab.press("ctrl+shift+z")
+  expect still_to_come(tab) == "Nana Riku Koharu"
+}
+
 // Going back
 
 test "going back to the page's proposal keeps an excuse, which its own button ends" {

@@ -122,6 +122,24 @@ test "two observers give the same journal in either order, and one can be remove
   expect entry_count(tab) == 45
 }
 
+test "Observer 2 comes before Observer 10, and replacing one brings back what was erased" {
+  set_time_limit(120s)
+  tab = open_tab("/")
+  for name in ["Observer 10", "Observer 2"] { add_observer(tab, abes_file(), name, shift: "0:00") }
+  expect tab.texts(css(".journal li:nth-child(-n + 3) :is(time, p, .observer)")) == [
+    "15:30", "Aoi: Make a table",
+    "15:30", "Aoi: Draw and count", "Observer 10",
+    "15:30", "Aoi: Draw and count", "Observer 2",
+  ]
+
+  tab.click("Erase 2:00 Mio: Make a table, noted by Observer 2")
+  expect team(tab) == ["Observer 2 1 entry", "Observer 10 2 entries"]
+  offer(tab, abes_file(), "observer 2")
+  expect preview(tab).has("They'll replace Observer 2's 1 entry.")
+  confirm(tab)
+  expect entry_count(tab) == 41
+}
+
 fn reopen_download(tab: BrowserTab) {
   open_file(tab, "again.json", download_lesson(tab).text())
   expect tab.count(css("dialog")) == 0

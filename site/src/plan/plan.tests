@@ -79,6 +79,16 @@ test "pupils swap desks or take a free one, and a canceled move changes nothing"
   expect names[..3] == ["Mei", "Aoi", "Sota"] and names.last() == "Haruto" and names.size == 24
 }
 
+test "Escape cancels a change of desks, and leaves nothing to undo" {
+  tab = open_at("Plan")
+  desks = tab.texts(css(".desk"))
+  for button in ["Aoi's desk", "Change desks"] { tab.click(button) }
+  expect tab.is_visible("Free desk 26")
+  tab.press("escape")
+  expect not tab.is_visible("Cancel") and tab.texts(css(".desk")) == desks
+  expect tab.is_disabled("Undo")
+}
+
 test "absences and earlier turns reach the counts and the proposal" {
   tab = open_at("Plan")
   mark_absent(tab, "Nana")

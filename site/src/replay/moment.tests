@@ -70,3 +70,14 @@ test "Watch plays just the time after a moment, and keeps to it while passing ot
   tab.type("Time in the lesson", "661")
   expect tab.is_visible("Yui and Ren talked") and tab.count(css(".spotlight")) == 0
 }
+
+test "Previous moment steps back by one, and is disabled at the first" {
+  tab = open_at("Replay")
+  expect tab.is_disabled("Previous moment")
+  for button in ["11:10 Hint to the whole class", "Previous moment"] { tab.click(button) }
+  expect tab.is_visible("Moment 3 of 5, at 9:20") and tab.texts(css(".moment h3")) == ["Changed: 2"]
+  expect tab.texts(css(".moment li")) == [
+    "Yui went from Build it with sticks to Four, then threes",
+    "Ren went from Four, then threes to A rule for any row",
+  ]
+}

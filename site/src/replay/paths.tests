@@ -2,7 +2,7 @@
 import test_tabs { BrowserTab, css, role, wait }
 import ../example
 import ../lesson_files { open_lesson, see }
-import ../steps { are_apart, drawn_at, is_within, open_at }
+import ../steps { are_apart, drawn_at, is_within, open_at, tap_desk }
 
 with test_tabs
 
@@ -11,6 +11,14 @@ test "a desk opens its pupil's story" {
   tab.click("Sota: Stuck")
   expect tab.texts(css(".story time")) == ["1:45", "5:00", "5:40", "11:10"]
   expect tab.is_visible("Wrote 4 × 10, then crossed it out")
+}
+
+test "the story of a pupil whom nobody saw says so, and has just the hint to the whole class" {
+  tab = open_at("Replay")
+  for button in ["11:10 Hint to the whole class", "Previous moment"] { tab.click(button) }
+  tap_desk(tab, "Akari")
+  expect tab.is_visible("Nobody saw Akari's work.")
+  expect tab.texts(css(".story :is(time, p)")) == ["11:10", "Hint to the whole class"]
 }
 
 test "the table has each pupil's sightings, and counts today's turn" {
