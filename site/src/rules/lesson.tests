@@ -1,21 +1,12 @@
 import json
 import random
 import ./methods { Flaw }
-import ./samples { journal_of, method, room_of, uses }
-
-fn sample() -> Lesson {
-  Lesson {
-    title: "Sample",
-    room: room_of(["Ann", "Bo", "Cy"]),
-    ladder: Ladder.of([method(0, :concrete), method(1, :general, needs: [0]), method(2, :general)]),
-    journal: journal_of([uses(0, 0), uses(1, 1)]),
-  }
+import ./samples {
+  journal_of, lesson_of, letters, level_lesson, method, small_lesson, turns_of, uses,
 }
 
-fn letters(lesson: Lesson) -> Text { lesson.waiting().map(it => it.id.letter()).join("") }
-
 test "only the next turn can be presented, and only once" {
-  var lesson = sample()
+  var lesson = small_lesson()
   turns = lesson.proposal()
   for step in [1, 0, 0] { lesson.present(Clock.now(), turns[step]) }
   expect lesson.journal.entries[2..].map(entry => entry.event)
@@ -24,7 +15,11 @@ test "only the next turn can be presented, and only once" {
 }
 
 test "the next lesson counts a turn for just those whose presentations are on record" {
-  var lesson = Lesson { ..sample(), journal: journal_of([uses(0, 0), uses(1, 1), uses(2, 2)]) }
+  var lesson = Lesson {
+    ..small_lesson(),
+    journal: journal_of([uses(0, 0), uses(1, 1), uses(2, 2)]),
+  }
+
   lesson.wishes.pick(MethodId(1), none)
   for turn in lesson.proposal() { lesson.present(Clock.now(), turn) }
   lesson.erase(copy lesson.journal.entries[5])
@@ -39,13 +34,13 @@ test "the next lesson counts a turn for just those whose presentations are on re
 }
 
 test "presentations are taken back from the end" {
-  var lesson = sample()
+  var lesson = small_lesson()
   for turn in lesson.proposal() { lesson.present(Clock.now(), turn) }
   expect lesson.journal.entries.map(entry => lesson.can_erase(entry)) == [true, true, false, true]
 }
 
 test "an entry that's gone can't be erased again, though a presentation now has its id" {
-  var lesson = sample()
+  var lesson = small_lesson()
   lesson.hint(Clock.now(), [], "")
   hint = copy lesson.journal.entries[2]
   lesson.erase(hint)
@@ -56,7 +51,7 @@ test "an entry that's gone can't be erased again, though a presentation now has 
 }
 
 test "what the journal mentions can't be removed, and what's removed leaves no wish behind" {
-  var lesson = sample()
+  var lesson = small_lesson()
   lesson.wishes = Wishes { order: [MethodId(2)], skipped: [MethodId(2)], excused: [PupilId(2)] }
   for id in [u16(1), 2] {
     lesson.remove_pupil(PupilId(id))
@@ -68,15 +63,15 @@ test "what the journal mentions can't be removed, and what's removed leaves no w
 }
 
 test "a journal that speaks of strangers isn't whole" {
-  expect not Lesson { ..sample(), journal: journal_of([uses(9, 0)]) }.is_whole()
-  expect not Lesson { ..sample(), journal: journal_of([uses(0, 9)]) }.is_whole()
+  expect not Lesson { ..small_lesson(), journal: journal_of([uses(9, 0)]) }.is_whole()
+  expect not Lesson { ..small_lesson(), journal: journal_of([uses(0, 9)]) }.is_whole()
 }
 
 test "a journal that has a method presented twice isn't whole" {
   shown: List<Event> = [uses(0, 0), :presentation(MethodId(0), PupilId(0))]
-  expect Lesson { ..sample(), journal: journal_of(shown) }.is_whole()
+  expect Lesson { ..small_lesson(), journal: journal_of(shown) }.is_whole()
   expect not Lesson {
-    ..sample(),
+    ..small_lesson(),
     journal: journal_of(shown + [:presentation(MethodId(0), none)]),
   }.is_whole()
 }
@@ -86,7 +81,7 @@ fn expect_to_reopen(lesson: Lesson) {
 }
 
 test "a presentation stays when its sighting is erased or it gains a prerequisite, and reopens" {
-  var lesson = sample()
+  var lesson = small_lesson()
   for turn in lesson.proposal() { lesson.present(Clock.now(), turn) }
   lesson.erase(copy lesson.journal.entries[0])
   lesson.ladder = lesson.ladder.including(method(1, :general, needs: [0, 2]))
@@ -105,7 +100,7 @@ test "whatever a file's ids and clock, it keeps its entries, and times new ones 
     .sorted()
     .map(id => Entry { id, at: last_time, event: uses(0, 0), note: "{id}" })
   written = Lesson {
-    ..sample(),
+    ..small_lesson(),
     journal: json.decode<Journal>(`{"entries":` + json.encode(entries) + `}`),
     stopwatch: Stopwatch { reading },
   }
@@ -119,34 +114,27 @@ test "whatever a file's ids and clock, it keeps its entries, and times new ones 
 }
 
 test "a surprise that turned up after a move keeps its place as presenters are called up" {
-  var lesson = Lesson { ..sample(), journal: journal_of([uses(0, 0), uses(1, 1), uses(2, 2)]) }
+  var lesson = Lesson {
+    ..small_lesson(),
+    journal: journal_of([uses(0, 0), uses(1, 1), uses(2, 2)]),
+  }
+
   expect_move(edit lesson, 2, 0)
   lesson.observe(Clock.now(), PupilId(0), :using(lesson.add_surprise("New", :pictorial)), "")
   for expected in ["CADB", "ADB", "DB", "B"] {
-    expect letters(lesson) == expected
+    expect letters(lesson.waiting()) == expected
     take_step(edit lesson, :call_up)
   }
 }
 
 test "a presentation that's erased after a move goes back to the top" {
-  var lesson = sample()
+  var lesson = small_lesson()
   lesson.observe(Clock.now(), PupilId(2), :using(lesson.add_surprise("New", :concrete)), "")
   take_step(edit lesson, :call_up)
   expect_move(edit lesson, 1, 0)
-  expect letters(lesson) == "BD"
+  expect letters(lesson.waiting()) == "BD"
   lesson.erase(copy lesson.journal.entries[3])
-  expect letters(lesson) == "ABD"
-}
-
-// Each method has been seen, and they're all of one level, so the page's order is A, B, C and so
-// on.
-fn level_lesson(size: u16) -> Lesson {
-  ids = List.filled_by(size, at => u16(at))
-  Lesson {
-    ..sample(),
-    ladder: Ladder.of(ids.map(id => method(id, :numerical))),
-    journal: journal_of(ids.map(id => uses(0, id))),
-  }
+  expect letters(lesson.waiting()) == "ABD"
 }
 
 fn erase_last(edit lesson: Lesson) {
@@ -159,9 +147,9 @@ test "an erased presentation goes ahead of a surprise that turned up since the m
   take_step(edit lesson, :call_up)
   presentation = copy lesson.journal.entries[3]
   lesson.observe(Clock.now(), PupilId(1), :using(lesson.add_surprise("New", :concrete)), "")
-  expect letters(lesson) == "DAB"
+  expect letters(lesson.waiting()) == "DAB"
   lesson.erase(presentation)
-  expect letters(lesson) == "CDAB"
+  expect letters(lesson.waiting()) == "CDAB"
 }
 
 test "a method that's left out keeps its place while a presentation is erased" {
@@ -170,9 +158,9 @@ test "a method that's left out keeps its place while a presentation is erased" {
   expect_move(edit lesson, 3, 1)
   lesson.wishes.skipped = [MethodId(4), MethodId(2)]
   erase_last(edit lesson)
-  expect letters(lesson) == "ABD"
+  expect letters(lesson.waiting()) == "ABD"
   lesson.wishes.skipped.clear()
-  expect letters(lesson) == "ABECD"
+  expect letters(lesson.waiting()) == "ABECD"
 }
 
 test "an erased presentation waits for a new prerequisite, and so does what builds on it" {
@@ -180,10 +168,10 @@ test "an erased presentation waits for a new prerequisite, and so does what buil
   lesson.ladder = lesson.ladder.including(method(1, :numerical, needs: [0]))
   take_step(edit lesson, :call_up)
   expect_move(edit lesson, 3, 0)
-  expect letters(lesson) == "EBCD"
+  expect letters(lesson.waiting()) == "EBCD"
   lesson.ladder = lesson.ladder.including(method(0, :numerical, needs: [2]))
   erase_last(edit lesson)
-  expect letters(lesson) == "ECABD"
+  expect letters(lesson.waiting()) == "ECABD"
 }
 
 test "with no order set, an erased presentation goes back in by its level" {
@@ -192,7 +180,7 @@ test "with no order set, an erased presentation goes back in by its level" {
   presentation = copy lesson.journal.entries[2]
   lesson.observe(Clock.now(), PupilId(1), :using(lesson.add_surprise("New", :concrete)), "")
   lesson.erase(presentation)
-  expect letters(lesson) == "CAB" and lesson.wishes == Wishes {}
+  expect letters(lesson.waiting()) == "CAB" and lesson.wishes == Wishes {}
 }
 
 fn volunteer(edit lesson: Lesson, pupil: Int, used: u16, now: Moment? = none) -> Bool {
@@ -201,8 +189,8 @@ fn volunteer(edit lesson: Lesson, pupil: Int, used: u16, now: Moment? = none) ->
 }
 
 test "a volunteer can't go ahead of a prerequisite, or go twice, and a refusal changes nothing" {
-  var lesson = sample()
-  expect not volunteer(edit lesson, 1, 1) and lesson == sample()
+  var lesson = small_lesson()
+  expect not volunteer(edit lesson, 1, 1) and lesson == small_lesson()
   expect volunteer(edit lesson, 2, 0)
   called = copy lesson
   expect not volunteer(edit lesson, 2, 1) and not volunteer(edit lesson, 0, 0) and lesson == called
@@ -210,7 +198,7 @@ test "a volunteer can't go ahead of a prerequisite, or go twice, and a refusal c
 }
 
 test "a volunteer is refused once the chosen pupil's or method's id has gone to another" {
-  var lesson = sample()
+  var lesson = small_lesson()
   (cy, drawing) = (copy lesson.room.pupils[2], copy lesson.ladder.methods[0])
   lesson.remove_pupil(cy.id)
   _ = lesson.room.add("Jo")
@@ -227,7 +215,7 @@ test "a volunteer is refused once the chosen pupil's or method's id has gone to 
 
 test "a volunteer's sighting is in the same second, however the clock stands" {
   elapsed = each(-5s, 0s, 999ms, 61999ms, 30m, 24h)
-  var lesson = sample()
+  var lesson = small_lesson()
   start = Clock.now()
   lesson.stopwatch = Stopwatch { reading: 100, running_since: start }
   expect volunteer(edit lesson, 2, 0, now: start + elapsed)
@@ -240,8 +228,8 @@ test "a method that was waiting for the volunteer's doesn't jump ahead of the ot
   var lesson = level_lesson(3)
   expect_move(edit lesson, 1, 0)
   lesson.ladder = lesson.ladder.including(method(1, :numerical, needs: [2]))
-  expect letters(lesson) == "ACB"
-  expect volunteer(edit lesson, 1, 2) and letters(lesson) == "AB"
+  expect letters(lesson.waiting()) == "ACB"
+  expect volunteer(edit lesson, 1, 2) and letters(lesson.waiting()) == "AB"
 }
 
 test "a method that's left out keeps its place while a volunteer is called" {
@@ -250,7 +238,7 @@ test "a method that's left out keeps its place while a volunteer is called" {
   lesson.wishes.skipped = [MethodId(3)]
   expect volunteer(edit lesson, 1, 2)
   lesson.wishes.skipped.clear()
-  expect letters(lesson) == "ADB"
+  expect letters(lesson.waiting()) == "ADB"
 }
 
 test "the pupil who gave way is free for another method, even if they'd been picked" {
@@ -283,7 +271,7 @@ fn take_step(edit lesson: Lesson, step: Step) {
 test "the discussion that takes place keeps the rules, however often it's replanned" (
   steps: List<Step>,
 ) {
-  var lesson = sample()
+  var lesson = small_lesson()
   for step in steps + [:call_up, :call_up, :call_up] { take_step(edit lesson, step) }
   expect lesson.proposal().is_empty()
 
@@ -311,12 +299,7 @@ fn drawn_lesson(seed: u32) -> Lesson {
     if rng.below(4) > 0 { events.push(uses(u16(at), u16(at))) }
   }
 
-  Lesson {
-    title: "Drawn",
-    room: room_of(["Ann", "Bo", "Cy", "Di", "Ed", "Flo"]),
-    ladder: Ladder.of(planned),
-    journal: journal_of(events),
-  }
+  lesson_of(["Ann", "Bo", "Cy", "Di", "Ed", "Flo"], planned: planned, events: events)
 }
 
 // Moves a row, and expects the order that was asked for, or else the reason and no change.
@@ -385,33 +368,31 @@ test "at any point in a discussion, every move is followed exactly or refused" (
   }
 }
 
-fn lesson_of(class: [(Text, u16)]) -> Lesson {
-  var lesson = Lesson { ..sample(), room: room_of(class.map(it => it.0[..])), journal: Journal() }
-  for at, (name, turns) in class { lesson.room.update(PupilId(u16(at)), name, turns, false) }
-
+// A lesson whose pupils have these names and earlier turns.
+fn with_turns(class: [(Text, u16)]) -> Lesson {
+  var lesson = lesson_of(class.map(it => it.0[..]))
+  lesson.room = lesson.room.with_turns(class.map(it => it.1))
   lesson
 }
 
-fn turns_of(lesson: Lesson) -> List<u16> { lesson.room.pupils.map(pupil => pupil.earlier_turns) }
-
 test "turns are counted by exact names, up or down, wherever the pupils sit" {
-  var today = lesson_of([("Ann", 65535), ("Bo", 1), ("Cy", 2), ("Di", 3), ("Di", 4), ("Ed", 5)])
+  var today = with_turns([("Ann", 65535), ("Bo", 1), ("Cy", 2), ("Di", 3), ("Di", 4), ("Ed", 5)])
   today.journal =
     journal_of([:presentation(MethodId(0), PupilId(0)), :presentation(MethodId(1), PupilId(1))])
   today.room.update(PupilId(1), "Bo", 1, true)
 
   var tomorrow =
-    lesson_of([("Bo", 9), ("Ann", 9), ("cy", 9), ("Di", 9), ("Ed", 8), ("Ed", 7), ("Flo", 9)])
+    with_turns([("Bo", 9), ("Ann", 9), ("cy", 9), ("Di", 9), ("Ed", 8), ("Ed", 7), ("Flo", 9)])
   unmatched = tomorrow.count_turns_from(today)
   expect turns_of(tomorrow) == [2, 65535, 9, 9, 8, 7, 9]
   expect unmatched.map(pupil => pupil.name) == ["cy", "Di", "Ed", "Ed", "Flo"]
 }
 
 test "counting turns leaves an absence alone, and doesn't add this lesson's own turns" {
-  var tomorrow = sample()
+  var tomorrow = small_lesson()
   take_step(edit tomorrow, :call_up)
   tomorrow.room.update(PupilId(1), "Bo", 0, true)
   before = copy tomorrow
-  expect tomorrow.count_turns_from(sample()).is_empty() and tomorrow == before
+  expect tomorrow.count_turns_from(small_lesson()).is_empty() and tomorrow == before
   expect tomorrow.count_turns_from(lesson_of([])).size == 3 and tomorrow == before
 }

@@ -1,15 +1,13 @@
-import ./samples { method }
-
-fn letters(ladder: Ladder) -> Text { ladder.methods.map(it => it.id.letter()).join("") }
+import ./samples { letters, method }
 
 test "a ladder runs from concrete to general, and keeps the order within a level" {
   ladder = Ladder.of([method(0, :general), method(2, :concrete), method(1, :concrete)])
-  expect letters(ladder) == "CBA"
+  expect letters(ladder.methods) == "CBA"
 }
 
 test "a new prerequisite in the same level moves ahead of the method that needs it" {
   ladder = Ladder.of([method(0, :concrete), method(1, :concrete), method(2, :general)])
-  expect letters(ladder.including(method(0, :concrete, needs: [1]))) == "BAC"
+  expect letters(ladder.including(method(0, :concrete, needs: [1])).methods) == "BAC"
 }
 
 test "prerequisites can't be circular, missing, or more general than what needs them" {

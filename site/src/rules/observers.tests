@@ -1,8 +1,8 @@
 import json
 import random
 import ./journal { Work }
-import ./methods { Ladder, Level }
-import ./samples { is_stuck, journal_of, room_of, uses }
+import ./methods { Level }
+import ./samples { is_stuck, lesson_of, method, uses }
 
 test read_shift {
   "1:00"    => 60
@@ -23,51 +23,31 @@ test read_shift {
   ""        => none
 }
 
-// The methods get the ids 0, 1, 2 and so on, and the events are a minute apart.
-fn lesson_of(names: [Str], method_names: [Str], events: [Event]) -> Lesson {
-  var made = Lesson {
-    title: "",
-    room: room_of(names),
-    ladder: Ladder(),
-    journal: journal_of(events),
-  }
-
-  for name in method_names { _ = made.add_surprise(name, :numerical) }
-
-  made
+// The methods get the ids 0, 1, 2 and so on.
+fn named(names: [Str]) -> List<Method> {
+  List.filled_by(names.size, id => method(u16(id), :numerical, name: names[id]))
 }
 
 test "the suggestion lines up each lesson's own first hint to the whole class, if a shift can" {
-  var ours = lesson_of(["Ann"], [], [is_stuck(0), :hint([PupilId(0)]), :hint([]), :hint([])])
-  var file = lesson_of(["Ann"], [], [is_stuck(0), :hint([]), :hint([])])
-  early = lesson_of([], [], [:hint([])])
+  var ours = lesson_of(["Ann"], events: [is_stuck(0), :hint([PupilId(0)]), :hint([]), :hint([])])
+  var file = lesson_of(["Ann"], events: [is_stuck(0), :hint([]), :hint([])])
+  early = lesson_of([], events: [:hint([])])
   add(edit ours, Clock.now(), early, "Abe", 5)
   add(edit file, Clock.now(), early, "Abe", 9)
   expect suggested_shift(ours, file) == 60 and suggested_shift(file, ours) == -60
-  expect suggested_shift(ours, lesson_of(["Ann"], [], [is_stuck(0)])) == 0
+  expect suggested_shift(ours, lesson_of(["Ann"], events: [is_stuck(0)])) == 0
 
-  late = lesson_of(["Ann"], [], List.filled(60, is_stuck(0)) + [:hint([])])
+  late = lesson_of(["Ann"], events: List.filled(60, is_stuck(0)) + [:hint([])])
   expect suggested_shift(late, early) == 0
 }
 
 test "only a method that an added sighting uses joins, as a surprise without prerequisites" {
-  var ours = lesson_of(["Ann"], ["Draw"], [])
-  var file = lesson_of(
+  var ours = lesson_of(["Ann"], planned: named(["Draw"]))
+  file = lesson_of(
     ["Bo", "Ann"],
-    ["Unused", "Bo's", " DRAW"],
-    [
-      uses(0, 1),
-      uses(1, 2),
-      uses(1, 3),
-      :presentation(MethodId(0), none),
-    ],
+    planned: named(["Unused", "Bo's", " DRAW"]) + [method(3, :general, needs: [2], name: "Rule")],
+    events: [uses(0, 1), uses(1, 2), uses(1, 3), :presentation(MethodId(0), none)],
   )
-  file.ladder = file.ladder.including(Method {
-    id: MethodId(3),
-    name: "Rule",
-    level: :general,
-    needs: [MethodId(2)],
-  })
 
   expect new_methods(ours, file).map(it => it.name) == ["Rule"]
   add(edit ours, Clock.now(), file, "Sato", 0)
@@ -77,24 +57,30 @@ test "only a method that an added sighting uses joins, as a surprise without pre
 }
 
 test "a blank name, or a file with nothing to add, changes nothing" {
-  var ours = lesson_of(["Ann"], [], [])
-  file = lesson_of(["Ann"], ["New"], [uses(0, 0)])
+  var ours = lesson_of(["Ann"])
+  file = lesson_of(["Ann"], planned: named(["New"]), events: [uses(0, 0)])
   before = copy ours
   add(edit ours, Clock.now(), file, " \u{3000}", 9)
   expect ours == before
 
   add(edit ours, Clock.now(), file, "Sato", 9)
   with_sato = copy ours
-  add(edit ours, Clock.now(), lesson_of(["Bo"], ["Other"], [uses(0, 0)]), "Sato", 99)
+  add(
+    edit ours,
+    Clock.now(),
+    lesson_of(["Bo"], planned: named(["Other"]), events: [uses(0, 0)]),
+    "Sato",
+    99,
+  )
   expect ours == with_sato and listed(ours.journal) == [Observer { name: "Sato", entry_count: 1 }]
 }
 
 test "a running clock moves only if it's behind, and reads the same in a download" {
   start = Clock.now()
   for (shift, expected) in [(60, 300), (400, 400)] {
-    var ours = lesson_of([], [], [])
+    var ours = lesson_of([])
     ours.stopwatch.run(start)
-    add(edit ours, start + 5m, lesson_of([], [], [:hint([])]), "Sato", shift)
+    add(edit ours, start + 5m, lesson_of([], events: [:hint([])]), "Sato", shift)
     expect Int(ours.stopwatch.time(start + 6m)) == expected + 60
     expect Lesson.from_file(json.encode(ours)) == ours
   }
@@ -104,7 +90,8 @@ test "a time at the clock's very end can still be shifted" {
   expect shifted(Seconds.max_value(), 3599) == Seconds.max_value() and shifted(59, -60) == 0
 }
 
-// The model is written from the ticket. It knows pupils and methods only by name.
+// The model is written from the rules for observers in README.md. It knows pupils and methods only
+// by name.
 data Line { at: Int, who: Text, kind: Text, pupils: List<Text>, method: Text, note: Text }
 
 fn lines(taught: Lesson) -> List<Line> {
@@ -126,11 +113,13 @@ fn lines(taught: Lesson) -> List<Line> {
   })
 }
 
-fn drawn_lesson(edit rng: random.Rng) -> Lesson {
+// One person's record, with names that are alike or repeated, and many entries in one second.
+fn drawn_record(edit rng: random.Rng) -> Lesson {
   var names = ["Ann", "Bo", "Cy", "Di", "Di", "ann"], method_names = ["a", "B", "b", "c", "d"]
   rng.shuffle(edit names)
   rng.shuffle(edit method_names)
-  var made = lesson_of(names[..5], method_names[..3], [])
+  var made = lesson_of(names[..5])
+  for name in method_names[..3] { _ = made.add_surprise(name, :numerical) }
   for step in 0..rng.below(12) {
     (now, note) = (Clock.now(), "{step}")
     made.stopwatch.reading += u32(rng.below(2))
@@ -154,7 +143,7 @@ fn is_matched(name: Str, ours: Lesson, file: Lesson) -> Bool {
 
 test "whoever is added, replaced or removed, the journal is as a plain model has it" (seed: u32) {
   var rng = random.new(seed)
-  var ours = drawn_lesson(edit rng)
+  var ours = drawn_record(edit rng)
   var model = lines(ours)
   for _ in 0..10 {
     before = copy ours
@@ -164,8 +153,8 @@ test "whoever is added, replaced or removed, the journal is as a plain model has
       remove(edit ours, spelling(ours.journal, name))
       model.retain(line => line.who != who)
     } else {
-      var file = drawn_lesson(edit rng)
-      add(edit file, Clock.now(), drawn_lesson(edit rng), "Third", 0)
+      var file = drawn_record(edit rng)
+      add(edit file, Clock.now(), drawn_record(edit rng), "Third", 0)
       shift = rng.below(7) - 3
       brought = lines(file).filter(
         line => line.who == "~me"

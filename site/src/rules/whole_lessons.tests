@@ -186,7 +186,7 @@ test "whatever the teacher has done, erased presentations go back to the top of 
   }
 }
 
-// Calls a volunteer, and expects what the ticket and the brief say, or else no change.
+// Calls a volunteer, and expects what README.md says of one, or else no change.
 fn expect_volunteer(before: Lesson, pupil: Pupil, used: Method) {
   events = before.journal.entries.map(entry => entry.event)
   heard = before.presented().map(turn => turn.method.id)
