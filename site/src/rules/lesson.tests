@@ -1,6 +1,5 @@
 import json
-import random
-import ./methods { Flaw }
+import ./acts { call_up, expect_move }
 import ./samples {
   journal_of, lesson_of, letters, level_lesson, method, small_lesson, turns_of, uses,
 }
@@ -123,14 +122,14 @@ test "a surprise that turned up after a move keeps its place as presenters are c
   lesson.observe(Clock.now(), PupilId(0), :using(lesson.add_surprise("New", :pictorial)), "")
   for expected in ["CADB", "ADB", "DB", "B"] {
     expect letters(lesson.waiting()) == expected
-    take_step(edit lesson, :call_up)
+    call_up(edit lesson)
   }
 }
 
 test "a presentation that's erased after a move goes back to the top" {
   var lesson = small_lesson()
   lesson.observe(Clock.now(), PupilId(2), :using(lesson.add_surprise("New", :concrete)), "")
-  take_step(edit lesson, :call_up)
+  call_up(edit lesson)
   expect_move(edit lesson, 1, 0)
   expect letters(lesson.waiting()) == "BD"
   lesson.erase(copy lesson.journal.entries[3])
@@ -144,7 +143,7 @@ fn erase_last(edit lesson: Lesson) {
 test "an erased presentation goes ahead of a surprise that turned up since the move" {
   var lesson = level_lesson(3)
   expect_move(edit lesson, 2, 0)
-  take_step(edit lesson, :call_up)
+  call_up(edit lesson)
   presentation = copy lesson.journal.entries[3]
   lesson.observe(Clock.now(), PupilId(1), :using(lesson.add_surprise("New", :concrete)), "")
   expect letters(lesson.waiting()) == "DAB"
@@ -154,7 +153,7 @@ test "an erased presentation goes ahead of a surprise that turned up since the m
 
 test "a method that's left out keeps its place while a presentation is erased" {
   var lesson = level_lesson(5)
-  take_step(edit lesson, :call_up)
+  call_up(edit lesson)
   expect_move(edit lesson, 3, 1)
   lesson.wishes.skipped = [MethodId(4), MethodId(2)]
   erase_last(edit lesson)
@@ -166,7 +165,7 @@ test "a method that's left out keeps its place while a presentation is erased" {
 test "an erased presentation waits for a new prerequisite, and so does what builds on it" {
   var lesson = level_lesson(5)
   lesson.ladder = lesson.ladder.including(method(1, :numerical, needs: [0]))
-  take_step(edit lesson, :call_up)
+  call_up(edit lesson)
   expect_move(edit lesson, 3, 0)
   expect letters(lesson.waiting()) == "EBCD"
   lesson.ladder = lesson.ladder.including(method(0, :numerical, needs: [2]))
@@ -176,7 +175,7 @@ test "an erased presentation waits for a new prerequisite, and so does what buil
 
 test "with no order set, an erased presentation goes back in by its level" {
   var lesson = level_lesson(2)
-  take_step(edit lesson, :call_up)
+  call_up(edit lesson)
   presentation = copy lesson.journal.entries[2]
   lesson.observe(Clock.now(), PupilId(1), :using(lesson.add_surprise("New", :concrete)), "")
   lesson.erase(presentation)
@@ -249,125 +248,6 @@ test "the pupil who gave way is free for another method, even if they'd been pic
   expect turns_of(lesson.sequel("Next", true, false)) == [0, 1, 0]
 }
 
-type Few = u16 where it < 3
-
-type Step =
-  | see(pupil: Few, method: Few)
-  | pick(pupil: Few, method: Few)
-  | skip(Few)
-  | prefer(Few)
-  | call_up
-
-fn take_step(edit lesson: Lesson, step: Step) {
-  match step {
-    :see(pupil, used) => lesson.observe(Clock.now(), PupilId(pupil), :using(MethodId(used)), "")
-    :pick(pupil, used) => lesson.wishes.pick(MethodId(used), PupilId(pupil))
-    :skip(id) => lesson.wishes.skipped = [MethodId(id)]
-    :prefer(id) => lesson.wishes.order.insert(0, MethodId(id))
-    :call_up => if lesson.proposal().first() is some(turn) { lesson.present(Clock.now(), turn) }
-  }
-}
-
-test "the discussion that takes place keeps the rules, however often it's replanned" (
-  steps: List<Step>,
-) {
-  var lesson = small_lesson()
-  for step in steps + [:call_up, :call_up, :call_up] { take_step(edit lesson, step) }
-  expect lesson.proposal().is_empty()
-
-  events = lesson.journal.entries.map(entry => entry.event)
-  var heard = List<MethodId>(), called = List<PupilId>()
-  for turn in lesson.presented() {
-    expect turn.method.needs.all(need => heard.has(need)) and not heard.has(turn.method.id)
-    heard.push(turn.method.id)
-    pupil = turn.pupil else continue
-    expect events.has(:seen(pupil.id, :using(turn.method.id))) and not called.has(pupil.id)
-    called.push(pupil.id)
-  }
-}
-
-// Six methods with any levels and prerequisites. Pupil n was probably seen using method n.
-fn drawn_lesson(seed: u32) -> Lesson {
-  var rng = random.new(seed), planned = List<Method>(), events = List<Event>()
-  for at, level in List.filled_by(6, _ => rng.below(4)).sorted() {
-    var needs = List<u16>()
-    for earlier in 0..at {
-      if rng.below(3) == 0 { needs.push(u16(earlier)) }
-    }
-
-    planned.push(method(u16(at), Level.all[level], needs: needs))
-    if rng.below(4) > 0 { events.push(uses(u16(at), u16(at))) }
-  }
-
-  lesson_of(["Ann", "Bo", "Cy", "Di", "Ed", "Flo"], planned: planned, events: events)
-}
-
-// Moves a row, and expects the order that was asked for, or else the reason and no change.
-fn expect_move(edit lesson: Lesson, from: Int, to: Int) {
-  var asked = lesson.proposal()
-  asked.insert(to, asked.remove(from))
-  wished = asked.map(turn => turn.method)
-  unmoved = copy lesson
-
-  var heard = lesson.presented().map(turn => turn.method.id)
-  for next in wished {
-    if next.needs.first_where(need => not heard.has(need)) is some(missing) {
-      expect lesson.reorder(wished) fails Flaw.too_early(next.id, missing)
-      expect lesson == unmoved
-      return
-    }
-
-    heard.push(next.id)
-  }
-
-  lesson.reorder(wished)
-
-  // The order and the presenters last until everyone has been called up.
-  var later = copy lesson
-  for at, turn in asked {
-    expect later.proposal() == asked[at..]
-    later.present(Clock.now(), turn)
-  }
-}
-
-type Row = u16 where it < 6
-
-type Twist =
-  | call_up
-  | move(from: Row, to: Row)
-  | see(Row)
-  | leave_out(Row)
-  | bring_back
-  | erase_last
-
-type Twists = List<Twist> where it.size <= 8
-
-test "at any point in a discussion, every move is followed exactly or refused" (
-  seed: u32,
-  twists: Twists,
-) {
-  var lesson = drawn_lesson(seed)
-  for twist in twists + [:call_up, :call_up] {
-    rows = lesson.proposal().size
-    match twist {
-      :call_up => take_step(edit lesson, :call_up)
-      :move(from, to) => if from < rows and to < rows { expect_move(edit lesson, from, to) }
-      :see(id) => lesson.observe(Clock.now(), PupilId(0), :using(MethodId(id)), "")
-      :leave_out(id) => lesson.wishes.skipped.push(MethodId(id))
-      :bring_back => lesson.wishes.skipped.clear()
-      :erase_last => erase_last(edit lesson)
-    }
-
-    places = lesson.proposal().size
-    for from in 0..places {
-      for to in 0..places {
-        var moved = copy lesson
-        expect_move(edit moved, from, to)
-      }
-    }
-  }
-}
-
 // A lesson whose pupils have these names and earlier turns.
 fn with_turns(class: [(Text, u16)]) -> Lesson {
   var lesson = lesson_of(class.map(it => it.0[..]))
@@ -390,7 +270,7 @@ test "turns are counted by exact names, up or down, wherever the pupils sit" {
 
 test "counting turns leaves an absence alone, and doesn't add this lesson's own turns" {
   var tomorrow = small_lesson()
-  take_step(edit tomorrow, :call_up)
+  call_up(edit tomorrow)
   tomorrow.room.update(PupilId(1), "Bo", 0, true)
   before = copy tomorrow
   expect tomorrow.count_turns_from(small_lesson()).is_empty() and tomorrow == before

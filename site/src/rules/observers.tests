@@ -1,5 +1,6 @@
 import json
 import random
+import ./acts { call_up }
 import ./journal { Work }
 import ./methods { Level }
 import ./samples { is_stuck, lesson_of, method, uses }
@@ -128,7 +129,7 @@ fn drawn_record(edit rng: random.Rng) -> Lesson {
       0 => made.hint(now, [], note)
       1 => made.hint(now, [pupil], note)
       2 => made.converse(now, [pupil, other], note)
-      3 => if made.proposal().first() is some(turn) { made.present(now, turn) }
+      3 => call_up(edit made)
       4 => made.observe(now, pupil, :stuck, note)
       else => made.observe(now, pupil, :using(MethodId(u16(rng.below(2)))), note)
     }

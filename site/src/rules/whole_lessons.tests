@@ -2,62 +2,21 @@
 // here is written from README.md, and calls none of the code that chooses presenters.
 import json
 import random
+import ./acts { Act, any_act, call_up, expect_move, lessons_along }
 import ./journal { Event }
 import ./lesson { Lesson }
-import ./methods { Ladder, Level, Method, MethodId }
+import ./methods { Level, Method, MethodId }
 import ./room { Pupil, PupilId }
-import ./samples { method, room_of }
+import ./samples { lesson_of, method, small_lesson, uses }
 
-// The sightings are repeated so that the pupils compete for turns.
-type Act =
-  | see
-  | pick
-  | excuse
-  | leave_out
-  | move
-  | call_up
-  | volunteer
-  | erase
-  | edit_pupil
-  | replan
-  | remove
+const five_pupils = ["Ann", "Bo", "Cy", "Di", "Ed"]
 
-const acts: List<Act> = Act.all + [:see, :see, :see, :see, :pick]
-
-fn act(edit taught: Lesson, choice: Act, pupil: Pupil, used: Method, roll: Int) {
-  match choice {
-    :see => taught.observe(
-      Clock.now(),
-      pupil.id,
-      if roll % 8 == 0 { :stuck } else { :using(used.id) },
-      "",
-    )
-    :pick => taught.wishes.pick(used.id, if roll % 4 == 0 { none } else { some(pupil.id) })
-    :excuse => taught.wishes.excused = [pupil.id]
-    :leave_out => taught.wishes.skipped = if roll % 2 == 0 { [used.id] } else { [] }
-    :move => _ = taught.reorder(taught.waiting().reversed()) catch _ {}
-    :call_up => if taught.proposal().first() is some(turn) { taught.present(Clock.now(), turn) }
-    :volunteer => _ = taught.call_volunteer(Clock.now(), pupil, used)
-    :erase => if taught.journal.entries.reversed().get(roll % 4) is some(entry) {
-      taught.erase(entry)
-    }
-    :edit_pupil => taught.room.update(pupil.id, pupil.name, u16(roll % 3), roll % 5 == 0)
-    :replan => {
-      needs = taught.ladder.methods.filter(it => Int(it.id) == roll % 5).map(it => it.id)
-      taught.ladder = taught.ladder.including(Method { ..used, needs }) catch _ { return }
-    }
-
-    // The newcomers may get the ids of those that were removed.
-    :remove => {
-      taught.remove_pupil(pupil.id)
-      if taught.room.get(pupil.id) is none { _ = taught.room.add("New") }
-      taught.remove_method(used.id)
-      if taught.ladder.get(used.id) is none {
-        _ = taught.add_surprise(used.id.letter(), Level.all[roll % 4])
-      }
-    }
-  }
+// Six methods of any levels, with no prerequisites, and nothing recorded.
+fn drawn_lesson(edit rng: random.Rng) -> Lesson {
+  lesson_of(five_pupils, planned: List.filled_by(6, id => method(u16(id), Level.all[rng.below(4)])))
 }
+
+// Who presents
 
 fn could_present(taught: Lesson, pupil: Pupil, shown: MethodId) -> Bool {
   events = taught.journal.entries.map(entry => entry.event)
@@ -92,19 +51,8 @@ test "whatever the teacher does, no casting beats the proposal, and a download o
   seed: u32,
 ) {
   var rng = random.new(seed)
-  var taught = Lesson {
-    title: "Drawn",
-    room: room_of(["Ann", "Bo", "Cy", "Di", "Ed"]),
-    ladder: Ladder.of([
-      method(0, :concrete), method(1, :concrete), method(2, :numerical), method(3, :general),
-    ]),
-  }
-
-  for _ in 0..40 {
-    pupil = copy taught.room.pupils[rng.below(5)]
-    used = copy taught.ladder.methods[rng.below(4)]
-    act(edit taught, acts[rng.below(acts.size)], pupil, used, rng.below(120))
-
+  planned = [method(0, :concrete), method(1, :concrete), method(2, :numerical), method(3, :general)]
+  for taught in lessons_along(lesson_of(five_pupils, planned: planned), any_act, edit rng) {
     proposed = taught.proposal().map(turn => turn.pupil?.id)
     castings = every_casting(taught, taught.waiting())
     expect castings.has(proposed)
@@ -117,19 +65,10 @@ test "whatever the teacher has done, calling up each turn leaves the rest as the
   seed: u32,
 ) {
   var rng = random.new(seed)
-  var taught = Lesson {
-    title: "Drawn",
-    room: room_of(["Ann", "Bo", "Cy", "Di", "Ed"]),
-    ladder: Ladder.of(List.filled_by(6, id => method(u16(id), Level.all[rng.below(4)]))),
-  }
 
   // With most pupils seen using several methods, many pairings are equally good.
-  choices = acts + List.filled(12, Act.see) + [:move, :replan]
-  for _ in 0..40 {
-    pupil = copy taught.room.pupils[rng.below(5)]
-    used = copy taught.ladder.methods[rng.below(6)]
-    act(edit taught, choices[rng.below(choices.size)], pupil, used, rng.below(120))
-
+  choices = any_act + List.filled(12, Act.see) + [:reverse_order, :replan]
+  for taught in lessons_along(drawn_lesson(edit rng), choices, edit rng) {
     var later = copy taught
     proposed = taught.proposal()
     for at, turn in proposed {
@@ -138,6 +77,60 @@ test "whatever the teacher has done, calling up each turn leaves the rest as the
     }
   }
 }
+
+test "the discussion that takes place keeps the rules, however often it's replanned" (seed: u32) {
+  var rng = random.new(seed)
+  choices: List<Act> = [:see, :pick, :leave_out, :prefer, :call_up]
+  var along = lessons_along(small_lesson(), choices, edit rng)
+  for edit taught in along {
+    for _ in 0..3 { call_up(edit taught) }
+    expect taught.proposal().is_empty()
+
+    events = taught.journal.entries.map(entry => entry.event)
+    var heard = List<MethodId>(), called = List<PupilId>()
+    for turn in taught.presented() {
+      expect turn.method.needs.all(need => heard.has(need)) and not heard.has(turn.method.id)
+      heard.push(turn.method.id)
+      pupil = turn.pupil else continue
+      expect events.has(:seen(pupil.id, :using(turn.method.id))) and not called.has(pupil.id)
+      called.push(pupil.id)
+    }
+  }
+}
+
+// Moves
+
+// Six methods with any levels and prerequisites. Pupil n was probably seen using method n.
+fn ready_to_discuss(edit rng: random.Rng) -> Lesson {
+  var planned = List<Method>(), events = List<Event>()
+  for at, level in List.filled_by(6, _ => rng.below(4)).sorted() {
+    var needs = List<u16>()
+    for earlier in 0..at {
+      if rng.below(3) == 0 { needs.push(u16(earlier)) }
+    }
+
+    planned.push(method(u16(at), Level.all[level], needs: needs))
+    if rng.below(4) > 0 { events.push(uses(u16(at), u16(at))) }
+  }
+
+  lesson_of(["Ann", "Bo", "Cy", "Di", "Ed", "Flo"], planned: planned, events: events)
+}
+
+test "at any point in a discussion, every move is followed exactly or refused" (seed: u32) {
+  var rng = random.new(seed)
+  choices: List<Act> = [:call_up, :call_up, :move, :see, :leave_out, :leave_out, :erase]
+  for taught in lessons_along(ready_to_discuss(edit rng), choices, edit rng, count: 12) {
+    rows = taught.proposal().size
+    for from in 0..rows {
+      for to in 0..rows {
+        var moved = copy taught
+        expect_move(edit moved, from, to)
+      }
+    }
+  }
+}
+
+// Erasing
 
 // The erased method and then the others, as they were. Each waits for its prerequisites.
 fn order_after_erasing(erased: MethodId, before: [Method], after: [Method]) -> List<Method> {
@@ -154,18 +147,8 @@ test "whatever the teacher has done, erased presentations go back to the top of 
   seed: u32,
 ) {
   var rng = random.new(seed)
-  var taught = Lesson {
-    title: "Drawn",
-    room: room_of(["Ann", "Bo", "Cy", "Di", "Ed"]),
-    ladder: Ladder.of(List.filled_by(6, id => method(u16(id), Level.all[rng.below(4)]))),
-  }
-
-  choices = acts + [:call_up, :move, :replan, :replan]
-  for _ in 0..40 {
-    pupil = copy taught.room.pupils[rng.below(5)]
-    used = copy taught.ladder.methods[rng.below(6)]
-    act(edit taught, choices[rng.below(choices.size)], pupil, used, rng.below(120))
-
+  choices = any_act + [:call_up, :reverse_order, :replan, :replan]
+  for taught in lessons_along(drawn_lesson(edit rng), choices, edit rng) {
     var mended = copy taught
     for entry in reverse taught.journal.entries {
       :presentation(erased, _) = entry.event else continue
@@ -185,6 +168,8 @@ test "whatever the teacher has done, erased presentations go back to the top of 
     }
   }
 }
+
+// Volunteers
 
 // Calls a volunteer, and expects what README.md says of one, or else no change.
 fn expect_volunteer(before: Lesson, pupil: Pupil, used: Method) {
@@ -216,18 +201,9 @@ test "whatever the teacher has done, a volunteer takes just their own turn, or n
   seed: u32,
 ) {
   var rng = random.new(seed)
-  var taught = Lesson {
-    title: "Drawn",
-    room: room_of(["Ann", "Bo", "Cy", "Di", "Ed"]),
-    ladder: Ladder.of(List.filled_by(6, id => method(u16(id), Level.all[rng.below(4)]))),
-  }
-
-  choices = acts + [:move, :replan, :replan]
-  for _ in 0..40 {
-    pupil = copy taught.room.pupils[rng.below(5)]
+  choices = any_act + [:reverse_order, :replan, :replan]
+  for taught in lessons_along(drawn_lesson(edit rng), choices, edit rng) {
+    pupil = taught.room.pupils[rng.below(taught.room.pupils.size)]
     for used in taught.ladder.methods { expect_volunteer(taught, pupil, used) }
-
-    subject = copy taught.ladder.methods[rng.below(6)]
-    act(edit taught, choices[rng.below(choices.size)], pupil, subject, rng.below(120))
   }
 }
