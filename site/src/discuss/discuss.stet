@@ -43,7 +43,7 @@ pub view Discuss(lesson: Lesson) {
 
 view RunningOrder(lesson: Lesson, proposed: [Turn]) {
   fn reorder(move: sortable.Move<MethodId>) {
-    var wished = lesson.waiting()
+    var wished = lesson.agenda()
     move.apply(edit wished, method => method.id)
     shelf.change(it => it.reorder(wished)) catch flaw { toasts.show(words.refusal(lesson, flaw)) }
   }

@@ -53,7 +53,7 @@ test "a turn is dragged past several others, and Undo takes back that one move" 
   expect still_to_come(tab) == "Koharu Riku Emma"
 }
 
-test "a drag above a prerequisite that's still waiting is refused, and leaves nothing to undo" {
+test "a drag above a prerequisite that's still to come is refused, and leaves nothing to undo" {
   tab = after_calling(["Nana", "Kaito"])
   drag_row(tab, "A rule for any row", "Four, then threes")
   expect tab.is_visible(

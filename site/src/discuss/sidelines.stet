@@ -1,9 +1,9 @@
 // Who and what the proposal has passed over, so that the teacher can decide whether that's right.
 import ../parts/marks { Mark }
 import ../parts/words
-import ../rules/agenda
 import ../rules/census
 import ../rules/discussion { Turn }
+import ../rules/journal
 import ../rules/lesson { Lesson }
 import ../rules/methods { Method }
 import ../shelf
@@ -12,8 +12,8 @@ const most_shown = 5
 
 pub view QuietVoices(lesson: Lesson) {
   entries = lesson.journal.entries
-  waiting = discussion.queue(lesson.room, entries, lesson.wishes)
-  unobserved = waiting.filter(pupil => census.standing(entries, pupil.id) == :unobserved)
+  free = discussion.queue(lesson.room, entries, lesson.wishes)
+  unobserved = free.filter(pupil => census.standing(entries, pupil.id) == :unobserved)
 
   if unobserved.is_empty() { return }
 
@@ -72,7 +72,7 @@ view Unheard(lesson: Lesson, method: Method) {
     <Mark standing={:using(method.id)}/>
     <div>
       "{method.name} "
-      <small>{why_unheard(is_skipped, agenda.was_seen(lesson.journal.entries, method.id))}</small>
+      <small>{why_unheard(is_skipped, journal.was_seen(lesson.journal.entries, method.id))}</small>
     </div>
     if is_skipped {
       <button

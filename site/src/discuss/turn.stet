@@ -11,7 +11,6 @@ import ../rules/lesson { Lesson }
 import ../rules/methods { MethodId }
 import ../rules/room { Pupil, PupilId }
 import ../shelf
-import ../rules/agenda
 
 pub view TurnCard(lesson: Lesson, turn: Turn) {
   <div class="turn">
@@ -55,7 +54,7 @@ view PresenterMenu(lesson: Lesson, turn: Turn) {
     }
 
     for pupil in discussion.queue(lesson.room, entries, lesson.wishes) {
-      if not discussion.methods_used(entries, pupil.id).has(turn.method.id) { continue }
+      if not journal.methods_used(entries, pupil.id).has(turn.method.id) { continue }
       <menus.RadioItem checked={turn.pupil == pupil} on.click={pick(pupil.id)}>
         "{pupil.name} "<small>{words.turns_so_far(pupil)}</small>
       </menus.RadioItem>
@@ -99,7 +98,7 @@ fn why_the_teacher(lesson: Lesson, method: MethodId) -> Text {
     return "You chose to show it yourself."
   }
 
-  if agenda.was_seen(lesson.journal.entries, method) {
+  if journal.was_seen(lesson.journal.entries, method) {
     return "Nobody who used it is free to present."
   }
 

@@ -3,7 +3,7 @@ import icons { Icon }
 import ../parts/marks { Mark }
 import ../parts/titled_dialog { TitledDialog }
 import ../parts/words
-import ../rules/journal
+import ../rules/alphabet { alphabetical_key }
 import ../rules/lesson { Lesson }
 import ../rules/methods { Method }
 import ../rules/room { Pupil, Room }
@@ -25,8 +25,8 @@ view VolunteerForm(lesson: Lesson, on.call) {
   var volunteer: Pupil? = none
   var chosen: Method? = none
 
-  live free = lesson.free_pupils().sorted_by(pupil => journal.alphabetical_key(pupil.name))
-  live waiting = lesson.waiting()
+  live free = lesson.free_pupils().sorted_by(pupil => alphabetical_key(pupil.name))
+  live agenda = lesson.agenda()
   live listed = @free.first_where(pupil => pupil == @volunteer)
   live can_call =
     @volunteer is some(pupil) and @chosen is some(method) and lesson.can_volunteer(pupil, method)
@@ -63,7 +63,7 @@ view VolunteerForm(lesson: Lesson, on.call) {
     </label>
     <fieldset disabled={@listed is none}>
       <legend>"Method"</legend>
-      for method in @waiting {
+      for method in @agenda {
         needs = lesson.unheard_needs(method)
         <label class="method">
           <input
@@ -88,7 +88,7 @@ view VolunteerForm(lesson: Lesson, on.call) {
         "{pupil.name} has been changed, or is no longer free. Choose again."
       </p>
     } else if @chosen is some(method) {
-      if not @waiting.has(method) {
+      if not @agenda.has(method) {
         <p class="alert warning" role="alert">
           "“{method.name}” has been changed, or is no longer waiting. Choose again."
         </p>

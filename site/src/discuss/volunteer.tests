@@ -72,7 +72,7 @@ test "an unobserved volunteer gets a sighting first, which Undo takes back and e
   expect entry_count(tab) == 38 and newest_entry(tab) == "15:30 | Mio: Draw and count | "
 }
 
-test "a volunteer goes ahead of those who are waiting, and sets no order" {
+test "a volunteer goes ahead of those who are still to come, and sets no order" {
   tab = after_calling(["Nana"])
   call_volunteer(tab, "Minh", "Tops, bottoms, uprights")
   expect tab.texts(css(".staircase .done strong")) == ["Hina", "Nana", "Minh"]
@@ -178,7 +178,7 @@ test "a long name keeps the buttons and the form within a phone's width" {
   expect not tab.overflows_horizontally(css("dialog"))
 }
 
-test "a method whose prerequisite is still waiting can't be confirmed, and the form says why" {
+test "a method whose prerequisite is still to come can't be confirmed, and the form says why" {
   tab = after_calling(["Nana", "Kaito"])
   choose_pupil(tab, "Ren")
   expect chosen_method(tab) == "A rule for any row" and tab.is_disabled(confirm)

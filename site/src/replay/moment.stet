@@ -3,7 +3,7 @@ import icons { Icon }
 import ../parts/marks { Mark }
 import ../parts/notes { SignedNote }
 import ../parts/words
-import ../rules/changes { Outcome, Shift }
+import ../rules/changes { Outcome, Comparison }
 import ../rules/journal { Entry }
 import ../rules/lesson { Lesson }
 import ../rules/moments { Occasion }
@@ -39,12 +39,12 @@ pub view MomentPanel(
           for choice in minute_choices { <option value={choice}>"the next {choice} min"</option> }
         </select>
       </div>
-      shifts = changes.around(entries, position, lesson.room.present(), @minutes * 60)
+      comparisons = changes.around(entries, position, lesson.room.present(), @minutes * 60)
       for outcome in Outcome.all {
         <Group
           lesson={lesson}
           outcome={outcome}
-          shifts={shifts.filter(it => it.outcome() == outcome)}
+          comparisons={comparisons.filter(it => it.outcome() == outcome)}
         />
       }
       <small>"This is what was seen afterward, whatever caused it."</small>
@@ -99,25 +99,27 @@ table heading(outcome: Outcome) -> Str {
   :not_seen   => "Not observed in that time"
 }
 
-view Group(lesson: Lesson, outcome: Outcome, shifts: [Shift]) {
-  if shifts.is_empty() { return }
+view Group(lesson: Lesson, outcome: Outcome, comparisons: [Comparison]) {
+  if comparisons.is_empty() { return }
 
   <div class="group">
-    <h3>"{heading(outcome)}: {shifts.size}"</h3>
+    <h3>"{heading(outcome)}: {comparisons.size}"</h3>
     if outcome == :not_seen {
-      <small class="unseen">{words.listed(shifts.map(shift => shift.pupil.name))}</small>
+      <small class="unseen">
+        {words.listed(comparisons.map(comparison => comparison.pupil.name))}
+      </small>
     } else {
       <ul>
-        for shift in shifts key shift.pupil.id {
+        for comparison in comparisons key comparison.pupil.id {
           <li>
-            <strong>{shift.pupil.name}</strong>
-            <Mark standing={shift.before}/>
+            <strong>{comparison.pupil.name}</strong>
+            <Mark standing={comparison.before}/>
             <span class="sr-only">
-              " went from {words.standing_name(lesson, shift.before)} to "
+              " went from {words.standing_name(lesson, comparison.before)} to "
             </span>
             <Icon name={icons.arrow_right}/>
-            <Mark standing={shift.after}/>
-            <span>{words.standing_name(lesson, shift.after)}</span>
+            <Mark standing={comparison.after}/>
+            <span>{words.standing_name(lesson, comparison.after)}</span>
           </li>
         }
       </ul>

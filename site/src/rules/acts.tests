@@ -90,11 +90,11 @@ fn act(edit taught: Lesson, choice: Act, pupil: Pupil, used: Method, roll: Int) 
       taught.wishes.skipped.clear()
     }
     :move => {
-      rows = taught.waiting().size
+      rows = taught.agenda().size
       if rows > 0 { expect_move(edit taught, roll % rows, roll / rows % rows) }
     }
     :prefer => taught.wishes.order.insert(0, used.id)
-    :reverse_order => _ = taught.reorder(taught.waiting().reversed()) catch _ {}
+    :reverse_order => _ = taught.reorder(taught.agenda().reversed()) catch _ {}
     :call_up => call_up(edit taught)
     :volunteer => _ = taught.call_volunteer(Clock.now(), pupil, used)
     :erase => if taught.journal.entries.reversed().get(roll % 4) is some(entry) {

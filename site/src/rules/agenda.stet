@@ -1,24 +1,8 @@
-// Which methods a discussion still has to hear, and in what order.
-import ./journal { Entry }
+// The agenda is the methods that are still to come in a discussion, in their order. A method that
+// "waits" does so for a prerequisite.
+import ./journal { Entry, was_presented, was_seen }
 import ./methods {
   Flaw, Ladder, Method, MethodId, needs_nothing_later, prerequisites_first, waits_for,
-}
-import ./room { PupilId }
-
-pub fn was_presented(entries: [Entry], method: MethodId) -> Bool {
-  claim result == any entry in entries {
-    any by: PupilId? { entry.event == :presentation(method, by) }
-  }
-
-  entries.any(entry => entry.event is :presentation(shown, _) and shown == method)
-}
-
-pub fn was_seen(entries: [Entry], method: MethodId) -> Bool {
-  claim result == any entry in entries {
-    any pupil: PupilId { entry.event == :seen(pupil, :using(method)) }
-  }
-
-  entries.any(entry => entry.event is :seen(_, :using(used)) and used == method)
 }
 
 // Each method's prerequisites have been presented already, or come earlier in the list.
@@ -103,8 +87,8 @@ pub spec fn keeps_order_of(agenda: [Method], all: [Method]) -> Bool {
   }
 }
 
-// The agenda has just the methods that are waiting, in the ladder's order.
-pub spec fn is_all_that_waits(
+// The agenda has just the methods that are still to come, in the ladder's order.
+pub spec fn is_whole_agenda(
   agenda: [Method],
   ladder: Ladder,
   entries: [Entry],
@@ -150,11 +134,11 @@ pub fn draw_up(
   }
 
   claim if order.is_empty() {
-    climbs(result) and result == still_to_hear(ladder, entries, skipped)
+    climbs(result) and result == in_ladder_order(ladder, entries, skipped)
   }
 
   // An order adds and drops nothing, and one that breaks no rule is followed exactly.
-  claim is_permutation(result, still_to_hear(ladder, entries, skipped))
+  claim is_permutation(result, in_ladder_order(ladder, entries, skipped))
   claim follows(result, order, entries)
   claim if not order.is_empty() { yields_only_to_needs(result, ladder.methods, order) }
 
@@ -167,22 +151,22 @@ pub fn draw_up(
     }
   }
 
-  // Only what's waiting is put in order, since a presented method mustn't hold another back.
-  waiting = still_to_hear(ladder, entries, skipped)
+  // Only what's still to come is put in order, since a presented method mustn't hold another back.
+  agenda = in_ladder_order(ladder, entries, skipped)
 
-  // Nothing that's waiting has been presented, so a waiting prerequisite has to come earlier.
+  // Nothing on the agenda has been presented, so a prerequisite that's on it has to come earlier.
   prove every wished: [Method] {
-    if is_permutation(wished, waiting) and respects_prerequisites(wished, entries) {
+    if is_permutation(wished, agenda) and respects_prerequisites(wished, entries) {
       needs_nothing_later(wished)
     }
   }
 
-  if order.is_empty() { waiting } else { rearranged(waiting, ladder.methods, order) }
+  if order.is_empty() { agenda } else { rearranged(agenda, ladder.methods, order) }
 }
 
-// The waiting methods, in the ladder's order.
-pub fn still_to_hear(ladder: Ladder, entries: [Entry], skipped: [MethodId]) -> List<Method> {
-  claim is_all_that_waits(result, ladder, entries, skipped)
+// The agenda as it is when the teacher has set no order.
+pub fn in_ladder_order(ladder: Ladder, entries: [Entry], skipped: [MethodId]) -> List<Method> {
+  claim is_whole_agenda(result, ladder, entries, skipped)
 
   without_unneeded(reachable(ladder, entries, skipped), entries)
 }
@@ -197,30 +181,30 @@ pub fn check_order(wished: [Method], entries: [Entry]) {
   }
 }
 
-// The teacher's order, with one method put ahead of those that are waiting.
+// The teacher's order, with one method put ahead of those on the agenda.
 pub fn order_led_by(
   first: MethodId,
-  waiting: [Method],
+  agenda: [Method],
   all: [Method],
   order: [MethodId],
 ) -> List<MethodId> {
-  proved require has_no_repeats(waiting)
+  proved require has_no_repeats(agenda)
   claim result.first() == first
   claim every method: Method {
-    if method.id == first and (every other in waiting { other.id != first }) {
-      names_in_turn(result, [method] + waiting)
+    if method.id == first and (every other in agenda { other.id != first }) {
+      names_in_turn(result, [method] + agenda)
     }
   }
 
   // Those that joined after the last move are named too, or one could get ahead of it.
-  var others = waiting.list()
+  var others = agenda.list()
 
   // One that's left out keeps its place, for when it's brought back.
   for method in all {
-    invariant names_in_turn(others.map(other => other.id), waiting)
+    invariant names_in_turn(others.map(other => other.id), agenda)
 
     if method.id == first or not order.has(method.id) { continue }
-    if waiting.any(other => other.id == method.id) { continue }
+    if agenda.any(other => other.id == method.id) { continue }
     after = others.find_where(other => rank(other, all, order) > rank(method, all, order))
     others.insert(after else others.size, method)
   }
@@ -229,25 +213,25 @@ pub fn order_led_by(
 }
 
 // Puts the named methods in the teacher's order. Any other, such as a new surprise, goes after the
-// last of them that's no more general than it is, even if that one is no longer waiting.
-fn rearranged(waiting: [Method], all: [Method], order: [MethodId]) -> List<Method> {
-  proved require has_no_repeats(waiting) and needs_nothing_later(waiting)
-  proved require keeps_order_of(waiting, all)
-  claim is_permutation(result, waiting)
+// last of them that's no more general than it is, even if that one has left the agenda.
+fn rearranged(agenda: [Method], all: [Method], order: [MethodId]) -> List<Method> {
+  proved require has_no_repeats(agenda) and needs_nothing_later(agenda)
+  proved require keeps_order_of(agenda, all)
+  claim is_permutation(result, agenda)
   claim yields_only_to_needs(result, all, order)
   claim has_no_repeats(result)
   claim needs_nothing_later(result)
   claim every wished: [Method] {
-    if is_permutation(wished, waiting)
+    if is_permutation(wished, agenda)
         and names_in_turn(order, wished)
         and needs_nothing_later(wished) {
       result == wished
     }
   }
 
-  ranked = waiting.sorted_by(method => rank(method, all, order))
+  ranked = agenda.sorted_by(method => rank(method, all, order))
   prove every wished: [Method] {
-    if is_permutation(wished, waiting) and names_in_turn(order, wished) { ranked == wished }
+    if is_permutation(wished, agenda) and names_in_turn(order, wished) { ranked == wished }
   } by {
     // No two ranks tie, so the sort can end in only one way.
     prove every later in 0..wished.size {

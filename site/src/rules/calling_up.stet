@@ -25,36 +25,36 @@ pub proof fn the_rest_stay(
   require was.size > 0 and records(after, before, was[0])
   claim now == was[1..]
 
-  to_hear = agenda.draw_up(ladder, before, wishes.order, wishes.skipped)
-  left = agenda.draw_up(ladder, after, wishes.order, wishes.skipped)
-  prove to_hear.size > 0 and to_hear[0] == was[0].method
-  out_of_turn.others_move_up(ladder, to_hear, left, before, after, wishes.order, wishes.skipped)
+  agenda = draw_up(ladder, before, wishes.order, wishes.skipped)
+  left = draw_up(ladder, after, wishes.order, wishes.skipped)
+  prove agenda.size > 0 and agenda[0] == was[0].method
+  out_of_turn.others_move_up(ladder, agenda, left, before, after, wishes.order, wishes.skipped)
   pupils = queue(room, before, wishes)
   fewer = queue(room, after, wishes)
   spec gone = (if was[0].pupil is some(pupil) { pupils.find(pupil) } else { none }) else pupils.size
   queue_closes_up(room, before, after, wishes, was[0], pupils, fewer, gone)
-  picks = in_force(wishes.picks, to_hear, pupils, before)
+  picks = in_force(wishes.picks, agenda, pupils, before)
   later_picks = in_force(wishes.picks, left, fewer, after)
   is_cast(ladder, room, before, wishes)
   is_cast(ladder, room, after, wishes)
   picks_stay(
-    wishes.picks, to_hear, pupils, before, picks, was, left, fewer, after, later_picks, gone,
+    wishes.picks, agenda, pupils, before, picks, was, left, fewer, after, later_picks, gone,
   )
-  cast_stays(to_hear, pupils, before, picks, was, left, fewer, after, later_picks, now, gone)
+  cast_stays(agenda, pupils, before, picks, was, left, fewer, after, later_picks, now, gone)
 }
 
 // The steps of `propose`, so that the proof can compare them one at a time.
 proof fn is_cast(ladder: Ladder, room: Room, entries: [Entry], wishes: Wishes) {
-  spec to_hear = agenda.draw_up(ladder, entries, wishes.order, wishes.skipped)
+  spec agenda = draw_up(ladder, entries, wishes.order, wishes.skipped)
   spec pupils = queue(room, entries, wishes)
   claim propose(ladder, room, entries, wishes)
-    == cast(to_hear, pupils, entries, in_force(wishes.picks, to_hear, pupils, entries))
+    == cast(agenda, pupils, entries, in_force(wishes.picks, agenda, pupils, entries))
 }
 
 // Just the pick for the turn that was taken lapses, and none comes into force.
 proof fn picks_stay(
   wished: [Pick],
-  to_hear: [Method],
+  agenda: [Method],
   pupils: [Pupil],
   before: [Entry],
   picks: [Pick],
@@ -65,21 +65,21 @@ proof fn picks_stay(
   later_picks: [Pick],
   gone: Int,
 ) {
-  require picks == in_force(wished, to_hear, pupils, before)
+  require picks == in_force(wished, agenda, pupils, before)
     and later_picks == in_force(wished, left, fewer, after)
-  require was == cast(to_hear, pupils, before, picks)
-  require to_hear.size > 0 and agenda.has_no_repeats(to_hear) and left == to_hear[1..]
+  require was == cast(agenda, pupils, before, picks)
+  require agenda.size > 0 and has_no_repeats(agenda) and left == agenda[1..]
   require records(after, before, was[0]) and closes_up(fewer, pupils, was[0], gone)
   claim every pick: Pick {
-    later_picks.has(pick) == (picks.has(pick) and pick.method != to_hear[0].id)
+    later_picks.has(pick) == (picks.has(pick) and pick.method != agenda[0].id)
   } by {
-    still_possible(pick, to_hear, pupils, before, left, fewer, after, was[0], gone)
+    still_possible(pick, agenda, pupils, before, left, fewer, after, was[0], gone)
   }
 }
 
 proof fn still_possible(
   pick: Pick,
-  to_hear: [Method],
+  agenda: [Method],
   pupils: [Pupil],
   before: [Entry],
   left: [Method],
@@ -88,14 +88,14 @@ proof fn still_possible(
   turn: Turn,
   gone: Int,
 ) {
-  require to_hear.size > 0 and agenda.has_no_repeats(to_hear) and left == to_hear[1..]
+  require agenda.size > 0 and has_no_repeats(agenda) and left == agenda[1..]
   require records(after, before, turn) and closes_up(fewer, pupils, turn, gone)
   claim if is_possible(pick, left, fewer, after) {
-    is_possible(pick, to_hear, pupils, before) and pick.method != to_hear[0].id
+    is_possible(pick, agenda, pupils, before) and pick.method != agenda[0].id
   }
 
-  claim if is_possible(pick, to_hear, pupils, before)
-      and pick.method != to_hear[0].id
+  claim if is_possible(pick, agenda, pupils, before)
+      and pick.method != agenda[0].id
       and (pick.pupil is none or pick.pupil != turn.pupil?.id) {
     is_possible(pick, left, fewer, after)
   }
@@ -148,7 +148,7 @@ proof fn one_queue(ours: [Pupil], theirs: [Pupil], room: Room) {
 }
 
 proof fn cast_stays(
-  to_hear: [Method],
+  agenda: [Method],
   pupils: [Pupil],
   before: [Entry],
   picks: [Pick],
@@ -160,25 +160,25 @@ proof fn cast_stays(
   now: [Turn],
   gone: Int,
 ) {
-  require was == cast(to_hear, pupils, before, picks)
+  require was == cast(agenda, pupils, before, picks)
     and now == cast(left, fewer, after, later_picks)
-  require to_hear.size > 0 and agenda.has_no_repeats(to_hear) and left == to_hear[1..]
+  require agenda.size > 0 and has_no_repeats(agenda) and left == agenda[1..]
   require records(after, before, was[0]) and closes_up(fewer, pupils, was[0], gone)
   require every pick: Pick {
-    later_picks.has(pick) == (picks.has(pick) and pick.method != to_hear[0].id)
+    later_picks.has(pick) == (picks.has(pick) and pick.method != agenda[0].id)
   }
 
   claim now == was[1..]
 
-  spec shown = to_hear[0].id
-  offers = pupils.map(pupil => offer(pupil.id, to_hear, before, picks))
+  spec shown = agenda[0].id
+  offers = pupils.map(pupil => offer(pupil.id, agenda, before, picks))
   later_offers = fewer.map(pupil => offer(pupil.id, left, after, later_picks))
   roles = matching.share_out(offers)
   rest = matching.share_out(later_offers)
   prove every at in 0..fewer.size {
     later_offers[at] == offers[former_place(at, gone)].filter(method => method != shown)
   } by {
-    offer_shrinks(fewer[at].id, to_hear, before, picks, left, after, later_picks)
+    offer_shrinks(fewer[at].id, agenda, before, picks, left, after, later_picks)
   }
 
   same_presenters.others_keep_their_roles(offers, roles, later_offers, rest, shown, gone)
@@ -202,27 +202,27 @@ proof fn same_holder(roles: [MethodId?], rest: [MethodId?], method: MethodId, go
 // Any other pupil offers what they did before, apart from the method that was shown.
 proof fn offer_shrinks(
   pupil: PupilId,
-  to_hear: [Method],
+  agenda: [Method],
   before: [Entry],
   picks: [Pick],
   left: [Method],
   after: [Entry],
   later_picks: [Pick],
 ) {
-  require to_hear.size > 0 and agenda.has_no_repeats(to_hear) and left == to_hear[1..]
+  require agenda.size > 0 and has_no_repeats(agenda) and left == agenda[1..]
   require methods_used(after, pupil) == methods_used(before, pupil)
   require every pick: Pick {
-    later_picks.has(pick) == (picks.has(pick) and pick.method != to_hear[0].id)
+    later_picks.has(pick) == (picks.has(pick) and pick.method != agenda[0].id)
   }
 
-  require every pick in picks { pick.method != to_hear[0].id or pick.pupil != pupil }
+  require every pick in picks { pick.method != agenda[0].id or pick.pupil != pupil }
   claim offer(pupil, left, after, later_picks)
-    == offer(pupil, to_hear, before, picks).filter(method => method != to_hear[0].id)
+    == offer(pupil, agenda, before, picks).filter(method => method != agenda[0].id)
 
   filters_agree(
     methods_used(before, pupil),
-    to_hear[0].id,
-    used => to_hear.any(method => method.id == used)
+    agenda[0].id,
+    used => agenda.any(method => method.id == used)
       and picks.all(pick => (pick.pupil == pupil) == (pick.method == used)),
     used => left.any(method => method.id == used)
       and later_picks.all(pick => (pick.pupil == pupil) == (pick.method == used)),

@@ -7,7 +7,7 @@ pub fn is_moment(entry: Entry) -> Bool { entry.event is not :seen(_, _) }
 
 // `before` is what the pupil was last seen doing before the moment. `after` is what they were last
 // seen doing in the time just after it, and is :unobserved if nobody looked then.
-pub data Shift { pupil: Pupil, before: Standing, after: Standing }
+pub data Comparison { pupil: Pupil, before: Standing, after: Standing }
 
 pub type Outcome = changed | same | first_seen | not_seen
 
@@ -17,7 +17,7 @@ pub table outcome(before: Standing, after: Standing) -> Outcome {
   _           | _           => if before == after { :same } else { :changed }
 }
 
-pub fn Shift.outcome(self) -> Outcome {
+pub fn Comparison.outcome(self) -> Outcome {
   spec is_seen_twice = @before != :unobserved and @after != :unobserved
   claim (result == :changed) == (is_seen_twice and @before != @after)
   claim (result == :same) == (is_seen_twice and @before == @after)
@@ -43,44 +43,45 @@ fn audience(event: Event, pupils: [Pupil]) -> List<Pupil> {
   }
 }
 
-// A shift for each pupil in the audience of the entry at a position, over the next `seconds`.
-pub fn around(entries: [Entry], position: Size, pupils: [Pupil], seconds: u32) -> List<Shift> {
+// A comparison for each pupil in the audience of the entry at a position, over the next `seconds`.
+pub fn around(entries: [Entry], position: Size, pupils: [Pupil], seconds: u32) -> List<Comparison> {
   require position < entries.size
 
   // Everyone in the audience is listed once, and nobody else is.
-  claim result.map(shift => shift.pupil)
+  claim result.map(comparison => comparison.pupil)
     == pupils.filter(pupil => is_in_audience(entries[position].event, pupil.id))
 
   // Each is shown with their last sighting before the moment, and their last one in the window.
   // That runs from the next entry, even in the same second, and includes its own last second.
   spec window =
     entries[position + 1..].filter(entry => Int(entry.at) - Int(entries[position].at) <= seconds)
-  claim every shift in result {
-    has_standing(entries[..position], shift.pupil.id, shift.before)
-      and has_standing(window, shift.pupil.id, shift.after)
+  claim every comparison in result {
+    has_standing(entries[..position], comparison.pupil.id, comparison.before)
+      and has_standing(window, comparison.pupil.id, comparison.after)
   }
 
   // No child is shown as stuck after a moment unless someone saw that within the time.
-  claim every shift in result {
-    if shift.after == :stuck {
+  claim every comparison in result {
+    if comparison.after == :stuck {
       any entry in entries[position + 1..] {
-        entry.event == :seen(shift.pupil.id, :stuck) and entry.at <= entries[position].at + seconds
+        entry.event == :seen(comparison.pupil.id, :stuck)
+          and entry.at <= entries[position].at + seconds
       }
     }
   }
 
   // Nobody is said to have changed, or to have stayed the same, unless they were seen on both
   // sides.
-  claim every shift in result {
-    if shift.outcome() is :changed | :same {
-      not is_never_seen(entries[..position], shift.pupil.id)
-        and not is_never_seen(entries[position + 1..], shift.pupil.id)
+  claim every comparison in result {
+    if comparison.outcome() is :changed | :same {
+      not is_never_seen(entries[..position], comparison.pupil.id)
+        and not is_never_seen(entries[position + 1..], comparison.pupil.id)
     }
   }
 
   moment = entries[position]
   afterward = entries[position + 1..].filter(entry => entry.at <= Int(moment.at) + seconds)
-  audience(moment.event, pupils).map(pupil => Shift {
+  audience(moment.event, pupils).map(pupil => Comparison {
     pupil,
     before: census.standing(entries[..position], pupil.id),
     after: census.standing(afterward, pupil.id),

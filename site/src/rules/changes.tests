@@ -32,14 +32,15 @@ test "each kind of moment has its own audience" {
   expect outcomes(:presentation(MethodId(0), PupilId(1)), 240) == [:changed, :first_seen, :not_seen]
 }
 
-test "a shift runs from the last sighting before the moment to the last one in the window" {
+test "a comparison runs from the last sighting before the moment to the last one in the window" {
   record = journal_of([uses(0, 0), uses(0, 1), :hint([]), uses(0, 2), uses(0, 3), uses(0, 4)])
-  shifts = around(record.entries, 2, room_of(["a"]).pupils, 120)
-  expect shifts.map(it => (it.before, it.after)) == [(:using(MethodId(1)), :using(MethodId(3)))]
+  comparisons = around(record.entries, 2, room_of(["a"]).pupils, 120)
+  expect comparisons.map(it => (it.before, it.after))
+    == [(:using(MethodId(1)), :using(MethodId(3)))]
 }
 
 test "the whole class hears the teacher, and a moment can be the only entry" {
   record = journal_of([:presentation(MethodId(0), none)])
-  shifts = around(record.entries, 0, room_of(["a", "b"]).pupils, u32.max_value())
-  expect shifts.map(it => it.outcome()) == [:not_seen, :not_seen]
+  comparisons = around(record.entries, 0, room_of(["a", "b"]).pupils, u32.max_value())
+  expect comparisons.map(it => it.outcome()) == [:not_seen, :not_seen]
 }

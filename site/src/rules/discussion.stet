@@ -1,7 +1,10 @@
 // Who is proposed to present what. The brief's rules about a discussion are claimed on `propose`.
 import json { Json }
-import ./agenda
-import ./journal { Entry, has_presented }
+import ./agenda {
+  climbs, draw_up, drops_no_idea, follows, has_no_repeats, has_nothing_idle, in_ladder_order,
+  respects_prerequisites,
+}
+import ./journal { Entry, has_presented, methods_used, was_presented, was_seen, was_seen_using }
 import ./matching
 import ./methods { Ladder, Method, MethodId }
 import ./room { Pupil, PupilId, Room }
@@ -68,23 +71,6 @@ pub proof fn going_back_spares_the_excused(
 // With no pupil, the teacher shows the method.
 pub data Turn { method: Method, pupil: Pupil? }
 
-// The methods that a pupil was seen using, with the latest first. One may be there several times.
-pub fn methods_used(entries: [Entry], pupil: PupilId) -> List<MethodId> {
-  claim every method: MethodId { result.has(method) == was_seen_using(entries, pupil, method) }
-
-  used = entries.filter_map(entry => if entry.work_of(pupil) is some(:using(method)) {
-    some(method)
-  } else {
-    none
-  })
-
-  used.reversed()
-}
-
-pub spec fn was_seen_using(entries: [Entry], pupil: PupilId, method: MethodId) -> Bool {
-  any entry in entries { entry.event == :seen(pupil, :using(method)) }
-}
-
 pub spec fn is_available(pupil: Pupil, entries: [Entry], wishes: Wishes) -> Bool {
   not pupil.is_absent and not wishes.excused.has(pupil.id) and every entry in entries {
     not (entry.event is :presentation(_, some(who)) and who == pupil.id)
@@ -142,31 +128,27 @@ pub fn propose(ladder: Ladder, room: Room, entries: [Entry], wishes: Wishes) -> 
   // The order respects the teachers' prerequisites, and climbs unless they've changed it.
   spec proposed = result.map(turn => turn.method)
   claim every method in proposed { ladder.methods.has(method) }
-  claim agenda.respects_prerequisites(proposed, entries)
-  claim if wishes.order.is_empty() { agenda.climbs(proposed) }
+  claim respects_prerequisites(proposed, entries)
+  claim if wishes.order.is_empty() { climbs(proposed) }
 
   // Their own order adds and drops nothing, and is followed exactly if it breaks no rule.
-  claim is_permutation(proposed, agenda.still_to_hear(ladder, entries, wishes.skipped))
-  claim agenda.follows(proposed, wishes.order, entries)
-  claim if wishes.order.is_empty() {
-    proposed == agenda.still_to_hear(ladder, entries, wishes.skipped)
-  }
+  claim is_permutation(proposed, in_ladder_order(ladder, entries, wishes.skipped))
+  claim follows(proposed, wishes.order, entries)
+  claim if wishes.order.is_empty() { proposed == in_ladder_order(ladder, entries, wishes.skipped) }
 
   // No method is proposed twice, after it's been presented, while it's left out, or for no reason.
-  claim agenda.has_no_repeats(proposed) and agenda.has_nothing_idle(proposed, entries)
+  claim has_no_repeats(proposed) and has_nothing_idle(proposed, entries)
   claim every method in proposed {
-    not agenda.was_presented(entries, method.id) and not wishes.skipped.has(method.id)
+    not was_presented(entries, method.id) and not wishes.skipped.has(method.id)
   }
 
   // Leaving a method out holds back what builds on it, and nothing else.
-  claim agenda.drops_no_idea(proposed, ladder.methods, entries, wishes.skipped)
+  claim drops_no_idea(proposed, ladder.methods, entries, wishes.skipped)
 
   // Unless the teacher leaves something out, every method that was seen gets a hearing.
   claim if wishes.skipped.is_empty() {
     every method in ladder.methods {
-      if agenda.was_seen(entries, method.id) {
-        agenda.was_presented(entries, method.id) or proposed.has(method)
-      }
+      if was_seen(entries, method.id) { was_presented(entries, method.id) or proposed.has(method) }
     }
   }
 
@@ -194,21 +176,21 @@ pub fn propose(ladder: Ladder, room: Room, entries: [Entry], wishes: Wishes) -> 
     }
   }
 
-  to_hear = agenda.draw_up(ladder, entries, wishes.order, wishes.skipped)
+  agenda = draw_up(ladder, entries, wishes.order, wishes.skipped)
   pupils = queue(room, entries, wishes)
-  cast(to_hear, pupils, entries, in_force(wishes.picks, to_hear, pupils, entries))
+  cast(agenda, pupils, entries, in_force(wishes.picks, agenda, pupils, entries))
 }
 
-fn in_force(picks: [Pick], to_hear: [Method], pupils: [Pupil], entries: [Entry]) -> List<Pick> {
+fn in_force(picks: [Pick], agenda: [Method], pupils: [Pupil], entries: [Entry]) -> List<Pick> {
   claim every pick: Pick {
     result.has(pick)
       == (picks.has(pick)
-        and is_possible(pick, to_hear, pupils, entries)
+        and is_possible(pick, agenda, pupils, entries)
         and is_uncontested(pick, picks))
   }
 
   picks.filter(
-    pick => is_possible(pick, to_hear, pupils, entries)
+    pick => is_possible(pick, agenda, pupils, entries)
       and not picks.any(other => contradicts(other, pick))
   )
 }
@@ -227,15 +209,15 @@ spec fn is_fair_to(pupil: Pupil, turn: Turn, turns: [Turn]) -> Bool {
     or (turn.pupil is some(chosen) and chosen.earlier_turns <= pupil.earlier_turns)
 }
 
-fn cast(to_hear: [Method], pupils: [Pupil], entries: [Entry], picks: [Pick]) -> List<Turn> {
+fn cast(agenda: [Method], pupils: [Pupil], entries: [Entry], picks: [Pick]) -> List<Turn> {
   proved require pupils.is_sorted_by(pupil => pupil.earlier_turns)
   proved require every later in 0..pupils.size {
     every earlier in 0..later { pupils[earlier].id != pupils[later].id }
   }
 
-  proved require every pick in picks { is_possible(pick, to_hear, pupils, entries) }
+  proved require every pick in picks { is_possible(pick, agenda, pupils, entries) }
   proved require every pick in picks { is_uncontested(pick, picks) }
-  claim result.map(turn => turn.method) == to_hear
+  claim result.map(turn => turn.method) == agenda
   claim every turn in result {
     every pick in picks {
       if pick.method == turn.method.id { turn.pupil?.id == pick.pupil }
@@ -250,14 +232,14 @@ fn cast(to_hear: [Method], pupils: [Pupil], entries: [Entry], picks: [Pick]) -> 
     }
   }
 
-  offers = pupils.map(pupil => offer(pupil.id, to_hear, entries, picks))
+  offers = pupils.map(pupil => offer(pupil.id, agenda, entries, picks))
   roles = matching.share_out(offers)
-  turns = to_hear.map(method => Turn { method, pupil: roles.find(method.id).map(at => pupils[at]) })
+  turns = agenda.map(method => Turn { method, pupil: roles.find(method.id).map(at => pupils[at]) })
 
   // Whoever has a role has the turn for it.
   prove every at in 0..pupils.size {
     every step in 0..turns.size {
-      if roles[at] == to_hear[step].id { turns[step].pupil == pupils[at] }
+      if roles[at] == agenda[step].id { turns[step].pupil == pupils[at] }
     }
   }
 
@@ -269,22 +251,22 @@ fn cast(to_hear: [Method], pupils: [Pupil], entries: [Entry], picks: [Pick]) -> 
 }
 
 // A pupil who's been picked offers only that method, and nobody else offers it.
-fn offer(pupil: PupilId, to_hear: [Method], entries: [Entry], picks: [Pick]) -> List<MethodId> {
+fn offer(pupil: PupilId, agenda: [Method], entries: [Entry], picks: [Pick]) -> List<MethodId> {
   claim every id: MethodId {
     result.has(id)
       == (was_seen_using(entries, pupil, id)
-        and (any method in to_hear { method.id == id })
+        and (any method in agenda { method.id == id })
         and every pick in picks { (pick.pupil == pupil) == (pick.method == id) })
   }
 
   methods_used(entries, pupil).filter(
-    used => to_hear.any(method => method.id == used)
+    used => agenda.any(method => method.id == used)
       and picks.all(pick => (pick.pupil == pupil) == (pick.method == used))
   )
 }
 
-fn is_possible(pick: Pick, to_hear: [Method], pupils: [Pupil], entries: [Entry]) -> Bool {
-  if not to_hear.any(method => method.id == pick.method) { return false }
+fn is_possible(pick: Pick, agenda: [Method], pupils: [Pupil], entries: [Entry]) -> Bool {
+  if not agenda.any(method => method.id == pick.method) { return false }
   picked = pick.pupil else return true
   pupils.any(pupil => pupil.id == picked) and methods_used(entries, picked).has(pick.method)
 }

@@ -1,7 +1,6 @@
 // What the observers saw, in the order that it happened.
 import json { Json }
-import unicode
-import extra/text_order
+import ./alphabet { alphabetical_key }
 import ./methods { MethodId }
 import ./presentations
 import ./room { PupilId }
@@ -38,11 +37,6 @@ fn Entry.comes_before(self, other: Entry) -> Bool {
   name = @observer else return false
   other_name = other.observer else return true
   alphabetical_key(name) < alphabetical_key(other_name)
-}
-
-// Names that differ only in an accent mustn't tie, or their order would depend on who came first.
-pub fn alphabetical_key(name: Str) -> (Text, Text) {
-  (text_order.sort_key(name), unicode.name_key(name))
 }
 
 // What this entry saw the pupil doing, if it's a sighting of them.
@@ -240,11 +234,46 @@ pub fn Journal.until(self, time: Int) -> [Entry] {
   @entries[..@entries.partition_point(entry => entry.at <= time)]
 }
 
+// Questions about the journal. Each takes entries, so that it can be asked of any stretch of one.
+
 pub fn has_presented(entries: [Entry], pupil: PupilId) -> Bool {
   claim result
     == any entry in entries { entry.event is :presentation(_, some(who)) and who == pupil }
 
   entries.any(entry => entry.event.presenter() == pupil)
+}
+
+pub fn was_presented(entries: [Entry], method: MethodId) -> Bool {
+  claim result == any entry in entries {
+    any by: PupilId? { entry.event == :presentation(method, by) }
+  }
+
+  entries.any(entry => entry.event is :presentation(shown, _) and shown == method)
+}
+
+pub fn was_seen(entries: [Entry], method: MethodId) -> Bool {
+  claim result == any entry in entries {
+    any pupil: PupilId { entry.event == :seen(pupil, :using(method)) }
+  }
+
+  entries.any(entry => entry.event is :seen(_, :using(used)) and used == method)
+}
+
+pub spec fn was_seen_using(entries: [Entry], pupil: PupilId, method: MethodId) -> Bool {
+  any entry in entries { entry.event == :seen(pupil, :using(method)) }
+}
+
+// The methods that a pupil was seen using, with the latest first. One may be there several times.
+pub fn methods_used(entries: [Entry], pupil: PupilId) -> List<MethodId> {
+  claim every method: MethodId { result.has(method) == was_seen_using(entries, pupil, method) }
+
+  used = entries.filter_map(entry => if entry.work_of(pupil) is some(:using(method)) {
+    some(method)
+  } else {
+    none
+  })
+
+  used.reversed()
 }
 
 pub fn last_sighting(entries: [Entry], pupil: PupilId) -> read Entry? {

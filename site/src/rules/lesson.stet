@@ -3,7 +3,9 @@ import json { Json }
 import ./agenda
 import ./census
 import ./discussion { Turn, Wishes }
-import ./journal { Entry, Event, Journal, Work, has_presented }
+import ./journal {
+  Entry, Event, Journal, Work, has_presented, methods_used, was_presented, was_seen, was_seen_using,
+}
 import ./methods { Ladder, Level, Method, MethodId }
 import ./out_of_turn
 import ./presentations
@@ -31,8 +33,8 @@ pub fn Lesson.proposal(self) -> List<Turn> {
 }
 
 // The methods that are still to come, in order.
-pub fn Lesson.waiting(self) -> List<Method> {
-  spec unordered = agenda.still_to_hear(@ladder, @journal.entries, @wishes.skipped)
+pub fn Lesson.agenda(self) -> List<Method> {
+  spec unordered = agenda.in_ladder_order(@ladder, @journal.entries, @wishes.skipped)
   claim if @wishes.order.is_empty() { result == unordered }
   claim every wished: [Method] {
     if is_permutation(wished, unordered)
@@ -45,13 +47,13 @@ pub fn Lesson.waiting(self) -> List<Method> {
   @proposal().map(turn => turn.method)
 }
 
-// Puts the waiting methods in the teacher's order, or fails with the reason why it can't.
+// Puts the agenda in the teacher's order, or fails with the reason why it can't.
 pub fn Lesson.reorder(edit self, wished: [Method]) {
   claim succeeds == agenda.respects_prerequisites(wished, @journal.entries)
   claim if fails { identical(self, old self) }
 
   // What the teacher then sees is what they asked for, and nothing else has changed.
-  claim if succeeds and is_permutation(wished, old @waiting()) { @waiting() == wished }
+  claim if succeeds and is_permutation(wished, old @agenda()) { @agenda() == wished }
   claim identical(self, Lesson {
     ..old self,
     wishes: Wishes { ..old @wishes, order: @wishes.order },
@@ -132,21 +134,21 @@ pub fn Lesson.present(edit self, now: Moment, turn: Turn) {
     identical(self, old self)
   }
 
-  // Each child who's waiting may have been told what to show, and when.
+  // Each child who's still to come may have been told what to show, and when.
   claim if (old @proposal()).first() == turn { @proposal() == (old @proposal())[1..] }
 
   // Whichever turn it's given, it records only a method that's new to the class, and whose
   // prerequisites they've heard.
   claim if @journal.entries != before {
     @ladder.methods.has(turn.method)
-      and not agenda.was_presented(before, turn.method.id)
-      and every need in turn.method.needs { agenda.was_presented(before, need) }
+      and not was_presented(before, turn.method.id)
+      and every need in turn.method.needs { was_presented(before, need) }
   }
 
   // No child is called up for a method that they weren't seen using, or twice, or while absent or
   // excused.
   claim if @journal.entries != before and turn.pupil is some(pupil) {
-    discussion.was_seen_using(before, pupil.id, turn.method.id)
+    was_seen_using(before, pupil.id, turn.method.id)
       and @room.pupils.has(pupil)
       and discussion.is_available(pupil, before, @wishes)
   }
@@ -179,28 +181,26 @@ pub fn Lesson.free_pupils(self) -> List<Pupil> {
 pub fn Lesson.suggested_for(self, pupil: PupilId) -> Method? {
   claim every method: Method {
     (result == method)
-      == (@waiting().has(method)
-        and census.has_standing(@journal.entries, pupil, :using(method.id)))
+      == (@agenda().has(method) and census.has_standing(@journal.entries, pupil, :using(method.id)))
   }
 
   latest = census.standing(@journal.entries, pupil)
-  @waiting().first_where(method => latest == :using(method.id))
+  @agenda().first_where(method => latest == :using(method.id))
 }
 
 // A method's prerequisites that the class hasn't heard yet.
 pub fn Lesson.unheard_needs(self, method: Method) -> List<MethodId> {
-  claim result.is_empty()
-    == every need in method.needs { agenda.was_presented(@journal.entries, need) }
+  claim result.is_empty() == every need in method.needs { was_presented(@journal.entries, need) }
 
-  method.needs.filter(need => not agenda.was_presented(@journal.entries, need))
+  method.needs.filter(need => not was_presented(@journal.entries, need))
 }
 
 // Ids are used again, so this asks for the very pupil and method that the teacher was looking at.
 pub fn Lesson.can_volunteer(self, pupil: Pupil, method: Method) -> Bool {
-  @free_pupils().has(pupil) and @waiting().has(method) and @unheard_needs(method).is_empty()
+  @free_pupils().has(pupil) and @agenda().has(method) and @unheard_needs(method).is_empty()
 }
 
-// Sends a volunteer to the board, ahead of those who are waiting. Returns false if it can't.
+// Sends a volunteer to the board, ahead of those who are still to come. Returns false if it can't.
 pub fn Lesson.call_volunteer(edit self, now: Moment, pupil: Pupil, method: Method) -> Bool {
   spec before = old @journal.entries
 
@@ -209,19 +209,19 @@ pub fn Lesson.call_volunteer(edit self, now: Moment, pupil: Pupil, method: Metho
   claim result
     == ((old @room.pupils).has(pupil)
       and discussion.is_available(pupil, before, old @wishes)
-      and (old @waiting()).has(method)
-      and every need in method.needs { agenda.was_presented(before, need) })
+      and (old @agenda()).has(method)
+      and every need in method.needs { was_presented(before, need) })
   claim if not result { identical(self, old self) }
 
   // The turn is for just that pupil and method. If nobody had seen them use it, a sighting comes
   // first, in the same second.
-  spec was_seen = discussion.was_seen_using(before, pupil.id, method.id)
+  spec has_sighting = was_seen_using(before, pupil.id, method.id)
   claim if result {
-    @journal.entries.size == before.size + (if was_seen { 1 } else { 2 })
+    @journal.entries.size == before.size + (if has_sighting { 1 } else { 2 })
       and @journal.entries.last()?.event == :presentation(method.id, pupil.id)
   }
 
-  claim if result and not was_seen {
+  claim if result and not has_sighting {
     @journal.entries[before.size].event == :seen(pupil.id, :using(method.id))
       and @journal.entries[before.size].at == @journal.entries[before.size + 1].at
   }
@@ -239,7 +239,7 @@ pub fn Lesson.call_volunteer(edit self, now: Moment, pupil: Pupil, method: Metho
 
   // The other methods keep their order.
   claim if result {
-    @waiting() == (old @waiting()).filter(other => other.id != method.id)
+    @agenda() == (old @agenda()).filter(other => other.id != method.id)
   }
 
   // Nobody else is counted as called on, such as the pupil who gave way.
@@ -261,12 +261,12 @@ pub fn Lesson.call_volunteer(edit self, now: Moment, pupil: Pupil, method: Metho
   claim if (old self).hangs_together() { @hangs_together() }
 
   if not @can_volunteer(pupil, method) { return false }
-  spec was = @waiting()
+  spec was = @agenda()
 
   // An order can name a method ahead of a prerequisite that it has since gained. Left as it is,
   // that method would jump ahead once the volunteer had presented the prerequisite.
   if not @wishes.order.is_empty() {
-    others = @waiting().filter(other => other.id != method.id)
+    others = @agenda().filter(other => other.id != method.id)
     @wishes.order = agenda.order_led_by(method.id, others, @ladder.methods, @wishes.order)
   }
 
@@ -278,7 +278,7 @@ pub fn Lesson.call_volunteer(edit self, now: Moment, pupil: Pupil, method: Metho
   )
   prove if not @wishes.order.is_empty() { agenda.names_in_turn(@wishes.order, rest) }
   prove if @wishes.order.is_empty() {
-    rest == agenda.still_to_hear(@ladder, @journal.entries, @wishes.skipped)
+    rest == agenda.in_ladder_order(@ladder, @journal.entries, @wishes.skipped)
   }
 
   true
@@ -287,36 +287,35 @@ pub fn Lesson.call_volunteer(edit self, now: Moment, pupil: Pupil, method: Metho
 fn Lesson.record_volunteer(edit self, now: Moment, pupil: Pupil, method: Method) {
   proved require not has_presented(@journal.entries, pupil.id)
   spec before = old @journal.entries
-  spec was_seen = discussion.was_seen_using(before, pupil.id, method.id)
+  spec has_sighting = was_seen_using(before, pupil.id, method.id)
   claim identical(self, Lesson { ..old self, journal: @journal, stopwatch: @stopwatch })
-  claim @journal.entries.size == before.size + (if was_seen { 1 } else { 2 })
+  claim @journal.entries.size == before.size + (if has_sighting { 1 } else { 2 })
     and @journal.entries[..before.size] == before
     and @journal.entries.last()?.event == :presentation(method.id, pupil.id)
-  claim if not was_seen {
+  claim if not has_sighting {
     @journal.entries[before.size].event == :seen(pupil.id, :using(method.id))
       and @journal.entries[before.size].at == @journal.entries[before.size + 1].at
   }
 
   claim every id: MethodId {
-    agenda.was_presented(@journal.entries, id)
-        == (agenda.was_presented(before, id) or id == method.id)
-      and agenda.was_seen(@journal.entries, id) == (agenda.was_seen(before, id) or id == method.id)
+    was_presented(@journal.entries, id) == (was_presented(before, id) or id == method.id)
+      and was_seen(@journal.entries, id) == (was_seen(before, id) or id == method.id)
   }
 
   claim if presentations.are_in_order(before, @ladder)
       and @ladder.methods.has(method)
-      and every need in method.needs { agenda.was_presented(before, need) } {
+      and every need in method.needs { was_presented(before, need) } {
     presentations.are_in_order(@journal.entries, @ladder)
   }
 
   claim if (old self).hangs_together()
       and @ladder.methods.has(method)
       and @room.pupils.has(pupil)
-      and not agenda.was_presented(before, method.id) {
+      and not was_presented(before, method.id) {
     @hangs_together()
   }
 
-  if not discussion.methods_used(@journal.entries, pupil.id).has(method.id) {
+  if not methods_used(@journal.entries, pupil.id).has(method.id) {
     @record(now, :seen(pupil.id, :using(method.id)))
   }
 
@@ -359,15 +358,15 @@ pub fn Lesson.erase(edit self, entry: Entry) {
   }
 
   // If there is one, the method comes back first and the others follow as they were, unless it's
-  // waiting for a prerequisite, or erasing it changes which others are waiting.
+  // waiting for a prerequisite, or erasing it changes which others are on the agenda.
   claim every method in @ladder.methods {
     if @journal.entries != before
         and entry.event is :presentation(shown, _)
         and shown == method.id
         and not (old @wishes.order).is_empty()
-        and (every need in method.needs { agenda.was_presented(@journal.entries, need) })
-        and is_permutation([method] + old @waiting(), @waiting()) {
-      @waiting() == [method] + old @waiting()
+        and (every need in method.needs { was_presented(@journal.entries, need) })
+        and is_permutation([method] + old @agenda(), @agenda()) {
+      @agenda() == [method] + old @agenda()
     }
   }
 
@@ -385,11 +384,11 @@ pub fn Lesson.erase(edit self, entry: Entry) {
 
   // An erased entry's id can be used again, so the id alone might name another one by now.
   if not (@journal.entries.has(entry) and @can_erase(entry)) { return }
-  spec others = @waiting()
+  spec others = @agenda()
 
   // Erasing mends a slip of the finger, so that turn is next again.
   if entry.event is :presentation(method, _) and not @wishes.order.is_empty() {
-    @wishes.order = agenda.order_led_by(method, @waiting(), @ladder.methods, @wishes.order)
+    @wishes.order = agenda.order_led_by(method, @agenda(), @ladder.methods, @wishes.order)
   }
 
   @journal.erase(entry.id)
@@ -397,7 +396,7 @@ pub fn Lesson.erase(edit self, entry: Entry) {
   prove every method in @ladder.methods {
     if entry.event is :presentation(shown, _)
         and shown == method.id
-        and (every need in method.needs { agenda.was_presented(@journal.entries, need) }) {
+        and (every need in method.needs { was_presented(@journal.entries, need) }) {
       agenda.respects_prerequisites([method] + others, @journal.entries)
     }
   }
@@ -498,8 +497,7 @@ pub fn Lesson.is_whole(self) -> Bool {
   claim result == @hangs_together()
 
   for at, entry in @journal.entries {
-    if entry.event is :presentation(method, _)
-        and agenda.was_presented(@journal.entries[..at], method) {
+    if entry.event is :presentation(method, _) and was_presented(@journal.entries[..at], method) {
       return false
     }
   }

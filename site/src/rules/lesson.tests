@@ -121,7 +121,7 @@ test "a surprise that turned up after a move keeps its place as presenters are c
   expect_move(edit lesson, 2, 0)
   lesson.observe(Clock.now(), PupilId(0), :using(lesson.add_surprise("New", :pictorial)), "")
   for expected in ["CADB", "ADB", "DB", "B"] {
-    expect letters(lesson.waiting()) == expected
+    expect letters(lesson.agenda()) == expected
     call_up(edit lesson)
   }
 }
@@ -131,9 +131,9 @@ test "a presentation that's erased after a move goes back to the top" {
   lesson.observe(Clock.now(), PupilId(2), :using(lesson.add_surprise("New", :concrete)), "")
   call_up(edit lesson)
   expect_move(edit lesson, 1, 0)
-  expect letters(lesson.waiting()) == "BD"
+  expect letters(lesson.agenda()) == "BD"
   lesson.erase(copy lesson.journal.entries[3])
-  expect letters(lesson.waiting()) == "ABD"
+  expect letters(lesson.agenda()) == "ABD"
 }
 
 fn erase_last(edit lesson: Lesson) {
@@ -146,9 +146,9 @@ test "an erased presentation goes ahead of a surprise that turned up since the m
   call_up(edit lesson)
   presentation = copy lesson.journal.entries[3]
   lesson.observe(Clock.now(), PupilId(1), :using(lesson.add_surprise("New", :concrete)), "")
-  expect letters(lesson.waiting()) == "DAB"
+  expect letters(lesson.agenda()) == "DAB"
   lesson.erase(presentation)
-  expect letters(lesson.waiting()) == "CDAB"
+  expect letters(lesson.agenda()) == "CDAB"
 }
 
 test "a method that's left out keeps its place while a presentation is erased" {
@@ -157,9 +157,9 @@ test "a method that's left out keeps its place while a presentation is erased" {
   expect_move(edit lesson, 3, 1)
   lesson.wishes.skipped = [MethodId(4), MethodId(2)]
   erase_last(edit lesson)
-  expect letters(lesson.waiting()) == "ABD"
+  expect letters(lesson.agenda()) == "ABD"
   lesson.wishes.skipped.clear()
-  expect letters(lesson.waiting()) == "ABECD"
+  expect letters(lesson.agenda()) == "ABECD"
 }
 
 test "an erased presentation waits for a new prerequisite, and so does what builds on it" {
@@ -167,10 +167,10 @@ test "an erased presentation waits for a new prerequisite, and so does what buil
   lesson.ladder = lesson.ladder.including(method(1, :numerical, needs: [0]))
   call_up(edit lesson)
   expect_move(edit lesson, 3, 0)
-  expect letters(lesson.waiting()) == "EBCD"
+  expect letters(lesson.agenda()) == "EBCD"
   lesson.ladder = lesson.ladder.including(method(0, :numerical, needs: [2]))
   erase_last(edit lesson)
-  expect letters(lesson.waiting()) == "ECABD"
+  expect letters(lesson.agenda()) == "ECABD"
 }
 
 test "with no order set, an erased presentation goes back in by its level" {
@@ -179,7 +179,7 @@ test "with no order set, an erased presentation goes back in by its level" {
   presentation = copy lesson.journal.entries[2]
   lesson.observe(Clock.now(), PupilId(1), :using(lesson.add_surprise("New", :concrete)), "")
   lesson.erase(presentation)
-  expect letters(lesson.waiting()) == "CAB" and lesson.wishes == Wishes {}
+  expect letters(lesson.agenda()) == "CAB" and lesson.wishes == Wishes {}
 }
 
 fn volunteer(edit lesson: Lesson, pupil: Int, used: u16, now: Moment? = none) -> Bool {
@@ -227,8 +227,8 @@ test "a method that was waiting for the volunteer's doesn't jump ahead of the ot
   var lesson = level_lesson(3)
   expect_move(edit lesson, 1, 0)
   lesson.ladder = lesson.ladder.including(method(1, :numerical, needs: [2]))
-  expect letters(lesson.waiting()) == "ACB"
-  expect volunteer(edit lesson, 1, 2) and letters(lesson.waiting()) == "AB"
+  expect letters(lesson.agenda()) == "ACB"
+  expect volunteer(edit lesson, 1, 2) and letters(lesson.agenda()) == "AB"
 }
 
 test "a method that's left out keeps its place while a volunteer is called" {
@@ -237,7 +237,7 @@ test "a method that's left out keeps its place while a volunteer is called" {
   lesson.wishes.skipped = [MethodId(3)]
   expect volunteer(edit lesson, 1, 2)
   lesson.wishes.skipped.clear()
-  expect letters(lesson.waiting()) == "ADB"
+  expect letters(lesson.agenda()) == "ADB"
 }
 
 test "the pupil who gave way is free for another method, even if they'd been picked" {

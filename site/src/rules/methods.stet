@@ -164,47 +164,47 @@ pub fn prerequisites_first(methods: [Method]) -> List<Method> {
     }
   }
 
-  var waiting = methods.list(), placed = List<Method>()
-  while not waiting.is_empty() {
-    invariant is_permutation(placed + waiting, methods)
+  var unplaced = methods.list(), placed = List<Method>()
+  while not unplaced.is_empty() {
+    invariant is_permutation(placed + unplaced, methods)
     invariant if needs_nothing_later(methods) {
-      placed == methods[..placed.size] and waiting == methods[placed.size..]
+      placed == methods[..placed.size] and unplaced == methods[placed.size..]
     }
 
     invariant if is_possible {
       every method in placed {
-        every other in waiting { not method.needs.has(other.id) }
+        every other in unplaced { not method.needs.has(other.id) }
       }
     }
 
-    invariant every later in 0..waiting.size {
-      every earlier in 0..later { appears_before(methods, waiting[earlier], waiting[later]) }
+    invariant every later in 0..unplaced.size {
+      every earlier in 0..later { appears_before(methods, unplaced[earlier], unplaced[later]) }
     }
 
     invariant if is_possible {
       every earlier in 0..placed.size {
-        every method in placed[earlier + 1..] + waiting {
+        every method in placed[earlier + 1..] + unplaced {
           appears_before(methods, placed[earlier], method)
-            or waits_for(method, placed[earlier..] + waiting)
+            or waits_for(method, placed[earlier..] + unplaced)
         }
       }
     }
 
-    ready = waiting.find_where(method => not method.needs.any(need => has_method(waiting, need)))
+    ready = unplaced.find_where(method => not method.needs.any(need => has_method(unplaced, need)))
 
-    prove if is_possible { ready is not none } by { one_is_ready(waiting, methods) }
+    prove if is_possible { ready is not none } by { one_is_ready(unplaced, methods) }
 
     spec were_placed = placed
-    spec were_waiting = waiting
+    spec were_unplaced = unplaced
     prove if ready is some(first) {
-      every at in 0..first { waits_for(waiting[at], waiting) }
+      every at in 0..first { waits_for(unplaced[at], unplaced) }
     }
 
     // Nothing is ready only if the prerequisites are circular, which Ladder.of refuses.
-    placed.push(waiting.remove(ready else 0))
+    placed.push(unplaced.remove(ready else 0))
     prove every earlier in 0..placed.size {
-      every method in were_placed[earlier..] + were_waiting {
-        (placed[earlier..] + waiting).has(method)
+      every method in were_placed[earlier..] + were_unplaced {
+        (placed[earlier..] + unplaced).has(method)
       }
     }
   }
@@ -212,22 +212,22 @@ pub fn prerequisites_first(methods: [Method]) -> List<Method> {
   placed
 }
 
-// Whichever of the waiting methods is first in a workable order needs none of the others.
-proof fn one_is_ready(waiting: [Method], methods: [Method]) {
+// Whichever of the unplaced methods is first in a workable order needs none of the others.
+proof fn one_is_ready(unplaced: [Method], methods: [Method]) {
   require any other: [Method] {
     is_permutation(other, methods) and needs_nothing_later(other)
   }
 
-  require not waiting.is_empty() and every method in waiting { methods.has(method) }
-  claim any method in waiting {
-    every other in waiting { not method.needs.has(other.id) }
+  require not unplaced.is_empty() and every method in unplaced { methods.has(method) }
+  claim any method in unplaced {
+    every other in unplaced { not method.needs.has(other.id) }
   }
 
   prove every workable: [Method] {
     if is_permutation(workable, methods) and needs_nothing_later(workable) {
-      workable.find_where(method => waiting.has(method)) is some(first)
-        and waiting.has(workable[first])
-        and every other in waiting { not workable[first].needs.has(other.id) }
+      workable.find_where(method => unplaced.has(method)) is some(first)
+        and unplaced.has(workable[first])
+        and every other in unplaced { not workable[first].needs.has(other.id) }
     }
   }
 }

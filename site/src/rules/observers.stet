@@ -1,5 +1,6 @@
 // Pooling what a team saw. `ours` is the open lesson, and `file` is the one that a colleague sent.
 import unicode
+import ./alphabet { alphabetical_key }
 import ./journal { Entry, Event, Journal, Seconds }
 import ./lesson { Lesson, is_in_both_once }
 import ./methods { Method, MethodId }
@@ -12,7 +13,7 @@ pub fn listed(record: Journal) -> List<Observer> {
   names = record.entries.filter_map(entry => entry.observer)
   Set.of(names)
     .keys()
-    .sorted_by(name => journal.alphabetical_key(name))
+    .sorted_by(name => alphabetical_key(name))
     .map(name => Observer { name, entry_count: names.count(other => other == name) })
 }
 

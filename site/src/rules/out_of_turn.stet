@@ -1,9 +1,8 @@
 // The proof that presenting a method, in turn or out of it, adds, drops and moves no other.
 import ./agenda {
-  is_all_that_waits, is_held_back, keeps_order_of, still_to_hear, was_presented, was_seen,
-  yields_only_to_needs,
+  is_whole_agenda, is_held_back, keeps_order_of, in_ladder_order, yields_only_to_needs,
 }
-import ./journal { Entry }
+import ./journal { Entry, was_presented, was_seen }
 import ./methods { Ladder, Method, MethodId, needs_nothing_later, waits_for }
 
 // The two journals agree on what was seen and presented, apart from one method that's free to go.
@@ -33,17 +32,17 @@ pub proof fn others_can_follow(
 ) {
   require ladder.methods.has(shown) and differ_only_in(shown, before, after, skipped)
   require was_presented(after, shown.id)
-  require is_permutation(ordered, still_to_hear(ladder, before, skipped))
+  require is_permutation(ordered, in_ladder_order(ladder, before, skipped))
   require agenda.respects_prerequisites(ordered, before)
 
   spec rest = ordered.filter(method => method.id != shown.id)
-  claim is_permutation(rest, still_to_hear(ladder, after, skipped))
+  claim is_permutation(rest, in_ladder_order(ladder, after, skipped))
   claim agenda.respects_prerequisites(rest, after)
-  claim if ordered == still_to_hear(ladder, before, skipped) {
-    rest == still_to_hear(ladder, after, skipped)
+  claim if ordered == in_ladder_order(ladder, before, skipped) {
+    rest == in_ladder_order(ladder, after, skipped)
   }
 
-  others_still_wait(ladder, shown, before, after, skipped)
+  others_remain(ladder, shown, before, after, skipped)
   still_respects(ordered, shown.id, before, after)
 }
 
@@ -105,7 +104,7 @@ proof fn still_respects(ordered: [Method], shown: MethodId, before: [Entry], aft
   }
 }
 
-proof fn others_still_wait(
+proof fn others_remain(
   ladder: Ladder,
   shown: Method,
   before: [Entry],
@@ -114,16 +113,16 @@ proof fn others_still_wait(
 ) {
   require ladder.methods.has(shown) and differ_only_in(shown, before, after, skipped)
   require was_presented(after, shown.id)
-  claim still_to_hear(ladder, after, skipped)
-    == still_to_hear(ladder, before, skipped).filter(method => method.id != shown.id)
+  claim in_ladder_order(ladder, after, skipped)
+    == in_ladder_order(ladder, before, skipped).filter(method => method.id != shown.id)
 
-  (was, now) = (still_to_hear(ladder, before, skipped), still_to_hear(ladder, after, skipped))
+  (was, now) = (in_ladder_order(ladder, before, skipped), in_ladder_order(ladder, after, skipped))
   prove every at in 0..ladder.methods.size {
     now.has(ladder.methods[at])
       == (was.has(ladder.methods[at]) and ladder.methods[at].id != shown.id)
   } by {
-    waits_in_both(ladder, shown, before, was, after, now, skipped, at)
-    waits_in_both(ladder, shown, after, now, before, was, skipped, at)
+    is_on_both(ladder, shown, before, was, after, now, skipped, at)
+    is_on_both(ladder, shown, after, now, before, was, skipped, at)
   }
 
   one_order(now, was.filter(method => method.id != shown.id), ladder.methods)
@@ -140,8 +139,9 @@ proof fn one_order(ours: [Method], theirs: [Method], all: [Method]) {
   }
 }
 
-// A method that nobody used waits because a later one does, so this works down from the top.
-proof fn waits_in_both(
+// A method that nobody used is on an agenda because a later one is, so this works down from the
+// top.
+proof fn is_on_both(
   ladder: Ladder,
   shown: Method,
   one: [Entry],
@@ -152,8 +152,8 @@ proof fn waits_in_both(
   at: Int,
 ) {
   require ladder.methods.has(shown) and differ_only_in(shown, one, other, skipped)
-  require is_all_that_waits(ours, ladder, one, skipped)
-    and is_all_that_waits(theirs, ladder, other, skipped)
+  require is_whole_agenda(ours, ladder, one, skipped)
+    and is_whole_agenda(theirs, ladder, other, skipped)
   require 0 <= at < ladder.methods.size
   decreases ladder.methods.size - at
 
@@ -169,7 +169,7 @@ proof fn waits_in_both(
   prove every later in at + 1..all.size {
     if all[later].id != shown.id and ours.has(all[later]) { theirs.has(all[later]) }
   } by {
-    waits_in_both(ladder, shown, one, ours, other, theirs, skipped, later)
+    is_on_both(ladder, shown, one, ours, other, theirs, skipped, later)
   }
 
   prove any method in theirs { method.needs.has(all[at].id) }

@@ -1,7 +1,5 @@
 // What the brief's rules say of the presentations that are on record. lesson.stet claims these.
-import ./agenda { was_presented }
-import ./discussion { was_seen_using }
-import ./journal { Entry }
+import ./journal { Entry, was_presented, was_seen_using }
 import ./methods { Ladder }
 
 // Each presentation came after those of its method's prerequisites.

@@ -54,7 +54,7 @@ test "whatever the teacher does, no casting beats the proposal, and a download o
   planned = [method(0, :concrete), method(1, :concrete), method(2, :numerical), method(3, :general)]
   for taught in lessons_along(lesson_of(five_pupils, planned: planned), any_act, edit rng) {
     proposed = taught.proposal().map(turn => turn.pupil?.id)
-    castings = every_casting(taught, taught.waiting())
+    castings = every_casting(taught, taught.agenda())
     expect castings.has(proposed)
     expect castings.map(it => merit(taught, it)).max() == merit(taught, proposed)
     expect json.try_decode<Lesson>(json.encode(taught)) == taught and taught.is_whole()
@@ -152,9 +152,9 @@ test "whatever the teacher has done, erased presentations go back to the top of 
     var mended = copy taught
     for entry in reverse taught.journal.entries {
       :presentation(erased, _) = entry.event else continue
-      before = mended.waiting()
+      before = mended.agenda()
       mended.erase(entry)
-      after = mended.waiting()
+      after = mended.agenda()
       if taught.wishes.order.is_empty() {
         expect after == taught.ladder.methods.filter(it => after.has(it))
       } else if after.all(it => it.id == erased or before.has(it)) {
@@ -178,7 +178,7 @@ fn expect_volunteer(before: Lesson, pupil: Pupil, used: Method) {
   is_allowed = not pupil.is_absent
     and not before.wishes.excused.has(pupil.id)
     and not before.presented().any(turn => turn.pupil == pupil)
-    and before.waiting().has(used)
+    and before.agenda().has(used)
     and used.needs.all(need => heard.has(need))
 
   var after = copy before
@@ -192,7 +192,7 @@ fn expect_volunteer(before: Lesson, pupil: Pupil, used: Method) {
   if events.has(added[0]) { _ = added.remove(0) }
   expect after.journal.entries[..events.size] == before.journal.entries
   expect after.journal.entries[events.size..].map(entry => entry.event) == added
-  expect after.waiting() == before.waiting().filter(it => it != used)
+  expect after.agenda() == before.agenda().filter(it => it != used)
   expect after.wishes.excused == before.wishes.excused
   expect after.wishes.order.is_empty() == before.wishes.order.is_empty()
 }
