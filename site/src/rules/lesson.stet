@@ -45,6 +45,24 @@ spec fn Lesson.adds_just(self, before: Lesson, event: Event) -> Bool {
     and identical(self, Lesson { ..before, journal: @journal, stopwatch: @stopwatch })
 }
 
+// No wish but the teacher's order is different, and nor is anything else in the lesson.
+spec fn Lesson.differs_only_in_order(self, other: Lesson) -> Bool {
+  identical(self, Lesson { ..other, wishes: Wishes { ..other.wishes, order: @wishes.order } })
+}
+
+// Each of these that held before still does: every presentation came after its prerequisites, every
+// presenter had been seen using their method, and the lesson's download opens. The second may lapse
+// if the entry that was `erased` is a presenter's sighting.
+spec fn Lesson.keeps_the_rules_of(self, before: Lesson, erased: Entry?) -> Bool {
+  (was, now) = (before.journal.entries, @journal.entries)
+  is_sighting_lost = erased is some(entry) and presentations.rest_on(was, entry)
+  (if presentations.are_in_order(was, @ladder) { presentations.are_in_order(now, @ladder) })
+    and (if presentations.follow_sightings(was) and not is_sighting_lost {
+      presentations.follow_sightings(now)
+    })
+    and (if before.hangs_together() { @hangs_together() })
+}
+
 // The journal speaks only of this lesson's pupils and methods, and has no method presented twice.
 pub spec fn Lesson.hangs_together(self) -> Bool {
   presentations.never_repeat(@journal.entries)

@@ -11,12 +11,7 @@ pub fn Lesson.erase(edit self, entry: Entry) {
   spec before = old @journal.entries
 
   // Just that entry goes, unless it's a presentation with another after it.
-  claim identical(self, Lesson {
-    ..old self,
-    journal: @journal,
-    wishes: Wishes { ..old @wishes, order: @wishes.order },
-  })
-
+  claim @differs_only_in_order(Lesson { ..old self, journal: @journal })
   claim if not before.has(entry) { @journal.entries == before }
   claim every at in 0..before.size {
     if before[at] == entry {
@@ -51,15 +46,7 @@ pub fn Lesson.erase(edit self, entry: Entry) {
 
   // No presentation is left without its prerequisites, or without its sighting unless that's the
   // very entry that the teacher erased.
-  claim if presentations.are_in_order(before, @ladder) {
-    presentations.are_in_order(@journal.entries, @ladder)
-  }
-
-  claim if presentations.follow_sightings(before) and not presentations.rest_on(before, entry) {
-    presentations.follow_sightings(@journal.entries)
-  }
-
-  claim if (old self).hangs_together() { @hangs_together() }
+  claim @keeps_the_rules_of(old self, erased: entry)
 
   // An erased entry's id can be used again, so the id alone might name another one by now.
   if not (@journal.entries.has(entry) and @can_erase(entry)) { return }

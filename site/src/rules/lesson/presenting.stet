@@ -41,10 +41,7 @@ pub fn Lesson.reorder(edit self, wished: [Method]) {
 
   // What the teacher then sees is what they asked for, and nothing else has changed.
   claim if succeeds and is_permutation(wished, old @agenda()) { @agenda() == wished }
-  claim identical(self, Lesson {
-    ..old self,
-    wishes: Wishes { ..old @wishes, order: @wishes.order },
-  })
+  claim @differs_only_in_order(old self)
 
   agenda.check_order(wished, @journal.entries)
   @wishes.order = wished.map(method => method.id)
@@ -82,15 +79,7 @@ pub fn Lesson.present(edit self, now: Moment, turn: Turn) {
   }
 
   // So a record that kept the rules still does.
-  claim if presentations.are_in_order(before, @ladder) {
-    presentations.are_in_order(@journal.entries, @ladder)
-  }
-
-  claim if presentations.follow_sightings(before) {
-    presentations.follow_sightings(@journal.entries)
-  }
-
-  claim if (old self).hangs_together() { @hangs_together() }
+  claim @keeps_the_rules_of(old self, erased: none)
 
   if @proposal().first() != turn { return }
   spec was = @proposal()

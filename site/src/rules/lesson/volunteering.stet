@@ -36,29 +36,10 @@ pub fn Lesson.call_volunteer(edit self, now: Moment, pupil: Pupil, method: Metho
       and (old @agenda()).has(method)
       and every need in method.needs { was_presented(before, need) })
   claim if not result { identical(self, old self) }
+  claim if result { adds_a_turn(@journal.entries, before, pupil.id, method.id) }
 
-  // The turn is for just that pupil and method. If nobody had seen them use it, a sighting comes
-  // first, in the same second.
-  spec has_sighting = was_seen_using(before, pupil.id, method.id)
-  claim if result {
-    @journal.entries.size == before.size + (if has_sighting { 1 } else { 2 })
-      and @journal.entries.last()?.event == :presentation(method.id, pupil.id)
-  }
-
-  claim if result and not has_sighting {
-    @journal.entries[before.size].event == :seen(pupil.id, :using(method.id))
-      and @journal.entries[before.size].at == @journal.entries[before.size + 1].at
-  }
-
-  // No earlier entry is altered, no excuse ends, and no order is set where there was none.
-  claim @journal.entries[..before.size] == before
-  claim identical(self, Lesson {
-    ..old self,
-    journal: @journal,
-    stopwatch: @stopwatch,
-    wishes: Wishes { ..old @wishes, order: @wishes.order },
-  })
-
+  // No excuse ends, and no order is set where there was none.
+  claim @differs_only_in_order(Lesson { ..old self, journal: @journal, stopwatch: @stopwatch })
   claim if (old @wishes.order).is_empty() { @wishes.order.is_empty() }
 
   // The other methods keep their order.
@@ -74,15 +55,7 @@ pub fn Lesson.call_volunteer(edit self, now: Moment, pupil: Pupil, method: Metho
 
   // The class never hears a method before what it builds on, or from a child who wasn't seen using
   // it, and the lesson's download still opens.
-  claim if presentations.are_in_order(before, @ladder) {
-    presentations.are_in_order(@journal.entries, @ladder)
-  }
-
-  claim if presentations.follow_sightings(before) {
-    presentations.follow_sightings(@journal.entries)
-  }
-
-  claim if (old self).hangs_together() { @hangs_together() }
+  claim @keeps_the_rules_of(old self, erased: none)
 
   if not @can_volunteer(pupil, method) { return false }
   spec was = @agenda()
@@ -94,7 +67,11 @@ pub fn Lesson.call_volunteer(edit self, now: Moment, pupil: Pupil, method: Metho
     @wishes.order = agenda.order_led_by(method.id, others, @ladder.methods, @wishes.order)
   }
 
+  prove @ladder.methods.has(method)
+    and @room.pupils.has(pupil)
+    and not was_presented(before, method.id)
   @record_volunteer(now, pupil, method)
+  prove if (old self).hangs_together() { @hangs_together() }
 
   spec rest = was.filter(other => other.id != method.id)
   proof out_of_turn.others_can_follow(
@@ -108,36 +85,21 @@ pub fn Lesson.call_volunteer(edit self, now: Moment, pupil: Pupil, method: Metho
   true
 }
 
+// No earlier entry is altered, and the turn is for just this pupil and method. If nobody had seen
+// them use it, a sighting comes first, in the same second.
+spec fn adds_a_turn(after: [Entry], before: [Entry], pupil: PupilId, method: MethodId) -> Bool {
+  has_sighting = was_seen_using(before, pupil, method)
+  after.size == before.size + (if has_sighting { 1 } else { 2 })
+    and after[..before.size] == before
+    and after.last()?.event == :presentation(method, pupil)
+    and if not has_sighting {
+      after[before.size].event == :seen(pupil, :using(method))
+        and after[before.size].at == after[before.size + 1].at
+    }
+}
+
 fn Lesson.record_volunteer(edit self, now: Moment, pupil: Pupil, method: Method) {
   proved require not has_presented(@journal.entries, pupil.id)
-  spec before = old @journal.entries
-  spec has_sighting = was_seen_using(before, pupil.id, method.id)
-  claim identical(self, Lesson { ..old self, journal: @journal, stopwatch: @stopwatch })
-  claim @journal.entries.size == before.size + (if has_sighting { 1 } else { 2 })
-    and @journal.entries[..before.size] == before
-    and @journal.entries.last()?.event == :presentation(method.id, pupil.id)
-  claim if not has_sighting {
-    @journal.entries[before.size].event == :seen(pupil.id, :using(method.id))
-      and @journal.entries[before.size].at == @journal.entries[before.size + 1].at
-  }
-
-  claim every id: MethodId {
-    was_presented(@journal.entries, id) == (was_presented(before, id) or id == method.id)
-      and was_seen(@journal.entries, id) == (was_seen(before, id) or id == method.id)
-  }
-
-  claim if presentations.are_in_order(before, @ladder)
-      and @ladder.methods.has(method)
-      and every need in method.needs { was_presented(before, need) } {
-    presentations.are_in_order(@journal.entries, @ladder)
-  }
-
-  claim if (old self).hangs_together()
-      and @ladder.methods.has(method)
-      and @room.pupils.has(pupil)
-      and not was_presented(before, method.id) {
-    @hangs_together()
-  }
 
   if not methods_used(@journal.entries, pupil.id).has(method.id) {
     @record(now, :seen(pupil.id, :using(method.id)))
