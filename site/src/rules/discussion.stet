@@ -9,8 +9,6 @@ import ./matching
 import ./methods { Ladder, Method, MethodId }
 import ./room { Pupil, PupilId, Room }
 
-part calling_up
-
 // The teacher's pick for a method. With no pupil, the teacher will show it.
 pub data Pick { method: MethodId, pupil: PupilId? }
 pub Pick is Json
@@ -181,7 +179,12 @@ pub fn propose(ladder: Ladder, room: Room, entries: [Entry], wishes: Wishes) -> 
   cast(agenda, pupils, entries, in_force(wishes.picks, agenda, pupils, entries))
 }
 
-fn in_force(picks: [Pick], agenda: [Method], pupils: [Pupil], entries: [Entry]) -> List<Pick> {
+internal fn in_force(
+  picks: [Pick],
+  agenda: [Method],
+  pupils: [Pupil],
+  entries: [Entry],
+) -> List<Pick> {
   claim every pick: Pick {
     result.has(pick)
       == (picks.has(pick)
@@ -209,7 +212,7 @@ spec fn is_fair_to(pupil: Pupil, turn: Turn, turns: [Turn]) -> Bool {
     or (turn.pupil is some(chosen) and chosen.earlier_turns <= pupil.earlier_turns)
 }
 
-fn cast(agenda: [Method], pupils: [Pupil], entries: [Entry], picks: [Pick]) -> List<Turn> {
+internal fn cast(agenda: [Method], pupils: [Pupil], entries: [Entry], picks: [Pick]) -> List<Turn> {
   proved require pupils.is_sorted_by(pupil => pupil.earlier_turns)
   proved require every later in 0..pupils.size {
     every earlier in 0..later { pupils[earlier].id != pupils[later].id }
@@ -251,7 +254,12 @@ fn cast(agenda: [Method], pupils: [Pupil], entries: [Entry], picks: [Pick]) -> L
 }
 
 // A pupil who's been picked offers only that method, and nobody else offers it.
-fn offer(pupil: PupilId, agenda: [Method], entries: [Entry], picks: [Pick]) -> List<MethodId> {
+internal fn offer(
+  pupil: PupilId,
+  agenda: [Method],
+  entries: [Entry],
+  picks: [Pick],
+) -> List<MethodId> {
   claim every id: MethodId {
     result.has(id)
       == (was_seen_using(entries, pupil, id)
@@ -265,7 +273,7 @@ fn offer(pupil: PupilId, agenda: [Method], entries: [Entry], picks: [Pick]) -> L
   )
 }
 
-fn is_possible(pick: Pick, agenda: [Method], pupils: [Pupil], entries: [Entry]) -> Bool {
+internal fn is_possible(pick: Pick, agenda: [Method], pupils: [Pupil], entries: [Entry]) -> Bool {
   if not agenda.any(method => method.id == pick.method) { return false }
   picked = pick.pupil else return true
   pupils.any(pupil => pupil.id == picked) and methods_used(entries, picked).has(pick.method)

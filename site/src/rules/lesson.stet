@@ -9,8 +9,9 @@ import ./discussion { Turn, Wishes }
 import ./journal {
   Entry, Event, Journal, Work, has_presented, methods_used, was_presented, was_seen, was_seen_using,
 }
+import ./lemmas/calling_up
+import ./lemmas/same_order
 import ./methods { Ladder, Level, Method, MethodId }
-import ./out_of_turn
 import ./presentations
 import ./room { Pupil, PupilId, Room }
 import ./stopwatch { Stopwatch }

@@ -7,9 +7,8 @@
 // The same pupils can often be paired with the methods in several ways. Then the first in the queue
 // has first choice, the second has the next, and so on. That leaves just one answer, and it's still
 // the answer for the rest once any one turn has been taken.
+import ./lemmas/search_misses_nothing { are_explored, out_of_reach, stay_within, went_ahead }
 import ./methods { MethodId }
-
-part search_misses_nothing
 
 // `offers` has the methods that each pupil could present, with their first choice first, and
 // `roles` the one that each will.

@@ -85,6 +85,6 @@ pub fn Lesson.present(edit self, now: Moment, turn: Turn) {
   spec was = @proposal()
   @record(now, :presentation(turn.method.id, turn.pupil?.id))
   prove if @proposal() returns rest { rest == was[1..] } by {
-    discussion.the_rest_stay(@ladder, @room, before, @journal.entries, @wishes, was, @proposal())
+    calling_up.the_rest_stay(@ladder, @room, before, @journal.entries, @wishes, was, @proposal())
   }
 }

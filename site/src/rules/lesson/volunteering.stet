@@ -74,7 +74,7 @@ pub fn Lesson.call_volunteer(edit self, now: Moment, pupil: Pupil, method: Metho
   prove if (old self).hangs_together() { @hangs_together() }
 
   spec rest = was.filter(other => other.id != method.id)
-  proof out_of_turn.others_can_follow(
+  proof same_order.others_can_follow(
     @ladder, method, was, before, @journal.entries, @wishes.skipped,
   )
   prove if not @wishes.order.is_empty() { agenda.names_in_turn(@wishes.order, rest) }

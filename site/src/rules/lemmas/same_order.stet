@@ -1,9 +1,10 @@
 // The proof that presenting a method, in turn or out of it, adds, drops and moves no other.
-import ./agenda {
+// calling_up.stet says how the proofs in this folder fit together.
+import ../agenda {
   is_whole_agenda, is_held_back, keeps_order_of, in_ladder_order, yields_only_to_needs,
 }
-import ./journal { Entry, was_presented, was_seen }
-import ./methods { Ladder, Method, MethodId, needs_nothing_later, waits_for }
+import ../journal { Entry, was_presented, was_seen }
+import ../methods { Ladder, Method, MethodId, needs_nothing_later, waits_for }
 
 // The two journals agree on what was seen and presented, apart from one method that's free to go.
 pub spec fn differ_only_in(

@@ -1,8 +1,10 @@
 // The proof that a method is out of a pupil's reach if the search for a way to free it fails.
-part of matching
+// calling_up.stet says how the proofs in this folder fit together.
+import ../matching { is_matching, is_owed_no_turn, keeps_turns }
+import ../methods { MethodId }
 
 // Each method that's been tried since then has a holder, all of whose methods have been tried.
-spec fn are_explored(
+pub spec fn are_explored(
   then: Set<MethodId>,
   tried: Set<MethodId>,
   offers: [List<MethodId>],
@@ -17,7 +19,7 @@ spec fn are_explored(
 }
 
 // Each of these methods has a holder, who has one of them in `other` too.
-spec fn stay_within(methods: Set<MethodId>, roles: [MethodId?], other: [MethodId?]) -> Bool {
+pub spec fn stay_within(methods: Set<MethodId>, roles: [MethodId?], other: [MethodId?]) -> Bool {
   (every method in methods { roles.has(method) }) and every holder in 0..roles.size {
     if roles[holder] is some(method) and methods.has(method) {
       other[holder] is some(moved) and methods.has(moved)
@@ -50,7 +52,7 @@ proof fn none_to_spare(
 }
 
 // No sharing that keeps everyone's turn has a method for this pupil among those that were tried.
-proof fn out_of_reach(
+pub proof fn out_of_reach(
   offers: [List<MethodId>],
   then: Set<MethodId>,
   tried: Set<MethodId>,
@@ -73,7 +75,12 @@ proof fn out_of_reach(
 }
 
 // Otherwise the pupil could just take the method from whoever has it.
-proof fn went_ahead(offers: [List<MethodId>], roles: [MethodId?], pupil: Int, method: MethodId) {
+pub proof fn went_ahead(
+  offers: [List<MethodId>],
+  roles: [MethodId?],
+  pupil: Int,
+  method: MethodId,
+) {
   require is_matching(offers, roles) and 0 <= pupil < offers.size
   require is_owed_no_turn(offers, roles, pupil)
     and roles[pupil] is none

@@ -1,11 +1,28 @@
 // The proof that calling up the first turn leaves the rest of the proposal as it was.
-part of discussion
-
-import ./out_of_turn
+//
+// Nothing in this folder runs. It has the long proofs about presenting, which fit together so:
+//
+// - search_misses_nothing.stet shows that the search in matching.stet overlooks no way to give a
+//   pupil a turn. That's why `share_out` can claim that its sharing is the best one.
+// - same_presenters.stet shows that the best sharing is still the best once a turn has been taken
+//   out of it, so the other pupils keep their methods.
+// - same_order.stet shows that the other methods stay on the agenda, in their order, when one is
+//   presented. `Lesson.call_volunteer` needs only that, since a volunteer may change presenters.
+// - This file shows that the queue and the picks lose just what belonged to the first turn, and
+//   joins that to the last two in `the_rest_stay`, which `Lesson.present` uses.
+import ../agenda { draw_up, has_no_repeats }
+import ../discussion {
+  Pick, Turn, Wishes, cast, in_force, is_ahead_of, is_possible, offer, propose, queue,
+}
+import ../journal { Entry, methods_used }
+import ../matching
+import ../methods { Ladder, Method, MethodId }
+import ../room { Pupil, PupilId, Room }
+import ./same_order
 import ./same_presenters { former_place }
 
 // The journal has one more entry, which is this turn's presentation.
-pub spec fn records(after: [Entry], before: [Entry], turn: Turn) -> Bool {
+spec fn records(after: [Entry], before: [Entry], turn: Turn) -> Bool {
   after.size == before.size + 1
     and after[..before.size] == before
     and after[before.size].event == :presentation(turn.method.id, turn.pupil?.id)
@@ -28,7 +45,7 @@ pub proof fn the_rest_stay(
   agenda = draw_up(ladder, before, wishes.order, wishes.skipped)
   left = draw_up(ladder, after, wishes.order, wishes.skipped)
   prove agenda.size > 0 and agenda[0] == was[0].method
-  out_of_turn.others_move_up(ladder, agenda, left, before, after, wishes.order, wishes.skipped)
+  same_order.others_move_up(ladder, agenda, left, before, after, wishes.order, wishes.skipped)
   pupils = queue(room, before, wishes)
   fewer = queue(room, after, wishes)
   spec gone = (if was[0].pupil is some(pupil) { pupils.find(pupil) } else { none }) else pupils.size

@@ -1,8 +1,9 @@
 // The proof that the others keep their methods when one turn has been taken.
-import ./matching {
+// calling_up.stet says how the proofs in this folder fit together.
+import ../matching {
   has_best_choice, is_best, is_matching, is_no_later, is_owed_no_turn, keeps_turns,
 }
-import ./methods { MethodId }
+import ../methods { MethodId }
 
 // Where a pupil was in the queue before the one at `gone` left it.
 pub spec fn former_place(at: Int, gone: Int) -> Int {
