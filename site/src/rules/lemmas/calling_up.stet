@@ -21,6 +21,60 @@ import ../room { Pupil, PupilId, Room }
 import ./same_order
 import ./same_presenters { former_place }
 
+pub proof fn the_rest_stay(
+  ladder: Ladder,
+  room: Room,
+  before: [Entry],
+  after: [Entry],
+  wishes: Wishes,
+  proposed: [Turn],
+  rest: [Turn],
+) {
+  require proposed == propose(ladder, room, before, wishes)
+    and rest == propose(ladder, room, after, wishes)
+  require proposed.size > 0 and records(after, before, proposed[0])
+  claim rest == proposed[1..]
+
+  (was, now) = (casting(ladder, room, before, wishes), casting(ladder, room, after, wishes))
+  prove was.turns == proposed and now.turns == rest
+  prove was.agenda.size > 0 and was.agenda[0] == proposed[0].method
+  same_order.others_move_up(
+    ladder, was.agenda, now.agenda, before, after, wishes.order, wishes.skipped,
+  )
+  spec gone = (if proposed[0].pupil is some(pupil) { was.pupils.find(pupil) } else { none })
+    else was.pupils.size
+  queue_closes_up(room, before, after, wishes, proposed[0], was.pupils, now.pupils, gone)
+  picks_stay(was, now, wishes.picks, gone)
+  cast_stays(was, now, gone)
+}
+
+// All that `propose` works out from one journal. The proof compares the casting as it `was` before
+// the turn with the casting `now`, a step at a time.
+data Casting {
+  entries: List<Entry>,
+  agenda: List<Method>,
+  pupils: List<Pupil>,
+  picks: List<Pick>,
+  turns: List<Turn>,
+}
+
+spec fn casting(ladder: Ladder, room: Room, entries: [Entry], wishes: Wishes) -> Casting {
+  agenda = draw_up(ladder, entries, wishes.order, wishes.skipped)
+  pupils = queue(room, entries, wishes)
+  picks = in_force(wishes.picks, agenda, pupils, entries)
+  Casting { entries, agenda, pupils, picks, turns: cast(agenda, pupils, entries, picks) }
+}
+
+// The first turn has gone into the journal, and has left the agenda and the queue.
+spec fn is_a_turn_later(was: Casting, now: Casting, gone: Int) -> Bool {
+  was.agenda.size > 0
+    and was.turns.size > 0
+    and has_no_repeats(was.agenda)
+    and now.agenda == was.agenda[1..]
+    and records(now.entries, was.entries, was.turns[0])
+    and closes_up(now.pupils, was.pupils, was.turns[0], gone)
+}
+
 // The journal has one more entry, which is this turn's presentation.
 spec fn records(after: [Entry], before: [Entry], turn: Turn) -> Bool {
   after.size == before.size + 1
@@ -28,99 +82,7 @@ spec fn records(after: [Entry], before: [Entry], turn: Turn) -> Bool {
     and after[before.size].event == :presentation(turn.method.id, turn.pupil?.id)
 }
 
-pub proof fn the_rest_stay(
-  ladder: Ladder,
-  room: Room,
-  before: [Entry],
-  after: [Entry],
-  wishes: Wishes,
-  was: [Turn],
-  now: [Turn],
-) {
-  require was == propose(ladder, room, before, wishes)
-    and now == propose(ladder, room, after, wishes)
-  require was.size > 0 and records(after, before, was[0])
-  claim now == was[1..]
-
-  agenda = draw_up(ladder, before, wishes.order, wishes.skipped)
-  left = draw_up(ladder, after, wishes.order, wishes.skipped)
-  prove agenda.size > 0 and agenda[0] == was[0].method
-  same_order.others_move_up(ladder, agenda, left, before, after, wishes.order, wishes.skipped)
-  pupils = queue(room, before, wishes)
-  fewer = queue(room, after, wishes)
-  spec gone = (if was[0].pupil is some(pupil) { pupils.find(pupil) } else { none }) else pupils.size
-  queue_closes_up(room, before, after, wishes, was[0], pupils, fewer, gone)
-  picks = in_force(wishes.picks, agenda, pupils, before)
-  later_picks = in_force(wishes.picks, left, fewer, after)
-  is_cast(ladder, room, before, wishes)
-  is_cast(ladder, room, after, wishes)
-  picks_stay(
-    wishes.picks, agenda, pupils, before, picks, was, left, fewer, after, later_picks, gone,
-  )
-  cast_stays(agenda, pupils, before, picks, was, left, fewer, after, later_picks, now, gone)
-}
-
-// The steps of `propose`, so that the proof can compare them one at a time.
-proof fn is_cast(ladder: Ladder, room: Room, entries: [Entry], wishes: Wishes) {
-  spec agenda = draw_up(ladder, entries, wishes.order, wishes.skipped)
-  spec pupils = queue(room, entries, wishes)
-  claim propose(ladder, room, entries, wishes)
-    == cast(agenda, pupils, entries, in_force(wishes.picks, agenda, pupils, entries))
-}
-
-// Just the pick for the turn that was taken lapses, and none comes into force.
-proof fn picks_stay(
-  wished: [Pick],
-  agenda: [Method],
-  pupils: [Pupil],
-  before: [Entry],
-  picks: [Pick],
-  was: [Turn],
-  left: [Method],
-  fewer: [Pupil],
-  after: [Entry],
-  later_picks: [Pick],
-  gone: Int,
-) {
-  require picks == in_force(wished, agenda, pupils, before)
-    and later_picks == in_force(wished, left, fewer, after)
-  require was == cast(agenda, pupils, before, picks)
-  require agenda.size > 0 and has_no_repeats(agenda) and left == agenda[1..]
-  require records(after, before, was[0]) and closes_up(fewer, pupils, was[0], gone)
-  claim every pick: Pick {
-    later_picks.has(pick) == (picks.has(pick) and pick.method != agenda[0].id)
-  } by {
-    still_possible(pick, agenda, pupils, before, left, fewer, after, was[0], gone)
-  }
-}
-
-proof fn still_possible(
-  pick: Pick,
-  agenda: [Method],
-  pupils: [Pupil],
-  before: [Entry],
-  left: [Method],
-  fewer: [Pupil],
-  after: [Entry],
-  turn: Turn,
-  gone: Int,
-) {
-  require agenda.size > 0 and has_no_repeats(agenda) and left == agenda[1..]
-  require records(after, before, turn) and closes_up(fewer, pupils, turn, gone)
-  claim if is_possible(pick, left, fewer, after) {
-    is_possible(pick, agenda, pupils, before) and pick.method != agenda[0].id
-  }
-
-  claim if is_possible(pick, agenda, pupils, before)
-      and pick.method != agenda[0].id
-      and (pick.pupil is none or pick.pupil != turn.pupil?.id) {
-    is_possible(pick, left, fewer, after)
-  }
-
-  prove every at in 0..pupils.size {
-    at == gone or fewer[if at < gone { at } else { at - 1 }] == pupils[at]
-  }
-}
+// The queue
 
 // The presenter has left the queue at `gone`, which is past its end if the teacher took the turn.
 spec fn closes_up(fewer: [Pupil], pupils: [Pupil], turn: Turn, gone: Int) -> Bool {
@@ -164,44 +126,69 @@ proof fn one_queue(ours: [Pupil], theirs: [Pupil], room: Room) {
   if ours.size > 0 and theirs.size > 0 { one_queue(ours[1..], theirs[1..], room) }
 }
 
-proof fn cast_stays(
-  agenda: [Method],
-  pupils: [Pupil],
-  before: [Entry],
-  picks: [Pick],
-  was: [Turn],
-  left: [Method],
-  fewer: [Pupil],
-  after: [Entry],
-  later_picks: [Pick],
-  now: [Turn],
-  gone: Int,
-) {
-  require was == cast(agenda, pupils, before, picks)
-    and now == cast(left, fewer, after, later_picks)
-  require agenda.size > 0 and has_no_repeats(agenda) and left == agenda[1..]
-  require records(after, before, was[0]) and closes_up(fewer, pupils, was[0], gone)
-  require every pick: Pick {
-    later_picks.has(pick) == (picks.has(pick) and pick.method != agenda[0].id)
+// The picks
+
+// Just the pick for the turn that was taken has lapsed, and none has come into force.
+spec fn keeps_other_picks(was: Casting, now: Casting) -> Bool {
+  every pick: Pick {
+    now.picks.has(pick) == (was.picks.has(pick) and pick.method != was.agenda[0].id)
+  }
+}
+
+proof fn picks_stay(was: Casting, now: Casting, wished: [Pick], gone: Int) {
+  require was.picks == in_force(wished, was.agenda, was.pupils, was.entries)
+    and now.picks == in_force(wished, now.agenda, now.pupils, now.entries)
+  require was.turns == cast(was.agenda, was.pupils, was.entries, was.picks)
+  require is_a_turn_later(was, now, gone)
+  claim keeps_other_picks(was, now)
+
+  prove every pick: Pick {
+    now.picks.has(pick) == (was.picks.has(pick) and pick.method != was.agenda[0].id)
+  } by {
+    still_possible(was, now, pick, gone)
+  }
+}
+
+proof fn still_possible(was: Casting, now: Casting, pick: Pick, gone: Int) {
+  require is_a_turn_later(was, now, gone)
+
+  spec was_possible = is_possible(pick, was.agenda, was.pupils, was.entries)
+  spec is_still_possible = is_possible(pick, now.agenda, now.pupils, now.entries)
+  claim if is_still_possible { was_possible and pick.method != was.agenda[0].id }
+  claim if was_possible
+      and pick.method != was.agenda[0].id
+      and (pick.pupil is none or pick.pupil != was.turns[0].pupil?.id) {
+    is_still_possible
   }
 
-  claim now == was[1..]
+  prove every at in 0..was.pupils.size {
+    at == gone or now.pupils[if at < gone { at } else { at - 1 }] == was.pupils[at]
+  }
+}
 
-  spec shown = agenda[0].id
-  offers = pupils.map(pupil => offer(pupil.id, agenda, before, picks))
-  later_offers = fewer.map(pupil => offer(pupil.id, left, after, later_picks))
+// The presenters
+
+proof fn cast_stays(was: Casting, now: Casting, gone: Int) {
+  require was.turns == cast(was.agenda, was.pupils, was.entries, was.picks)
+    and now.turns == cast(now.agenda, now.pupils, now.entries, now.picks)
+  require is_a_turn_later(was, now, gone) and keeps_other_picks(was, now)
+  claim now.turns == was.turns[1..]
+
+  spec shown = was.agenda[0].id
+  offers = was.pupils.map(pupil => offer(pupil.id, was.agenda, was.entries, was.picks))
+  later_offers = now.pupils.map(pupil => offer(pupil.id, now.agenda, now.entries, now.picks))
   roles = matching.share_out(offers)
   rest = matching.share_out(later_offers)
-  prove every at in 0..fewer.size {
+  prove every at in 0..now.pupils.size {
     later_offers[at] == offers[former_place(at, gone)].filter(method => method != shown)
   } by {
-    offer_shrinks(fewer[at].id, agenda, before, picks, left, after, later_picks)
+    offer_shrinks(was, now, now.pupils[at].id)
   }
 
   same_presenters.others_keep_their_roles(offers, roles, later_offers, rest, shown, gone)
-  prove every step in 0..now.size { now[step] == was[step + 1] } by {
-    same_holder(roles, rest, left[step].id, gone)
-    prove now[step].pupil == rest.find(left[step].id).map(at => fewer[at])
+  prove every step in 0..now.turns.size { now.turns[step] == was.turns[step + 1] } by {
+    same_holder(roles, rest, now.agenda[step].id, gone)
+    prove now.turns[step].pupil == rest.find(now.agenda[step].id).map(at => now.pupils[at])
   }
 }
 
@@ -217,32 +204,25 @@ proof fn same_holder(roles: [MethodId?], rest: [MethodId?], method: MethodId, go
 }
 
 // Any other pupil offers what they did before, apart from the method that was shown.
-proof fn offer_shrinks(
-  pupil: PupilId,
-  agenda: [Method],
-  before: [Entry],
-  picks: [Pick],
-  left: [Method],
-  after: [Entry],
-  later_picks: [Pick],
-) {
-  require agenda.size > 0 and has_no_repeats(agenda) and left == agenda[1..]
-  require methods_used(after, pupil) == methods_used(before, pupil)
-  require every pick: Pick {
-    later_picks.has(pick) == (picks.has(pick) and pick.method != agenda[0].id)
-  }
+proof fn offer_shrinks(was: Casting, now: Casting, pupil: PupilId) {
+  require was.agenda.size > 0 and has_no_repeats(was.agenda) and now.agenda == was.agenda[1..]
+  require methods_used(now.entries, pupil) == methods_used(was.entries, pupil)
+  require keeps_other_picks(was, now)
 
-  require every pick in picks { pick.method != agenda[0].id or pick.pupil != pupil }
-  claim offer(pupil, left, after, later_picks)
-    == offer(pupil, agenda, before, picks).filter(method => method != agenda[0].id)
+  spec shown = was.agenda[0].id
+
+  require every pick in was.picks { pick.method != shown or pick.pupil != pupil }
+
+  claim offer(pupil, now.agenda, now.entries, now.picks)
+    == offer(pupil, was.agenda, was.entries, was.picks).filter(method => method != shown)
 
   filters_agree(
-    methods_used(before, pupil),
-    agenda[0].id,
-    used => agenda.any(method => method.id == used)
-      and picks.all(pick => (pick.pupil == pupil) == (pick.method == used)),
-    used => left.any(method => method.id == used)
-      and later_picks.all(pick => (pick.pupil == pupil) == (pick.method == used)),
+    methods_used(was.entries, pupil),
+    shown,
+    used => was.agenda.any(method => method.id == used)
+      and was.picks.all(pick => (pick.pupil == pupil) == (pick.method == used)),
+    used => now.agenda.any(method => method.id == used)
+      and now.picks.all(pick => (pick.pupil == pupil) == (pick.method == used)),
   )
 }
 
