@@ -51,6 +51,7 @@ pub spec fn follows(agenda: [Method], order: [MethodId], entries: [Entry]) -> Bo
 // or something that it's still waiting for.
 pub spec fn is_held_back(all: [Method], at: Int, entries: [Entry], skipped: [MethodId]) -> Bool {
   decreases max(at, 0)
+  claim if skipped.is_empty() { not result }
 
   if at < 0 or at >= all.size or was_presented(entries, all[at].id) { return false }
   skipped.has(all[at].id) or any earlier in 0..at {
@@ -145,11 +146,6 @@ pub fn draw_up(
   // No child's idea is dropped unless the teacher leaves it out, or something that it builds on.
   claim drops_no_idea(result, ladder.methods, entries, skipped)
   claim has_nothing_idle(result, entries)
-  claim if skipped.is_empty() {
-    every method in ladder.methods {
-      if was_seen(entries, method.id) { was_presented(entries, method.id) or result.has(method) }
-    }
-  }
 
   // Only what's still to come is put in order, since a presented method mustn't hold another back.
   agenda = in_ladder_order(ladder, entries, skipped)
@@ -264,10 +260,6 @@ fn reachable(ladder: Ladder, entries: [Entry], skipped: [MethodId]) -> List<Meth
   }
 
   claim climbs(result) and keeps_order_of(result, ladder.methods)
-  claim if skipped.is_empty() {
-    every method in ladder.methods { was_presented(entries, method.id) or result.has(method) }
-  }
-
   claim every at in 0..ladder.methods.size {
     if not was_presented(entries, ladder.methods[at].id) {
       result.has(ladder.methods[at]) == not is_held_back(ladder.methods, at, entries, skipped)

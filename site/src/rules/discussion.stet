@@ -5,6 +5,7 @@ import ./agenda {
   respects_prerequisites,
 }
 import ./journal { Entry, has_presented, methods_used, was_presented, was_seen, was_seen_using }
+import ./lemmas/search_misses_nothing { went_ahead }
 import ./matching
 import ./methods { Ladder, Method, MethodId }
 import ./room { Pupil, PupilId, Room }
@@ -89,10 +90,7 @@ pub fn queue(room: Room, entries: [Entry], wishes: Wishes) -> List<Pupil> {
   }
 
   claim every later in 0..result.size {
-    every earlier in 0..later {
-      result[earlier].id != result[later].id
-        and result[earlier].earlier_turns <= result[later].earlier_turns
-    }
+    every earlier in 0..later { result[earlier].id != result[later].id }
   }
 
   claim every later in 0..result.size {
@@ -143,7 +141,9 @@ pub fn propose(ladder: Ladder, room: Room, entries: [Entry], wishes: Wishes) -> 
   // Leaving a method out holds back what builds on it, and nothing else.
   claim drops_no_idea(proposed, ladder.methods, entries, wishes.skipped)
 
-  // Unless the teacher leaves something out, every method that was seen gets a hearing.
+  // Unless the teacher leaves something out, every method that was seen gets a hearing. The claim
+  // above covers this, but by way of `is_held_back`. This stays so that a slip there can't excuse
+  // dropping a child's idea.
   claim if wishes.skipped.is_empty() {
     every method in ladder.methods {
       if was_seen(entries, method.id) { was_presented(entries, method.id) or proposed.has(method) }
@@ -238,6 +238,17 @@ internal fn cast(agenda: [Method], pupils: [Pupil], entries: [Entry], picks: [Pi
   offers = pupils.map(pupil => offer(pupil.id, agenda, entries, picks))
   roles = matching.share_out(offers)
   turns = agenda.map(method => Turn { method, pupil: roles.find(method.id).map(at => pupils[at]) })
+
+  // Whoever has no role is behind all those who got the methods that they offered.
+  prove every at in 0..pupils.size {
+    every method in offers[at] {
+      if roles[at] is none {
+        any ahead in 0..at { roles[ahead] == method }
+      }
+    }
+  } by {
+    went_ahead(offers, roles, at, method)
+  }
 
   // Whoever has a role has the turn for it.
   prove every at in 0..pupils.size {

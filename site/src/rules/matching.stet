@@ -7,7 +7,7 @@
 // The same pupils can often be paired with the methods in several ways. Then the first in the queue
 // has first choice, the second has the next, and so on. That leaves just one answer, and it's still
 // the answer for the rest once any one turn has been taken.
-import ./lemmas/search_misses_nothing { are_explored, out_of_reach, stay_within, went_ahead }
+import ./lemmas/search_misses_nothing { are_explored, out_of_reach, stay_within }
 import ./methods { MethodId }
 
 // `offers` has the methods that each pupil could present, with their first choice first, and
@@ -58,15 +58,6 @@ pub spec fn is_best(offers: [List<MethodId>], roles: [MethodId?]) -> Bool {
 pub fn share_out(offers: [List<MethodId>]) -> List<MethodId?> {
   claim is_best(offers, result)
 
-  // A pupil goes without only if all that they offered went to pupils ahead of them.
-  claim every pupil in 0..offers.size {
-    if result[pupil] is none {
-      every method in offers[pupil] {
-        any ahead in 0..pupil { result[ahead] == method }
-      }
-    }
-  }
-
   var roles = give_turns(offers)
   spec given = roles
 
@@ -101,20 +92,6 @@ pub fn share_out(offers: [List<MethodId>]) -> List<MethodId?> {
 
     prove every ahead in 0..pupil { has_best_choice(offers, roles, ahead) } by {
       prove has_best_choice(offers, before, ahead)
-    }
-  }
-
-  prove every pupil in 0..offers.size {
-    if roles[pupil] is none {
-      every method in offers[pupil] {
-        any ahead in 0..pupil { roles[ahead] == method }
-      }
-    }
-  } by {
-    prove every method in offers[pupil] {
-      any ahead in 0..pupil { roles[ahead] == method }
-    } by {
-      went_ahead(offers, roles, pupil, method)
     }
   }
 

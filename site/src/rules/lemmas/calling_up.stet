@@ -3,7 +3,8 @@
 // Nothing in this folder runs. It has the long proofs about presenting, which fit together so:
 //
 // - search_misses_nothing.stet shows that the search in matching.stet overlooks no way to give a
-//   pupil a turn. That's why `share_out` can claim that its sharing is the best one.
+//   pupil a turn. That's why `share_out` can claim that its sharing is the best one, and
+//   `cast` that it's fair to those who go without.
 // - same_presenters.stet shows that the best sharing is still the best once a turn has been taken
 //   out of it, so the other pupils keep their methods.
 // - same_order.stet shows that the other methods stay on the agenda, in their order, when one is

@@ -74,7 +74,8 @@ pub proof fn out_of_reach(
   }
 }
 
-// Otherwise the pupil could just take the method from whoever has it.
+// If a pupil goes without, each method that they offered went to a pupil ahead of them. Otherwise
+// they could just take it from whoever has it.
 pub proof fn went_ahead(
   offers: [List<MethodId>],
   roles: [MethodId?],
