@@ -72,5 +72,6 @@ button { touch-action: manipulation }
 /* The observer's own words. */
 .note { display: block; color: var(--muted-foreground); font: italic 1.05em / 1.3 var(--font-heading) }
 
-/* In the replay, a marker's tooltip can lie over the marker below it, which has to stay in reach. */
-:root:has(.track) .tip { pointer-events: none }
+/* In the replay, a marker's tooltip can lie over the marker below it, which has to stay in reach.
+   This relies on app.stet drawing the tooltips before <main>. */
+.tip:has(~ main .track) { pointer-events: none }

@@ -59,6 +59,8 @@ view Page() {
   }
 
   <div on.keydown={press(event)}>
+    // These come before <main>, so that style.css can tell when they lie over the replay.
+    <tooltips.Tooltips popup_class="tip"/>
     if not shelf.is_loading {
       <TopBar on.create={@stage = :plan}>
         <tabs.Tabs
@@ -84,7 +86,6 @@ view Page() {
     }
     <dialog.ConfirmDialog/>
     <toasts.ToastList/>
-    <tooltips.Tooltips popup_class="tip"/>
   </div>
 }
 

@@ -1,6 +1,6 @@
 // The river, its axis, and the markers above it.
-import test_tabs { css, open_tab, role, wait }
-import ../steps { are_apart, drawn_at, give_hint, observe, open_at }
+import test_tabs { BrowserTab, css, open_tab, role, wait }
+import ../steps { are_apart, clear_the_journal, drawn_at, give_hint, observe, open_at }
 
 with test_tabs
 
@@ -62,4 +62,17 @@ test "a marker's tooltip doesn't keep the pointer from the marker below it" {
   expect tab.is_visible(role(:tooltip))
   tab.click("15:30 Hint to Leo")
   expect tab.is_visible("Moment 6 of 7, at 15:30")
+}
+
+test "where there's no timeline, the pointer can rest on a tooltip" {
+  tab = open_tab("/")
+  clear_the_journal(tab)
+  for stage in ["Walk", "Replay"] {
+    tab.click(stage)
+    tab.hover("Start the clock")
+    wait(1s)
+    tab.point_at(role(:tooltip), 10.0, 10.0)
+    wait(1s)
+    expect tab.is_visible(role(:tooltip))
+  }
 }
