@@ -1,11 +1,10 @@
 // The menu for switching between lessons, and for starting, copying and deleting them.
-import browser
 import icons { Icon }
-import json
 import widgets/dialog
 import widgets/menus
-import ../parts/words { download_name, or_untitled }
+import ../parts/words { or_untitled }
 import ../shelf
+import ./lesson_file
 import ./new_lesson { NewLesson, OpenFile }
 import ./observers_dialog { ObserversDialog }
 
@@ -21,7 +20,9 @@ pub view LessonMenu(on.create) {
 
     <menus.MenuItem on.click={@is_creating = true}>"New lesson…"</menus.MenuItem>
     <menus.MenuItem on.click={@is_opening = true}>"Open a file…"</menus.MenuItem>
-    <menus.MenuItem on.click={download()}>"Download this lesson"</menus.MenuItem>
+    <menus.MenuItem on.click={lesson_file.download(shelf.open)}>
+      "Download this lesson"
+    </menus.MenuItem>
     <menus.MenuItem on.click={@is_pooling = true}>"Observers…"</menus.MenuItem>
     <menus.MenuItem on.click={clear_journal()}>"Clear the journal and clock…"</menus.MenuItem>
     <menus.MenuItem on.click={ask_to_delete()}>
@@ -44,10 +45,6 @@ pub view LessonMenu(on.create) {
   if @is_pooling {
     <ObserversDialog key={shelf.open_key} lesson={shelf.open} on.close={@is_pooling = false}/>
   }
-}
-
-fn download() {
-  Files.download(File([json.encode(shelf.open)], download_name(shelf.open.title)))
 }
 
 action clear_journal() {

@@ -2,8 +2,8 @@
 import uploads
 import ../parts/titled_dialog { TitledDialog }
 import ../parts/words
-import ../rules/lesson { Lesson }
 import ../shelf
+import ./lesson_file
 
 pub view NewLesson(on.create, on.close) {
   var title = ""
@@ -41,8 +41,7 @@ pub view OpenFile(on.close) {
 
     @refused = []
     for file in files {
-      text = await Files.read_text(file) else ""
-      if Lesson.from_file(text) is some(opened) {
+      if await lesson_file.read(file) is some(opened) {
         shelf.add(opened)
       } else {
         @refused.push(Files.name(file))

@@ -1,11 +1,13 @@
 // The colleagues whose entries are in this lesson, and the form for adding one from their file.
 import unicode
 import uploads
+import ../parts/ticker { ticker }
 import ../parts/titled_dialog { TitledDialog }
 import ../parts/words
 import ../rules/lesson { Lesson }
 import ../rules/observers { Reason, TimeShift }
 import ../shelf
+import ./lesson_file
 
 pub view ObserversDialog(lesson: Lesson, on.close) {
   var file_name: Text? = none
@@ -17,9 +19,8 @@ pub view ObserversDialog(lesson: Lesson, on.close) {
     restart if running
 
     file = files.first() else return
-    text = await Files.read_text(file) else ""
+    @theirs = await lesson_file.read(file)
     @file_name = Files.name(file)
-    @theirs = Lesson.from_file(text)
     if @theirs is some(opened) {
       @shift = words.shift(observers.suggested_shift(shelf.open, opened))
     }
@@ -156,20 +157,10 @@ fn explained(reasons: [Reason]) -> List<Text> {
 }
 
 view ClockNotice(lesson: Lesson, last_time: Int) {
-  var now = Clock.now()
-
   // A running clock can pass their last entry while the form is open.
-  task tick {
-    restart on lesson.stopwatch
+  live clock = ticker(lesson.stopwatch)
 
-    loop {
-      @now = Clock.now()
-      if not lesson.stopwatch.is_running(@now) { return }
-      await sleep(500ms)
-    }
-  }
-
-  if last_time > lesson.stopwatch.time(@now) {
+  if last_time > @clock.time {
     <li class="warning">
       <strong>"Your clock will move up to {words.clock(last_time)}, and Undo leaves that."</strong>
     </li>

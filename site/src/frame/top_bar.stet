@@ -1,5 +1,6 @@
 // The bar along the top of every screen.
 import icons { Icon }
+import ../parts/ticker { ticker }
 import ../parts/words
 import ../rules/stopwatch { Stopwatch }
 import ../shelf
@@ -40,29 +41,18 @@ pub view TopBar(on.create, children: view()) {
 }
 
 view LessonClock(watch: Stopwatch) {
-  var now = Clock.now()
-  live is_running = watch.is_running(@now)
+  live clock = ticker(watch)
 
-  task tick {
-    restart on watch
-
-    loop {
-      @now = Clock.now()
-      if not @is_running { return }
-      await sleep(500ms)
-    }
-  }
-
-  label = if @is_running { "Pause the clock" } else { "Start the clock" }
+  label = if @clock.is_running { "Pause the clock" } else { "Start the clock" }
 
   <button
     class="clock"
-    class.running={@is_running}
+    class.running={@clock.is_running}
     aria-label={label}
     data-tip={label}
     on.click={shelf.change_without_undo(it => it.stopwatch.toggle(Clock.now()))}
   >
-    <Icon name={if @is_running { icons.pause } else { icons.timer }}/>
-    {words.clock(watch.time(@now))}
+    <Icon name={if @clock.is_running { icons.pause } else { icons.timer }}/>
+    {words.clock(@clock.time)}
   </button>
 }
