@@ -12,8 +12,8 @@ const most_shown = 5
 
 pub view QuietVoices(lesson: Lesson) {
   entries = lesson.journal.entries
-  free = discussion.queue(lesson.room, entries, lesson.wishes)
-  unobserved = free.filter(pupil => census.standing(entries, pupil.id) == :unobserved)
+  unobserved =
+    lesson.free_pupils().filter(pupil => census.standing(entries, pupil.id) == :unobserved)
 
   if unobserved.is_empty() { return }
 
@@ -50,7 +50,7 @@ pub view LeftOut(lesson: Lesson, proposed: [Turn]) {
           <button
             class="small"
             aria-label="Bring back {pupil.name}"
-            on.click={shelf.change(it => it.wishes.excused.retain(id => id != pupil.id))}
+            on.click={shelf.change(it => it.wishes.end_excuse(pupil.id))}
           >
             "Bring back"
           </button>
@@ -78,7 +78,7 @@ view Unheard(lesson: Lesson, method: Method) {
       <button
         class="small"
         aria-label="Bring back {method.name}"
-        on.click={shelf.change(it => it.wishes.skipped.retain(id => id != method.id))}
+        on.click={shelf.change(it => it.wishes.bring_back(method.id))}
       >
         "Bring back"
       </button>

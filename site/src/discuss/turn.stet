@@ -32,7 +32,7 @@ pub view TurnCard(lesson: Lesson, turn: Turn) {
         class="ghost icon"
         aria-label="Leave out {turn.method.name}"
         data-tip="Leave out"
-        on.click={shelf.change(it => it.wishes.skipped.push(turn.method.id))}
+        on.click={shelf.change(it => it.wishes.leave_out(turn.method.id))}
       >
         <Icon name={icons.x}/>
       </button>
@@ -43,8 +43,6 @@ pub view TurnCard(lesson: Lesson, turn: Turn) {
 view PresenterMenu(lesson: Lesson, turn: Turn) {
   fn pick(pupil: PupilId?) { shelf.change(it => it.wishes.pick(turn.method.id, pupil)) }
 
-  entries = lesson.journal.entries
-
   <menus.Menu
     class="presenter"
     aria-label="Presenter of {turn.method.name}: {turn.pupil?.name else "Teacher"}"
@@ -53,8 +51,8 @@ view PresenterMenu(lesson: Lesson, turn: Turn) {
       <span>{turn.pupil?.name else "Teacher"}</span><Icon name={icons.chevron_down}/>
     }
 
-    for pupil in discussion.queue(lesson.room, entries, lesson.wishes) {
-      if not journal.methods_used(entries, pupil.id).has(turn.method.id) { continue }
+    for pupil in lesson.free_pupils() {
+      if not journal.methods_used(lesson.journal.entries, pupil.id).has(turn.method.id) { continue }
       <menus.RadioItem checked={turn.pupil == pupil} on.click={pick(pupil.id)}>
         "{pupil.name} "<small>{words.turns_so_far(pupil)}</small>
       </menus.RadioItem>
@@ -64,7 +62,7 @@ view PresenterMenu(lesson: Lesson, turn: Turn) {
     </menus.RadioItem>
     if turn.pupil is some(pupil) {
       <hr/>
-      <menus.MenuItem on.click={shelf.change(it => it.wishes.excused.push(pupil.id))}>
+      <menus.MenuItem on.click={shelf.change(it => it.wishes.excuse(pupil.id))}>
         "Excuse {pupil.name} today"
       </menus.MenuItem>
     }

@@ -5,7 +5,7 @@ import ../parts/entry_row { EntryRow }
 import ../parts/marks { Mark }
 import ../parts/titled_dialog { TitledDialog }
 import ../parts/words
-import ../rules/census
+import ../rules/census { Standing }
 import ../rules/lesson { Lesson }
 import ../rules/moments
 import ../rules/room { Pupil, PupilId }
@@ -85,7 +85,8 @@ view Trail(lesson: Lesson, pupil: PupilId, end: Int) {
   <div class="trail">
     <Track entries={@sightings} end={end}>
       view marker(entry) {
-        standing = census.standing([entry], pupil)
+        :seen(_, work) = entry.event else panic("a trail has only sightings")
+        standing = Standing.of(work)
         label = "{words.standing_name(lesson, standing)} at {words.clock(entry.at)}{words.credit([entry])}"
         <span role="img" aria-label={label} data-tip={label} style.--at={F64(entry.at) / F64(end)}>
           <Mark standing={standing}/>

@@ -85,7 +85,7 @@ fn act(edit taught: Lesson, choice: Act, pupil: Pupil, used: Method, roll: Int) 
     :pick => taught.wishes.pick(used.id, if roll % 4 == 0 { none } else { some(pupil.id) })
     :excuse => taught.wishes.excused = [pupil.id]
     :leave_out => if roll % 2 == 0 {
-      taught.wishes.skipped.push(used.id)
+      taught.wishes.leave_out(used.id)
     } else {
       taught.wishes.skipped.clear()
     }

@@ -47,6 +47,12 @@ pub fn Wishes.pick(edit self, method: MethodId, pupil: PupilId?) {
   @picks.push(Pick { method, pupil })
 }
 
+pub fn Wishes.excuse(edit self, pupil: PupilId) { @excused.push(pupil) }
+pub fn Wishes.end_excuse(edit self, pupil: PupilId) { @excused.retain(other => other != pupil) }
+
+pub fn Wishes.leave_out(edit self, method: MethodId) { @skipped.push(method) }
+pub fn Wishes.bring_back(edit self, method: MethodId) { @skipped.retain(other => other != method) }
+
 // What's left once the teacher goes back to the page's proposal.
 pub fn Wishes.excuses_only(self) -> Wishes {
   claim result.order.is_empty() and result.picks.is_empty() and result.skipped.is_empty()

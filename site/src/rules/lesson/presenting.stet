@@ -29,7 +29,7 @@ pub fn Lesson.presented(self) -> List<Turn> {
   })
 }
 
-// The pupils who could still go to the board.
+// The pupils who could still go to the board, with the least often called on first.
 pub fn Lesson.free_pupils(self) -> List<Pupil> {
   discussion.queue(@room, @journal.entries, @wishes)
 }

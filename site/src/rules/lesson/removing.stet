@@ -26,7 +26,7 @@ pub fn Lesson.remove_pupil(edit self, id: PupilId) {
   if @mentions_pupil(id) { return }
   @room.remove(id)
   @wishes.picks.retain(pick => pick.pupil != id)
-  @wishes.excused.retain(other => other != id)
+  @wishes.end_excuse(id)
 }
 
 pub fn Lesson.remove_method(edit self, id: MethodId) {
@@ -44,5 +44,5 @@ pub fn Lesson.remove_method(edit self, id: MethodId) {
   @ladder = @ladder.without(id)
   @wishes.picks.retain(pick => pick.method != id)
   @wishes.order.retain(other => other != id)
-  @wishes.skipped.retain(other => other != id)
+  @wishes.bring_back(id)
 }
