@@ -1,6 +1,13 @@
 import json
 import ../samples { journal_of, method, small_lesson, uses }
 
+// An earlier version wrote this, and it has every field and every kind of entry. Don't rewrite it.
+const earlier_download: Str = embed "earlier_download.json"
+
+test "a lesson that an earlier version downloaded opens with nothing changed" {
+  expect Lesson.from_file(earlier_download).map(it => json.encode(it)) == earlier_download.trim()
+}
+
 test "a journal that speaks of strangers isn't whole" {
   expect not Lesson { ..small_lesson(), journal: journal_of([uses(9, 0)]) }.is_whole()
   expect not Lesson { ..small_lesson(), journal: journal_of([uses(0, 9)]) }.is_whole()
