@@ -19,7 +19,7 @@ import ./walk/walk { Walk }
 // Deleting a lesson is the one step that Undo can't take back.
 claim before shelf.delete(_) { dialog.confirm returned true }
 
-// No screen writes in the journal itself, so the claims in lesson.stet cover all that's recorded
+// No screen writes in the journal itself, so the claims in rules/lesson cover all that's recorded
 // or erased.
 claim never uses Journal.record except [
   Lesson.observe,

@@ -1,5 +1,7 @@
 import test_tabs { css, open_tab, wait }
-import ./steps { clock_reading, counts, drawn_at, newest_entry, observe }
+import ./steps {
+  call_up, clock_reading, counts, drawn_at, give_hint, newest_entry, observe, still_to_come,
+}
 
 with test_tabs
 
@@ -20,6 +22,26 @@ test "a first visit shows the example, with the unobserved apart from the stuck 
   for desk in ["Aoi: Make a table", "Leo: Stuck", "Mio: Not yet observed", "Kenta: Absent"] {
     expect tab.is_visible(desk)
   }
+}
+
+test "the lesson in README.md goes as it says" {
+  tab = open_tab("/")
+  expect tab.is_visible("19 of 23 observed")
+  observe(tab, "Mio", "Four, then threes")
+  expect tab.is_visible("20 of 23 observed")
+  give_hint(tab, ["Leo"])
+  wait(1m)
+  observe(tab, "Leo", "Draw and count")
+
+  tab.click("Discuss")
+  expect still_to_come(tab) == "Nana Kaito Mio Koharu Emma"
+  call_up(tab, "Nana")
+  expect tab.is_visible("Call Kaito to the board")
+
+  tab.click("Replay")
+  for _ in 0..5 { tab.click("Next moment") }
+  expect tab.texts(css(".moment :is(h2, h3, li)"))
+    == ["Hint to Leo", "Changed: 1", "Leo went from Stuck to Draw and count"]
 }
 
 test "the clock starts with a sighting, runs through a reload, and can be paused" {

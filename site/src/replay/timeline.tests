@@ -1,5 +1,5 @@
 // The river, its axis, and the markers above it.
-import test_tabs { BrowserTab, css, open_tab, role, wait }
+import test_tabs { css, open_tab, role, wait }
 import ../steps { are_apart, clear_the_journal, drawn_at, give_hint, observe, open_at }
 
 with test_tabs

@@ -1,4 +1,5 @@
-// What the brief's rules say of the presentations that are on record. lesson.stet claims these.
+// What the brief's rules say of the presentations that are on record. lesson.stet joins these
+// into the claim that a record keeps its rules.
 import ./journal { Entry, was_presented, was_seen_using }
 import ./methods { Ladder }
 
