@@ -38,7 +38,6 @@ pub proof fn the_rest_stay(
 
   (was, now) = (casting(ladder, room, before, wishes), casting(ladder, room, after, wishes))
   prove was.turns == proposed and now.turns == rest
-  prove was.agenda.size > 0 and was.agenda[0] == proposed[0].method
   same_order.others_move_up(
     ladder, was.agenda, now.agenda, before, after, wishes.order, wishes.skipped,
   )
